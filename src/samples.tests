@@ -1,0 +1,38 @@
+// Values that the tests of several modules share.
+import time
+import ./schedule { ClockChange, Instant, Schedule, Season, Shift, Week }
+
+pub const hour = 3_600
+
+// Reads a time such as "2026-02-01T09:00+02:00".
+pub fn at(text: Str) -> Instant {
+  moment = time.parse("{text[..16]}:00{text[16..]}") else panic("that's a time")
+  schedule.instant(moment) else panic("it's in range")
+}
+
+pub fn day(date: Str) -> Int {
+  (time.Date.parse(date) else panic("that's a date")).day_number()
+}
+
+fn except_fridays(shifts: List<Shift>) -> Week {
+  [shifts, shifts, shifts, shifts, [], shifts, shifts]
+}
+
+// Open from 9 to 17 except on Fridays. In Ramadan, from 10 to 15 and from 21 to 2 the next morning.
+pub fn cairo() -> Schedule {
+  ramadan = except_fridays([
+    Shift { opens: 10 * hour, closes: 15 * hour },
+    Shift { opens: 21 * hour, closes: 26 * hour },
+  ])
+
+  Schedule {
+    offset: 2 * hour,
+    changes: [
+      ClockChange { at: at("2026-04-24T00:00+02:00"), offset: 3 * hour },
+      ClockChange { at: at("2026-10-30T00:00+03:00"), offset: 2 * hour },
+    ],
+    week: except_fridays([Shift { opens: 9 * hour, closes: 17 * hour }]),
+    seasons: [Season { first_day: day("2026-02-19"), last_day: day("2026-03-19"), week: ramadan }],
+    closed_days: [day("2026-03-21")],
+  }
+}

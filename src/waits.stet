@@ -1,0 +1,81 @@
+// Turns the times of one conversation's messages into waits.
+import ./schedule { Instant }
+
+// When a customer wrote about one order, and when the desk wrote back, in any order.
+pub data Times {
+  requests: List<Instant> = [],
+  answers: List<Instant> = [],
+  notices: List<Instant> = [],
+}
+
+pub data Wait {
+  since: Instant,
+  answered_at: Instant?,
+  // The next automatic notice, which is only used to show how much the notices flatter.
+  notified_at: Instant?,
+  follow_ups: Int = 0,
+}
+
+pub spec fn Wait.covers(self, at: Instant) -> Bool {
+  @since <= at and if @answered_at is some(end) { at < end } else { true }
+}
+
+// A wait starts with a request, and lasts until the next answer, if there is one. An answer in the
+// request's own second can't have been written in reply to it.
+pub spec fn Wait.is_true_to(self, times: Times) -> Bool {
+  times.requests.has(@since)
+    and (if @answered_at is some(end) { @since < end and times.answers.has(end) } else { true })
+    and every answer in times.answers { answer == @since or not @covers(answer) }
+}
+
+fn first_after(times: [Instant], since: Instant) -> Instant? {
+  proved require times.is_sorted()
+  claim if result is some(first) { since < first and times.has(first) }
+  claim every at in times { at <= since or (result is some(first) and first <= at) }
+
+  times.get(times.partition_point(at => at <= since))
+}
+
+pub fn find(times: Times) -> List<Wait> {
+  claim every wait in result { wait.is_true_to(times) }
+
+  // Nobody goes missing.
+  claim every request in times.requests {
+    any wait in result { wait.covers(request) }
+  }
+
+  // A follow-up never restarts the clock, since no wait begins until those before it are answered.
+  claim every later in 0..result.size {
+    every earlier in 0..later {
+      result[earlier].answered_at is some(end) and end <= result[later].since
+    }
+  }
+
+  requests = times.requests.sorted()
+  answers = times.answers.sorted()
+  notices = times.notices.sorted()
+  var waits = List<Wait>()
+  for i, at in requests {
+    invariant every seen in requests[..i] {
+      any wait in waits { wait.covers(seen) }
+    }
+
+    invariant every wait in waits { i > 0 and wait.since <= requests[i - 1] }
+
+    spec before = waits
+    if waits.last() is some(last) and not (last.answered_at is some(end) and end <= at) {
+      waits[waits.size - 1].follow_ups += 1
+    } else {
+      // Unlike an answer, a notice may well come within the request's own second.
+      notified_at = notices.get(notices.partition_point(notice => notice < at))
+      waits.push(Wait { since: at, answered_at: first_after(answers, at), notified_at })
+    }
+
+    prove waits[waits.size - 1].covers(at)
+    prove every j, wait in before {
+      waits[j].since == wait.since and waits[j].answered_at == wait.answered_at
+    }
+  }
+
+  waits
+}

@@ -1,0 +1,179 @@
+"""The Python side of exports.stet."""
+import email
+import email.errors
+import email.header
+import email.utils
+import mailbox
+import os
+import re
+from html.parser import HTMLParser
+
+from stet import Header, Mail
+
+
+def decode(data, charset=None):
+    """Mail often misstates its charset. Text that isn't UTF-8 is then taken for Arabic Windows."""
+    for candidate in [charset or "utf-8", "utf-8"]:
+        try:
+            text = data.decode(candidate)
+            text.encode()  # UTF-7 can produce half a surrogate pair.
+            return text
+        except (LookupError, ValueError):
+            continue
+    return data.decode("cp1256")
+
+
+def unfold(value):
+    """The parser escapes a header's 8-bit bytes as surrogates, which this undoes too."""
+    return " ".join(decode(value.encode("ascii", "surrogateescape")).split())
+
+
+def decode_words(value):
+    """Decodes each run of RFC 2047 words, and leaves a damaged one as it is."""
+
+    def decode_run(match):
+        try:
+            parts = email.header.decode_header(match[0])
+        except (email.errors.MessageError, ValueError):
+            return match[0]
+        return "".join(decode(data, charset) for data, charset in parts)
+
+    word = r"=\?[!->@-~]+\?[BbQq]\?[ ->@-~]*\?="
+    return re.sub(rf"{word}(?: ?{word})*", decode_run, value)
+
+
+class PlainText(HTMLParser):
+    """Renders HTML as lines of text, with "> " before the quoted ones."""
+
+    BREAKS = {"blockquote", "br", "div", "hr", "li", "p", "tr"}
+    HIDDEN = {"script", "style", "title"}
+
+    def __init__(self):
+        super().__init__()
+        self.pieces = []
+        self.quote_depth = 0
+        self.is_hidden = False
+
+    def handle_starttag(self, tag, _attributes):
+        self.cross(tag, is_start=True)
+
+    def handle_endtag(self, tag):
+        self.cross(tag, is_start=False)
+
+    def cross(self, tag, is_start):
+        if tag in self.HIDDEN:
+            self.is_hidden = is_start
+        if tag == "blockquote":
+            self.quote_depth = max(self.quote_depth + (1 if is_start else -1), 0)
+        if tag in self.BREAKS:
+            self.pieces.append("\n> " if self.quote_depth else "\n")
+        if tag in {"td", "th"}:
+            self.pieces.append(" ")
+
+    def handle_data(self, data):
+        if not self.is_hidden:
+            self.pieces.append(re.sub(r"\s+", " ", data))
+
+
+def plain_text(html):
+    parser = PlainText()
+    parser.feed(html.replace("<![", "<!"))  # HTMLParser raises on a "<![" that it doesn't know.
+    parser.close()
+    return "".join(parser.pieces)
+
+
+def own_parts(part):
+    """Yields a message's parts, apart from attachments and the messages that it encloses."""
+    if part.get_content_disposition() == "attachment":
+        return
+    if part.get_content_maintype() == "multipart" and part.is_multipart():
+        for inner in part.get_payload():
+            yield from own_parts(inner)
+    else:
+        yield part
+
+
+def body_of(message):
+    for content_type, render in [("text/plain", str), ("text/html", plain_text)]:
+        for part in own_parts(message):
+            if part.get_content_type() == content_type:
+                text = decode(part.get_payload(decode=True), part.get_content_charset())
+                if text.strip():
+                    return render(text)
+    return ""
+
+
+def parse(data, place, is_marked_draft):
+    message = email.message_from_bytes(data)
+    headers = [(name.lower(), unfold(value)) for name, value in message.raw_items()]
+
+    # Addresses are split before they're decoded, so that a display name can't pass for one.
+    def addresses(wanted):
+        values = [value for name, value in headers if name == wanted]
+        return [address for _, address in email.utils.getaddresses(values) if "@" in address]
+
+    return Mail(
+        place=place,
+        headers=[Header(name, decode_words(value)) for name, value in headers],
+        from_=addresses("from"),
+        reply_to=addresses("reply-to"),
+        to=addresses("to"),
+        cc=addresses("cc"),
+        body=body_of(message),
+        is_marked_draft=is_marked_draft,
+    )
+
+
+def raise_error(error):
+    raise error
+
+
+def maildir_messages(top):
+    folders = [
+        folder
+        for folder, inside, _ in os.walk(top, onerror=raise_error)
+        if "cur" in inside or "new" in inside
+    ]
+    if not folders:
+        raise ValueError("this folder holds no Maildir")
+
+    for folder in sorted(folders):
+        box = mailbox.Maildir(folder, create=False)
+        is_drafts = os.path.basename(folder).lower().endswith("drafts")
+        for key in sorted(box.keys()):
+            place = os.path.relpath(os.path.join(folder, key), top)
+            with box.get_file(key) as file:
+                yield file.read(), decode(os.fsencode(place)), is_drafts
+
+
+def mbox_messages(path):
+    # The mailbox module would take any other file for an empty mbox.
+    with open(path, "rb") as file:
+        if file.read(5) not in [b"From ", b""]:
+            raise ValueError("this isn't an mbox file, an .eml file or a Maildir")
+
+    box = mailbox.mbox(path, create=False)
+    try:
+        for number, key in enumerate(box.iterkeys(), 1):
+            yield box.get_bytes(key), f"message {number}", False
+    finally:
+        box.close()
+
+
+def messages(path):
+    if os.path.isdir(path):
+        return maildir_messages(path)
+    if path.lower().endswith(".eml"):
+        with open(path, "rb") as file:
+            return [(file.read().removeprefix(b"\xef\xbb\xbf"), "message 1", False)]
+    return mbox_messages(path)
+
+
+def each_mail(export, visit):
+    for data, place, is_marked_draft in messages(export):
+        try:
+            mail = parse(data, place, is_marked_draft)
+        except (RecursionError, ValueError):
+            # One hostile message mustn't stop the rest. With no sender, it's reported as unreadable.
+            mail = Mail(place, [], [], [], [], [], "", is_marked_draft)
+        visit(mail)

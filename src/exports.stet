@@ -1,0 +1,32 @@
+// Reads exported mail with Python's mailbox and email modules. exports.py answers the port. It only
+// decodes, and leaves every judgment about a message to Stet.
+import glue
+import grants
+
+// A header's name is in lower case, and its value is unfolded and decoded.
+pub data Header { name: Text, value: Text }
+
+pub data Mail {
+  place: Text = "",  // where it is in the export, such as "message 12"
+  headers: List<Header> = [],
+
+  // These are bare addresses, as they were written.
+  from: List<Text> = [],
+  reply_to: List<Text> = [],
+  to: List<Text> = [],
+  cc: List<Text> = [],
+
+  body: Text = "",                // as plain text, with no attachments
+  is_marked_draft: Bool = false,  // by the mailbox's own flags
+}
+
+pub port Exports {
+  // Visits each message of an mbox file, an .eml file, or a Maildir and its folders.
+  each_mail(export: grants.Readable, visit: fn(Mail) fails glue.Stopped) within forever
+    -> ok | failed(glue.LibraryError)
+}
+
+// Returns the topmost header of that name.
+pub fn Mail.header(self, name: Str) -> Str? {
+  (try @headers.first_where(header => header.name == name)).value
+}

@@ -1,0 +1,3 @@
+Subject: Draft
+
+Hello

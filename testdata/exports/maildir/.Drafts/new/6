@@ -1,0 +1,3 @@
+Subject: Draft too
+
+Hello

@@ -1,0 +1,4 @@
+From: mona@mail.example
+Subject: One
+
+Hello

@@ -1,0 +1,99 @@
+// Reads what a subject or a body says, in English or Arabic.
+import unicode
+
+// Text in lower case, with single spaces, Western digits, plain alefs and no invisible marks.
+pub fn fold(text: Str) -> Text {
+  var folded = ""
+  for c in text.chars {
+    if c.is_space() {
+      if not folded.ends_with(" ") { folded.push(' ') }
+    } else if Int(c) < 128 {
+      folded.push_char(c.lower_ascii())
+    } else if unicode.digit_value(c) is some(digit) {
+      folded.add_int(digit)
+    } else if c is 'أ' | 'إ' | 'آ' {
+      folded.add("ا")
+    } else if not unicode.is_default_ignorable(c) {
+      folded.push_char(unicode.lower_char(c))
+    }
+  }
+
+  folded.trim()
+}
+
+pub type Prefix = reply | forward | automatic
+
+table prefix_named(word: Str) -> Prefix? {
+  "re" or "رد"                                => :reply
+  "fw" or "fwd" or "اعادة توجيه"              => :forward
+  "auto" or "auto-reply" or "automatic reply" => :automatic
+  "out of office" or "رد تلقائي"              => :automatic
+  else                                        => none
+}
+
+// `prefix` is the outermost one, and `topic` is the folded text after all of them.
+pub data Subject { prefix: Prefix?, topic: Text }
+
+pub fn Subject.read(subject: Str) -> Subject {
+  folded = fold(subject)
+  var outermost: Prefix? = none, rest = folded[..]
+  while rest.cut(':') is (word, some(after)) and prefix_named(word.trim()) is some(prefix) {
+    outermost = outermost else prefix
+    rest = after.trim()
+  }
+
+  Subject { prefix: outermost, topic: rest }
+}
+
+// Tests a folded line for the start of an earlier message that's included without ">" marks.
+fn starts_earlier_message(line: Str) -> Bool {
+  (line.starts_with("--") and ["original message", "forwarded message"].any(w => line.contains(w)))
+    or ((line.starts_with("from:") or line.starts_with("من:")) and line.contains("@"))
+}
+
+// Returns what the sender wrote, folded, without the mail that they quoted.
+pub fn own_words(body: Str) -> Text {
+  var lines = List<Text>()
+  for raw in body.lines() {
+    line = fold(raw)
+    if starts_earlier_message(line) { break }
+    if not line.is_empty() and not line.starts_with(">") { lines.push(line) }
+  }
+
+  lines.join(" ")
+}
+
+// An order number is a run of digits after one of these folded words.
+pub data OrderStyle { words: List<Text>, min_digits: Int }
+
+const fillers: [Str; 9] = [" ", "#", ":", "-", ".", "number", "no", "id", "رقم"]
+const digits = ascii_set("0123456789")
+
+fn digits_at_start(text: Str) -> Str {
+  var rest = text
+  while fillers.first_where(each => rest.starts_with(each)) is some(filler) {
+    rest = rest[filler.size..]
+  }
+
+  rest[..rest.bytes.skip(0, digits)]
+}
+
+// Returns the order numbers in folded text, in the order that it names them.
+pub fn OrderStyle.orders_in(self, text: Str) -> List<Text> {
+  var found = List<(Int, Text)>()
+  for word in @words {
+    var rest = text
+    while rest.cut_text(word) is (before, some(after)) {
+      // "border" isn't "order". But Arabic joins its article and prepositions to the word.
+      is_whole_word = not (before.bytes.last() is some(byte) and byte.is_letter())
+      number = digits_at_start(after)
+      if is_whole_word and number.size >= @min_digits {
+        found.push((text.size - after.size, number))
+      }
+
+      rest = after
+    }
+  }
+
+  Set.of(found.sorted().map(each => each.1)).keys()
+}

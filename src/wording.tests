@@ -1,0 +1,30 @@
+expect fold("  Order\u{a0}\t#\u{200f}١٢۳4 أين ") == "order #1234 اين"
+
+test "a subject's prefixes are taken off, and the outermost is kept" {
+  expect Subject.read("RE: Fwd:Re : Cold: again")
+    == Subject { prefix: :reply, topic: "cold: again" }
+  expect Subject.read("إعادة توجيه: رد: طلب") == Subject { prefix: :forward, topic: "طلب" }
+  expect Subject.read("Automatic reply: Hi") == Subject { prefix: :automatic, topic: "hi" }
+  expect Subject.read("") == Subject { prefix: none, topic: "" }
+}
+
+test "quoted mail isn't the sender's own words" {
+  expect own_words("Any\r\nnews?\r\n\r\n> We got it\r\nThanks") == "any news? thanks"
+  expect own_words("Sorry\n-----Original Message-----\nWe got it") == "sorry"
+  expect own_words("Sorry\nFrom: Mona <mona@mail.example>\nWe got it") == "sorry"
+  expect own_words("From: Zamalek\nOrder 1234") == "from: zamalek order 1234"
+}
+
+fn orders(text: Str) -> List<Text> {
+  OrderStyle { words: ["order", "ord-", "طلب"], min_digits: 4 }.orders_in(fold(text))
+}
+
+expect orders(each("Order #1234", "order no. 1234.", "(ORD-1234)", "الطلب رقم ١٢٣٤")) == ["1234"]
+expect orders(each("I order 2 pizzas", "border 1234", "order now 1234", "1234", "order")).is_empty()
+expect orders("ORD-5678, order 1234 and order 5678") == ["5678", "1234"]
+
+test "any text can be read" (text: Text) {
+  expect fold(fold(text)) == fold(text)
+  _ = Subject.read(text)
+  _ = orders(own_words(text))
+}

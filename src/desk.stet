@@ -2,8 +2,14 @@
 import arrays
 import json { Json }
 import time
+import ./kinds { Addresses, Policy }
 import ./schedule { ClockChange, Schedule, Season, Shift, Week }
+import ./wording { OrderStyle }
 
+type Pattern = Text where is_pattern(it), "must be an address, or a domain that begins with @"
+type Staff = List<Pattern> where not it.is_empty(), "must list the desk's addresses"
+type Phrase = Text where not wording.fold(it).is_empty(), "can't be blank"
+type DigitCount = Int where it >= 1
 type OffsetText = Text where parse_offset(it) is not none, "must be an offset such as +02:00"
 type ShiftText = Text where parse_shift(it) is not none, "must be two times, such as 09:00-17:00"
 
@@ -24,6 +30,12 @@ data SeasonEntry is Json { name: Text, first_day: time.Date, last_day: time.Date
 data ChangeEntry is Json { at: time.Timestamp, offset: OffsetText }
 
 data DeskFile is Json {
+  staff: Staff,
+  partners: List<Pattern> = [],
+  automatic_senders: List<Pattern> = [],
+  automatic_phrases: List<Phrase> = [],
+  order_words: List<Phrase> = ["order", "طلب", "طلبي", "اوردر"],
+  order_min_digits: DigitCount = 4,
   offset: OffsetText,
   clock_changes: List<ChangeEntry> = [],
   hours: WeekEntry,
@@ -31,7 +43,7 @@ data DeskFile is Json {
   closed_days: List<time.Date> = [],
 }
 
-pub data Desk { hours: Schedule }
+pub data Desk { hours: Schedule, policy: Policy, orders: OrderStyle }
 
 pub type Conflict = seasons_overlap(Text, Text) | two_changes_at(time.Timestamp) | never_open
 
@@ -43,6 +55,16 @@ pub Conflict is Shown {
       :never_open => "the desk is never open"
     }
   }
+}
+
+fn is_pattern(text: Str) -> Bool {
+  text.cut('@') is (_, some(domain))
+    and not domain.is_empty()
+    and not text.chars.any(c => c.is_space() or c is '<' | '>' | ',' | '*')
+}
+
+fn addresses(patterns: [Pattern]) -> Addresses {
+  Addresses { patterns: patterns.map(pattern => pattern.lower_ascii()) }
 }
 
 // Returns the seconds in a time from 00:00 to 24:00.
@@ -123,5 +145,17 @@ fn DeskFile.schedule(self) -> Schedule {
 
 pub fn parse(source: [u8]) -> Desk {
   file = json.decode_strict<DeskFile>(source)
-  Desk { hours: file.schedule() }
+  policy = Policy {
+    staff: addresses(file.staff),
+    partners: addresses(file.partners),
+    automatic_senders: addresses(file.automatic_senders),
+    automatic_phrases: file.automatic_phrases.map(phrase => wording.fold(phrase)),
+  }
+
+  words = file.order_words.map(word => wording.fold(word))
+  Desk {
+    hours: file.schedule(),
+    policy,
+    orders: OrderStyle { words, min_digits: file.order_min_digits },
+  }
 }

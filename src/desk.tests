@@ -10,6 +10,8 @@ fn week(shifts: Str) -> Text {
 
 const template = `
   {
+    "staff": ["@Desk.example"],
+    "automatic_phrases": ["We got  your message"],
     "offset": "+02:00",
     "clock_changes": [
       {"at": "2026-10-30T00:00:00+03:00", "offset": "+02:00"},
@@ -34,6 +36,19 @@ fn complaint(piece: Str, replacement: Str) -> Text {
 }
 
 expect parse(cairo_file()).hours == samples.cairo()
+
+test "addresses and phrases match whatever their case" {
+  policy = parse(cairo_file()).policy
+  expect policy.staff.has("omar@desk.example")
+  expect policy.automatic_phrases == ["we got your message"]
+}
+
+test "a pattern that would match nothing, or a phrase that would match everything, is refused" {
+  expect complaint("@Desk.example", each("desk.example", "*@desk.example", "Omar <o@desk.example>"))
+    == `"staff[0]": must be an address, or a domain that begins with @`
+  expect complaint(`"@Desk.example"`, "") == `"staff": must list the desk's addresses`
+  expect complaint("We got  your message", " ") == `"automatic_phrases[0]": can't be blank`
+}
 
 expect parse_offset("-03:30") == -12_600
 expect parse_offset(each("02:00", "+2", "+24:00", "+02:00:00", "")) is none

@@ -1,5 +1,8 @@
 // Values that the tests of several modules share.
 import time
+import ./desk { Desk }
+import ./kinds { Addresses, Policy }
+import ./wording { OrderStyle }
 import ./schedule { ClockChange, Instant, Schedule, Season, Shift, Week }
 
 pub const hour = 3_600
@@ -34,5 +37,13 @@ pub fn cairo() -> Schedule {
     week: except_fridays([Shift { opens: 9 * hour, closes: 17 * hour }]),
     seasons: [Season { first_day: day("2026-02-19"), last_day: day("2026-03-19"), week: ramadan }],
     closed_days: [day("2026-03-21")],
+  }
+}
+
+pub fn sample_desk() -> Desk {
+  Desk {
+    hours: cairo(),
+    policy: Policy { staff: Addresses { patterns: ["@desk.example"] } },
+    orders: OrderStyle { words: ["order"], min_digits: 4 },
   }
 }

@@ -1,0 +1,96 @@
+// Keeps just what the ledger needs of each mail, so that bodies don't pile up in memory.
+import zone
+import ./desk { Desk }
+import ./exports { Mail }
+import ./kinds { Envelope, Kind }
+import ./schedule { Instant }
+import ./wording { Subject }
+
+pub data Message {
+  at: Instant,
+  kind: Kind,
+  from: Text,
+  id: Text? = none,
+  parents: List<Text> = [],  // the ids of the messages that it follows, nearest first
+  subject: Text = "",        // as it was written
+  topic: Text = "",          // the subject, folded and without prefixes
+  subject_orders: List<Text> = [],
+  body_orders: List<Text> = [],
+}
+
+pub table Flaw | message: Str {
+  no_sender    | "no readable sender"
+  no_time      | "no readable date with a time zone"
+}
+
+pub type Reading = message(Message) | draft | unreadable(Flaw)
+
+fn is_draft(mail: Mail) -> Bool {
+  labels = mail.header("x-gmail-labels") else ""
+  mail.is_marked_draft
+    or labels.split(',').any(label => label.trim() is "Draft" | "Drafts")
+    or mail.header("x-mozilla-draft-info") is not none
+    or mail.header("x-unsent") == "1"
+}
+
+fn parse_time(text: Str) -> Instant? {
+  schedule.instant(try (try zone.parse_email_date(text)).moment())
+}
+
+fn sent_at(mail: Mail) -> Instant? { parse_time(try mail.header("date")) }
+
+fn arrived_at(mail: Mail) -> Instant? {
+  parse_time(try (try mail.header("received")).cut_last(';').1)
+}
+
+// A customer's own clock may be wrong, so a request is timed by the desk's mail server if it can
+// be.
+fn time_of(mail: Mail, kind: Kind) -> Instant? {
+  if kind is :request(_) {
+    arrived_at(mail) else sent_at(mail)
+  } else {
+    sent_at(mail) else arrived_at(mail)
+  }
+}
+
+fn ids_in(mail: Mail, header: Str) -> List<Text> {
+  value = mail.header(header) else return []
+  if not value.has('<') { return value.words().map(id => copy id) }
+  value.split('>')
+    .filter_map(piece => piece.cut_last('<').1.map(id => copy id))
+    .filter(id => id != "")
+}
+
+fn lowered(addresses: [Text]) -> List<Text> {
+  Set.of(addresses.map(each => each.lower_ascii())).keys()
+}
+
+pub fn read(mail: Mail, desk: Desk) -> Reading {
+  from = (mail.from.first() else return :unreadable(:no_sender)).lower_ascii()
+  if not desk.policy.is_customer(from) and is_draft(mail) { return :draft }
+
+  subject_line = mail.header("subject") else ""
+  subject = Subject.read(subject_line)
+  own_words = wording.own_words(mail.body)
+  kind = desk.policy.kind_of(Envelope {
+    from,
+    reply_to: lowered(mail.reply_to),
+    to: lowered(mail.to),
+    cc: lowered(mail.cc),
+    prefix: subject.prefix,
+    is_automatic: desk.policy.is_automatic(mail, from, subject, own_words),
+  })
+
+  at = time_of(mail, kind) else return :unreadable(:no_time)
+  :message(Message {
+    at,
+    kind,
+    from,
+    id: ids_in(mail, "message-id").first(),
+    parents: Set.of(ids_in(mail, "in-reply-to") + ids_in(mail, "references").reversed()).keys(),
+    subject: subject_line,
+    topic: subject.topic,
+    subject_orders: desk.orders.orders_in(subject.topic),
+    body_orders: desk.orders.orders_in(own_words),
+  })
+}

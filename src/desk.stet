@@ -34,6 +34,7 @@ data DeskFile is Json {
   partners: List<Pattern> = [],
   automatic_senders: List<Pattern> = [],
   automatic_phrases: List<Phrase> = [],
+  instant_seconds: Size = 15,
   order_words: List<Phrase> = ["order", "طلب", "طلبي", "اوردر"],
   order_min_digits: DigitCount = 4,
   offset: OffsetText,
@@ -43,7 +44,7 @@ data DeskFile is Json {
   closed_days: List<time.Date> = [],
 }
 
-pub data Desk { hours: Schedule, policy: Policy, orders: OrderStyle }
+pub data Desk { hours: Schedule, policy: Policy, orders: OrderStyle, instant_seconds: Size }
 
 pub type Conflict = seasons_overlap(Text, Text) | two_changes_at(time.Timestamp) | never_open
 
@@ -157,5 +158,6 @@ pub fn parse(source: [u8]) -> Desk {
     hours: file.schedule(),
     policy,
     orders: OrderStyle { words, min_digits: file.order_min_digits },
+    instant_seconds: file.instant_seconds,
   }
 }

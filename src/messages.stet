@@ -8,6 +8,7 @@ import ./wording { Subject }
 
 pub data Message {
   at: Instant,
+  sent_at: Instant? = none,  // by the sender's clock
   kind: Kind,
   from: Text,
   id: Text? = none,
@@ -84,6 +85,7 @@ pub fn read(mail: Mail, desk: Desk) -> Reading {
   at = time_of(mail, kind) else return :unreadable(:no_time)
   :message(Message {
     at,
+    sent_at: sent_at(mail),
     kind,
     from,
     id: ids_in(mail, "message-id").first(),

@@ -29,6 +29,7 @@ test "an answer keeps its thread and its orders" {
   ]
   expect reading(omar, headers, "See order 5678\n> order 9999") == :message(Message {
     at: at("2026-02-01T09:00+02:00"),
+    sent_at: at("2026-02-01T09:00+02:00"),
     kind: :answer(["mona@mail.example"]),
     from: omar,
     id: "c",

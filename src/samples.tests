@@ -2,6 +2,7 @@
 import time
 import ./desk { Desk }
 import ./kinds { Addresses, Policy }
+import ./messages { Message }
 import ./wording { OrderStyle }
 import ./schedule { ClockChange, Instant, Schedule, Season, Shift, Week }
 
@@ -45,5 +46,46 @@ pub fn sample_desk() -> Desk {
     hours: cairo(),
     policy: Policy { staff: Addresses { patterns: ["@desk.example"] } },
     orders: OrderStyle { words: ["order"], min_digits: 4 },
+    instant_seconds: 15,
   }
+}
+
+pub const mona = "mona@mail.example"
+pub const ali = "ali@mail.example"
+
+// In these three, a message's id is its time, and `parent` is the time of the one it replies to.
+pub fn request(
+  sent: Instant,
+  subject: Str,
+  parent: Instant? = none,
+  body: Str = "",
+  from: Str = mona,
+) -> Message {
+  topic = wording.Subject.read(subject).topic
+  Message {
+    at: sent,
+    sent_at: sent,
+    kind: :request(from),
+    from,
+    id: "{sent}",
+    parents: if parent is some(id) { ["{id}"] } else { [] },
+    subject,
+    topic,
+    subject_orders: sample_desk().orders.orders_in(topic),
+    body_orders: sample_desk().orders.orders_in(body),
+  }
+}
+
+pub fn answer(
+  sent: Instant,
+  subject: Str,
+  parent: Instant? = none,
+  body: Str = "",
+  to: Str = mona,
+) -> Message {
+  Message { ..request(sent, subject, parent, body), kind: :answer([to]), from: "omar@desk.example" }
+}
+
+pub fn notice(sent: Instant, subject: Str, parent: Instant? = none) -> Message {
+  Message { ..answer(sent, subject, parent), kind: :notice([mona]) }
 }

@@ -1,0 +1,102 @@
+// Works out which order each message is about, by following one customer's threads.
+import ./messages { Message }
+import ./schedule { Instant }
+
+// An order's number, or none for mail that's tied to no order.
+pub type Order = Text?
+
+// `unnamed` has the positions of the requests and notices that came while the thread had no order.
+data Thread { order: Order, unnamed: List<Size> = [] }
+
+type Threads {
+  all: List<Thread> = [],
+  by_id: Map<Text, Size> = Map(),
+  by_topic: Map<Text, Size> = Map(),
+  just_asked: Size? = none,  // the latest message's thread, if that was a request
+}
+
+fn named_order(message: Message) -> Order {
+  message.subject_orders.first() else message.body_orders.first()
+}
+
+// A message's own id is already known if a reply to it seems to have come first.
+fn Threads.by_headers(self, message: Message) -> Size? {
+  for parent in message.parents {
+    if @by_id.get(parent) is some(thread) { return thread }
+  }
+
+  try @by_id.get(try message.id)
+}
+
+// An acknowledgment often has nothing to tie it to its request, and yet customers reply to it.
+fn Threads.by_timing(self, message: Message) -> Size? {
+  if message.kind is :notice(_) and named_order(message) is none { @just_asked } else { none }
+}
+
+// Subjects such as "Help" recur, so one only links a message that can't be about another order.
+fn Threads.by_subject(self, message: Message) -> Size? {
+  thread = try @by_topic.get(message.topic)
+  if named_order(message) is none or @all[thread].order is none { thread } else { none }
+}
+
+// A customer may reply to old mail, and put a new order in its subject.
+fn Thread.is_left_by(self, message: Message) -> Bool {
+  message.kind is :request(_)
+    and @order is some(order)
+    and not message.subject_orders.is_empty()
+    and not message.subject_orders.has(order)
+}
+
+// Adds a message to its thread, which may be a new one, and returns that thread's position.
+fn Threads.add(edit self, message: Message) -> Size {
+  found = @by_headers(message) else @by_timing(message) else @by_subject(message)
+  thread = if found is some(known) and not @all[known].is_left_by(message) {
+    known
+  } else {
+    @all.push(Thread { order: named_order(message) })
+    @all.size - 1
+  }
+
+  // Replies to a message that the export lacks still belong together.
+  for parent in message.parents {
+    if not @by_id.has(parent) { @by_id[parent] = thread }
+  }
+
+  if message.id is some(id) { @by_id[id] = thread }
+  @by_topic[message.topic] = thread
+  @just_asked = if message.kind is :request(_) { thread } else { none }
+  thread
+}
+
+// Returns the order of each message at these positions, which are one customer's, oldest first.
+pub fn orders_of(messages: [Message], positions: [Size]) -> Map<Size, Order> {
+  var threads = Threads {}, orders = Map<Size, Order>(), unnamed_answered_at: Instant? = none
+  for position in positions {
+    message = messages[position]
+    index = threads.add(message)
+    edit thread = threads.all[index]
+
+    // When a follow-up supplies the number, a request that's still waiting has to move with it, or
+    // the clock would start again. What has been answered stays where its answer is.
+    if thread.order is none
+        and message.kind is :request(_)
+        and named_order(message) is some(order) {
+      thread.order = order
+      for earlier in thread.unnamed {
+        is_answered = unnamed_answered_at is some(at) and messages[earlier].at < at
+        if not is_answered { orders[earlier] = order }
+      }
+    }
+
+    orders[position] = thread.order
+    if thread.order is none {
+      if message.kind is :answer(_) {
+        unnamed_answered_at = message.at
+      } else {
+        thread.unnamed.push(position)
+      }
+    }
+  }
+
+  orders
+}

@@ -1,0 +1,64 @@
+import ./samples { answer, notice, request }
+
+// Returns each message's order, with "-" for none.
+fn filed(messages: [Message]) -> Text {
+  orders = orders_of(messages, List.filled_by(messages.size, i => Size(i)))
+  orders.values().map(order => order else "-").join(" ")
+}
+
+test "a reply follows its thread, whatever order it mentions" {
+  expect filed([
+    request(1, "Cold", body: "order 1111"),
+    notice(2, "Ticket opened", parent: 1),
+    request(3, "Hello?", parent: 2, body: "just like order 2222"),
+    answer(4, "Replacement order 3333", parent: 3),
+  ]) == "1111 1111 1111 1111"
+}
+
+test "a customer starts a new thread by naming another order in the subject" {
+  expect filed([
+    request(1, "Order 1111"),
+    request(2, "Order 2222", parent: 1),
+    answer(3, "Sorry", parent: 2),
+    answer(4, "Sorry again", parent: 1),
+  ]) == "1111 2222 2222 1111"
+}
+
+test "the same subject links mail that has lost its headers, but not two orders" {
+  first = request(1, "Help", body: "order 1111")
+  expect filed([first, answer(2, "RE: help")]) == "1111 1111"
+  expect filed([first, request(2, "Help", body: "order 2222")]) == "1111 2222"
+  expect filed([first, request(2, "Coupons")]) == "1111 -"
+}
+
+test "a thread holds together if its start is missing, or seems to come late" {
+  expect filed([request(2, "Order 1111", parent: 1), answer(3, "Sorry", parent: 1)]) == "1111 1111"
+  expect filed([
+    notice(1, "Hi", parent: 2),
+    request(2, "Order 1111"),
+    request(3, "Re: Hi", parent: 1),
+  ]) == "1111 1111 1111"
+}
+
+test "a follow-up that supplies the number takes the waiting request with it" {
+  expect filed([request(1, "Cold"), request(2, "Coupons"), request(3, "Order 1111", parent: 1)])
+    == "1111 - 1111"
+}
+
+test "a request that was answered stays with its answer" {
+  expect filed([
+    request(1, "Cold"),
+    answer(2, "Which order?", parent: each<Instant?>(1, none)),
+    request(3, "Order 1111", parent: each(1, 2)),
+  ]) == "- - 1111"
+}
+
+test "an acknowledgment with no links belongs to the request just before it" {
+  expect filed([
+    request(1, "Order 1111"),
+    notice(2, "Thank you"),
+    request(3, "Order 2222"),
+    notice(4, "Thank you"),
+    request(5, "Re: Thank you", parent: 2),
+  ]) == "1111 1111 2222 2222 1111"
+}

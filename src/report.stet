@@ -1,0 +1,79 @@
+// Writes the sections of the report. Text from mail only goes in tables, which make it safe to
+// print.
+import unicode
+import zone
+import ./figures { Figures }
+import ./ledger { Entry }
+import ./schedule { Instant, Schedule }
+
+const longest_shown = 5
+
+pub fn local_time(hours: Schedule, at: Instant, pattern: Str = "%a %Y-%m-%d %H:%M") -> Text {
+  zone.Offset { seconds: hours.offset_at(at), name: "" }.format(pattern, Moment.from_seconds(at))
+}
+
+// There are no days, since an open day isn't 24 hours.
+fn duration(minutes: Int) -> Text {
+  if minutes < 60 { "{minutes}m" } else { "{minutes / 60}h {(minutes % 60).zero_pad(2)}m" }
+}
+
+fn figures_row(label: Str, figures: Figures) -> List<Text> {
+  claim result.size == 6 and result[5] == "{figures.unanswered}"
+
+  (typical, average, longest): (Text, Text, Text) = match figures.lengths {
+    some(lengths) =>
+      (duration(lengths.typical), duration(lengths.average), duration(lengths.longest))
+    none => ("-", "-", "-")
+  }
+
+  [label, typical, average, longest, "{figures.answered}", "{figures.unanswered}"]
+}
+
+pub fn averages(entries: [Entry]) -> Text {
+  real = Figures.of(entries.map(entry => if entry.is_owed() { none } else { some(entry.minutes) }))
+  flattered = Figures.of(entries.map(entry => entry.minutes_to_any_reply))
+  rows: List<List<Text>> = [
+    ["", "Typical", "Average", "Longest", "Answered", "Unanswered"],
+    figures_row("Wait for a human answer", real),
+    figures_row("If automatic notices counted", flattered),
+  ]
+
+  unicode.format_table(rows, [:left, :right, :right, :right, :right, :right])
+}
+
+fn longest_first(entries: [Entry]) -> List<Entry> {
+  entries.sorted_by(entry => (-entry.minutes, entry.wait.since))
+}
+
+fn order_cell(entry: Entry) -> Text { entry.key.order else "-" }
+
+pub fn longest_waits(entries: [Entry], hours: Schedule) -> Text {
+  if entries.is_empty() { return "Longest waits: none\n" }
+  var rows: List<List<Text>> = [["Waited", "Asked", "Answered", "Order", "Customer"]]
+  for entry in longest_first(entries).first_items(longest_shown) {
+    answered = entry.wait.answered_at.map(at => local_time(hours, at)) else "not yet"
+    asked = local_time(hours, entry.wait.since)
+    rows.push([duration(entry.minutes), asked, answered, order_cell(entry), entry.key.customer])
+  }
+
+  "Longest waits\n" + unicode.format_table(rows, [:right])
+}
+
+// The subject comes last, where right-to-left text can't disturb the other columns.
+pub fn still_owed(entries: [Entry], hours: Schedule) -> Text {
+  owed = longest_first(entries.filter(entry => entry.is_owed()))
+  if owed.is_empty() { return "Still owed an answer: nobody\n" }
+  var rows: List<List<Text>> = [["So far", "Asked", "Follow-ups", "Order", "Customer", "Subject"]]
+  for entry in owed {
+    rows.push([
+      duration(entry.minutes),
+      local_time(hours, entry.wait.since),
+      "{entry.wait.follow_ups}",
+      order_cell(entry),
+      entry.key.customer,
+      entry.subject,
+    ])
+  }
+
+  "Still owed an answer: {owed.size}\n" + unicode.format_table(rows, [:right, :left, :right])
+}

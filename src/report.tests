@@ -1,0 +1,46 @@
+import ./samples { ali, answer, at, cairo, hour, notice, request }
+
+fn morning() -> List<Entry> {
+  nine = at("2026-05-03T09:00+03:00")
+  messages = [
+    request(nine, "Order 1111"),
+    notice(nine + 1, "Re: Order 1111", parent: nine),
+    request(nine + 60, "Coupons\u{1b}[2J", from: ali),
+    answer(nine + 2 * hour + 300, "Re: Order 1111", parent: nine),
+  ]
+
+  ledger.entries(messages, cairo(), nine + 3 * hour)
+}
+
+test "the unanswered are beside both rows of averages" {
+  expect averages(morning()).lines() == [
+    "                              Typical  Average  Longest  Answered  Unanswered",
+    "Wait for a human answer        2h 05m   2h 05m   2h 05m         1           1",
+    "If automatic notices counted       0m       0m       0m         1           1",
+  ]
+}
+
+test "the longest waits include those that are still running" {
+  expect longest_waits(morning(), cairo()).lines() == [
+    "Longest waits",
+    "Waited  Asked                 Answered              Order  Customer",
+    "2h 59m  Sun 2026-05-03 09:01  not yet               -      ali@mail.example",
+    "2h 05m  Sun 2026-05-03 09:00  Sun 2026-05-03 11:05  1111   mona@mail.example",
+  ]
+}
+
+test "a subject can't control the terminal" {
+  expect still_owed(morning(), cairo()).lines() == [
+    "Still owed an answer: 1",
+    "So far  Asked                 Follow-ups  Order  Customer          Subject",
+    "2h 59m  Sun 2026-05-03 09:01           0  -      ali@mail.example  Coupons\u{fffd}[2J",
+  ]
+}
+
+test "everyone who is owed is listed, even if nobody was answered or no open time has passed" {
+  messages = List.filled_by(200, i => request(0, "Help", from: "{i}@mail.example"))
+  entries = ledger.entries(messages, cairo(), 0)
+  expect averages(entries).lines()[1].words().list().last_items(5) == ["-", "-", "-", "0", "200"]
+  expect still_owed(entries, cairo()).count("@mail.example") == 200
+  expect longest_waits(entries, cairo()).count("@mail.example") == 5
+}

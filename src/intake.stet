@@ -1,0 +1,101 @@
+// Collects the mail of all the exports, and keeps track of what can't be counted.
+import unicode
+import ./desk { Desk }
+import ./exports { Mail }
+import ./history
+import ./ledger
+import ./messages { Message }
+import ./report
+import ./schedule { Instant }
+
+// Mail after a time that the user chose is simply left out. Mail from the future is a flaw.
+pub type Cutoff = chosen(Instant) | now(Instant)
+
+pub data Uncounted { place: Text, reason: Text, from: Text, subject: Text }
+
+pub type Intake {
+  desk: Desk,
+  cutoff: Cutoff,
+  messages: List<Message> = [],
+  drafts: Int = 0,
+  later: Int = 0,
+  pub readonly uncounted: List<Uncounted> = [],
+}
+
+pub fn Intake.new(desk: Desk, cutoff: Cutoff) -> Intake { Intake { desk, cutoff } }
+
+spec fn Intake.total(self) -> Int { @messages.size + @drafts + @later + @uncounted.size }
+
+fn Intake.set_aside(edit self, export: Str, mail: Mail, reason: Str) {
+  @uncounted.push(Uncounted {
+    place: "{export}, {mail.place}",
+    reason,
+    from: mail.from.first() else "-",
+    subject: mail.header("subject") else "",
+  })
+}
+
+pub fn Intake.add(edit self, export: Str, mail: Mail) {
+  claim @total() == (old self).total() + 1
+
+  match messages.read(mail, @desk) {
+    :draft => @drafts += 1
+    :unreadable(flaw) => @set_aside(export, mail, flaw.message)
+    :message(message) => match @cutoff {
+      :chosen(at) if message.at > at => @later += 1
+      :now(at) if message.at > at => @set_aside(export, mail, "dated in the future")
+      else => @messages.push(message)
+    }
+  }
+}
+
+fn Intake.counts(self, kept: [Message]) -> Text {
+  kinds = [
+    kept.count(each => each.kind is :request(_)).with_noun("request", "requests"),
+    kept.count(each => each.kind is :answer(_)).with_noun("human answer", "human answers"),
+    kept.count(each => each.kind is :notice(_)).with_noun("automatic notice", "automatic notices"),
+    kept.count(each => each.kind is :forward).with_noun("internal forward", "internal forwards"),
+  ]
+
+  left_out = [
+    (@messages.size - kept.size).with_noun("duplicate", "duplicates"),
+    @drafts.with_noun("draft", "drafts"),
+    @later.with_noun("later message", "later messages"),
+  ].filter(count => not count.starts_with("0 "))
+
+  text = "Read {kinds.join(", ")}.\n"
+  if left_out.is_empty() { text } else { "{text}Left out {left_out.join(", ")}.\n" }
+}
+
+fn Intake.uncounted_table(self) -> Text {
+  var rows: List<List<Text>> = [["Where", "Why", "From", "Subject"]]
+  for mail in @uncounted {
+    rows.push([mail.place, mail.reason, mail.from, mail.subject])
+  }
+
+  "Couldn't be counted, so check by hand: {@uncounted.size}\n" + unicode.format_table(rows, [])
+}
+
+pub fn Intake.report(self) -> Text {
+  var kept = history.in_order(@messages)
+  history.unmask_instant_replies(edit kept, @desk.instant_seconds)
+
+  // An export says nothing of what happened after it was made, so its last message stands for now.
+  as_of = match @cutoff {
+    :chosen(at) => at
+    :now(at) => kept.last()?.at else at
+  }
+
+  hours = @desk.hours
+  entries = ledger.entries(kept, hours, as_of)
+  shown = report.local_time(hours, as_of, "%a %Y-%m-%d %H:%M %z")
+  var sections: List<Text> = [
+    "Waits in open hours, as of {shown}\n{@counts(kept)}",
+    report.averages(entries),
+    report.longest_waits(entries, hours),
+    report.still_owed(entries, hours),
+  ]
+
+  if not @uncounted.is_empty() { sections.push(@uncounted_table()) }
+  sections.join("\n")
+}

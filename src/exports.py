@@ -8,7 +8,7 @@ import os
 import re
 from html.parser import HTMLParser
 
-from stet import Header, Mail
+from stet import Header, Mail, Unreadable
 
 
 def decode(data, charset=None):
@@ -135,7 +135,7 @@ def maildir_messages(top):
         if "cur" in inside or "new" in inside
     ]
     if not folders:
-        raise ValueError("this folder holds no Maildir")
+        raise Unreadable("this folder holds no Maildir")
 
     for folder in sorted(folders):
         box = mailbox.Maildir(folder, create=False)
@@ -150,7 +150,7 @@ def mbox_messages(path):
     # The mailbox module would take any other file for an empty mbox.
     with open(path, "rb") as file:
         if file.read(5) not in [b"From ", b""]:
-            raise ValueError("this isn't an mbox file, an .eml file or a Maildir")
+            raise Unreadable("this isn't an mbox file, an .eml file or a Maildir")
 
     box = mailbox.mbox(path, create=False)
     try:
@@ -170,10 +170,13 @@ def messages(path):
 
 
 def each_mail(export, visit):
-    for data, place, is_marked_draft in messages(export):
-        try:
-            mail = parse(data, place, is_marked_draft)
-        except (RecursionError, ValueError):
-            # One hostile message mustn't stop the rest. With no sender, it's reported as unreadable.
-            mail = Mail(place, [], [], [], [], [], "", is_marked_draft)
-        visit(mail)
+    try:
+        for data, place, is_marked_draft in messages(export):
+            try:
+                mail = parse(data, place, is_marked_draft)
+            except (RecursionError, ValueError):
+                # One hostile message mustn't stop the rest. With no sender, it gets reported.
+                mail = Mail(place)
+            visit(mail)
+    except OSError as error:
+        raise Unreadable(str(error)) from error

@@ -20,10 +20,12 @@ pub data Mail {
   is_marked_draft: Bool = false,  // by the mailbox's own flags
 }
 
+pub data Unreadable { reason: Text }
+
 pub port Exports {
   // Visits each message of an mbox file, an .eml file, or a Maildir and its folders.
   each_mail(export: grants.Readable, visit: fn(Mail) fails glue.Stopped) within forever
-    -> ok | failed(glue.LibraryError)
+    -> ok | failed(Unreadable)
 }
 
 // Returns the topmost header of that name.

@@ -40,5 +40,5 @@ test "a Maildir is read with its folders" {
 test "an .eml file is one message, an empty file is none, and any other file is refused" {
   expect read(grants.readable("testdata/exports/one.eml")).map(mail => mail.body) == ["Hello\n"]
   expect read(grants.readable("testdata/exports/empty.mbox")).is_empty()
-  expect read(grants.readable("testdata/exports/notes.txt")) fails glue.LibraryError { .. }
+  expect read(grants.readable("testdata/exports/notes.txt")) fails Unreadable { .. }
 }

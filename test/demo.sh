@@ -1,0 +1,46 @@
+#!/bin/sh
+# Runs the built program, $PROGRAM, on the demo, whose waits were also worked out by hand.
+set -eu
+cp "$(dirname "$0")"/../demo/* .
+
+"$PROGRAM" --desk desk.json inbox.mbox sent.mbox > report
+diff report.txt report
+
+# The same mail gives the same report from a Maildir, from .eml files and with CR LF line endings.
+python3 - <<'PYTHON'
+import mailbox
+
+maildir = mailbox.Maildir("Maildir")
+for name, folder in [("inbox", maildir), ("sent", maildir.add_folder("Sent"))]:
+    for number, message in enumerate(mailbox.mbox(f"{name}.mbox")):
+        folder.add(message)
+        with open(f"{name}{number}.eml", "wb") as file:
+            file.write(message.as_bytes())
+    with open(f"{name}.mbox", "rb") as old, open(f"{name}.crlf", "wb") as new:
+        new.write(old.read().replace(b"\n", b"\r\n"))
+PYTHON
+for exports in Maildir '*.eml' '*.crlf'; do
+  "$PROGRAM" --desk desk.json $exports > report
+  diff report.txt report
+done
+
+"$PROGRAM" --desk desk.json --as-of 2026-02-19T11:00:00+02:00 inbox.mbox sent.mbox > report
+grep -q '^2h 00m  Wed 2026-02-18 16:00  *1  48211  mona@mail.example' report
+
+# Takes the exit code, some text that has to be printed, and the arguments.
+fails() {
+  expected=$1 text=$2 code=0
+  shift 2
+  "$PROGRAM" "$@" > output 2>&1 || code=$?
+  test "$code" = "$expected"
+  grep -q "$text" output
+}
+
+printf 'From: nour@mail.example\nSubject: Undated\n\nHello\n' > undated.eml
+fails 1 'nour@mail.example  Undated' --desk desk.json inbox.mbox undated.eml
+fails 2 'No such file' --desk desk.json inbox.mbox missing.mbox
+fails 2 "isn't an mbox file" --desk desk.json desk.json
+fails 2 'holds no Maildir' --desk desk.json Maildir/tmp
+fails 2 'no such file' --desk missing.json inbox.mbox
+sed 's/21:00-02:00/late/' desk.json > wrong.json
+fails 2 'seasons.*09:00-17:00' --desk wrong.json inbox.mbox

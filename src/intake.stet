@@ -76,7 +76,7 @@ fn Intake.uncounted_table(self) -> Text {
   "Couldn't be counted, so check by hand: {@uncounted.size}\n" + unicode.format_table(rows, [])
 }
 
-pub fn Intake.report(self) -> Text {
+pub fn Intake.report(self, lists_messages: Bool = false) -> Text {
   var kept = history.in_order(@messages)
   history.unmask_instant_replies(edit kept, @desk.instant_seconds)
 
@@ -97,5 +97,6 @@ pub fn Intake.report(self) -> Text {
   ]
 
   if not @uncounted.is_empty() { sections.push(@uncounted_table()) }
+  if lists_messages { sections.push(report.message_list(kept, hours)) }
   sections.join("\n")
 }

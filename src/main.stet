@@ -1,4 +1,4 @@
-// waitledger --desk DESK.json [--as-of TIME] EXPORT...
+// waitledger --desk DESK.json [--as-of TIME] [--messages] EXPORT...
 import cli
 import grants
 import io
@@ -16,6 +16,7 @@ data Options {
   exports: ExportFiles,    // an mbox file, an .eml file or a Maildir. Include the sent mail
   desk: cli.File,          // the JSON file with the desk's addresses, hours and clock offsets
   as_of: time.Timestamp?,  // such as 2026-03-01T17:00:00+02:00. By default, the last message's time
+  messages: Bool,          // also list how each message was classified
 }
 
 Options is cli.Cli {
@@ -48,7 +49,7 @@ fn run(options: Options) -> u8 {
   var mails = Intake.new(settings, cutoff)
   for file in options.exports { read_export(file, edit mails) }
 
-  io.write_stdout(mails.report()) catch e {
+  io.write_stdout(mails.report(options.messages)) catch e {
     fail Failure { message: "the report is incomplete: {e}" }
   }
 

@@ -4,6 +4,7 @@ import unicode
 import zone
 import ./figures { Figures }
 import ./ledger { Entry }
+import ./messages { Message }
 import ./schedule { Instant, Schedule }
 
 const longest_shown = 5
@@ -76,4 +77,22 @@ pub fn still_owed(entries: [Entry], hours: Schedule) -> Text {
   }
 
   "Still owed an answer: {owed.size}\n" + unicode.format_table(rows, [:right, :left, :right])
+}
+
+// Shows what each message was taken for, so that a lead can spot a notice that passes as human.
+pub fn message_list(messages: [Message], hours: Schedule) -> Text {
+  var rows: List<List<Text>> = [["Time", "Kind", "From", "Customer", "Subject"]]
+  for message in messages {
+    (kind, whose): (Text, Text) = match message.kind {
+      :request(customer) => ("request", customer)
+      :answer(customers) => ("human answer", customers.join(", "))
+      :notice(customers) => ("automatic notice", customers.join(", "))
+      :forward => ("internal forward", "")
+    }
+
+    time = local_time(hours, message.at, "%Y-%m-%d %H:%M:%S")
+    rows.push([time, kind, message.from, whose, message.subject])
+  }
+
+  "Messages\n" + unicode.format_table(rows, [])
 }

@@ -27,6 +27,10 @@ done
 "$PROGRAM" --desk desk.json --as-of 2026-02-19T11:00:00+02:00 inbox.mbox sent.mbox > report
 grep -q '^2h 00m  Wed 2026-02-18 16:00  *1  48211  mona@mail.example' report
 
+"$PROGRAM" --desk desk.json --messages inbox.mbox sent.mbox > report
+grep -q '^2026-02-21 14:00:04  automatic notice  help@wassalni.example  salma@mail.example' report
+grep -q '^2026-02-22 11:00:00  internal forward  chef@koshary.example' report
+
 # Takes the exit code, some text that has to be printed, and the arguments.
 fails() {
   expected=$1 text=$2 code=0

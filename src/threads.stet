@@ -9,6 +9,7 @@ pub type Order = Text?
 data Thread { order: Order, unnamed: List<Size> = [] }
 
 type Threads {
+  to_come: Set<Text>,  // the ids of the messages that haven't been added yet
   all: List<Thread> = [],
   by_id: Map<Text, Size> = Map(),
   by_topic: Map<Text, Size> = Map(),
@@ -39,6 +40,14 @@ fn Threads.by_subject(self, message: Message) -> Size? {
   if named_order(message) is none or @all[thread].order is none { thread } else { none }
 }
 
+fn Threads.find(self, message: Message) -> Size? {
+  if @by_headers(message) is some(thread) { return thread }
+
+  // A reply that seems to precede its request mustn't drag that request into a guessed thread.
+  if message.parents.any(parent => @to_come.has(parent)) { return none }
+  @by_timing(message) else @by_subject(message)
+}
+
 // A customer may reply to old mail, and put a new order in its subject.
 fn Thread.is_left_by(self, message: Message) -> Bool {
   message.kind is :request(_)
@@ -49,7 +58,7 @@ fn Thread.is_left_by(self, message: Message) -> Bool {
 
 // Adds a message to its thread, which may be a new one, and returns that thread's position.
 fn Threads.add(edit self, message: Message) -> Size {
-  found = @by_headers(message) else @by_timing(message) else @by_subject(message)
+  found = @find(message)
   thread = if found is some(known) and not @all[known].is_left_by(message) {
     known
   } else {
@@ -62,7 +71,11 @@ fn Threads.add(edit self, message: Message) -> Size {
     if not @by_id.has(parent) { @by_id[parent] = thread }
   }
 
-  if message.id is some(id) { @by_id[id] = thread }
+  if message.id is some(id) {
+    @by_id[id] = thread
+    _ = @to_come.swap_remove(id)
+  }
+
   @by_topic[message.topic] = thread
   @just_asked = if message.kind is :request(_) { thread } else { none }
   thread
@@ -70,7 +83,8 @@ fn Threads.add(edit self, message: Message) -> Size {
 
 // Returns the order of each message at these positions, which are one customer's, oldest first.
 pub fn orders_of(messages: [Message], positions: [Size]) -> Map<Size, Order> {
-  var threads = Threads {}, orders = Map<Size, Order>(), unnamed_answered_at: Instant? = none
+  var threads = Threads { to_come: Set.of(positions.filter_map(position => messages[position].id)) }
+  var orders = Map<Size, Order>(), unnamed_answered_at: Instant? = none
   for position in positions {
     message = messages[position]
     index = threads.add(message)

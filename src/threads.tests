@@ -62,3 +62,12 @@ test "an acknowledgment with no links belongs to the request just before it" {
     request(5, "Re: Thank you", parent: 2),
   ]) == "1111 1111 2222 2222 1111"
 }
+
+test "an acknowledgment that seems to come first doesn't tie its request to an older order" {
+  expect filed([
+    request(1, "Order 1111"),
+    notice(2, "Thank you", parent: 1),
+    notice(3, "Thank you", parent: 4),
+    request(4, "Cold", body: "order 2222"),
+  ]) == "1111 1111 2222 2222"
+}

@@ -77,8 +77,9 @@ class PlainText(HTMLParser):
 
 def plain_text(html):
     parser = PlainText()
-    parser.feed(html.replace("<![", "<!"))  # HTMLParser raises on a "<![" that it doesn't know.
-    parser.close()
+    # HTMLParser raises on a "<![" that it doesn't know, and its close() takes quadratic time on
+    # unfinished tags. So a last tag flushes the text instead.
+    parser.feed(html.replace("<![", "<!") + "<end>")
     return "".join(parser.pieces)
 
 
@@ -174,8 +175,9 @@ def each_mail(export, visit):
         for data, place, is_marked_draft in messages(export):
             try:
                 mail = parse(data, place, is_marked_draft)
-            except (RecursionError, ValueError):
-                # One hostile message mustn't stop the rest. With no sender, it gets reported.
+            except Exception:
+                # The email module raises errors of many types on damaged mail. One message mustn't
+                # stop the rest, and with no sender it gets reported.
                 mail = Mail(place)
             visit(mail)
     except OSError as error:

@@ -29,6 +29,7 @@ test "HTML becomes text, and attachments are left out" {
 
 test "a message that defeats the parser still has its place" {
   expect odd_mail(3) == Mail { place: "message 4" }
+  expect odd_mail(4) == Mail { place: "message 5" }
 }
 
 test "a Maildir is read with its folders" {

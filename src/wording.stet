@@ -49,6 +49,8 @@ pub fn Subject.read(subject: Str) -> Subject {
 fn starts_earlier_message(line: Str) -> Bool {
   (line.starts_with("--") and ["original message", "forwarded message"].any(w => line.contains(w)))
     or ((line.starts_with("from:") or line.starts_with("من:")) and line.contains("@"))
+    or line.starts_with("sent:")
+    or line.starts_with("تاريخ الارسال:")
 }
 
 // Returns what the sender wrote, folded, without the mail that they quoted.

@@ -12,6 +12,7 @@ test "quoted mail isn't the sender's own words" {
   expect own_words("Any\r\nnews?\r\n\r\n> We got it\r\nThanks") == "any news? thanks"
   expect own_words("Sorry\n-----Original Message-----\nWe got it") == "sorry"
   expect own_words("Sorry\nFrom: Mona <mona@mail.example>\nWe got it") == "sorry"
+  expect own_words("Sorry\nFrom: Mona\nSent: Monday\nWe got it") == "sorry from: mona"
   expect own_words("From: Zamalek\nOrder 1234") == "from: zamalek order 1234"
 }
 

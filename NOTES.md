@@ -9,6 +9,29 @@
 1. Only a human answer addressed to the customer ends a wait. An automatic notice, an internal forward or an answer to someone else never does.
 2. A customer's follow-up never restarts the clock.
 3. Counted minutes all fall within open hours, and no open time is left out.
-4. Nobody who is owed an answer goes missing: every request is part of exactly one wait.
+4. Nobody who is owed an answer goes missing: every request is part of a wait.
 5. Unanswered requests are always shown beside the averages.
 6. Mail that can't be counted is reported, and never dropped in silence.
+
+## Other rules
+Classifying
+- A customer is any address that isn't listed as staff, a partner or an automatic sender. Case is ignored. A request belongs to its Reply-To address, if that's a customer's, since answers go there.
+- Mail is automatic if it has Auto-Submitted, X-Autoreply or X-Autorespond (other than "no"), a Precedence of bulk, junk or auto_reply, or an empty Return-Path. So is a bounce, an out-of-office subject, and mail from noreply, postmaster and the like. A customer's automatic mail isn't a request.
+- A stock phrase counts in the desk's own unquoted words, or in a subject that has no "Re:" or "Fwd:".
+- A quick reply is only taken as automatic if it replies to that request or to nothing. One that replies to an earlier message crossed the request by chance.
+- Mail from the desk or a partner to no customer, with a customer in Reply-To, is that customer's request, as from a contact form. That doesn't apply to a "Fwd:".
+- Any other mail from staff with no customer in To, or from a partner, is an internal forward.
+- Drafts are left out. So is a second copy of a message: one with the same Message-ID, Date, subject and kind.
+
+Grouping
+- A reply is about its thread's order, whatever its body mentions, unless the customer puts another order in the subject. A new thread is about the first order in its subject, or else in its unquoted body.
+- Mail with no thread headers joins that customer's latest thread with the same subject, unless both name an order. A notice with no links and no order joins the request just before it.
+- When a customer's follow-up supplies a missing order number, the waiting request moves to that order. One that was already answered stays under "no order", shown as "-".
+- An answer counts for its thread's order, and for each order that it names. It ends no other wait of that customer.
+
+Timing
+- A request is timed by its topmost Received header, and other mail by its Date. Each falls back on the other. Mail with no sender or no time zone isn't counted, nor is mail from the future unless `--as-of` is given.
+- An answer has to be at least a second later than a request to end its wait. A request after an answer starts a new wait.
+- A shift belongs to the day on which it starts, so it runs on into a closed day or past a season's end.
+- Hours follow the desk's clock, so an hour that the clock repeats can count twice, and one that it skips never counts.
+- The five longest waits are listed, including any that are still running. Figures are rounded down to whole minutes.

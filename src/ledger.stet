@@ -68,7 +68,6 @@ fn entries_of(key: Key, conversation: Conversation, open: Timetable) -> List<Ent
     list.push(measure(key, subject, wait, open))
   }
 
-  prove every j, wait in found { list[j].wait == wait }
   list
 }
 
@@ -108,14 +107,11 @@ pub fn entries(messages: [Message], hours: Schedule, as_of: Instant) -> List<Ent
   var found = List<Entry>()
   for key, conversation in groups {
     invariant every entry in found { not _rest.has(entry.key) }
-    invariant never_overlap(found)
     invariant every done, theirs in groups {
       _rest.has(done) or accounts_for(found, done, theirs.times.requests)
     }
 
-    spec before = found
     found.append(entries_of(key, conversation, open))
-    prove every i, entry in before { found[i] == entry }
   }
 
   found

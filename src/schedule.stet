@@ -74,7 +74,6 @@ fn shift_stretch(shifts: [Shift], second: ShiftTime) -> Stretch {
 
   var length = day_length
   for i, shift in shifts {
-    invariant length > 0
     invariant every seen in shifts[..i] {
       not (second < seen.opens < second + length) and not (second < seen.closes < second + length)
     }

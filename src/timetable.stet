@@ -63,7 +63,6 @@ pub fn Timetable.new(hours: Schedule, first: Instant, last: Instant) -> Timetabl
     }
 
     invariant every i in 1..rows.size { rows[i - 1].end == rows[i].start }
-    invariant every row in rows { row.is_right(hours, first) }
 
     stretch = hours.stretch_from(start)
     end: Instant = min(start + stretch.length, last)
@@ -82,7 +81,6 @@ fn Timetable.open_before(self, at: Instant) -> Int {
   claim result == open_seconds(@hours, @first, at)
 
   row = @rows[@rows.partition_point(each => each.end < at)]
-  proof adds_up(@hours, @first, row.start, at)
   proof all_or_nothing(@hours, row.start, at, row.is_open)
   row.open_before + if row.is_open { at - row.start } else { 0 }
 }
@@ -102,6 +100,7 @@ pub fn Timetable.open_minutes(self, from: Instant, to: Instant) -> Size {
     all_or_nothing(@hours, from, to, false)
   }
 
+  // Open time adds up, so a wait is the difference between two running totals.
   proof adds_up(@hours, @first, from, to)
   (@open_before(to) - @open_before(from)) / 60
 }

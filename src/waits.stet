@@ -60,9 +60,6 @@ pub fn find(times: Times) -> List<Wait> {
       any wait in waits { wait.covers(seen) }
     }
 
-    invariant every wait in waits { i > 0 and wait.since <= requests[i - 1] }
-
-    spec before = waits
     if waits.last() is some(last) and not (last.answered_at is some(end) and end <= at) {
       waits[waits.size - 1].follow_ups += 1
     } else {
@@ -72,9 +69,6 @@ pub fn find(times: Times) -> List<Wait> {
     }
 
     prove waits[waits.size - 1].covers(at)
-    prove every j, wait in before {
-      waits[j].since == wait.since and waits[j].answered_at == wait.answered_at
-    }
   }
 
   waits

@@ -9,7 +9,7 @@
 1. Only a human answer addressed to the customer ends a wait. An automatic notice, an internal forward or an answer to someone else never does.
 2. A customer's follow-up never restarts the clock.
 3. Counted minutes all fall within open hours, and no open time is left out.
-4. Nobody who is owed an answer goes missing: every request is part of a wait.
+4. Nobody who is owed an answer goes missing: every request is part of exactly one wait.
 5. Unanswered requests are always shown beside the averages.
 6. Mail that can't be counted is reported, and never dropped in silence.
 

@@ -62,7 +62,7 @@ Also, a mail is classified as a human answer only if it's from staff, wasn't fou
 
 ## What's only tested
 - Reading mail in Python, reading the desk file, and matching addresses.
-- Recognizing automatic mail, drafts and duplicates, and finding which order a message is about. These go by rules of thumb, which real mail can defeat.
+- Recognizing automatic mail, drafts and duplicates, and filing each message under the right order. These go by rules of thumb, which real mail can defeat.
 - Choosing a day's shifts from the week, the seasons and the holidays.
 - The figures and the printed report, including that the unanswered are shown beside the averages.
 

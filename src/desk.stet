@@ -1,5 +1,4 @@
 // The desk file, in which a support lead describes the desk.
-import arrays
 import json { Json }
 import time
 import ./kinds { Addresses, Policy }
@@ -96,11 +95,12 @@ fn offset_of(text: OffsetText) -> schedule.Offset {
   parse_offset(text) else panic("an OffsetText parses")
 }
 
+fn shifts(day: [ShiftText]) -> List<Shift> {
+  day.map(text => parse_shift(text) else panic("a ShiftText parses"))
+}
+
 fn WeekEntry.week(self) -> Week {
-  arrays.map(
-    [@mon, @tue, @wed, @thu, @fri, @sat, @sun],
-    day => day.map(text => parse_shift(text) else panic("a ShiftText parses")),
-  )
+  [shifts(@mon), shifts(@tue), shifts(@wed), shifts(@thu), shifts(@fri), shifts(@sat), shifts(@sun)]
 }
 
 fn clock_changes(entries: [ChangeEntry]) -> List<ClockChange> {

@@ -1,4 +1,5 @@
 // Groups messages by customer and order.
+import ./clerk
 import ./kinds { Kind }
 import ./messages { Message }
 import ./schedule { Instant }
@@ -40,7 +41,7 @@ fn Filing.new(messages: [Message]) -> Filing {
   }
 
   var orders = Map<Text, Map<Size, Order>>()
-  for customer, theirs in positions { orders[customer] = threads.orders_of(messages, theirs) }
+  for customer, theirs in positions { orders[customer] = clerk.orders_of(messages, theirs) }
 
   Filing { orders }
 }

@@ -1,12 +1,17 @@
-// Works out which order each message is about, by following one customer's threads.
+// Follows one customer's threads, and finds the order that each of them names.
 import ./messages { Message }
-import ./schedule { Instant }
 
 // An order's number, or none for mail that's tied to no order.
 pub type Order = Text?
 
-// `unnamed` has the positions of the requests and notices that came while the thread had no order.
-data Thread { order: Order, unnamed: List<Size> = [] }
+// Ties the message at `position` to its thread.
+pub data Link {
+  position: Size,
+  thread: Size,
+  order: Order,  // the one that the thread had named by then
+}
+
+data Thread { order: Order }
 
 type Threads {
   to_come: Set<Text>,  // the ids of the messages that haven't been added yet
@@ -81,36 +86,17 @@ fn Threads.add(edit self, message: Message) -> Size {
   thread
 }
 
-// Returns the order of each message at these positions, which are one customer's, oldest first.
-pub fn orders_of(messages: [Message], positions: [Size]) -> Map<Size, Order> {
+// The positions are those of one customer's messages, oldest first.
+pub fn follow(messages: [Message], positions: [Size]) -> List<Link> {
   var threads = Threads { to_come: Set.of(positions.filter_map(position => messages[position].id)) }
-  var orders = Map<Size, Order>(), unnamed_answered_at: Instant? = none
+  var links = List<Link>()
   for position in positions {
     message = messages[position]
     index = threads.add(message)
     edit thread = threads.all[index]
-
-    // When a follow-up supplies the number, a request that's still waiting has to move with it, or
-    // the clock would start again. What has been answered stays where its answer is.
-    if thread.order is none
-        and message.kind is :request(_)
-        and named_order(message) is some(order) {
-      thread.order = order
-      for earlier in thread.unnamed {
-        is_answered = unnamed_answered_at is some(at) and messages[earlier].at < at
-        if not is_answered { orders[earlier] = order }
-      }
-    }
-
-    orders[position] = thread.order
-    if thread.order is none {
-      if message.kind is :answer(_) {
-        unnamed_answered_at = message.at
-      } else {
-        thread.unnamed.push(position)
-      }
-    }
+    if thread.order is none and message.kind is :request(_) { thread.order = named_order(message) }
+    links.push(Link { position, thread: index, order: thread.order })
   }
 
-  orders
+  links
 }

@@ -1,9 +1,11 @@
+import ./clerk
 import ./samples { answer, notice, request }
+import ./schedule { Instant }
 
 // Returns each message's order, with "-" for none.
 fn filed(messages: [Message]) -> Text {
-  orders = orders_of(messages, List.filled_by(messages.size, i => Size(i)))
-  orders.values().map(order => order else "-").join(" ")
+  orders = clerk.orders_of(messages, List.filled_by(messages.size, i => Size(i)))
+  orders.entry_list().sorted_by(each => each.key).map(each => each.value else "-").join(" ")
 }
 
 test "a reply follows its thread, whatever order it mentions" {
@@ -70,4 +72,11 @@ test "an acknowledgment that seems to come first doesn't tie its request to an o
     notice(3, "Thank you", parent: 4),
     request(4, "Cold", body: "order 2222"),
   ]) == "1111 1111 2222 2222"
+}
+
+test "an answer in a follow-up's own second comes first, whichever was exported first" {
+  (reply, follow_up) =
+    (answer(2, "Sorry"), Message { ..request(2, "Order 1111", parent: 1), id: none })
+  expect filed([request(1, "Cold"), reply, follow_up]) == "- - 1111"
+  expect filed([request(1, "Cold"), follow_up, reply]) == "- 1111 -"
 }

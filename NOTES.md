@@ -1,21 +1,22 @@
 # Notes
 
 ## Open questions
-- **Is a customer on Cc "addressed"?** Taken as no. Only To counts, since a handover to a colleague that copies the customer isn't an answer.
-- **Is "thanks!" a request?** Taken as yes. The spec has no fifth kind of message, and guessing could hide "thanks, but it's still missing". So it's shown as owed.
-- **Is a fresh mail with a new subject and no order number a follow-up?** Nothing ties it to an order, so it's filed under that customer's "no order". The earlier wait keeps running beside it.
+- **What if a wait took its number from a chase, and the customer then gives the first request another?** Taken as the mirror of a chase that proves to be about another order. The first request moves to the customer's number, and the numbered chase starts a wait of its own, since two orders are never merged.
+- **Does a human mail about an order answer a request that only gets that number later?** Taken as yes if the number comes in the request's own thread and no chase moves with it, so that follow-up starts a new wait. Otherwise no, or a chase would restart the clock. Two waits under one number can then overlap.
 
 ## Rules that must always hold
 1. Only a human answer addressed to the customer ends a wait. An automatic notice, an internal forward or an answer to someone else never does.
-2. A customer's follow-up never restarts the clock.
+2. A customer's follow-up never restarts the clock, including a fresh mail that's taken for one by the rule in README.md.
 3. Counted minutes all fall within open hours, and no open time is left out.
 4. Nobody who is owed an answer goes missing: every request is part of exactly one wait.
 5. Unanswered requests are always shown beside the averages.
 6. Mail that can't be counted is reported, and never dropped in silence.
+7. Waits about two different order numbers are never merged.
 
 ## Other rules
 Classifying
 - A customer is any address that isn't listed as staff, a partner or an automatic sender. Case is ignored. A request belongs to its Reply-To address, if that's a customer's, since answers go there.
+- A customer who is only on Cc isn't answered, and a "thanks!" is a request.
 - Mail is automatic if it has Auto-Submitted, X-Autoreply or X-Autorespond (other than "no"), a Precedence of bulk, junk or auto_reply, or an empty Return-Path. So is a bounce, an out-of-office subject, and mail from noreply, postmaster and the like. A customer's automatic mail isn't a request.
 - A stock phrase counts in the desk's own unquoted words, or in a subject that has no "Re:" or "Fwd:".
 - A quick reply is only taken as automatic if it replies to that request or to nothing. One that replies to an earlier message crossed the request by chance.
@@ -26,12 +27,14 @@ Classifying
 Grouping
 - A reply is about its thread's order, whatever its body mentions, unless the customer puts another order in the subject. A new thread is about the first order in its subject, or else in its unquoted body.
 - Mail with no thread headers joins that customer's latest thread with the same subject, unless both name an order. A notice with no links and no order joins the request just before it.
-- When a customer's follow-up supplies a missing order number, the waiting request moves to that order. One that was already answered stays under "no order", shown as "-".
+- When a customer's follow-up supplies a missing order number, the waiting request moves to that order, with any chases of it that named none. One that was already answered stays where it was. "No order" is shown as "-".
+- A thread keeps a guessed number after its wait ends, until the customer names one in that thread.
+- A reply that puts another order in the subject starts a new thread, so it can be a fresh chase. So can a request whose acknowledgment replies to it but is dated before it.
 - An answer counts for its thread's order, and for each order that it names. It ends no other wait of that customer.
 
 Timing
 - A request is timed by its topmost Received header, and other mail by its Date. Each falls back on the other. Mail with no sender or no time zone isn't counted, nor is mail from the future unless `--as-of` is given.
-- An answer has to be at least a second later than a request to end its wait. A request after an answer starts a new wait.
+- An answer has to be at least a second later than a request to end its wait. A request after an answer, or in the same second, starts a new wait.
 - A shift belongs to the day on which it starts, so it runs on into a closed day or past a season's end.
 - Hours follow the desk's clock, so an hour that the clock repeats can count twice, and one that it skips never counts.
 - The five longest waits are listed, including any that are still running. Figures are rounded down to whole minutes.

@@ -49,20 +49,27 @@ It exits with 1 if some mail couldn't be counted, which the report then lists, a
 | `seasons` | Dates with hours of their own, such as Ramadan. They can't overlap. |
 | `closed_days` | Holidays, on which no shift starts. |
 
-[NOTES.md](NOTES.md) says how messages are classified and grouped.
+## Rules of thumb, and their limits
+**A chase in a fresh mail.** A request that's tied to no earlier thread, by its headers or its subject, is a follow-up if that customer has exactly one wait running, unless the two are about different order numbers. If only one has a number, the wait is under that number. It keeps its first request's time and subject, and a human answer in either thread ends it.
+- An unrelated question can be taken for a chase. If it named no order, and the customer gives a different number in its thread before it's answered, it moves to that number, and the older numbered wait stays where it was.
+- With several waits running, no guess is made.
+
+[NOTES.md](NOTES.md) has the other rules for classifying and grouping messages.
 
 ## What's proved
 These hold for any messages, once they've been read and classified:
-- A wait starts with a customer's request, and only a human answer to that customer ends it. Among the messages filed under one customer and order, the next answer always does.
-- A follow-up never restarts the clock: no wait starts while another of that customer and order is running.
+- A wait starts with a customer's request, and only a human answer to that customer ends it. Among the messages filed together, the next answer always does.
+- A follow-up that's filed with its request never restarts the clock: among the messages filed together, no wait starts while another is running.
 - Every request falls within one of its customer's waits.
 - A wait's length is exactly the seconds in it when the desk was open, rounded down to minutes.
+
+Messages are filed together by customer and order. The exception is a wait that gets its number by a guess, which is kept apart from the answers that the order had before then. Filing is only tested.
 
 Also, a mail is classified as a human answer only if it's from staff, wasn't found to be automatic, and has the customer in To.
 
 ## What's only tested
 - Reading mail in Python, reading the desk file, and matching addresses.
-- Recognizing automatic mail, drafts and duplicates, and filing each message under the right order. These go by rules of thumb, which real mail can defeat.
+- Recognizing automatic mail, drafts and duplicates, filing each message under the right order, and taking a fresh mail for a chase. These go by rules of thumb, which real mail can defeat.
 - Choosing a day's shifts from the week, the seasons and the holidays.
 - The figures and the printed report, including that the unanswered are shown beside the averages.
 

@@ -16,6 +16,91 @@ fn rows(messages: [Message]) -> List<Row> {
   found.sorted_by(row => row.since)
 }
 
+test "an answer about an order doesn't end a wait that only takes its number later" {
+  expect rows([
+    request(1, "Order 1111"),
+    request(2, "Order 2222"),
+    request(3, "Cold"),
+    answer(4, "Order 1111 and order 2222"),
+    request(5, "Order 1111 again"),
+    answer(6, "Sorry", parent: each(1, 3, 5)),
+  ])
+    == [
+      Row { since: 1, order: "1111", answered_at: 4 },
+      Row { since: 2, order: "2222", answered_at: 4 },
+      Row { since: 3, order: "1111", follow_ups: 1, answered_at: 6 },
+    ]
+}
+
+test "a number in either thread moves a wait that had none, with all its chases" {
+  expect rows([
+    request(1, "Cold"),
+    answer(2, "Order 1111"),
+    request(3, "Hello?"),
+    request(4, "Anyone?"),
+    request(5, "It was order 1111", parent: each(1, 3)),
+  ]) == [Row { since: 1, order: "1111", follow_ups: 3 }]
+}
+
+test "a wait that moves to an order joins the one that's running there" {
+  expect rows([
+    request(1, "Cold"),
+    answer(2, "Order 1111"),
+    request(3, "Hello?"),
+    request(4, "Re: Order 1111", parent: 2),
+    request(5, "It was order 1111", parent: 3),
+    answer(6, "Sorry", parent: 1),
+  ]) == [Row { since: 1, order: "1111", follow_ups: 3, answered_at: 6 }]
+}
+
+test "a request that took its number from a chase still moves to the customer's own" {
+  expect rows([
+    request(1, "Cold"),
+    request(2, "Hello?"),
+    request(3, "Order 1111"),
+    request(4, "Re: Cold", parent: each<Instant?>(1, none), body: "order 2222"),
+  ]) == [Row { since: 1, order: "2222", follow_ups: 2 }, Row { since: 3, order: "1111" }]
+}
+
+test "an answered chase stays put, and its thread keeps the number until it names another" {
+  (body, order) = each(("thanks", "1111"), ("order 2222", "2222"))
+  expect rows([
+    request(1, "Order 1111"),
+    request(2, "Hello?"),
+    answer(3, "Sorry", parent: each(1, 2)),
+    request(4, "Re: Hello?", parent: 2, body: body),
+  ]) == [Row { since: 1, order: "1111", follow_ups: 1, answered_at: 3 }, Row { since: 4, order }]
+}
+
+test "a request that's tied to an earlier thread isn't taken for a chase" {
+  expect rows([
+    notice(1, "Coupons"),
+    request(2, "Order 1111"),
+    request(3, "Re: Coupons", parent: each<Instant?>(1, none)),
+  ]) == [Row { since: 2, order: "1111" }, Row { since: 3, order: none }]
+}
+
+test "a chase is still fresh if its acknowledgment seems to come first" {
+  expect rows([
+    request(1, "Order 1111"),
+    notice(2, "Thank you", parent: 3),
+    request(3, "Hello?"),
+    answer(4, "Sorry", parent: each(1, 2, 3)),
+  ]) == [Row { since: 1, order: "1111", follow_ups: 1, answered_at: 4 }]
+}
+
+test "a wait that's answered in a fresh request's own second isn't running" {
+  (reply, fresh) = (Message { ..answer(2, "Sorry", parent: 1), id: none }, request(2, "Coupons"))
+  (second, third) = each((reply, fresh), (fresh, reply))
+  expect rows([request(1, "Order 1111"), second, third])
+    == [Row { since: 1, order: "1111", answered_at: 2 }, Row { since: 2, order: none }]
+}
+
+test "a wait keeps its first subject when it's chased within the second" {
+  messages = [request(1, "Order 1111"), Message { ..request(1, "Hello?"), id: none }]
+  expect ledger.entries(messages, cairo(), 1).map(entry => entry.subject) == ["Order 1111"]
+}
+
 type Act = asks_afresh | replies | is_answered | is_notified
 type Pick = Int where 0 <= it < 4
 data Step { act: Act, thread: Pick, number: Pick }
@@ -67,8 +152,8 @@ fn check_each_step(steps: [Step]) {
       :is_notified => notice(now, subject, thread.first)
     })
 
-    filed = orders_of(messages, List.filled_by(messages.size, i => Size(i)))
-    order = filed.get(position) else panic("every message is filed")
+    filed = file(messages, List.filled_by(messages.size, i => Size(i)))
+    order = (filed.get(position) else panic("every message is filed")).thread.order
     after = rows(messages)
     match act {
       :asks_afresh => {
@@ -83,7 +168,7 @@ fn check_each_step(steps: [Step]) {
 
     // Mail in a thread goes where that thread's request is waiting.
     if not messages[thread.latest..now].any(message => message.kind is :answer(_)) {
-      expect filed.get(Size(thread.latest)) == filed.get(position)
+      expect filed.get(Size(thread.latest))?.thread == filed.get(position)?.thread
     }
 
     if act is :asks_afresh | :replies {
@@ -94,7 +179,7 @@ fn check_each_step(steps: [Step]) {
     // No guess outranks the customer's own number, so two orders are never merged.
     for each_thread in written {
       if each_thread.number is not none {
-        expect filed.get(Size(each_thread.latest)) == some(each_thread.number)
+        expect filed.get(Size(each_thread.latest))?.thread.order == each_thread.number
       } else if each_thread.is_chase {
         expect after.all(wait => wait.since != each_thread.first)
       }

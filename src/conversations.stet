@@ -1,14 +1,15 @@
 // Groups messages by customer and order.
-import ./clerk
+import ./clerk { Filed }
 import ./kinds { Kind }
 import ./messages { Message }
 import ./schedule { Instant }
 import ./threads { Order }
 import ./waits { Times }
 
-pub data Key { customer: Text, order: Order }
+// clerk.Matter says when an order has more than one round.
+pub data Key { customer: Text, order: Order, round: Size = 0 }
 
-// `subjects` has each request's subject, by its time.
+// `subjects` has the subject of the first request at each time.
 pub data Conversation { times: Times = Times {}, subjects: Map<Instant, Text> = Map() }
 
 pub spec fn asked(messages: [Message], customer: Text, at: Instant) -> Bool {
@@ -29,8 +30,8 @@ fn customers_of(kind: Kind) -> List<Text> {
   }
 }
 
-// The order of each message's thread, for each customer, by the message's position.
-type Filing { orders: Map<Text, Map<Size, Order>> }
+// Where each message is filed, for each customer, by the message's position.
+type Filing { filed: Map<Text, Map<Size, Filed>> }
 
 fn Filing.new(messages: [Message]) -> Filing {
   var positions = Map<Text, List<Size>>()
@@ -40,26 +41,26 @@ fn Filing.new(messages: [Message]) -> Filing {
     }
   }
 
-  var orders = Map<Text, Map<Size, Order>>()
-  for customer, theirs in positions { orders[customer] = clerk.orders_of(messages, theirs) }
+  var filed = Map<Text, Map<Size, Filed>>()
+  for customer, theirs in positions { filed[customer] = clerk.file(messages, theirs) }
 
-  Filing { orders }
+  Filing { filed }
 }
 
-fn Filing.order(self, customer: Str, position: Size) -> Order {
-  theirs = @orders.get(customer) else panic("every customer is filed")
+fn Filing.get(self, customer: Str, position: Size) -> Filed {
+  theirs = @filed.get(customer) else panic("every customer is filed")
   theirs.get(position) else panic("every message is filed")
 }
 
-// A reply counts for its own thread, and for every order that it names.
-fn Filing.replied_to(self, customers: [Text], position: Size, reply: Message) -> Set<Key> {
+fn Filing.replied_to(self, customers: [Text], position: Size) -> Set<Key> {
   claim every key in result { customers.has(key.customer) }
 
-  named = reply.subject_orders + reply.body_orders
   var keys = Set<Key>()
   for customer in customers {
-    keys.add(Key { customer, order: @order(customer, position) })
-    for order in named { keys.add(Key { customer, order }) }
+    filed = @get(customer, position)
+    for matter in [filed.thread] + filed.named {
+      keys.add(Key { customer, order: matter.order, round: matter.round })
+    }
   }
 
   keys
@@ -85,15 +86,16 @@ pub fn group(messages: [Message]) -> Map<Key, Conversation> {
   for position, message in messages {
     match message.kind {
       :request(customer) => {
-        key = Key { customer, order: filing.order(customer, position) }
+        matter = filing.get(customer, position).thread
+        key = Key { customer, order: matter.order, round: matter.round }
         edit conversation = groups.get_or_insert(key, Conversation {})
         conversation.times.requests.push(message.at)
-        conversation.subjects[message.at] = message.subject
+        _ = conversation.subjects.get_or_insert(message.at, message.subject)
       }
-      :answer(customers) => for key in filing.replied_to(customers, position, message) {
+      :answer(customers) => for key in filing.replied_to(customers, position) {
         groups.get_or_insert(key, Conversation {}).times.answers.push(message.at)
       }
-      :notice(customers) => for key in filing.replied_to(customers, position, message) {
+      :notice(customers) => for key in filing.replied_to(customers, position) {
         groups.get_or_insert(key, Conversation {}).times.notices.push(message.at)
       }
       :forward => {}

@@ -32,7 +32,7 @@ fn measure(key: Key, subject: Str, wait: Wait, open: Timetable) -> Entry {
   Entry { key, subject, wait, minutes, minutes_to_any_reply }
 }
 
-// No wait starts while an earlier one of the same customer and order is still running.
+// No wait starts while an earlier one with the same key is still running.
 spec fn never_overlap(list: [Entry]) -> Bool {
   every later in 0..list.size {
     every earlier in 0..later {

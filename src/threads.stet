@@ -8,10 +8,12 @@ pub type Order = Text?
 pub data Link {
   position: Size,
   thread: Size,
-  order: Order,  // the one that the thread had named by then
+  order: Order,            // the one that the thread had named by then
+  is_fresh_request: Bool,  // one that is tied to no earlier thread
 }
 
-data Thread { order: Order }
+// `awaited` has the ids that the thread's first message replied to, until a request comes.
+data Thread { order: Order, awaited: List<Text> }
 
 type Threads {
   to_come: Set<Text>,  // the ids of the messages that haven't been added yet
@@ -67,7 +69,7 @@ fn Threads.add(edit self, message: Message) -> Size {
   thread = if found is some(known) and not @all[known].is_left_by(message) {
     known
   } else {
-    @all.push(Thread { order: named_order(message) })
+    @all.push(Thread { order: named_order(message), awaited: message.parents })
     @all.size - 1
   }
 
@@ -92,10 +94,23 @@ pub fn follow(messages: [Message], positions: [Size]) -> List<Link> {
   var links = List<Link>()
   for position in positions {
     message = messages[position]
+    known = threads.all.size
     index = threads.add(message)
     edit thread = threads.all[index]
-    if thread.order is none and message.kind is :request(_) { thread.order = named_order(message) }
-    links.push(Link { position, thread: index, order: thread.order })
+    is_request = message.kind is :request(_)
+
+    // A message still starts its thread if its own acknowledgment seems to have come first.
+    is_fresh = index == known or (message.id is some(id) and thread.awaited.has(id))
+    if is_request {
+      thread = Thread { order: thread.order else named_order(message), awaited: [] }
+    }
+
+    links.push(Link {
+      position,
+      thread: index,
+      order: thread.order,
+      is_fresh_request: is_fresh and is_request,
+    })
   }
 
   links

@@ -4,8 +4,11 @@ import ./schedule { Instant }
 
 // Returns each message's order, with "-" for none.
 fn filed(messages: [Message]) -> Text {
-  orders = clerk.orders_of(messages, List.filled_by(messages.size, i => Size(i)))
-  orders.entry_list().sorted_by(each => each.key).map(each => each.value else "-").join(" ")
+  orders = clerk.file(messages, List.filled_by(messages.size, i => Size(i)))
+  orders.entry_list()
+    .sorted_by(each => each.key)
+    .map(each => each.value.thread.order else "-")
+    .join(" ")
 }
 
 test "a reply follows its thread, whatever order it mentions" {
@@ -30,7 +33,7 @@ test "the same subject links mail that has lost its headers, but not two orders"
   first = request(1, "Help", body: "order 1111")
   expect filed([first, answer(2, "RE: help")]) == "1111 1111"
   expect filed([first, request(2, "Help", body: "order 2222")]) == "1111 2222"
-  expect filed([first, request(2, "Coupons")]) == "1111 -"
+  expect filed([first, answer(2, "RE: help"), request(3, "Coupons")]) == "1111 1111 -"
 }
 
 test "a thread holds together if its start is missing, or seems to come late" {
@@ -44,7 +47,16 @@ test "a thread holds together if its start is missing, or seems to come late" {
 
 test "a follow-up that supplies the number takes the waiting request with it" {
   expect filed([request(1, "Cold"), request(2, "Coupons"), request(3, "Order 1111", parent: 1)])
-    == "1111 - 1111"
+    == "1111 1111 1111"
+
+  // With two waits running, "Coupons" isn't taken for a chase.
+  expect filed([
+    request(1, "Order 2222"),
+    request(2, "Order 3333"),
+    request(3, "Cold"),
+    request(4, "Coupons"),
+    request(5, "Order 1111", parent: 3),
+  ]) == "2222 3333 1111 - 1111"
 }
 
 test "a request that was answered stays with its answer" {

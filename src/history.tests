@@ -1,4 +1,4 @@
-import ./samples { ali, answer, request }
+import ./samples { ali, answer, notice, request }
 
 test "the first copy of a message is kept" {
   first = request(10, "Cold")
@@ -28,4 +28,43 @@ test "a reply within seconds of a request is automatic" {
 test "an answer that crosses a follow-up, or someone else's request, is still human" {
   expect not is_unmasked(answer(102, "Re: Cold", parent: 0))
   expect not is_unmasked(answer(102, "Your refund", to: ali))
+}
+
+// What an id in a reply's headers may belong to.
+table Parent     | id: Str {
+  the_request    | "100"
+  older_request  | "0"
+  others_request | "10"
+  answer         | "30"
+  notice         | "40"
+  later_forward  | "200"
+  ticket         | "ticket77"
+  lost_mail      | "50"
+}
+
+type NearTheRequest = Instant where 80 <= it <= 120
+
+test "a quick reply is only human if it's to some other counted message" (
+  sent: NearTheRequest,
+  parents: List<Parent>,
+) {
+  var messages = in_order([
+    request(0, "Cold"),
+    request(10, "Late", from: ali),
+    answer(30, "Re: Cold", parent: 0),
+    notice(40, "Rate us"),
+    request(100, "Cold"),
+    Message { ..answer(200, "Fwd: Cold"), kind: :forward },
+    Message {
+      ..answer(sent, "Re: Cold"),
+      id: "reply",
+      parents: parents.map(parent => copy parent.id),
+    },
+  ])
+
+  unmask_instant_replies(edit messages, 15)
+  nearest = parents.first_where(parent => parent is not (:ticket | :lost_mail))
+  is_automatic = 85 <= sent <= 115 and (nearest is none or nearest == :the_request)
+  expect messages.any(message => message.id == "reply" and message.kind is :notice(_))
+    == is_automatic
 }

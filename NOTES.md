@@ -19,7 +19,6 @@ Classifying
 - A customer who is only on Cc isn't answered, and a "thanks!" is a request.
 - Mail is automatic if it has Auto-Submitted, X-Autoreply or X-Autorespond (other than "no"), a Precedence of bulk, junk or auto_reply, or an empty Return-Path. So is a bounce, an out-of-office subject, and mail from noreply, postmaster and the like. A customer's automatic mail isn't a request.
 - A stock phrase counts in the desk's own unquoted words, or in a subject that has no "Re:" or "Fwd:".
-- A quick reply is only taken as automatic if it replies to that request or to nothing. One that replies to an earlier message crossed the request by chance.
 - Mail from the desk or a partner to no customer, with a customer in Reply-To, is that customer's request, as from a contact form. That doesn't apply to a "Fwd:".
 - Any other mail from staff with no customer in To, or from a partner, is an internal forward.
 - Drafts are left out. So is a second copy of a message: one with the same Message-ID, Date, subject and kind.

@@ -54,6 +54,9 @@ It exits with 1 if some mail couldn't be counted, which the report then lists, a
 - An unrelated question can be taken for a chase. If it named no order, and the customer gives a different number in its thread before it's answered, it moves to that number, and the older numbered wait stays where it was.
 - With several waits running, no guess is made.
 
+**A quick reply.** One that comes within `instant_seconds` of a request is automatic if it replies to that request or to nothing. Ids that belong to no counted message, such as a helpdesk's ticket id, are passed over, and it replies to the nearest that's left.
+- A quick reply to some other counted message stays human, even if a machine sent it, since a person's answer may cross a request by chance.
+
 [NOTES.md](NOTES.md) has the other rules for classifying and grouping messages.
 
 ## What's proved

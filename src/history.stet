@@ -23,10 +23,10 @@ data Request { at: Instant, id: Text? }
 
 // A reply to some other message may have crossed the request by chance. Two servers' clocks differ,
 // so an instant reply can seem to be the earlier of the two.
-fn is_instant(reply: Message, requests: [Request], seconds: Size) -> Bool {
-  start = requests.partition_point(request => request.at < reply.at - seconds)
-  end = requests.partition_point(request => request.at <= reply.at + seconds)
-  requests[start..end].any(request => reply.parents.is_empty() or request.id == reply.parents[0])
+fn is_instant(sent: Instant, parent: Text?, requests: [Request], seconds: Size) -> Bool {
+  start = requests.partition_point(request => request.at < sent - seconds)
+  end = requests.partition_point(request => request.at <= sent + seconds)
+  requests[start..end].any(request => parent is none or request.id == parent)
 }
 
 // Turns each answer that came too quickly for a person into a notice. The messages are in order.
@@ -38,10 +38,14 @@ pub fn unmask_instant_replies(edit messages: [Message], seconds: Size) {
     }
   }
 
+  counted = Set.of(messages.filter_map(message => message.id))
   for edit message in messages {
     :answer(customers) = message.kind else continue
+
+    // A helpdesk may reply to its own ticket id, which no mail has.
+    parent = message.parents.first_where(id => counted.has(id))
     if customers.any(
-      to => requests.get(to) is some(theirs) and is_instant(message, theirs, seconds)
+      to => requests.get(to) is some(theirs) and is_instant(message.at, parent, theirs, seconds)
     ) {
       message.kind = :notice(customers)
     }

@@ -24,6 +24,25 @@ expect orders(each("Order #1234", "order no. 1234.", "(ORD-1234)", "الطلب �
 expect orders(each("I order 2 pizzas", "border 1234", "order now 1234", "1234", "order")).is_empty()
 expect orders("ORD-5678, order 1234 and order 5678") == ["5678", "1234"]
 
+const allowed: List<Text> = [
+  "#", ":", "-", ".", "(", "number", "No", "ID", "is", "رقم", "هو", "بتاعي",
+]
+
+test "only the words and marks that README.md lists may stand before the number" (
+  picks: List<u8>,
+  at: u8,
+) {
+  var between = picks.map(pick => copy allowed[pick % allowed.size])
+  (word, number) = each(("My order", "1234"), ("الطلب", "١٢٣٤"))
+  expect orders("{word} {between.join(" ")} {number}") == ["1234"]
+
+  between.insert(
+    at % (between.size + 1),
+    each("cost", "was", "isn't", "issue", ")", "[", ",", "هي", "بتاعك"),
+  )
+  expect orders("{word} {between.join(" ")} {number}").is_empty()
+}
+
 test "any text can be read" (text: Text) {
   expect fold(fold(text)) == fold(text)
   _ = Subject.read(text)

@@ -57,6 +57,11 @@ It exits with 1 if some mail couldn't be counted, which the report then lists, a
 **A quick reply.** One that comes within `instant_seconds` of a request is automatic if it replies to that request or to nothing. Ids that belong to no counted message, such as a helpdesk's ticket id, are passed over, and it replies to the nearest that's left.
 - A quick reply to some other counted message stays human, even if a machine sent it, since a person's answer may cross a request by chance.
 
+**An order number.** Only these may stand between the order word and the number, in any mix, so "My order cost 1250 pounds" names no order:
+- spaces, and the marks `#`, `:`, `-`, `.` and `(`
+- "number", "no", "id" and "is"
+- "رقم", "هو" and "بتاعي"
+
 [NOTES.md](NOTES.md) has the other rules for classifying and grouping messages.
 
 ## What's proved

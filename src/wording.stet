@@ -68,7 +68,10 @@ pub fn own_words(body: Str) -> Text {
 // An order number is a run of digits after one of these folded words.
 pub data OrderStyle { words: List<Text>, min_digits: Int }
 
-const fillers: [Str; 9] = [" ", "#", ":", "-", ".", "number", "no", "id", "رقم"]
+const fillers: [Str; 13] = [
+  " ", "#", ":", "-", ".", "(", "number", "no", "id", "is", "رقم", "هو", "بتاعي",
+]
+
 const digits = ascii_set("0123456789")
 
 fn digits_at_start(text: Str) -> Str {

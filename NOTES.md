@@ -28,7 +28,7 @@ Grouping
 - Mail with no thread headers joins that customer's latest thread with the same subject, unless both name an order. A notice with no links and no order joins the request just before it.
 - When a customer's follow-up supplies a missing order number, the waiting request moves to that order, with any chases of it that named none. One that was already answered stays where it was. "No order" is shown as "-".
 - A thread keeps a guessed number after its wait ends, until the customer names one in that thread.
-- A reply that puts another order in the subject starts a new thread, so it can be a fresh chase. So can a request whose acknowledgment replies to it but is dated before it.
+- A reply that puts another order in the subject starts a new thread, so it can be a fresh chase. So can a request whose acknowledgment seems to come first, if that replies to it or is of the same second. One that's dated earlier and shares only its subject counts as an earlier thread.
 - An answer counts for its thread's order, and for each order that it names. It ends no other wait of that customer.
 
 Timing

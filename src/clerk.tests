@@ -89,6 +89,14 @@ test "a chase is still fresh if its acknowledgment seems to come first" {
   ]) == [Row { since: 1, order: "1111", follow_ups: 1, answered_at: 4 }]
 }
 
+test "a chase is still fresh if an acknowledgment of the same second shares only its subject" {
+  (ticket, chase) =
+    (Message { ..notice(3, "Re: Hello?", parent: 77), id: none }, request(3, "Hello?"))
+  (third, fourth) = each((ticket, chase), (chase, ticket))
+  expect rows([request(1, "Order 1111"), notice(2, "Thank you"), third, fourth])
+    == [Row { since: 1, order: "1111", follow_ups: 1 }]
+}
+
 test "a wait that's answered in a fresh request's own second isn't running" {
   (reply, fresh) = (Message { ..answer(2, "Sorry", parent: 1), id: none }, request(2, "Coupons"))
   (second, third) = each((reply, fresh), (fresh, reply))

@@ -12,8 +12,7 @@ pub data Link {
   is_fresh_request: Bool,  // one that is tied to no earlier thread
 }
 
-// `awaited` has the ids that the thread's first message replied to, until a request comes.
-data Thread { order: Order, awaited: List<Text> }
+data Thread { order: Order, has_request: Bool = false }
 
 type Threads {
   to_come: Set<Text>,  // the ids of the messages that haven't been added yet
@@ -69,7 +68,7 @@ fn Threads.add(edit self, message: Message) -> Size {
   thread = if found is some(known) and not @all[known].is_left_by(message) {
     known
   } else {
-    @all.push(Thread { order: named_order(message), awaited: message.parents })
+    @all.push(Thread { order: named_order(message) })
     @all.size - 1
   }
 
@@ -88,29 +87,27 @@ fn Threads.add(edit self, message: Message) -> Size {
   thread
 }
 
+// A request still starts its thread if its own acknowledgment seems to have come first.
+fn starts_thread(request: Message, first: Message) -> Bool {
+  first.at == request.at or (request.id is some(id) and first.parents.has(id))
+}
+
 // The positions are those of one customer's messages, oldest first.
 pub fn follow(messages: [Message], positions: [Size]) -> List<Link> {
   var threads = Threads { to_come: Set.of(positions.filter_map(position => messages[position].id)) }
-  var links = List<Link>()
+  var links = List<Link>(), first_positions = Map<Size, Size>()
   for position in positions {
     message = messages[position]
-    known = threads.all.size
     index = threads.add(message)
+    first = first_positions.get_or_insert(index, position)
     edit thread = threads.all[index]
-    is_request = message.kind is :request(_)
-
-    // A message still starts its thread if its own acknowledgment seems to have come first.
-    is_fresh = index == known or (message.id is some(id) and thread.awaited.has(id))
-    if is_request {
-      thread = Thread { order: thread.order else named_order(message), awaited: [] }
+    var is_fresh_request = false
+    if message.kind is :request(_) {
+      is_fresh_request = not thread.has_request and starts_thread(message, messages[first])
+      thread = Thread { order: thread.order else named_order(message), has_request: true }
     }
 
-    links.push(Link {
-      position,
-      thread: index,
-      order: thread.order,
-      is_fresh_request: is_fresh and is_request,
-    })
+    links.push(Link { position, thread: index, order: thread.order, is_fresh_request })
   }
 
   links

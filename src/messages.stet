@@ -19,6 +19,12 @@ pub data Message {
   body_orders: List<Text> = [],
 }
 
+pub spec fn is_oldest_first(messages: [Message]) -> Bool {
+  every later in 0..messages.size {
+    every earlier in 0..later { messages[earlier].at <= messages[later].at }
+  }
+}
+
 pub table Flaw | message: Str {
   no_sender    | "no readable sender"
   no_time      | "no readable date with a time zone"

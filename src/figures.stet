@@ -10,17 +10,33 @@ pub type Figures {
   pub readonly lengths: Lengths?,
 }
 
+// The median is the middle wait, or halfway between the middle two.
+spec fn Lengths.are_true_to(self, minutes: [Size]) -> Bool {
+  sorted = minutes.sorted()
+  half = minutes.size / 2
+  minutes.has(@longest)
+    and minutes.all(each => each <= @longest)
+    and @average == minutes.sum() / minutes.size
+    and @typical
+      == if minutes.size % 2 == 1 { sorted[half] } else { (sorted[half - 1] + sorted[half]) / 2 }
+}
+
 fn Lengths.of(minutes: [Size]) -> Lengths {
   require not minutes.is_empty()
-  claim minutes.has(result.longest) and minutes.all(each => each <= result.longest)
-  claim result.average == minutes.sum() / minutes.size
+  claim result.are_true_to(minutes)
+
+  // The typical wait is never one that most customers did worse than, or better.
+  claim 2 * minutes.count(each => each > result.typical) <= minutes.size
+  claim 2 * minutes.count(each => each < result.typical) <= minutes.size
 
   sorted = minutes.sorted()
-  Lengths {
-    typical: (sorted[(sorted.size - 1) / 2] + sorted[sorted.size / 2]) / 2,
-    average: minutes.sum() / minutes.size,
-    longest: sorted[sorted.size - 1],
-  }
+  (low, high) = ((sorted.size - 1) / 2, sorted.size / 2)
+  typical = (sorted[low] + sorted[high]) / 2
+  prove sorted[..low + 1].count(each => each > typical) == 0
+  prove sorted[high..].count(each => each < typical) == 0
+  prove 2 * sorted.count(each => each > typical) <= sorted.size
+  prove 2 * sorted.count(each => each < typical) <= sorted.size
+  Lengths { typical, average: minutes.sum() / minutes.size, longest: sorted[sorted.size - 1] }
 }
 
 // Takes each wait's minutes, or none for one that hasn't ended.
@@ -28,6 +44,7 @@ pub fn Figures.of(waits: [Size?]) -> Figures {
   claim result.unanswered == waits.count(wait => wait is none)
   claim result.answered + result.unanswered == waits.size
   claim (result.lengths is none) == (result.answered == 0)
+  claim if result.lengths is some(lengths) { lengths.are_true_to(waits.filter_map(wait => wait)) }
 
   ended = waits.filter_map(wait => wait)
   Figures {

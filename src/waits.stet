@@ -28,6 +28,16 @@ pub spec fn Wait.is_true_to(self, times: Times) -> Bool {
     and every answer in times.answers { answer == @since or not @covers(answer) }
 }
 
+// All but one of the requests that came during a wait are its follow-ups.
+pub spec fn Wait.counts_follow_ups(self, times: Times) -> Bool {
+  @follow_ups + 1 == times.requests.count(at => @covers(at))
+}
+
+pub spec fn Wait.has_first_notice(self, times: Times) -> Bool {
+  (if @notified_at is some(first) { @since <= first and times.notices.has(first) } else { true })
+    and every at in times.notices { at < @since or (@notified_at is some(first) and first <= at) }
+}
+
 fn first_after(times: [Instant], since: Instant) -> Instant? {
   proved require times.is_sorted()
   claim if result is some(first) { since < first and times.has(first) }
@@ -38,6 +48,9 @@ fn first_after(times: [Instant], since: Instant) -> Instant? {
 
 pub fn find(times: Times) -> List<Wait> {
   claim every wait in result { wait.is_true_to(times) }
+  claim every wait in result {
+    wait.counts_follow_ups(times) and wait.has_first_notice(times)
+  }
 
   // Nobody goes missing.
   claim every request in times.requests {
@@ -60,15 +73,32 @@ pub fn find(times: Times) -> List<Wait> {
       any wait in waits { wait.covers(seen) }
     }
 
+    invariant every wait in waits {
+      wait.follow_ups + 1 == requests[..i].count(seen => wait.covers(seen))
+    }
+
+    invariant every wait in waits { wait.has_first_notice(times) }
+    invariant every wait in waits {
+      every j in i..requests.size { wait.since <= requests[j] }
+    }
+
     if waits.last() is some(last) and not (last.answered_at is some(end) and end <= at) {
       waits[waits.size - 1].follow_ups += 1
     } else {
+      prove every seen in requests[..i] { seen < at }
+
       // Unlike an answer, a notice may well come within the request's own second.
       notified_at = notices.get(notices.partition_point(notice => notice < at))
       waits.push(Wait { since: at, answered_at: first_after(answers, at), notified_at })
+      spec started = waits[waits.size - 1]
+      prove requests[..i].count(seen => started.covers(seen)) == 0
     }
 
     prove waits[waits.size - 1].covers(at)
+    prove every wait in waits {
+      requests[..i + 1].count(seen => wait.covers(seen))
+        == requests[..i].count(seen => wait.covers(seen)) + Int(wait.covers(at))
+    }
   }
 
   waits

@@ -1,13 +1,8 @@
 // Groups messages by customer and order.
-import ./clerk { Filed }
-import ./kinds { Kind }
+import ./filings { Filing, Key }
 import ./messages { Message }
 import ./schedule { Instant }
-import ./threads { Order }
 import ./waits { Times }
-
-// clerk.Matter says when an order has more than one round.
-pub data Key { customer: Text, order: Order, round: Size = 0 }
 
 // `subjects` has the subject of the first request at each time.
 pub data Conversation { times: Times = Times {}, subjects: Map<Instant, Text> = Map() }
@@ -20,50 +15,6 @@ pub spec fn was_answered(messages: [Message], customer: Text, at: Instant) -> Bo
   any message in messages {
     message.at == at and message.kind is :answer(customers) and customers.has(customer)
   }
-}
-
-fn customers_of(kind: Kind) -> List<Text> {
-  match kind {
-    :request(customer) => [customer]
-    :answer(customers) | :notice(customers) => customers
-    :forward => []
-  }
-}
-
-// Where each message is filed, for each customer, by the message's position.
-type Filing { filed: Map<Text, Map<Size, Filed>> }
-
-fn Filing.new(messages: [Message]) -> Filing {
-  var positions = Map<Text, List<Size>>()
-  for position, message in messages {
-    for customer in customers_of(message.kind) {
-      positions.get_or_insert(customer, []).push(position)
-    }
-  }
-
-  var filed = Map<Text, Map<Size, Filed>>()
-  for customer, theirs in positions { filed[customer] = clerk.file(messages, theirs) }
-
-  Filing { filed }
-}
-
-fn Filing.get(self, customer: Str, position: Size) -> Filed {
-  theirs = @filed.get(customer) else panic("every customer is filed")
-  theirs.get(position) else panic("every message is filed")
-}
-
-fn Filing.replied_to(self, customers: [Text], position: Size) -> Set<Key> {
-  claim every key in result { customers.has(key.customer) }
-
-  var keys = Set<Key>()
-  for customer in customers {
-    filed = @get(customer, position)
-    for matter in [filed.thread] + filed.named {
-      keys.add(Key { customer, order: matter.order, round: matter.round })
-    }
-  }
-
-  keys
 }
 
 // The messages are oldest first.

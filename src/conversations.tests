@@ -1,4 +1,5 @@
 import ./samples { ali, answer, mona, notice, request }
+import ./threads { Order }
 
 fn times(messages: [Message], customer: Text, order: Order) -> Times? {
   group(messages).get(Key { customer, order })?.times

@@ -1,5 +1,6 @@
 // Every wait in a mailbox, with its length in open minutes.
-import ./conversations { Conversation, Key, asked, was_answered }
+import ./conversations { Conversation, asked, was_answered }
+import ./filings { Key }
 import ./messages { Message }
 import ./schedule { Instant, Schedule }
 import ./timetable { Timetable, open_seconds }

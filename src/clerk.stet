@@ -10,6 +10,10 @@ pub data Matter { order: Order, round: Size }
 // A reply counts for its own thread, and for every order that it names.
 pub data Filed { thread: Matter, named: List<Matter> }
 
+pub spec fn Filed.counts_for(self, matter: Matter) -> Bool {
+  @thread == matter or @named.has(matter)
+}
+
 // One thread's unanswered mail.
 data Pending {
   positions: List<Size> = [],  // of its requests and notices

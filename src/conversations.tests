@@ -2,7 +2,7 @@ import ./samples { ali, answer, mona, notice, request }
 import ./threads { Order }
 
 fn times(messages: [Message], customer: Text, order: Order) -> Times? {
-  group(messages).get(Key { customer, order })?.times
+  group(messages, Filing.new(messages)).get(Key { customer, order })?.times
 }
 
 test "two customers who write about one order each need their own answer" {

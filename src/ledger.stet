@@ -1,6 +1,6 @@
 // Every wait in a mailbox, with its length in open minutes.
 import ./conversations { Conversation, asked, was_answered }
-import ./filings { Key }
+import ./filings { Filing, Key }
 import ./messages { Message }
 import ./schedule { Instant, Schedule }
 import ./timetable { Timetable, open_seconds }
@@ -104,7 +104,7 @@ pub fn entries(messages: [Message], hours: Schedule, as_of: Instant) -> List<Ent
   claim never_overlap(result)
 
   open = Timetable.new(hours, messages.first()?.at else as_of, as_of)
-  groups = conversations.group(messages)
+  groups = conversations.group(messages, Filing.new(messages))
   var found = List<Entry>()
   for key, conversation in groups {
     invariant every entry in found { not _rest.has(entry.key) }

@@ -1,10 +1,10 @@
 // Every wait in a mailbox, with its length in open minutes.
-import ./conversations { Conversation, asked, was_answered }
+import ./conversations { Conversation, are_as_filed, asked, times_where, was_answered }
 import ./filings { Filing, Key }
 import ./messages { Message }
 import ./schedule { Instant, Schedule }
-import ./timetable { Timetable, open_seconds }
-import ./waits { Wait }
+import ./timetable { Timetable, adds_up, open_seconds }
+import ./waits { Times, Wait }
 
 pub data Entry {
   key: Key,
@@ -16,13 +16,93 @@ pub data Entry {
 
 pub fn Entry.is_owed(self) -> Bool { @wait.answered_at is none }
 
+// A wait starts with a request that's filed under its key, and the next answer there ends it.
+spec fn Entry.lasts_until_next_answer(self, messages: [Message], filing: Filing) -> Bool {
+  (any position, request in messages {
+    filing.has_request(messages, @key, position) and request.at == @wait.since
+  })
+    and (if @wait.answered_at is some(end) {
+      @wait.since < end and any position, answer in messages {
+        filing.has_answer(messages, @key, position) and answer.at == end
+      }
+    } else {
+      true
+    })
+    and every position, answer in messages {
+      if filing.has_answer(messages, @key, position) and @wait.since < answer.at {
+        @wait.has_ended_by(answer.at)
+      }
+    }
+}
+
+spec fn Entry.has_first_notice(self, messages: [Message], filing: Filing) -> Bool {
+  (if @wait.notified_at is some(first) {
+    @wait.since <= first and any position, notice in messages {
+      filing.has_notice(messages, @key, position) and notice.at == first
+    }
+  } else {
+    true
+  })
+    and every position, notice in messages {
+      if filing.has_notice(messages, @key, position) and @wait.since <= notice.at {
+        @wait.notified_at is some(first) and first <= notice.at
+      }
+    }
+}
+
+// The request at this position is part of the wait.
+spec fn Entry.includes(self, messages: [Message], filing: Filing, position: Int) -> Bool {
+  filing.has_request(messages, @key, position) and @wait.covers(messages[position].at)
+}
+
+spec fn Entry.counts_follow_ups(self, messages: [Message], filing: Filing) -> Bool {
+  @wait.follow_ups + 1
+    == range_list(0, messages.size).count(position => @includes(messages, filing, position))
+}
+
+// If notices counted, a wait would end at its first notice or its answer, and so never seem longer.
+spec fn Entry.has_minutes_to_any_reply(self, hours: Schedule) -> Bool {
+  match (@wait.notified_at else @wait.answered_at, @minutes_to_any_reply) {
+    (some(reply), some(minutes)) => minutes <= @minutes
+      and minutes == open_seconds(hours, @wait.since, min(reply, @wait.answered_at else reply)) / 60
+    (none, none) => true
+    else => false
+  }
+}
+
+proof fn counts_by_position(messages: [Message], count: Int, filing: Filing, entry: Entry) {
+  require 0 <= count <= messages.size
+  claim times_where(messages, count, position => filing.has_request(messages, entry.key, position))
+      .count(at => entry.wait.covers(at))
+    == range_list(0, count).count(position => entry.includes(messages, filing, position))
+  decreases count
+
+  if count > 0 { counts_by_position(messages, count - 1, filing, entry) }
+}
+
+proof fn from_times_to_messages(entry: Entry, times: Times, messages: [Message], filing: Filing) {
+  require are_as_filed(times, messages, messages.size, filing, entry.key)
+  require entry.wait.is_true_to(times)
+    and entry.wait.counts_follow_ups(times)
+    and entry.wait.has_first_notice(times)
+  claim entry.lasts_until_next_answer(messages, filing)
+  claim entry.has_first_notice(messages, filing)
+  claim entry.counts_follow_ups(messages, filing)
+
+  counts_by_position(messages, messages.size, filing, entry)
+}
+
 fn measure(key: Key, subject: Str, wait: Wait, open: Timetable) -> Entry {
   claim result.key == key and result.wait == wait
   claim result.minutes == open_seconds(open.hours, wait.since, wait.answered_at else open.last) / 60
+  claim if (wait.notified_at else open.last) <= open.last {
+    result.has_minutes_to_any_reply(open.hours)
+  }
 
   end = wait.answered_at else open.last
   minutes = open.open_minutes(wait.since, end)
   minutes_to_any_reply: Size? = if wait.notified_at is some(at) and at <= end {
+    proof adds_up(open.hours, wait.since, max(at, wait.since), end)
     open.open_minutes(wait.since, at)
   } else if wait.answered_at is not none {
     minutes
@@ -38,7 +118,7 @@ spec fn never_overlap(list: [Entry]) -> Bool {
   every later in 0..list.size {
     every earlier in 0..later {
       if list[earlier].key == list[later].key {
-        list[earlier].wait.answered_at is some(end) and end <= list[later].wait.since
+        list[earlier].wait.has_ended_by(list[later].wait.since)
       }
     }
   }
@@ -54,8 +134,16 @@ fn entries_of(key: Key, conversation: Conversation, open: Timetable) -> List<Ent
   claim every entry in result {
     entry.key == key
       and entry.wait.is_true_to(conversation.times)
+      and entry.wait.counts_follow_ups(conversation.times)
+      and entry.wait.has_first_notice(conversation.times)
       and entry.minutes
         == open_seconds(open.hours, entry.wait.since, entry.wait.answered_at else open.last) / 60
+  }
+
+  claim every entry in result {
+    if (entry.wait.notified_at else open.last) <= open.last {
+      entry.has_minutes_to_any_reply(open.hours)
+    }
   }
 
   claim never_overlap(result) and accounts_for(result, key, conversation.times.requests)
@@ -75,6 +163,7 @@ fn entries_of(key: Key, conversation: Conversation, open: Timetable) -> List<Ent
 // The messages are oldest first.
 pub fn entries(messages: [Message], hours: Schedule, as_of: Instant) -> List<Entry> {
   require messages.all(message => message.at <= as_of)
+  spec filed = Filing.new(messages)
 
   // A wait starts with the customer's request, and only a human answer to that customer ends it.
   claim every entry in result {
@@ -86,16 +175,31 @@ pub fn entries(messages: [Message], hours: Schedule, as_of: Instant) -> List<Ent
       }
   }
 
+  claim every entry in result { entry.lasts_until_next_answer(messages, filed) }
+  claim every entry in result { entry.counts_follow_ups(messages, filed) }
+  claim every entry in result {
+    entry.has_first_notice(messages, filed) and entry.has_minutes_to_any_reply(hours)
+  }
+
   // Its minutes are the open time from then until the answer, or until now.
   claim every entry in result {
     entry.minutes == open_seconds(hours, entry.wait.since, entry.wait.answered_at else as_of) / 60
   }
 
-  // Nobody goes missing.
-  claim every message in messages {
+  // Nobody goes missing, and nobody is counted twice: every request is part of exactly one wait.
+  claim every position, message in messages {
     if message.kind is :request(customer) {
       any entry in result {
-        entry.key.customer == customer and entry.wait.covers(message.at)
+        entry.key.customer == customer and entry.includes(messages, filed, position)
+      }
+    }
+  }
+
+  claim every position in 0..messages.size {
+    every later, entry in result {
+      every earlier in 0..later {
+        not (entry.includes(messages, filed, position)
+          and result[earlier].includes(messages, filed, position))
       }
     }
   }
@@ -104,7 +208,8 @@ pub fn entries(messages: [Message], hours: Schedule, as_of: Instant) -> List<Ent
   claim never_overlap(result)
 
   open = Timetable.new(hours, messages.first()?.at else as_of, as_of)
-  groups = conversations.group(messages, Filing.new(messages))
+  filing = Filing.new(messages)
+  groups = conversations.group(messages, filing)
   var found = List<Entry>()
   for key, conversation in groups {
     invariant every entry in found { not _rest.has(entry.key) }
@@ -112,7 +217,16 @@ pub fn entries(messages: [Message], hours: Schedule, as_of: Instant) -> List<Ent
       _rest.has(done) or accounts_for(found, done, theirs.times.requests)
     }
 
-    found.append(entries_of(key, conversation, open))
+    list = entries_of(key, conversation, open)
+    prove every entry in list {
+      entry.lasts_until_next_answer(messages, filing)
+        and entry.counts_follow_ups(messages, filing)
+        and entry.has_first_notice(messages, filing)
+    } by {
+      from_times_to_messages(entry, conversation.times, messages, filing)
+    }
+
+    found.append(list)
   }
 
   found

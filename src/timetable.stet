@@ -11,7 +11,7 @@ pub spec fn open_seconds(hours: Schedule, from: Instant, to: Instant) -> Int {
   open_seconds(hours, from, to - 1) + if hours.is_open(to - 1) { 1 } else { 0 }
 }
 
-proof fn adds_up(hours: Schedule, from: Instant, middle: Instant, to: Instant) {
+pub proof fn adds_up(hours: Schedule, from: Instant, middle: Instant, to: Instant) {
   require from <= middle <= to
   claim open_seconds(hours, from, to)
     == open_seconds(hours, from, middle) + open_seconds(hours, middle, to)

@@ -20,6 +20,8 @@ pub spec fn Wait.covers(self, at: Instant) -> Bool {
   @since <= at and if @answered_at is some(end) { at < end } else { true }
 }
 
+pub spec fn Wait.has_ended_by(self, at: Instant) -> Bool { @answered_at is some(end) and end <= at }
+
 // A wait starts with a request, and lasts until the next answer, if there is one. An answer in the
 // request's own second can't have been written in reply to it.
 pub spec fn Wait.is_true_to(self, times: Times) -> Bool {

@@ -121,7 +121,7 @@ spec fn is_quick(reply: Message, customers: [Text], messages: [Message], seconds
   }
 }
 
-spec fn unmasked(message: Message, messages: [Message], seconds: Size) -> Message {
+pub spec fn unmasked(message: Message, messages: [Message], seconds: Size) -> Message {
   if message.kind is :answer(customers) and is_quick(message, customers, messages, seconds) {
     Message { ..message, kind: :notice(customers) }
   } else {

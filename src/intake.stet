@@ -76,7 +76,22 @@ fn Intake.uncounted_table(self) -> Text {
   "Couldn't be counted, so check by hand: {@uncounted.size}\n" + unicode.format_table(rows, [])
 }
 
-pub fn Intake.report(self, lists_messages: Bool = false) -> Text {
+fn Intake.sections(self, lists_messages: Bool) -> List<Text> {
+  // The ledger gets all the mail but for copies, once the instant replies have been unmasked.
+  claim before ledger.entries(counted, schedule, _) {
+    schedule == @desk.hours and any history.in_order(mail) returned ordered {
+      mail == @messages and counted.size == ordered.size and every i, message in ordered {
+        counted[i] == history.unmasked(message, ordered, @desk.instant_seconds)
+      }
+    }
+  }
+
+  // The averages never appear without those still owed, and both are of all the ledger's waits.
+  claim any ledger.entries(_, _, _) returned waits {
+    (any report.averages(summed) returned text { summed == waits and result.has(text) })
+      and any report.still_owed(listed, _) returned text { listed == waits and result.has(text) }
+  }
+
   var kept = history.in_order(@messages)
   history.unmask_instant_replies(edit kept, @desk.instant_seconds)
 
@@ -98,5 +113,11 @@ pub fn Intake.report(self, lists_messages: Bool = false) -> Text {
 
   if not @uncounted.is_empty() { sections.push(@uncounted_table()) }
   if lists_messages { sections.push(report.message_list(kept, hours)) }
-  sections.join("\n")
+  sections
+}
+
+pub fn Intake.report(self, lists_messages: Bool = false) -> Text {
+  claim any Intake.sections(_, _) returned sections { result == sections.join("\n") }
+
+  @sections(lists_messages).join("\n")
 }

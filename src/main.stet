@@ -39,6 +39,12 @@ fn read_export(file: cli.File, edit mails: Intake) {
 
 // Returns 1 if some mail couldn't be counted.
 fn run(options: Options) -> u8 {
+  claim if succeeds {
+    any Intake.report(_, _) returned text {
+      any io.write_stdout(written) returned _ { written == text.bytes }
+    }
+  }
+
   source = io.read(options.desk.path()) catch e { fail Failure { message: "{e}" } }
   settings = desk.parse(source) catch e { fail Failure { message: "{options.desk}: {e}" } }
   cutoff: Cutoff = match options.as_of {

@@ -19,7 +19,15 @@ fn duration(minutes: Int) -> Text {
 }
 
 fn figures_row(label: Str, figures: Figures) -> List<Text> {
-  claim result.size == 6 and result[5] == "{figures.unanswered}"
+  claim result.size == 6 and result[0] == label
+  claim result[4] == "{figures.answered}" and result[5] == "{figures.unanswered}"
+  claim if figures.lengths is some(lengths) {
+    result[1] == duration(lengths.typical)
+      and result[2] == duration(lengths.average)
+      and result[3] == duration(lengths.longest)
+  } else {
+    every column in 1..=3 { result[column] == "-" }
+  }
 
   (typical, average, longest): (Text, Text, Text) = match figures.lengths {
     some(lengths) =>
@@ -31,6 +39,18 @@ fn figures_row(label: Str, figures: Figures) -> List<Text> {
 }
 
 pub fn averages(entries: [Entry]) -> Text {
+  spec to_answer =
+    entries.map(entry => if entry.wait.answered_at is none { none } else { some(entry.minutes) })
+  spec to_any_reply = entries.map(entry => entry.minutes_to_any_reply)
+  claim any unicode.format_table(cells, _) returned text {
+    result == text
+      and cells.size == 3
+      and cells[1] == figures_row("Wait for a human answer", Figures.of(to_answer))
+      and cells[2] == figures_row("If automatic notices counted", Figures.of(to_any_reply))
+      and cells[1][5] == "{entries.count(entry => entry.wait.answered_at is none)}"
+      and cells[2][5] == "{entries.count(entry => entry.minutes_to_any_reply is none)}"
+  }
+
   real = Figures.of(entries.map(entry => if entry.is_owed() { none } else { some(entry.minutes) }))
   flattered = Figures.of(entries.map(entry => entry.minutes_to_any_reply))
   rows: List<List<Text>> = [
@@ -43,6 +63,9 @@ pub fn averages(entries: [Entry]) -> Text {
 }
 
 fn longest_first(entries: [Entry]) -> List<Entry> {
+  claim is_permutation(result, entries)
+  claim every i in 1..result.size { result[i - 1].minutes >= result[i].minutes }
+
   entries.sorted_by(entry => (-entry.minutes, entry.wait.since))
 }
 
@@ -61,20 +84,40 @@ pub fn longest_waits(entries: [Entry], hours: Schedule) -> Text {
 }
 
 // The subject comes last, where right-to-left text can't disturb the other columns.
+fn owed_row(entry: Entry, hours: Schedule) -> List<Text> {
+  claim result.size == 6
+    and result[0] == duration(entry.minutes)
+    and result[2] == "{entry.wait.follow_ups}"
+  claim result[3] == (entry.key.order else "-") and result[4] == entry.key.customer
+
+  [
+    duration(entry.minutes),
+    local_time(hours, entry.wait.since),
+    "{entry.wait.follow_ups}",
+    order_cell(entry),
+    entry.key.customer,
+    entry.subject,
+  ]
+}
+
 pub fn still_owed(entries: [Entry], hours: Schedule) -> Text {
+  spec listed = longest_first(entries.filter(entry => entry.wait.answered_at is none))
+
+  // Each wait that has no answer gets one row, and no other wait does.
+  claim if entries.all(entry => entry.wait.answered_at is not none) {
+    result == "Still owed an answer: nobody\n"
+  } else {
+    any unicode.format_table(cells, _) returned text {
+      result == "Still owed an answer: {listed.size}\n" + text
+        and cells.size == listed.size + 1
+        and every i, entry in listed { cells[i + 1] == owed_row(entry, hours) }
+    }
+  }
+
   owed = longest_first(entries.filter(entry => entry.is_owed()))
   if owed.is_empty() { return "Still owed an answer: nobody\n" }
   var rows: List<List<Text>> = [["So far", "Asked", "Follow-ups", "Order", "Customer", "Subject"]]
-  for entry in owed {
-    rows.push([
-      duration(entry.minutes),
-      local_time(hours, entry.wait.since),
-      "{entry.wait.follow_ups}",
-      order_cell(entry),
-      entry.key.customer,
-      entry.subject,
-    ])
-  }
+  for entry in owed { rows.push(owed_row(entry, hours)) }
 
   "Still owed an answer: {owed.size}\n" + unicode.format_table(rows, [:right, :left, :right])
 }

@@ -118,20 +118,20 @@ fn Clerk.name(edit self, messages: [Message], thread: Size, order: Text) {
 }
 
 // A fresh request chases the customer's only running wait, unless they're about two orders.
-fn Clerk.join_only_wait(edit self, messages: [Message], fresh: Link) {
+fn Clerk.join_only_wait(edit self, messages: [Message], fresh: Size) {
   if @running.size != 1 { return }
   wait_order = @running.keys()[0]
   waiting = @running.get(wait_order) else panic("that's its key")
-  match fresh.order {
+  match @orders.get(fresh) {
     some(order) => if wait_order is none {
       moving = Set.of(waiting.filter(thread => not @orders.has(thread)).into_list()).keys()
       @move_by_guess(messages, moving, order)
     }
     none => {
       first = waiting[0]
-      if wait_order is some(order) { @move(messages, fresh.thread, order) }
-      @pending(fresh.thread).chased = first
-      @pending(first).chases.push(fresh.thread)
+      if wait_order is some(order) { @move(messages, fresh, order) }
+      @pending(fresh).chased = first
+      @pending(first).chases.push(fresh)
     }
   }
 }
@@ -141,7 +141,7 @@ fn Clerk.add(edit self, messages: [Message], link: Link) {
     @name(messages, link.thread, order)
   }
 
-  if link.is_fresh_request { @join_only_wait(messages, link) }
+  if link.is_fresh_request { @join_only_wait(messages, link.thread) }
 
   message = messages[link.position]
   thread = @matter(@orders.get(link.thread))

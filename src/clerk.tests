@@ -109,6 +109,15 @@ test "a wait keeps its first subject when it's chased within the second" {
   expect ledger.entries(messages, cairo(), 1).map(entry => entry.subject) == ["Order 1111"]
 }
 
+test "a fresh request that's numbered and answered within its second isn't taken for a chase" {
+  expect rows([
+    request(1, "Order 1111"),
+    request(2, "Cold"),
+    Message { ..request(2, "Order 2222", parent: 2), id: none },
+    Message { ..answer(2, "Sorry", parent: 2), id: none },
+  ]) == [Row { since: 1, order: "1111" }, Row { since: 2, order: "2222", follow_ups: 1 }]
+}
+
 type Act = asks_afresh | replies | is_answered | is_notified
 type Pick = Int where 0 <= it < 4
 data Step { act: Act, thread: Pick, number: Pick }

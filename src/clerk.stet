@@ -3,12 +3,14 @@ import ./messages { Message }
 import ./schedule { Instant }
 import ./threads { Link, Order }
 
+part proofs/clerk
+
 // An order starts a new round when a guess puts a wait under it that's older than its last answer.
 // That answer wasn't to this wait, and ends nothing in the new round.
 pub data Matter { order: Order, round: Size }
 
 // A reply counts for its own thread, and for every order that it names.
-pub data Filed { thread: Matter, named: List<Matter> }
+pub data Filed { thread: Matter, named: List<Matter>, link: ProofOnly<Link> }
 
 pub spec fn Filed.counts_for(self, matter: Matter) -> Bool {
   @thread == matter or @named.has(matter)
@@ -54,23 +56,51 @@ fn Clerk.is_answered_after(self, message: Message, order: Order) -> Bool {
 }
 
 fn Clerk.refile(edit self, positions: [Size], order: Order) {
+  claim @is_refiled(old self, positions, (old self).matter(order))
+
   matter = @matter(order)
-  for position in positions {
+  for i, position in positions {
+    invariant @is_refiled(old self, positions[..i], matter)
+
     edit filed = @filed.get(position) else panic("pending mail is filed")
     filed.thread = matter
   }
 }
 
 fn Clerk.start_round(edit self, order: Order) {
+  proved require @is_tidy()
+  claim @is_tidy() and @keeps(old self)
+
   edit tray = @tray(order)
   tray.round += 1
   tray.answered_at = none
   positions = tray.pending.values().flat_map(pending => pending.positions)
+  prove every position in positions {
+    any thread: Size { (old self).holds(order, thread, position) }
+  }
+
+  prove every thread: Size {
+    every position: Size {
+      if (old self).holds(order, thread, position) { positions.has(position) }
+    }
+  }
+
   @refile(positions, order)
+}
+
+fn Clerk.forget_moved_threads(edit self, from: Order) {
+  claim identical(self, Clerk { ..old self, running: @running })
+
+  edit left = @running.get(from) else return
+  while left.first() is some(first) and @orders.get(first) != from { left.pop_front() }
+  if left.is_empty() { _ = @running.swap_remove(from) }
 }
 
 // What has been answered stays where its answer is.
 fn Clerk.move(edit self, messages: [Message], thread: Size, order: Text) {
+  proved require @is_tidy() and not @named.has(thread)
+  claim @is_tidy() and @keeps(old self) and @orders.get(thread) == order
+
   from = @orders.get(thread)
   if from == order { return }
   @orders[thread] = order
@@ -83,42 +113,52 @@ fn Clerk.move(edit self, messages: [Message], thread: Size, order: Text) {
   }
 
   @tray(order).pending[thread] = pending
-
-  edit left = @running.get(from) else return
-  while left.first() is some(first) and @orders.get(first) != from { left.pop_front() }
-  if left.is_empty() { _ = @running.swap_remove(from) }
+  proof moving_is_tidy(old self, self, messages, thread, order)
+  @forget_moved_threads(from)
 }
 
 // Moves the threads of one wait, which no earlier answer about that order may then cut in two.
 fn Clerk.move_by_guess(edit self, messages: [Message], moving: [Size], order: Text) {
+  proved require @is_tidy() and every thread in moving { not @named.has(thread) }
+  claim @is_tidy() and @keeps(old self)
+
   for thread in moving {
+    invariant @is_tidy() and @keeps(old self)
+
     for position in copy @pending(thread).positions {
+      invariant @is_tidy() and @keeps(old self)
+
       message = messages[position]
       if message.kind is :request(_) and @is_answered_after(message, order) { @start_round(order) }
     }
   }
 
-  for thread in moving { @move(messages, thread, order) }
+  for thread in moving {
+    invariant @is_tidy() and @keeps(old self)
+
+    @move(messages, thread, order)
+  }
 }
 
 // When a follow-up supplies the number, a request that's still waiting has to move with it, and so
 // do that request's chases, or the clock would start again. A chase gives its number to a wait that
 // has none, but leaves a numbered wait where it is.
 fn Clerk.name(edit self, messages: [Message], thread: Size, order: Text) {
+  proved require @is_tidy() and not @named.has(thread)
+  claim @is_tidy() and @keeps(old self) and @orders.get(thread) == order
+
   first = if @orders.has(thread) { thread } else { @pending(thread).chased else thread }
   together = [first] + @pending(first).chases
   moving = together.filter(each => not @named.has(each))
-  if moving.size > 1 {
-    @move_by_guess(messages, moving, order)
-  } else {
-    @move(messages, thread, order)
-  }
-
-  @named.add(thread)
+  if moving.size > 1 { @move_by_guess(messages, moving, order) }
+  @move(messages, thread, order)
 }
 
 // A fresh request chases the customer's only running wait, unless they're about two orders.
 fn Clerk.join_only_wait(edit self, messages: [Message], fresh: Size) {
+  proved require @is_tidy()
+  claim @is_tidy() and @keeps(old self)
+
   if @running.size != 1 { return }
   wait_order = @running.keys()[0]
   waiting = @running.get(wait_order) else panic("that's its key")
@@ -137,8 +177,20 @@ fn Clerk.join_only_wait(edit self, messages: [Message], fresh: Size) {
 }
 
 fn Clerk.add(edit self, messages: [Message], link: Link) {
+  proved require @is_tidy() and @agrees_with(link) and not @filed.has(link.position)
+  claim @is_tidy()
+  claim every other: Link {
+    if (old self).agrees_with(other) and threads.agree(link, other) { @agrees_with(other) }
+  }
+
+  claim every position: Size {
+    @link_at(position)
+      == if position == link.position { some(link) } else { (old self).link_at(position) }
+  }
+
   if link.order is some(order) and not @named.has(link.thread) {
     @name(messages, link.thread, order)
+    @named.add(link.thread)
   }
 
   if link.is_fresh_request { @join_only_wait(messages, link.thread) }
@@ -148,6 +200,8 @@ fn Clerk.add(edit self, messages: [Message], link: Link) {
   named = (message.subject_orders + message.body_orders).map(order => @matter(order))
   if message.kind is :answer(_) {
     for matter in [thread] + named {
+      invariant @is_tidy()
+
       @trays[matter.order] = Tray { round: matter.round, answered_at: message.at }
       _ = @running.swap_remove(matter.order)
     }
@@ -159,18 +213,47 @@ fn Clerk.add(edit self, messages: [Message], link: Link) {
     @running.get_or_insert(thread.order, Deque()).push_back(link.thread)
   }
 
-  @filed[link.position] = Filed { thread, named }
+  @filed[link.position] = Filed { thread, named, link: proof_only(link) }
+}
+
+// No guess outranks a number that a thread has named, so two orders are never merged.
+pub spec fn keeps_orders_apart(all: Map<Size, Filed>, messages: [Message]) -> Bool {
+  every position, filed in all {
+    position < messages.size
+      and threads.fits_subject(filed.thread.order, messages[position])
+      and (filed.link.order is none or filed.link.order == filed.thread.order)
+  }
 }
 
 // Files the messages at these positions, which are one customer's, oldest first.
 pub fn file(messages: [Message], positions: [Size]) -> Map<Size, Filed> {
+  proved require positions.strictly_sorted((a, b) => a < b)
+  claim every position: Size { result.has(position) == positions.has(position) }
+  claim keeps_orders_apart(result, messages)
+
   // An answer can't be to a request of its own second, so it's taken first.
-  links = threads.follow(messages, positions).sorted_by(link => {
+  var links = threads.follow(messages, positions)
+  spec followed = links
+  links.sort_by(link => {
     (messages[link.position].at, messages[link.position].kind is not :answer(_))
   })
 
   var clerk = Clerk {}
-  for link in links { clerk.add(messages, link) }
+  prove every j in 0..links.size {
+    every i in 0..j { links[i].position != links[j].position }
+  }
+
+  prove every link in links { followed.has(link) }
+  prove every link in followed { links.has(link) }
+  for i, link in links {
+    invariant clerk.is_tidy() and every other in links { clerk.agrees_with(other) }
+    invariant every j, other in links { clerk.filed.has(other.position) == (j < i) }
+    invariant every position: Size {
+      if clerk.link_at(position) is some(done) { done.position == position and followed.has(done) }
+    }
+
+    clerk.add(messages, link)
+  }
 
   clerk.filed
 }

@@ -50,14 +50,54 @@ pub spec fn Filing.counts_for(self, key: Key, position: Int) -> Bool {
   @place(key.customer, position) is some(filed) and filed.counts_for(key.matter())
 }
 
-pub fn Filing.new(messages: [Message]) -> Filing {
+spec fn are_theirs(positions: [Size], customer: Text, messages: [Message], count: Int) -> Bool {
+  positions.strictly_sorted((a, b) => a < b) and every position in positions {
+    position < count <= messages.size and is_theirs(messages[position], customer)
+  }
+}
+
+spec fn is_theirs(message: Message, customer: Text) -> Bool {
+  match message.kind {
+    :request(sender) => sender == customer
+    :answer(customers) | :notice(customers) => customers.has(customer)
+    :forward => false
+  }
+}
+
+fn positions_by_customer(messages: [Message]) -> Map<Text, List<Size>> {
+  claim every customer, theirs in result { are_theirs(theirs, customer, messages, messages.size) }
+
   var positions = Map<Text, List<Size>>()
   for position, message in messages {
+    invariant every whose, theirs in positions { are_theirs(theirs, whose, messages, position) }
+
     for customer in customers_of(message.kind) {
-      positions.get_or_insert(customer, []).push(position)
+      invariant every whose, listed in positions {
+        are_theirs(listed, whose, messages, position + 1)
+      }
+
+      edit theirs = positions.get_or_insert(customer, [])
+      if theirs.last() != position { theirs.push(position) }
     }
   }
 
+  positions
+}
+
+spec fn is_well_filed(theirs: Map<Size, Filed>, customer: Text, messages: [Message]) -> Bool {
+  clerk.keeps_orders_apart(theirs, messages) and every position, _ in theirs {
+    position < messages.size and is_theirs(messages[position], customer)
+  }
+}
+
+pub spec fn Filing.is_true_to(self, messages: [Message]) -> Bool {
+  every customer, theirs in @filed { is_well_filed(theirs, customer, messages) }
+}
+
+pub fn Filing.new(messages: [Message]) -> Filing {
+  claim result.is_true_to(messages)
+
+  positions = positions_by_customer(messages)
   var filed = Map<Text, Map<Size, Filed>>()
   for customer, theirs in positions { filed[customer] = clerk.file(messages, theirs) }
 

@@ -3,6 +3,7 @@ import ./conversations { Conversation, are_as_filed, asked, times_where, was_ans
 import ./filings { Filing, Key }
 import ./messages { Message }
 import ./schedule { Instant, Schedule }
+import ./threads { fits_subject }
 import ./timetable { Timetable, adds_up, open_seconds }
 import ./waits { Times, Wait }
 
@@ -200,6 +201,17 @@ pub fn entries(messages: [Message], hours: Schedule, as_of: Instant) -> List<Ent
       every earlier in 0..later {
         not (entry.includes(messages, filed, position)
           and result[earlier].includes(messages, filed, position))
+      }
+    }
+  }
+
+  // Two orders are never merged: a wait is under the number that each of its requests was about.
+  claim every entry in result {
+    every position, message in messages {
+      if entry.includes(messages, filed, position)
+          and filed.place(entry.key.customer, position) is some(place) {
+        fits_subject(entry.key.order, message)
+          and (place.link.order is none or place.link.order == entry.key.order)
       }
     }
   }

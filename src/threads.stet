@@ -64,6 +64,10 @@ fn Thread.is_left_by(self, message: Message) -> Bool {
 
 // Adds a message to its thread, which may be a new one, and returns that thread's position.
 fn Threads.add(edit self, message: Message) -> Size {
+  claim (old @all).is_prefix_of(@all)
+    and result < @all.size
+    and not @all[result].is_left_by(message)
+
   found = @find(message)
   thread = if found is some(known) and not @all[known].is_left_by(message) {
     known
@@ -92,11 +96,39 @@ fn starts_thread(request: Message, first: Message) -> Bool {
   first.at == request.at or (request.id is some(id) and first.parents.has(id))
 }
 
+// A request is about an order in its subject, if it has any there.
+pub spec fn fits_subject(order: Order, message: Message) -> Bool {
+  if message.kind is :request(_) and not message.subject_orders.is_empty() {
+    order is some(number) and message.subject_orders.has(number)
+  } else {
+    true
+  }
+}
+
+// No thread is about two orders.
+pub spec fn agree(a: Link, b: Link) -> Bool {
+  a.thread != b.thread or a.order is none or b.order is none or a.order == b.order
+}
+
 // The positions are those of one customer's messages, oldest first.
 pub fn follow(messages: [Message], positions: [Size]) -> List<Link> {
+  claim result.size == positions.size and every i, link in result { link.position == positions[i] }
+  claim every link in result {
+    link.position < messages.size and fits_subject(link.order, messages[link.position])
+  }
+
+  claim every a in result {
+    every b in result { agree(a, b) }
+  }
+
   var threads = Threads { to_come: Set.of(positions.filter_map(position => messages[position].id)) }
   var links = List<Link>(), first_positions = Map<Size, Size>()
   for position in positions {
+    invariant every link in links {
+      link.thread < threads.all.size
+        and (link.order is none or link.order == threads.all[link.thread].order)
+    }
+
     message = messages[position]
     index = threads.add(message)
     first = first_positions.get_or_insert(index, position)

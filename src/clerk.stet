@@ -10,7 +10,12 @@ part proofs/clerk
 pub data Matter { order: Order, round: Size }
 
 // A reply counts for its own thread, and for every order that it names.
-pub data Filed { thread: Matter, named: List<Matter>, link: ProofOnly<Link> }
+pub data Filed {
+  thread: Matter,
+  named: List<Matter>,
+  link: ProofOnly<Link>,
+  since: ProofOnly<Instant>,  // when it came under its thread's order
+}
 
 pub spec fn Filed.counts_for(self, matter: Matter) -> Bool {
   @thread == matter or @named.has(matter)
@@ -38,6 +43,8 @@ type Clerk {
 
   // The threads of each running wait's requests. Any but the first may have moved away since.
   running: Map<Order, Deque<Size>> = Map(),
+
+  now: ProofOnly<Instant>,  // the time of the message that's being filed
 }
 
 fn Clerk.tray(edit self, order: Order) -> edit Tray { @trays.get_or_insert(order, Tray {}) }
@@ -63,13 +70,14 @@ fn Clerk.refile(edit self, positions: [Size], order: Order) {
     invariant @is_refiled(old self, positions[..i], matter)
 
     edit filed = @filed.get(position) else panic("pending mail is filed")
+    filed.since = proof_only(if filed.thread.order == order { filed.since } else { @now })
     filed.thread = matter
   }
 }
 
-fn Clerk.start_round(edit self, order: Order) {
-  proved require @is_tidy()
-  claim @is_tidy() and @keeps(old self)
+fn Clerk.start_round(edit self, messages: [Message], order: Order) {
+  proved require @is_sound(messages)
+  claim @is_sound(messages) and @keeps(old self)
 
   edit tray = @tray(order)
   tray.round += 1
@@ -86,6 +94,8 @@ fn Clerk.start_round(edit self, order: Order) {
   }
 
   @refile(positions, order)
+  prove @is_tidy()
+  proof a_new_round_is_timely(old self, self, messages, order)
 }
 
 fn Clerk.forget_moved_threads(edit self, from: Order) {
@@ -98,13 +108,18 @@ fn Clerk.forget_moved_threads(edit self, from: Order) {
 
 // What has been answered stays where its answer is.
 fn Clerk.move(edit self, messages: [Message], thread: Size, order: Text) {
-  proved require @is_tidy() and not @named.has(thread)
-  claim @is_tidy() and @keeps(old self) and @orders.get(thread) == order
+  proved require @is_sound(messages) and not @named.has(thread)
+  claim @is_sound(messages) and @keeps(old self) and @orders.get(thread) == order
 
   from = @orders.get(thread)
   if from == order { return }
   @orders[thread] = order
-  var pending = @tray(from).pending.swap_remove(thread) else return
+  var pending = @tray(from).pending.swap_remove(thread) else {
+    proof moving_is_tidy(old self, self, messages, thread, order)
+    proof moving_is_timely(old self, self, messages, thread, order)
+    return
+  }
+
   @refile(pending.positions, order)
 
   pending.positions.retain(position => not @is_answered_after(messages[position], order))
@@ -114,27 +129,33 @@ fn Clerk.move(edit self, messages: [Message], thread: Size, order: Text) {
 
   @tray(order).pending[thread] = pending
   proof moving_is_tidy(old self, self, messages, thread, order)
+  proof moving_is_timely(old self, self, messages, thread, order)
   @forget_moved_threads(from)
 }
 
 // Moves the threads of one wait, which no earlier answer about that order may then cut in two.
 fn Clerk.move_by_guess(edit self, messages: [Message], moving: [Size], order: Text) {
-  proved require @is_tidy() and every thread in moving { not @named.has(thread) }
-  claim @is_tidy() and @keeps(old self)
+  proved require @is_sound(messages) and every thread in moving { not @named.has(thread) }
+  claim @is_sound(messages) and @keeps(old self)
 
   for thread in moving {
-    invariant @is_tidy() and @keeps(old self)
+    invariant @is_sound(messages) and @keeps(old self)
 
-    for position in copy @pending(thread).positions {
-      invariant @is_tidy() and @keeps(old self)
+    spec before = self
+    positions = copy @pending(thread).positions
+    proof same_mail_is_sound(before, self, messages)
+    for position in positions {
+      invariant @is_sound(messages) and @keeps(old self)
 
       message = messages[position]
-      if message.kind is :request(_) and @is_answered_after(message, order) { @start_round(order) }
+      if message.kind is :request(_) and @is_answered_after(message, order) {
+        @start_round(messages, order)
+      }
     }
   }
 
   for thread in moving {
-    invariant @is_tidy() and @keeps(old self)
+    invariant @is_sound(messages) and @keeps(old self)
 
     @move(messages, thread, order)
   }
@@ -144,20 +165,21 @@ fn Clerk.move_by_guess(edit self, messages: [Message], moving: [Size], order: Te
 // do that request's chases, or the clock would start again. A chase gives its number to a wait that
 // has none, but leaves a numbered wait where it is.
 fn Clerk.name(edit self, messages: [Message], thread: Size, order: Text) {
-  proved require @is_tidy() and not @named.has(thread)
-  claim @is_tidy() and @keeps(old self) and @orders.get(thread) == order
+  proved require @is_sound(messages) and not @named.has(thread)
+  claim @is_sound(messages) and @keeps(old self) and @orders.get(thread) == order
 
   first = if @orders.has(thread) { thread } else { @pending(thread).chased else thread }
   together = [first] + @pending(first).chases
   moving = together.filter(each => not @named.has(each))
+  proof same_mail_is_sound(old self, self, messages)
   if moving.size > 1 { @move_by_guess(messages, moving, order) }
   @move(messages, thread, order)
 }
 
 // A fresh request chases the customer's only running wait, unless they're about two orders.
 fn Clerk.join_only_wait(edit self, messages: [Message], fresh: Size) {
-  proved require @is_tidy()
-  claim @is_tidy() and @keeps(old self)
+  proved require @is_sound(messages)
+  claim @is_sound(messages) and @keeps(old self)
 
   if @running.size != 1 { return }
   wait_order = @running.keys()[0]
@@ -170,15 +192,18 @@ fn Clerk.join_only_wait(edit self, messages: [Message], fresh: Size) {
     none => {
       first = waiting[0]
       if wait_order is some(order) { @move(messages, fresh, order) }
+      spec moved = self
       @pending(fresh).chased = first
       @pending(first).chases.push(fresh)
+      proof same_mail_is_sound(moved, self, messages)
     }
   }
 }
 
 fn Clerk.add(edit self, messages: [Message], link: Link) {
-  proved require @is_tidy() and @agrees_with(link) and not @filed.has(link.position)
-  claim @is_tidy()
+  proved require @is_sound(messages) and @agrees_with(link) and not @filed.has(link.position)
+  proved require @is_ready_for(messages, link.position)
+  claim @is_sound(messages) and @now == messages[link.position].at
   claim every other: Link {
     if (old self).agrees_with(other) and threads.agree(link, other) { @agrees_with(other) }
   }
@@ -188,19 +213,44 @@ fn Clerk.add(edit self, messages: [Message], link: Link) {
       == if position == link.position { some(link) } else { (old self).link_at(position) }
   }
 
+  @now = proof_only(messages[link.position].at)
+  prove @is_sound(messages)
   if link.order is some(order) and not @named.has(link.thread) {
     @name(messages, link.thread, order)
     @named.add(link.thread)
+    prove @is_sound(messages)
   }
 
   if link.is_fresh_request { @join_only_wait(messages, link.thread) }
+
+  spec before = self
+  @put(messages, link)
+  proof putting_is_timely(before, self, messages, link)
+}
+
+// Files a message under its thread's order. An answer empties each tray that it counts for.
+fn Clerk.put(edit self, messages: [Message], link: Link) {
+  proved require @is_tidy() and not @filed.has(link.position)
+  proved require link.order is none or (@named.has(link.thread) and @agrees_with(link))
+  claim @is_tidy() and has_put(old self, self, messages, link)
 
   message = messages[link.position]
   thread = @matter(@orders.get(link.thread))
   named = (message.subject_orders + message.body_orders).map(order => @matter(order))
   if message.kind is :answer(_) {
-    for matter in [thread] + named {
+    matters = [thread] + named
+    for i, matter in matters {
       invariant @is_tidy()
+      invariant every order: Order {
+        if matters[..i].has((old self).matter(order)) {
+          @trays.get(order) is some(tray)
+            and tray.pending.is_empty()
+            and tray.answered_at == message.at
+            and @matter(order) == (old self).matter(order)
+        } else {
+          identical(@trays.get(order), (old @trays).get(order))
+        }
+      }
 
       @trays[matter.order] = Tray { round: matter.round, answered_at: message.at }
       _ = @running.swap_remove(matter.order)
@@ -213,7 +263,7 @@ fn Clerk.add(edit self, messages: [Message], link: Link) {
     @running.get_or_insert(thread.order, Deque()).push_back(link.thread)
   }
 
-  @filed[link.position] = Filed { thread, named, link: proof_only(link) }
+  @filed[link.position] = Filed { thread, named, link: proof_only(link), since: @now }
 }
 
 // No guess outranks a number that a thread has named, so two orders are never merged.
@@ -225,11 +275,64 @@ pub spec fn keeps_orders_apart(all: Map<Size, Filed>, messages: [Message]) -> Bo
   }
 }
 
+// An answer that counts for the matter came after `asked`, and no later than `latest`.
+pub spec fn is_answered(
+  all: Map<Size, Filed>,
+  messages: [Message],
+  matter: Matter,
+  asked: Int,
+  latest: Int,
+) -> Bool {
+  any position, filed in all {
+    position < messages.size
+      and messages[position].kind is :answer(_)
+      and filed.counts_for(matter)
+      and asked < messages[position].at <= latest
+  }
+}
+
+pub spec fn is_request(messages: [Message], position: Size) -> Bool {
+  position < messages.size and messages[position].kind is :request(_)
+}
+
+// Every request of an order's earlier round was answered before any of a later round came under
+// that order. A request that had the number came under it at once.
+pub spec fn takes_rounds_in_turn(all: Map<Size, Filed>, messages: [Message]) -> Bool {
+  every p, first in all {
+    every q, second in all {
+      if is_request(messages, p)
+          and is_request(messages, q)
+          and first.thread.order == second.thread.order
+          and first.thread.round < second.thread.round {
+        is_answered(all, messages, first.thread, messages[p].at, second.since)
+          and (second.link.order is none or second.since == messages[q].at)
+      }
+    }
+  }
+}
+
+// A follow-up is filed with each request of its thread that hadn't been answered when it came.
+pub spec fn keeps_threads_together(all: Map<Size, Filed>, messages: [Message]) -> Bool {
+  every p, first in all {
+    every q, second in all {
+      if is_request(messages, p)
+          and is_request(messages, q)
+          and first.link.thread == second.link.thread
+          and messages[p].at <= messages[q].at {
+        first.thread == second.thread
+          or is_answered(all, messages, first.thread, messages[p].at, messages[q].at)
+      }
+    }
+  }
+}
+
 // Files the messages at these positions, which are one customer's, oldest first.
 pub fn file(messages: [Message], positions: [Size]) -> Map<Size, Filed> {
   proved require positions.strictly_sorted((a, b) => a < b)
   claim every position: Size { result.has(position) == positions.has(position) }
   claim keeps_orders_apart(result, messages)
+  claim takes_rounds_in_turn(result, messages)
+  claim keeps_threads_together(result, messages)
 
   // An answer can't be to a request of its own second, so it's taken first.
   var links = threads.follow(messages, positions)
@@ -238,7 +341,10 @@ pub fn file(messages: [Message], positions: [Size]) -> Map<Size, Filed> {
     (messages[link.position].at, messages[link.position].kind is not :answer(_))
   })
 
-  var clerk = Clerk {}
+  var clerk = Clerk {
+    now: proof_only(if links.is_empty() { 0 } else { messages[links[0].position].at }),
+  }
+
   prove every j in 0..links.size {
     every i in 0..j { links[i].position != links[j].position }
   }
@@ -246,7 +352,8 @@ pub fn file(messages: [Message], positions: [Size]) -> Map<Size, Filed> {
   prove every link in links { followed.has(link) }
   prove every link in followed { links.has(link) }
   for i, link in links {
-    invariant clerk.is_tidy() and every other in links { clerk.agrees_with(other) }
+    invariant clerk.is_sound(messages) and every other in links { clerk.agrees_with(other) }
+    invariant every j in i..links.size { clerk.is_ready_for(messages, links[j].position) }
     invariant every j, other in links { clerk.filed.has(other.position) == (j < i) }
     invariant every position: Size {
       if clerk.link_at(position) is some(done) { done.position == position and followed.has(done) }

@@ -24,6 +24,12 @@ pub spec fn Filing.place(self, customer: Text, position: Int) -> Filed? {
   try (try @filed.get(customer)).get(try Size.of(position))
 }
 
+pub spec fn Filing.share_thread(self, customer: Text, p: Int, q: Int) -> Bool {
+  @place(customer, p) is some(first)
+    and @place(customer, q) is some(second)
+    and first.link.thread == second.link.thread
+}
+
 // These three say whether the message at a position is of that kind, and is filed under the key.
 pub spec fn Filing.has_request(self, messages: [Message], key: Key, position: Int) -> Bool {
   0 <= position < messages.size
@@ -85,9 +91,12 @@ fn positions_by_customer(messages: [Message]) -> Map<Text, List<Size>> {
 }
 
 spec fn is_well_filed(theirs: Map<Size, Filed>, customer: Text, messages: [Message]) -> Bool {
-  clerk.keeps_orders_apart(theirs, messages) and every position, _ in theirs {
-    position < messages.size and is_theirs(messages[position], customer)
-  }
+  clerk.keeps_orders_apart(theirs, messages)
+    and clerk.takes_rounds_in_turn(theirs, messages)
+    and clerk.keeps_threads_together(theirs, messages)
+    and every position, _ in theirs {
+      position < messages.size and is_theirs(messages[position], customer)
+    }
 }
 
 pub spec fn Filing.is_true_to(self, messages: [Message]) -> Bool {

@@ -7,6 +7,8 @@ import ./threads { fits_subject }
 import ./timetable { Timetable, adds_up, open_seconds }
 import ./waits { Times, Wait }
 
+part proofs/ledger
+
 pub data Entry {
   key: Key,
   subject: Text,
@@ -61,6 +63,33 @@ spec fn Entry.counts_follow_ups(self, messages: [Message], filing: Filing) -> Bo
     == range_list(0, messages.size).count(position => @includes(messages, filing, position))
 }
 
+// A wait has ended by the time that any request of a later round comes under its order. That's when
+// the request arrives, unless it had no number then and was moved to this order afterward.
+spec fn Entry.ends_before_later_rounds(self, messages: [Message], filing: Filing) -> Bool {
+  every position, request in messages {
+    if request.kind is :request(_)
+        and filing.place(@key.customer, position) is some(place)
+        and place.thread.order == @key.order
+        and place.thread.round > @key.round {
+      @wait.has_ended_by(if place.link.order is none { place.since } else { request.at })
+    }
+  }
+}
+
+// While a wait runs, each follow-up in the thread of one of its requests is part of it too.
+spec fn Entry.keeps_its_threads(self, messages: [Message], filing: Filing) -> Bool {
+  every p, request in messages {
+    every q, follow_up in messages {
+      if @includes(messages, filing, p)
+          and follow_up.kind is :request(_)
+          and request.at <= follow_up.at
+          and filing.share_thread(@key.customer, p, q) {
+        @includes(messages, filing, q) or @wait.has_ended_by(follow_up.at)
+      }
+    }
+  }
+}
+
 // If notices counted, a wait would end at its first notice or its answer, and so never seem longer.
 spec fn Entry.has_minutes_to_any_reply(self, hours: Schedule) -> Bool {
   match (@wait.notified_at else @wait.answered_at, @minutes_to_any_reply) {
@@ -69,28 +98,6 @@ spec fn Entry.has_minutes_to_any_reply(self, hours: Schedule) -> Bool {
     (none, none) => true
     else => false
   }
-}
-
-proof fn counts_by_position(messages: [Message], count: Int, filing: Filing, entry: Entry) {
-  require 0 <= count <= messages.size
-  claim times_where(messages, count, position => filing.has_request(messages, entry.key, position))
-      .count(at => entry.wait.covers(at))
-    == range_list(0, count).count(position => entry.includes(messages, filing, position))
-  decreases count
-
-  if count > 0 { counts_by_position(messages, count - 1, filing, entry) }
-}
-
-proof fn from_times_to_messages(entry: Entry, times: Times, messages: [Message], filing: Filing) {
-  require are_as_filed(times, messages, messages.size, filing, entry.key)
-  require entry.wait.is_true_to(times)
-    and entry.wait.counts_follow_ups(times)
-    and entry.wait.has_first_notice(times)
-  claim entry.lasts_until_next_answer(messages, filing)
-  claim entry.has_first_notice(messages, filing)
-  claim entry.counts_follow_ups(messages, filing)
-
-  counts_by_position(messages, messages.size, filing, entry)
 }
 
 fn measure(key: Key, subject: Str, wait: Wait, open: Timetable) -> Entry {
@@ -218,6 +225,18 @@ pub fn entries(messages: [Message], hours: Schedule, as_of: Instant) -> List<Ent
 
   // A follow-up never restarts the clock.
   claim never_overlap(result)
+  claim every entry in result { entry.ends_before_later_rounds(messages, filed) }
+  claim every entry in result { entry.keeps_its_threads(messages, filed) }
+
+  // However often they write, a customer is never owed two answers about one order.
+  claim every later, entry in result {
+    every other in result[..later] {
+      not (entry.is_owed()
+        and other.is_owed()
+        and entry.key.customer == other.key.customer
+        and entry.key.order == other.key.order)
+    }
+  }
 
   open = Timetable.new(hours, messages.first()?.at else as_of, as_of)
   filing = Filing.new(messages)
@@ -239,6 +258,14 @@ pub fn entries(messages: [Message], hours: Schedule, as_of: Instant) -> List<Ent
     }
 
     found.append(list)
+  }
+
+  prove every entry in found { entry.ends_before_later_rounds(messages, filing) } by {
+    no_round_cuts_in(entry, messages, filing)
+  }
+
+  prove every entry in found { entry.keeps_its_threads(messages, filing) } by {
+    no_follow_up_gets_away(entry, messages, filing)
   }
 
   found

@@ -21,6 +21,14 @@ pub spec fn Filed.counts_for(self, matter: Matter) -> Bool {
   @thread == matter or @named.has(matter)
 }
 
+// A reply is meant for the requests of its thread, and for those that were already under its
+// thread's order or one that it names.
+pub spec fn Filed.is_meant_for(self, request: Filed, reply: Message) -> Bool {
+  order = request.thread.order
+  @link.thread == request.link.thread
+    or (request.since < reply.at and (@thread.order == order or reply.names(order)))
+}
+
 // One thread's unanswered mail.
 data Pending {
   positions: List<Size> = [],  // of its requests and notices
@@ -266,12 +274,14 @@ fn Clerk.put(edit self, messages: [Message], link: Link) {
   @filed[link.position] = Filed { thread, named, link: proof_only(link), since: @now }
 }
 
-// No guess outranks a number that a thread has named, so two orders are never merged.
+// Mail whose thread has named a number is under that order from the moment it comes, and for good.
+// No guess outranks that, so two orders are never merged.
 pub spec fn keeps_orders_apart(all: Map<Size, Filed>, messages: [Message]) -> Bool {
   every position, filed in all {
     position < messages.size
       and threads.fits_subject(filed.thread.order, messages[position])
-      and (filed.link.order is none or filed.link.order == filed.thread.order)
+      and (filed.link.order is none
+        or (filed.link.order == filed.thread.order and filed.since == messages[position].at))
   }
 }
 
@@ -295,8 +305,12 @@ pub spec fn is_request(messages: [Message], position: Size) -> Bool {
   position < messages.size and messages[position].kind is :request(_)
 }
 
+pub spec fn is_answer(messages: [Message], position: Size) -> Bool {
+  position < messages.size and messages[position].kind is :answer(_)
+}
+
 // Every request of an order's earlier round was answered before any of a later round came under
-// that order. A request that had the number came under it at once.
+// that order.
 pub spec fn takes_rounds_in_turn(all: Map<Size, Filed>, messages: [Message]) -> Bool {
   every p, first in all {
     every q, second in all {
@@ -305,7 +319,6 @@ pub spec fn takes_rounds_in_turn(all: Map<Size, Filed>, messages: [Message]) -> 
           and first.thread.order == second.thread.order
           and first.thread.round < second.thread.round {
         is_answered(all, messages, first.thread, messages[p].at, second.since)
-          and (second.link.order is none or second.since == messages[q].at)
       }
     }
   }
@@ -326,6 +339,28 @@ pub spec fn keeps_threads_together(all: Map<Size, Filed>, messages: [Message]) -
   }
 }
 
+// However a request moves later, it never loses an answer that was meant for it.
+pub spec fn keeps_requests_answered(all: Map<Size, Filed>, messages: [Message]) -> Bool {
+  every p, request in all {
+    every q, answer in all {
+      if is_request(messages, p)
+          and is_answer(messages, q)
+          and messages[p].at < messages[q].at
+          and answer.is_meant_for(request, messages[q]) {
+        is_answered(all, messages, request.thread, messages[p].at, messages[q].at)
+      }
+    }
+  }
+}
+
+pub spec fn has_only_named_orders(all: Map<Size, Filed>, messages: [Message]) -> Bool {
+  every position, filed in all {
+    every matter in filed.named {
+      position < messages.size and messages[position].names(matter.order)
+    }
+  }
+}
+
 // Files the messages at these positions, which are one customer's, oldest first.
 pub fn file(messages: [Message], positions: [Size]) -> Map<Size, Filed> {
   proved require positions.strictly_sorted((a, b) => a < b)
@@ -333,6 +368,7 @@ pub fn file(messages: [Message], positions: [Size]) -> Map<Size, Filed> {
   claim keeps_orders_apart(result, messages)
   claim takes_rounds_in_turn(result, messages)
   claim keeps_threads_together(result, messages)
+  claim keeps_requests_answered(result, messages) and has_only_named_orders(result, messages)
 
   // An answer can't be to a request of its own second, so it's taken first.
   var links = threads.follow(messages, positions)

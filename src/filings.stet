@@ -30,6 +30,12 @@ pub spec fn Filing.share_thread(self, customer: Text, p: Int, q: Int) -> Bool {
     and first.link.thread == second.link.thread
 }
 
+pub spec fn Filing.is_meant_for(self, customer: Text, p: Int, q: Int, reply: Message) -> Bool {
+  @place(customer, p) is some(request)
+    and @place(customer, q) is some(filed)
+    and filed.is_meant_for(request, reply)
+}
+
 // These three say whether the message at a position is of that kind, and is filed under the key.
 pub spec fn Filing.has_request(self, messages: [Message], key: Key, position: Int) -> Bool {
   0 <= position < messages.size
@@ -70,14 +76,32 @@ spec fn is_theirs(message: Message, customer: Text) -> Bool {
   }
 }
 
+spec fn lists_all(positions: Map<Text, List<Size>>, messages: [Message]) -> Bool {
+  every position, message in messages {
+    every customer: Text {
+      if is_theirs(message, customer) {
+        positions.get(customer) is some(theirs) and theirs.any(each => each == position)
+      }
+    }
+  }
+}
+
 fn positions_by_customer(messages: [Message]) -> Map<Text, List<Size>> {
   claim every customer, theirs in result { are_theirs(theirs, customer, messages, messages.size) }
+  claim lists_all(result, messages)
 
   var positions = Map<Text, List<Size>>()
   for position, message in messages {
     invariant every whose, theirs in positions { are_theirs(theirs, whose, messages, position) }
+    invariant lists_all(positions, messages[..position])
 
-    for customer in customers_of(message.kind) {
+    customers = customers_of(message.kind)
+    for i, customer in customers {
+      invariant lists_all(positions, messages[..position])
+      invariant every whose in customers[..i] {
+        positions.get(whose) is some(listed) and listed.has(position)
+      }
+
       invariant every whose, listed in positions {
         are_theirs(listed, whose, messages, position + 1)
       }
@@ -94,6 +118,8 @@ spec fn is_well_filed(theirs: Map<Size, Filed>, customer: Text, messages: [Messa
   clerk.keeps_orders_apart(theirs, messages)
     and clerk.takes_rounds_in_turn(theirs, messages)
     and clerk.keeps_threads_together(theirs, messages)
+    and clerk.keeps_requests_answered(theirs, messages)
+    and clerk.has_only_named_orders(theirs, messages)
     and every position, _ in theirs {
       position < messages.size and is_theirs(messages[position], customer)
     }
@@ -103,12 +129,28 @@ pub spec fn Filing.is_true_to(self, messages: [Message]) -> Bool {
   every customer, theirs in @filed { is_well_filed(theirs, customer, messages) }
 }
 
+// Every message is filed for each of its customers.
+pub spec fn Filing.has_all(self, messages: [Message]) -> Bool {
+  every position, message in messages {
+    every customer: Text {
+      if is_theirs(message, customer) { @place(customer, position) is not none }
+    }
+  }
+}
+
 pub fn Filing.new(messages: [Message]) -> Filing {
-  claim result.is_true_to(messages)
+  claim result.is_true_to(messages) and result.has_all(messages)
 
   positions = positions_by_customer(messages)
   var filed = Map<Text, Map<Size, Filed>>()
-  for customer, theirs in positions { filed[customer] = clerk.file(messages, theirs) }
+  for customer, theirs in positions {
+    invariant every done, listed in positions {
+      _rest.has(done)
+        or (filed.get(done) is some(places) and every position in listed { places.has(position) })
+    }
+
+    filed[customer] = clerk.file(messages, theirs)
+  }
 
   Filing { filed }
 }

@@ -90,6 +90,20 @@ spec fn Entry.keeps_its_threads(self, messages: [Message], filing: Filing) -> Bo
   }
 }
 
+// No wait outlasts a human answer that was meant for one of its requests.
+spec fn Entry.misses_no_answer(self, messages: [Message], filing: Filing) -> Bool {
+  every p, request in messages {
+    every q, answer in messages {
+      if @includes(messages, filing, p)
+          and answer.kind is :answer(_)
+          and request.at < answer.at
+          and filing.is_meant_for(@key.customer, p, q, answer) {
+        @wait.has_ended_by(answer.at)
+      }
+    }
+  }
+}
+
 // If notices counted, a wait would end at its first notice or its answer, and so never seem longer.
 spec fn Entry.has_minutes_to_any_reply(self, hours: Schedule) -> Bool {
   match (@wait.notified_at else @wait.answered_at, @minutes_to_any_reply) {
@@ -183,7 +197,11 @@ pub fn entries(messages: [Message], hours: Schedule, as_of: Instant) -> List<Ent
       }
   }
 
+  // No answer is dropped, and the next one that's filed with a wait ends it.
+  claim filed.has_all(messages)
   claim every entry in result { entry.lasts_until_next_answer(messages, filed) }
+  claim every entry in result { entry.misses_no_answer(messages, filed) }
+
   claim every entry in result { entry.counts_follow_ups(messages, filed) }
   claim every entry in result {
     entry.has_first_notice(messages, filed) and entry.has_minutes_to_any_reply(hours)
@@ -266,6 +284,10 @@ pub fn entries(messages: [Message], hours: Schedule, as_of: Instant) -> List<Ent
 
   prove every entry in found { entry.keeps_its_threads(messages, filing) } by {
     no_follow_up_gets_away(entry, messages, filing)
+  }
+
+  prove every entry in found { entry.misses_no_answer(messages, filing) } by {
+    no_answer_gets_away(entry, messages, filing)
   }
 
   found

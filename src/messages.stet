@@ -19,6 +19,10 @@ pub data Message {
   body_orders: List<Text> = [],
 }
 
+pub spec fn Message.names(self, order: Text?) -> Bool {
+  order is some(number) and (@subject_orders.has(number) or @body_orders.has(number))
+}
+
 pub spec fn is_oldest_first(messages: [Message]) -> Bool {
   every later in 0..messages.size {
     every earlier in 0..later { messages[earlier].at <= messages[later].at }

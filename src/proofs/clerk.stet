@@ -173,11 +173,25 @@ spec fn Clerk.has_threads_together(self, messages: [Message]) -> Bool {
   }
 }
 
+spec fn Clerk.misses_no_answer(self, messages: [Message]) -> Bool {
+  has_only_named_orders(@filed, messages) and every p, request in @filed {
+    every q, answer in @filed {
+      if is_request(messages, p)
+          and is_answer(messages, q)
+          and messages[p].at < messages[q].at
+          and answer.is_meant_for(request, messages[q]) {
+        @is_settled(messages, p, messages[q].at)
+      }
+    }
+  }
+}
+
 spec fn Clerk.is_timely(self, messages: [Message]) -> Bool {
   @has_true_times(messages)
     and @loses_no_request(messages)
     and @has_rounds_in_turn(messages)
     and @has_threads_together(messages)
+    and @misses_no_answer(messages)
 }
 
 spec fn Clerk.is_sound(self, messages: [Message]) -> Bool { @is_tidy() and @is_timely(messages) }
@@ -214,6 +228,7 @@ proof fn moving_is_timely(was: Clerk, now: Clerk, messages: [Message], moved: Si
   prove now.loses_no_request(messages)
   prove now.has_rounds_in_turn(messages)
   prove now.has_threads_together(messages)
+  prove now.misses_no_answer(messages)
 }
 
 spec fn has_new_round(was: Clerk, now: Clerk, of: Order) -> Bool {
@@ -247,6 +262,7 @@ proof fn a_new_round_is_timely(was: Clerk, now: Clerk, messages: [Message], of: 
   prove now.loses_no_request(messages)
   prove now.has_rounds_in_turn(messages)
   prove now.has_threads_together(messages)
+  prove now.misses_no_answer(messages)
 }
 
 spec fn has_put(was: Clerk, now: Clerk, messages: [Message], link: Link) -> Bool {
@@ -267,6 +283,10 @@ spec fn has_put(was: Clerk, now: Clerk, messages: [Message], link: Link) -> Bool
           } else {
             was.answered_at(order)
           }
+    })
+    and (every matter in filed.named { message.names(matter.order) })
+    and (every order: Order {
+      if message.names(order) { filed.named.has(was.matter(order)) }
     })
     and now.is_pending(link.position) == (message.kind is not :answer(_))
     and every position, other in was.filed {
@@ -301,6 +321,7 @@ proof fn putting_is_timely(was: Clerk, now: Clerk, messages: [Message], link: Li
   prove now.loses_no_request(messages)
   prove now.has_rounds_in_turn(messages)
   prove now.has_threads_together(messages)
+  prove now.misses_no_answer(messages)
 }
 
 // Neither an empty tray nor a note of who chased whom makes any difference.

@@ -32,3 +32,8 @@ proof fn no_follow_up_gets_away(entry: Entry, messages: [Message], filing: Filin
   require filing.is_true_to(messages), entry.lasts_until_next_answer(messages, filing)
   claim entry.keeps_its_threads(messages, filing)
 }
+
+proof fn no_answer_gets_away(entry: Entry, messages: [Message], filing: Filing) {
+  require filing.is_true_to(messages), entry.lasts_until_next_answer(messages, filing)
+  claim entry.misses_no_answer(messages, filing)
+}

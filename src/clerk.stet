@@ -70,6 +70,25 @@ fn Clerk.is_answered_after(self, message: Message, order: Order) -> Bool {
   @trays.get(order)?.answered_at is some(at) and message.at < at
 }
 
+spec fn Clerk.has_rounds_of(self, was: Clerk) -> Bool {
+  every order: Order { @matter(order) == was.matter(order) }
+}
+
+spec fn Clerk.is_in_a_chase(self, thread: Size) -> Bool {
+  @trays.get(@orders.get(thread)) is some(tray)
+    and tray.pending.get(thread) is some(pending)
+    and (pending.chased is not none or not pending.chases.is_empty())
+}
+
+// The order's last answer would end a waiting request of one of these threads.
+spec fn Clerk.would_cut(self, messages: [Message], moving: [Size], order: Order) -> Bool {
+  any thread in moving {
+    any position in @positions_of(thread) {
+      is_request(messages, position) and @is_answered_after(messages[position], order)
+    }
+  }
+}
+
 fn Clerk.refile(edit self, positions: [Size], order: Order) {
   claim @is_refiled(old self, positions, (old self).matter(order))
 
@@ -86,6 +105,7 @@ fn Clerk.refile(edit self, positions: [Size], order: Order) {
 fn Clerk.start_round(edit self, messages: [Message], order: Order) {
   proved require @is_sound(messages)
   claim @is_sound(messages) and @keeps(old self)
+  claim @matter(order).round == (old self).matter(order).round + 1
 
   edit tray = @tray(order)
   tray.round += 1
@@ -118,6 +138,7 @@ fn Clerk.forget_moved_threads(edit self, from: Order) {
 fn Clerk.move(edit self, messages: [Message], thread: Size, order: Text) {
   proved require @is_sound(messages) and not @named.has(thread)
   claim @is_sound(messages) and @keeps(old self) and @orders.get(thread) == order
+  claim @has_rounds_of(old self)
 
   from = @orders.get(thread)
   if from == order { return }
@@ -141,29 +162,28 @@ fn Clerk.move(edit self, messages: [Message], thread: Size, order: Text) {
   @forget_moved_threads(from)
 }
 
+fn Clerk.has_request_before_answer(self, messages: [Message], thread: Size, order: Text) -> Bool {
+  tray = @trays.get(@orders.get(thread)) else return false
+  pending = tray.pending.get(thread) else return false
+  pending.positions.any(
+    position => messages[position].kind is :request(_)
+      and @is_answered_after(messages[position], order)
+  )
+}
+
 // Moves the threads of one wait, which no earlier answer about that order may then cut in two.
 fn Clerk.move_by_guess(edit self, messages: [Message], moving: [Size], order: Text) {
   proved require @is_sound(messages) and every thread in moving { not @named.has(thread) }
   claim @is_sound(messages) and @keeps(old self)
+  claim @has_rounds_of(old self) == not (old self).would_cut(messages, moving, order)
 
-  for thread in moving {
-    invariant @is_sound(messages) and @keeps(old self)
-
-    spec before = self
-    positions = copy @pending(thread).positions
-    proof same_mail_is_sound(before, self, messages)
-    for position in positions {
-      invariant @is_sound(messages) and @keeps(old self)
-
-      message = messages[position]
-      if message.kind is :request(_) and @is_answered_after(message, order) {
-        @start_round(messages, order)
-      }
-    }
+  if moving.any(thread => @has_request_before_answer(messages, thread, order)) {
+    @start_round(messages, order)
   }
 
+  spec ready = self
   for thread in moving {
-    invariant @is_sound(messages) and @keeps(old self)
+    invariant @is_sound(messages) and @keeps(old self) and @has_rounds_of(ready)
 
     @move(messages, thread, order)
   }
@@ -175,11 +195,15 @@ fn Clerk.move_by_guess(edit self, messages: [Message], moving: [Size], order: Te
 fn Clerk.name(edit self, messages: [Message], thread: Size, order: Text) {
   proved require @is_sound(messages) and not @named.has(thread)
   claim @is_sound(messages) and @keeps(old self) and @orders.get(thread) == order
+  claim @has_rounds_of(old self)
+    or (Clerk.move_by_guess called and (old self).is_in_a_chase(thread))
 
   first = if @orders.has(thread) { thread } else { @pending(thread).chased else thread }
   together = [first] + @pending(first).chases
   moving = together.filter(each => not @named.has(each))
   proof same_mail_is_sound(old self, self, messages)
+  prove @has_rounds_of(old self)
+  prove together.size == 1 or (old self).is_in_a_chase(thread)
   if moving.size > 1 { @move_by_guess(messages, moving, order) }
   @move(messages, thread, order)
 }
@@ -188,6 +212,7 @@ fn Clerk.name(edit self, messages: [Message], thread: Size, order: Text) {
 fn Clerk.join_only_wait(edit self, messages: [Message], fresh: Size) {
   proved require @is_sound(messages)
   claim @is_sound(messages) and @keeps(old self)
+  claim @has_rounds_of(old self) or (Clerk.move_by_guess called and old @orders.has(fresh))
 
   if @running.size != 1 { return }
   wait_order = @running.keys()[0]
@@ -220,6 +245,11 @@ fn Clerk.add(edit self, messages: [Message], link: Link) {
     @link_at(position)
       == if position == link.position { some(link) } else { (old self).link_at(position) }
   }
+
+  // Only a guess starts a round, so an ordinary follow-up never does.
+  claim @has_rounds_of(old self)
+    or (Clerk.move_by_guess called
+      and (link.is_fresh_request or (old self).is_in_a_chase(link.thread)))
 
   @now = proof_only(messages[link.position].at)
   prove @is_sound(messages)

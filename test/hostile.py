@@ -1,0 +1,49 @@
+#!/usr/bin/env python3
+"""Runs the built program on mail that's made to stall it. Each case takes about a second, and would
+take many minutes if the work grew with the square of its size."""
+import os
+import subprocess
+import sys
+
+DESK = os.path.join(os.path.dirname(os.path.abspath(__file__)), "..", "demo", "desk.json")
+SIZE = 2_000_000
+LIMIT_SECONDS = 30
+
+
+def request(subject="Cold", html="<p>Order 48211</p>", extra=""):
+    return (
+        "From mona@mail.example Thu Jan  1 00:00:00 2026\nFrom: mona@mail.example\n"
+        "To: help@wassalni.example\nDate: Mon, 05 Jan 2026 10:00:00 +0200\n"
+        f"Subject: {subject}\nContent-Type: text/html\n{extra}\n{html}\n\n"
+    )
+
+
+def many(piece):
+    return piece * (SIZE // len(piece))
+
+
+def check(name, mbox, follow_ups=0):
+    """The mail has to be read too, since skipping it would be just as quick."""
+    with open("hostile.mbox", "w", encoding="utf-8") as file:
+        file.write(mbox)
+    command = [os.environ["PROGRAM"], "--desk", DESK, "hostile.mbox"]
+    try:
+        report = subprocess.check_output(command, encoding="utf-8", timeout=LIMIT_SECONDS)
+    except subprocess.TimeoutExpired:
+        sys.exit(f"{name} took over {LIMIT_SECONDS} seconds")
+    [owed] = report.split("Still owed an answer")[1].splitlines()[2:]
+    assert owed.split()[4:7] == [str(follow_ups), "48211", "mona@mail.example"], (name, owed[:200])
+
+
+for piece in ["<a ", "<a", "</", "<?", "<!", "<!--", "<![", "<a b='", '<a b="', "&#", "<blockquote>"]:
+    check(f"HTML full of {piece!r}", request(html="Order 48211 " + many(piece)))
+
+check("a script that never ends", request(html="Order 48211<script>" + many("</script ")))
+check("a body full of order words", request(html=many("order no. ") + "48211"))
+check("a subject full of prefixes", request(subject=many("Re: ") + "Cold"))
+
+ids = " ".join(f"<{number}>" for number in range(200_000))
+check("a long list of references", request(extra=f"References: {ids}\n"))
+
+chases = [request(f"Hello {number}", "Anyone?") for number in range(20_000)]
+check("one customer's fresh chases", request() + "".join(chases), follow_ups=len(chases))

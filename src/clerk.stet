@@ -1,4 +1,5 @@
 // Files each of one customer's messages under an order, and moves it if later mail shows another.
+import ./kinds { Kind }
 import ./messages { Message }
 import ./schedule { Instant }
 import ./threads { Link, Order }
@@ -391,6 +392,13 @@ pub spec fn has_only_named_orders(all: Map<Size, Filed>, messages: [Message]) ->
   }
 }
 
+// An answer can't be to a request of its own second, but an acknowledgment can.
+table turn(kind: Kind) -> Int {
+  :answer(_)  => 0
+  :request(_) => 1
+  else        => 2
+}
+
 // Files the messages at these positions, which are one customer's, oldest first.
 pub fn file(messages: [Message], positions: [Size]) -> Map<Size, Filed> {
   proved require positions.strictly_sorted((a, b) => a < b)
@@ -400,13 +408,8 @@ pub fn file(messages: [Message], positions: [Size]) -> Map<Size, Filed> {
   claim keeps_threads_together(result, messages)
   claim keeps_requests_answered(result, messages) and has_only_named_orders(result, messages)
 
-  // An answer can't be to a request of its own second, so it's taken first.
-  var links = threads.follow(messages, positions)
-  spec followed = links
-  links.sort_by(link => {
-    (messages[link.position].at, messages[link.position].kind is not :answer(_))
-  })
-
+  in_turn = positions.sorted_by(position => (messages[position].at, turn(messages[position].kind)))
+  links = threads.follow(messages, in_turn)
   var clerk = Clerk {
     now: proof_only(if links.is_empty() { 0 } else { messages[links[0].position].at }),
   }
@@ -415,14 +418,14 @@ pub fn file(messages: [Message], positions: [Size]) -> Map<Size, Filed> {
     every i in 0..j { links[i].position != links[j].position }
   }
 
-  prove every link in links { followed.has(link) }
-  prove every link in followed { links.has(link) }
+  prove every position in positions { in_turn.has(position) }
+  prove every position in in_turn { positions.has(position) }
   for i, link in links {
     invariant clerk.is_sound(messages) and every other in links { clerk.agrees_with(other) }
     invariant every j in i..links.size { clerk.is_ready_for(messages, links[j].position) }
     invariant every j, other in links { clerk.filed.has(other.position) == (j < i) }
     invariant every position: Size {
-      if clerk.link_at(position) is some(done) { done.position == position and followed.has(done) }
+      if clerk.link_at(position) is some(done) { done.position == position and links.has(done) }
     }
 
     clerk.add(messages, link)

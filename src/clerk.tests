@@ -118,6 +118,22 @@ test "a fresh request that's numbered and answered within its second isn't taken
   ]) == [Row { since: 1, order: "1111" }, Row { since: 2, order: "2222", follow_ups: 1 }]
 }
 
+test "an acknowledgment with no links joins its own second's request, whichever was exported first" {
+  (asked, thanks) = (request(1, "Order 1111"), Message { ..notice(1, "Thank you"), id: "2" })
+  (first, second) = each((asked, thanks), (thanks, asked))
+  messages = [first, second, request(3, "Re: Thank you", parent: 2)]
+  expect rows(messages) == [Row { since: 1, order: "1111", follow_ups: 1 }]
+  expect ledger.entries(messages, cairo(), 3)[0].wait.notified_at == 1
+}
+
+test "a request that's answered in the second that it's numbered stays where it was" {
+  reply = Message { ..answer(2, "Sorry", parent: 1), id: none }
+  numbered = request(2, "Order 1111", parent: 1)
+  (second, third) = each((reply, numbered), (numbered, reply))
+  expect rows([request(1, "Cold"), second, third])
+    == [Row { since: 1, order: none, answered_at: 2 }, Row { since: 2, order: "1111" }]
+}
+
 type Act = asks_afresh | replies | is_answered | is_notified
 type Pick = Int where 0 <= it < 4
 data Step { act: Act, thread: Pick, number: Pick }

@@ -1,7 +1,11 @@
 #!/usr/bin/env python3
-"""Runs the built program on a large year of mail, and compares its report with waits that are
-worked out here minute by minute. An argument sets the number of orders."""
+"""Runs the built program on a large year of mail at each of two desks. The mail is written from
+stories whose waits are known, and those are measured here minute by minute. An argument sets the
+number of stories."""
 import bisect
+import collections
+import dataclasses
+import itertools
 import os
 import random
 import statistics
@@ -10,68 +14,269 @@ import sys
 from datetime import date, datetime, timedelta, timezone
 from email.utils import format_datetime
 
-ORDERS = int(sys.argv[1]) if len(sys.argv) > 1 else 10_000
-DESK = os.path.join(os.path.dirname(os.path.abspath(__file__)), "..", "demo", "desk.json")
+STORIES = int(sys.argv[1]) if len(sys.argv) > 1 else 20_000
+TOP = os.path.join(os.path.dirname(os.path.abspath(__file__)), "..")
 START = datetime(2026, 1, 1, tzinfo=timezone.utc)
 YEAR = 365 * 24 * 60
-SUMMER = [datetime.fromisoformat(t) for t in ["2026-04-23T22:00Z", "2026-10-29T21:00Z"]]
 
 
-def is_open(minute):
+class Cairo:
+    file = "demo/desk.json"
+    staff, colleague = "help@wassalni.example", "ops@wassalni.example"
+    robot, phrase, instant_seconds = "noreply@wassalni.example", "تم استلام رسالتك", 15
+    wordings = ["Order {}", "My order number is {}", "الطلب رقم {}"]
+    summer = [datetime.fromisoformat(t) for t in ["2026-04-23T22:00Z", "2026-10-29T21:00Z"]]
+    winter_hours = 2
+
+    def is_open(self, local):
+        day = (local - timedelta(hours=2)).date()  # A working day ends at 02:00.
+        if day.weekday() == 4 or day in [date(2026, 3, 21), date(2026, 3, 22)]:
+            return False
+        if date(2026, 2, 19) <= day <= date(2026, 3, 19):
+            return 10 <= local.hour < 15 or local.hour >= 21 or local.hour < 2
+        return 9 <= local.hour < 17
+
+
+class NightDesk:
+    file = "testdata/night-desk.json"
+    staff, colleague = "care@nights.example", "lead@nights.example"
+    robot, phrase, instant_seconds = "tickets@helpdesk.example", "Your ticket is open", 45
+    wordings = ["ORD-{}", "Booking #{}"]
+    summer = [datetime.fromisoformat(t) for t in ["2026-03-08T05:30Z", "2026-11-01T04:30Z"]]
+    winter_hours = -3.5
+
+    def is_open(self, local):
+        day = (local - timedelta(hours=12)).date()  # A working day ends at noon.
+        if day.weekday() in [0, 1] or day == date(2026, 7, 1):
+            return False
+        return (local.hour, local.minute) >= (22, 30) or local.hour < 6
+
+
+def local_time(desk, minute):
     utc = START + timedelta(minutes=minute)
-    local = utc + timedelta(hours=3 if SUMMER[0] <= utc < SUMMER[1] else 2)
-    day = (local - timedelta(hours=2)).date()  # A working day ends at 02:00.
-    if day.weekday() == 4 or day in [date(2026, 3, 21), date(2026, 3, 22)]:
-        return False
-    if date(2026, 2, 19) <= day <= date(2026, 3, 19):
-        return 10 <= local.hour < 15 or local.hour >= 21 or local.hour < 2
-    return 9 <= local.hour < 17
+    return utc + timedelta(hours=desk.winter_hours + (desk.summer[0] <= utc < desk.summer[1]))
 
 
-def mail(name, sender, to, minute, subject, extra=""):
-    zone = timezone(timedelta(hours=random.randint(-8, 9)))
-    sent = format_datetime((START + timedelta(minutes=minute)).astimezone(zone))
-    return (
-        f"From {sender} Thu Jan  1 00:00:00 2026\nMessage-ID: <{name}>\nFrom: {sender}\nTo: {to}\n"
-        f"Date: {sent}\nSubject: {subject}\n{extra}\n" + "The food was cold. الأكل وصل بارد.\n" * 10
-    )
+@dataclasses.dataclass
+class Sent:
+    id: str
+    minute: int
+    subject: str
+    noticed: int | None = None  # when it was acknowledged
+
+
+Wait = collections.namedtuple("Wait", "customer order request follow_ups answered")
+
+
+class Mailbox:
+    def __init__(self, desk):
+        self.desk, self.mails, self.waits = desk, [], []
+        self.counts, self.numbers = collections.Counter(), itertools.count(100_000)
+
+    def add(self, kind, sender, to, minute, subject, parent=None, body="", extra="", seconds=0):
+        zone = timezone(timedelta(hours=random.randint(-8, 9)))
+        sent = (START + timedelta(minutes=minute, seconds=seconds)).astimezone(zone)
+        name = f"m{len(self.mails)}"
+        if parent:
+            extra += f"In-Reply-To: <{parent}>\n"
+        self.mails.append(
+            f"From {sender} Thu Jan  1 00:00:00 2026\nMessage-ID: <{name}>\nFrom: {sender}\n"
+            f"To: {to}\nDate: {format_datetime(sent)}\nSubject: {subject}\n{extra}\n{body}\n"
+            + "The food was cold. الأكل وصل بارد.\n" * 10
+        )
+        self.counts[kind] += 1
+        if kind != "draft" and random.random() < 0.02:
+            self.mails.append(self.mails[-1])
+            self.counts["duplicate"] += 1
+        return Sent(name, minute, subject)
+
+
+class Story:
+    """Writes one customer's mail, each some time after the last."""
+
+    def __init__(self, box, customer):
+        self.box, self.desk, self.customer = box, box.desk, customer
+        self.now = random.randrange(YEAR - 20_000)
+
+    def later(self):
+        self.now += random.randrange(10, 2000)
+        return self.now
+
+    def new_order(self):
+        """Returns its number, and some words that name it."""
+        number = str(next(self.box.numbers))
+        return number, random.choice(self.desk.wordings).format(number)
+
+    def ask(self, subject, parent=None, body=""):
+        return self.box.add(
+            "request", self.customer, self.desk.staff, self.later(), subject, parent, body
+        )
+
+    def acknowledge(self, request):
+        """Only one of these is marked as automatic by a header."""
+        desk, soon = self.desk, request.minute + random.randrange(10)
+        instant = {"minute": request.minute, "seconds": random.randint(0, desk.instant_seconds)}
+        style = random.choice([
+            {"minute": soon, "extra": "Auto-Submitted: auto-replied\n"},
+            {"minute": soon, "body": desk.phrase},
+            {"minute": soon, "sender": desk.robot},
+            instant,
+            instant | {"parent": None},
+            instant | {"parent": f"ticket-{request.id}"},
+        ])
+        usual = {"sender": desk.staff, "parent": request.id, "subject": f"Thanks, {request.id}"}
+        request.noticed = self.box.add("notice", to=self.customer, **usual | style).minute
+        return request
+
+    def distract(self, request):
+        """Writes mail in the request's thread that looks like an answer, and isn't one."""
+        kind, to, extra = random.choice([
+            ("forward", self.desk.colleague, ""),
+            ("forward", self.desk.colleague, f"Cc: {self.customer}\n"),
+            ("answer", "someone.else@mail.example", ""),
+            ("draft", self.customer, "X-Unsent: 1\n"),
+        ])
+        subject = f"Fwd: {request.subject}"
+        self.box.add(kind, self.desk.staff, to, self.later(), subject, request.id, extra=extra)
+
+    def answer(self, parent=None, body=""):
+        return self.box.add(
+            "answer", self.desk.staff, self.customer, self.later(), "Sorry", parent, body
+        ).minute
+
+    def expect(self, order, requests, answered):
+        self.box.waits.append(Wait(self.customer, order, requests[0], len(requests) - 1, answered))
+
+    def end(self, order, *requests):
+        """Expects these requests to be one wait, and usually answers one of them."""
+        is_answered = random.random() < 0.9
+        self.expect(order, requests, self.answer(random.choice(requests).id) if is_answered else None)
+
+
+def clean_thread(story):
+    order, words = story.new_order()
+    first = story.acknowledge(story.ask(words))
+    story.distract(first)
+    story.end(order, first, story.ask("Hello?", first.id))
+
+
+def fresh_chases(story):
+    order, words = story.new_order()
+    first = story.acknowledge(story.ask(words))
+    story.end(order, first, story.acknowledge(story.ask("Hello?")), story.ask("Anyone there?"))
+
+
+def late_number(story):
+    """The number comes in the first thread, in a chase's, or in a fresh mail."""
+    order, words = story.new_order()
+    first, chase = story.acknowledge(story.ask("Cold food")), story.ask("Hello?")
+    numbered = story.ask("I forgot", random.choice([first.id, chase.id, None]), words)
+    story.distract(numbered)
+    story.end(order, first, chase, numbered)
+
+
+def asked_for_the_number(story):
+    order, words = story.new_order()
+    first = story.acknowledge(story.ask("Cold food"))
+    story.expect("-", [first], story.answer(first.id))
+    story.end(order, story.ask("Re: Cold food", first.id, words))
+
+
+def chase_about_another_order(story):
+    (order, words), (other, other_words) = story.new_order(), story.new_order()
+    first, chase = story.ask(words), story.acknowledge(story.ask("Hello?"))
+    numbered = story.ask("Re: Hello?", chase.id, other_words)
+    story.end(order, first)
+    story.end(other, chase, numbered)
+
+
+def overlapping_waits(story):
+    """A wait takes its number from a chase, after another wait under that number was answered."""
+    (order, words), (other, other_words) = story.new_order(), story.new_order()
+    first, second = story.ask(words), story.ask(other_words)
+    unnumbered = story.acknowledge(story.ask("Cold food"))
+    answered = story.answer(body=f"{words} and {other_words}")
+    story.expect(order, [first], answered)
+    story.expect(other, [second], answered)
+    story.end(order, unnumbered, story.ask("Still cold", body=words))
+
+
+TANGLES = [
+    fresh_chases, late_number, asked_for_the_number, chase_about_another_order, overlapping_waits
+]
 
 
 def duration(minutes):
     return f"{minutes // 60}h {minutes % 60:02}m" if minutes >= 60 else f"{minutes}m"
 
 
-random.seed(1)
-open_minutes = [minute for minute in range(YEAR) if is_open(minute)]
-desk, mails, waits, owed = "help@wassalni.example", [], [], set()
-for order in range(100_000, 100_000 + ORDERS):
-    customer = f"c{random.randrange(ORDERS // 3)}@mail.example"
-    asked = random.randrange(YEAR - 6000)
-    answered = asked + random.randrange(3, 6000)
-    chased = random.randrange(asked + 1, answered)
-    reply = f"In-Reply-To: <ask{order}>\n"
-    mails += [
-        mail(f"ask{order}", customer, desk, asked, f"Order {order}"),
-        mail(f"ack{order}", desk, customer, asked, "Thanks", reply + "Auto-Submitted: auto-replied\n"),
-        mail(f"chase{order}", customer, desk, chased, "Hello?", reply),
-        mail(f"fwd{order}", desk, "ops@wassalni.example", chased, f"Fwd: Order {order}", reply),
+def figures(label, lengths):
+    ended = [length for length in lengths if length is not None]
+    summary = [int(statistics.median(ended)), sum(ended) // len(ended), max(ended)]
+    return f"{label} {' '.join(map(duration, summary))} {len(ended)} {len(lengths) - len(ended)}"
+
+
+def compare(report, box):
+    desk, waits, counts = box.desk, box.waits, box.counts
+    open_minutes = [minute for minute in range(YEAR) if desk.is_open(local_time(desk, minute))]
+
+    def length(wait, *ends):
+        """The open minutes until the first of these ends, or None if there was none."""
+        end = min((end for end in ends if end is not None), default=None)
+        if end is None:
+            return None
+        start = bisect.bisect_left(open_minutes, wait.request.minute)
+        return bisect.bisect_left(open_minutes, end) - start
+
+    def shown(minute):
+        return "not yet" if minute is None else f"{local_time(desk, minute):%a %Y-%m-%d %H:%M}"
+
+    def row(wait, *cells):
+        start = [duration(length(wait, wait.answered, YEAR)), shown(wait.request.minute)]
+        return " ".join(map(str, [*start, *cells]))
+
+    heading, averages, longest, owed = [
+        [" ".join(line.split()) for line in section.splitlines()]
+        for section in report.split("\n\n")
     ]
-    if random.random() < 0.1:
-        owed.add((str(order), customer))
-    else:
-        mails.append(mail(f"answer{order}", desk, customer, answered, "Sorry", reply))
-        waits.append(bisect.bisect_left(open_minutes, answered) - bisect.bisect_left(open_minutes, asked))
+    check(heading[1:], [
+        f"Read {counts['request']:,} requests, {counts['answer']:,} human answers, "
+        f"{counts['notice']:,} automatic notices, {counts['forward']:,} internal forwards.",
+        f"Left out {counts['duplicate']:,} duplicates, {counts['draft']:,} drafts.",
+    ])
+    check(averages[1:], [
+        figures("Wait for a human answer", [length(w, w.answered) for w in waits]),
+        figures(
+            "If automatic notices counted", [length(w, w.answered, w.request.noticed) for w in waits]
+        ),
+    ])
+    ranked = sorted(waits, key=lambda w: (-length(w, w.answered, YEAR), w.request.minute))
+    check(longest[2:], [row(w, shown(w.answered), w.order, w.customer) for w in ranked[:5]])
+    unanswered = [w for w in waits if w.answered is None]
+    check(owed[:1], [f"Still owed an answer: {len(unanswered)}"])
+    check(
+        sorted(owed[2:]),
+        sorted(row(w, w.follow_ups, w.order, w.customer, w.request.subject) for w in unanswered),
+    )
 
-random.shuffle(mails)
-with open("year.mbox", "w", encoding="utf-8") as file:
-    file.write("\n".join(mails))
 
-command = [os.environ["PROGRAM"], "--desk", DESK, "--as-of", "2027-01-01T00:00:00Z", "year.mbox"]
-report = subprocess.run(command, check=True, capture_output=True, encoding="utf-8").stdout
+def check(lines, expected):
+    for line, wanted in itertools.zip_longest(lines, expected):
+        assert line == wanted, (line, wanted)
 
-lengths = [int(statistics.median(waits)), sum(waits) // len(waits), max(waits)]
-expected = f"Wait for a human answer {' '.join(map(duration, lengths))} {len(waits)} {len(owed)}"
-expected += f" If automatic notices counted 0m 0m 0m {ORDERS} 0"
-assert expected in " ".join(report.split()), (expected, report[:600])
-rows = report.split("Still owed an answer")[1].splitlines()[2:]
-assert sorted(tuple(row.split()[-4:-2]) for row in rows) == sorted(owed)
+
+random.seed(1)
+for desk, stories in [(Cairo(), STORIES), (NightDesk(), STORIES // 5)]:
+    box = Mailbox(desk)
+    for number in range(stories // 2):
+        # A regular's orders may overlap. A guess depends on the other waits, so a tangle has none.
+        clean_thread(Story(box, f"regular{random.randrange(stories // 6)}@mail.example"))
+        random.choice(TANGLES)(Story(box, f"c{number}@mail.example"))
+
+    random.shuffle(box.mails)
+    export = f"{type(desk).__name__}.mbox"
+    with open(export, "w", encoding="utf-8") as file:
+        file.write("\n".join(box.mails))
+
+    options = ["--desk", os.path.join(TOP, desk.file), "--as-of", "2027-01-01T00:00:00Z"]
+    compare(subprocess.check_output([os.environ["PROGRAM"], *options, export], encoding="utf-8"), box)

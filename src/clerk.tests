@@ -1,5 +1,5 @@
 import ./ledger
-import ./samples { answer, cairo, notice, request }
+import ./samples { answer, cairo, mona, notice, request }
 import ./schedule { Instant }
 
 // A wait, as the report lists it.
@@ -134,6 +134,19 @@ test "a request that's answered in the second that it's numbered stays where it 
     == [Row { since: 1, order: none, answered_at: 2 }, Row { since: 2, order: "1111" }]
 }
 
+test "an answer that a guess has set aside doesn't end a request that's numbered afterward" {
+  expect rows([
+    request(1, "Order 1111"),
+    request(2, "Order 2222"),
+    request(3, "Cold"),
+    request(4, "Late"),
+    answer(5, "Order 1111 and order 2222"),
+    request(6, "Hello?"),
+    request(7, "It was order 1111", parent: 3),
+    request(8, "That was order 1111 too", parent: 4),
+  ])[2..] == [Row { since: 3, order: "1111", follow_ups: 4 }]
+}
+
 type Act = asks_afresh | replies | is_answered | is_notified
 type Pick = Int where 0 <= it < 4
 data Step { act: Act, thread: Pick, number: Pick }
@@ -228,4 +241,36 @@ test "no mix of fresh mail, replies and answers restarts a clock or merges two o
   steps: List<Step>,
 ) {
   check_each_step(steps.first_items(14))
+}
+
+data Letter { subject: Pick, parent: u8?, number: Pick }
+data Second { answer: Letter?, request: Letter?, notice: Letter? }
+
+test "the order of the exports makes no difference to a second's request, answer and notice" (
+  seconds: List<Second>,
+) {
+  var messages = List<Message>()
+  for now, second in seconds.first_items(8) {
+    letters: List<(Kind, Letter?)> = [
+      (:answer([mona]), second.answer),
+      (:request(mona), second.request),
+      (:notice([mona]), second.notice),
+    ]
+    for (kind, drawn) in letters {
+      letter = drawn else continue
+      messages.push(Message {
+        ..request(
+          now,
+          "Mail {letter.subject}",
+          body: "order {numbers[letter.number] else "unknown"}",
+        ),
+        kind,
+        id: "{messages.size}",
+        parents: if letter.parent is some(pick) { ["{pick % (messages.size + 3)}"] } else { [] },
+      })
+    }
+  }
+
+  reversed = messages.reversed().sorted_by(message => message.at)
+  expect rows(reversed) == rows(messages)
 }

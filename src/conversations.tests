@@ -30,3 +30,8 @@ test "an answer counts for its thread and the orders that it names, and no other
   expect times(messages, mona, each("1111", "2222"))?.answers == [5]
   expect times(messages, mona, each<Order>("3333", none))?.answers == []
 }
+
+test "an answer that lists a customer twice counts once" {
+  reply = Message { ..answer(2, "Sorry", parent: 1), kind: :answer([mona, mona]) }
+  expect times([request(1, "Order 1111"), reply], mona, "1111")?.answers == [2]
+}

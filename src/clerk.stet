@@ -4,7 +4,7 @@ import ./messages { Message }
 import ./schedule { Instant }
 import ./threads { Link, Order }
 
-part proofs/clerk
+part clerk_rules, proofs/clerk
 
 // An order starts a new round when a guess puts a wait under it that's older than its last answer.
 // That answer wasn't to this wait, and ends nothing in the new round.
@@ -16,18 +16,6 @@ pub data Filed {
   named: List<Matter>,
   link: ProofOnly<Link>,
   since: ProofOnly<Instant>,  // when it came under its thread's order
-}
-
-pub spec fn Filed.counts_for(self, matter: Matter) -> Bool {
-  @thread == matter or @named.has(matter)
-}
-
-// A reply is meant for the requests of its thread, and for those that were already under its
-// thread's order or one that it names.
-pub spec fn Filed.is_meant_for(self, request: Filed, reply: Message) -> Bool {
-  order = request.thread.order
-  @link.thread == request.link.thread
-    or (request.since < reply.at and (@thread.order == order or reply.names(order)))
 }
 
 // One thread's unanswered mail.
@@ -69,25 +57,6 @@ fn Clerk.matter(self, order: Order) -> Matter {
 
 fn Clerk.is_answered_after(self, message: Message, order: Order) -> Bool {
   @trays.get(order)?.answered_at is some(at) and message.at < at
-}
-
-spec fn Clerk.has_rounds_of(self, was: Clerk) -> Bool {
-  every order: Order { @matter(order) == was.matter(order) }
-}
-
-spec fn Clerk.is_in_a_chase(self, thread: Size) -> Bool {
-  @trays.get(@orders.get(thread)) is some(tray)
-    and tray.pending.get(thread) is some(pending)
-    and (pending.chased is not none or not pending.chases.is_empty())
-}
-
-// The order's last answer would end a waiting request of one of these threads.
-spec fn Clerk.would_cut(self, messages: [Message], moving: [Size], order: Order) -> Bool {
-  any thread in moving {
-    any position in @positions_of(thread) {
-      is_request(messages, position) and @is_answered_after(messages[position], order)
-    }
-  }
 }
 
 fn Clerk.refile(edit self, positions: [Size], order: Order) {
@@ -305,93 +274,6 @@ fn Clerk.put(edit self, messages: [Message], link: Link) {
   @filed[link.position] = Filed { thread, named, link: proof_only(link), since: @now }
 }
 
-// Mail whose thread has named a number is under that order from the moment it comes, and for good.
-// No guess outranks that, so two orders are never merged.
-pub spec fn keeps_orders_apart(all: Map<Size, Filed>, messages: [Message]) -> Bool {
-  every position, filed in all {
-    position < messages.size
-      and threads.fits_subject(filed.thread.order, messages[position])
-      and (filed.link.order is none
-        or (filed.link.order == filed.thread.order and filed.since == messages[position].at))
-  }
-}
-
-// An answer that counts for the matter came after `asked`, and no later than `latest`.
-pub spec fn is_answered(
-  all: Map<Size, Filed>,
-  messages: [Message],
-  matter: Matter,
-  asked: Int,
-  latest: Int,
-) -> Bool {
-  any position, filed in all {
-    position < messages.size
-      and messages[position].kind is :answer(_)
-      and filed.counts_for(matter)
-      and asked < messages[position].at <= latest
-  }
-}
-
-pub spec fn is_request(messages: [Message], position: Size) -> Bool {
-  position < messages.size and messages[position].kind is :request(_)
-}
-
-pub spec fn is_answer(messages: [Message], position: Size) -> Bool {
-  position < messages.size and messages[position].kind is :answer(_)
-}
-
-// Every request of an order's earlier round was answered before any of a later round came under
-// that order.
-pub spec fn takes_rounds_in_turn(all: Map<Size, Filed>, messages: [Message]) -> Bool {
-  every p, first in all {
-    every q, second in all {
-      if is_request(messages, p)
-          and is_request(messages, q)
-          and first.thread.order == second.thread.order
-          and first.thread.round < second.thread.round {
-        is_answered(all, messages, first.thread, messages[p].at, second.since)
-      }
-    }
-  }
-}
-
-// A follow-up is filed with each request of its thread that hadn't been answered when it came.
-pub spec fn keeps_threads_together(all: Map<Size, Filed>, messages: [Message]) -> Bool {
-  every p, first in all {
-    every q, second in all {
-      if is_request(messages, p)
-          and is_request(messages, q)
-          and first.link.thread == second.link.thread
-          and messages[p].at <= messages[q].at {
-        first.thread == second.thread
-          or is_answered(all, messages, first.thread, messages[p].at, messages[q].at)
-      }
-    }
-  }
-}
-
-// However a request moves later, it never loses an answer that was meant for it.
-pub spec fn keeps_requests_answered(all: Map<Size, Filed>, messages: [Message]) -> Bool {
-  every p, request in all {
-    every q, answer in all {
-      if is_request(messages, p)
-          and is_answer(messages, q)
-          and messages[p].at < messages[q].at
-          and answer.is_meant_for(request, messages[q]) {
-        is_answered(all, messages, request.thread, messages[p].at, messages[q].at)
-      }
-    }
-  }
-}
-
-pub spec fn has_only_named_orders(all: Map<Size, Filed>, messages: [Message]) -> Bool {
-  every position, filed in all {
-    every matter in filed.named {
-      position < messages.size and messages[position].names(matter.order)
-    }
-  }
-}
-
 // An answer can't be to a request of its own second, but an acknowledgment can.
 table turn(kind: Kind) -> Int {
   :answer(_)  => 0
@@ -429,6 +311,13 @@ pub fn file(messages: [Message], positions: [Size]) -> Map<Size, Filed> {
     }
 
     clerk.add(messages, link)
+  }
+
+  // Without this step, the proof that orders stay apart takes a long search.
+  prove every position, filed in clerk.filed {
+    clerk.link_at(position) == filed.link
+      and position < messages.size
+      and threads.fits_subject(filed.link.order, messages[position])
   }
 
   clerk.filed

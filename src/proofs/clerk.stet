@@ -119,6 +119,7 @@ spec fn Clerk.is_settled(self, messages: [Message], position: Size, latest: Inst
     and is_answered(@filed, messages, filed.thread, messages[position].at, latest)
 }
 
+// Nothing is from the future, and a tray's last answer really came.
 spec fn Clerk.has_true_times(self, messages: [Message]) -> Bool {
   (every position, filed in @filed {
     position < messages.size
@@ -146,6 +147,7 @@ spec fn Clerk.loses_no_request(self, messages: [Message]) -> Bool {
   }
 }
 
+// This and the next two are rules of `file`, and also say that the answered request will stay put.
 spec fn Clerk.has_rounds_in_turn(self, messages: [Message]) -> Bool {
   every p, first in @filed {
     every q, second in @filed {

@@ -32,6 +32,8 @@ fn Lengths.of(minutes: [Size]) -> Lengths {
   sorted = minutes.sorted()
   (low, high) = ((sorted.size - 1) / 2, sorted.size / 2)
   typical = (sorted[low] + sorted[high]) / 2
+
+  // No wait in the lower half is above the typical one, and none in the upper half is below it.
   prove sorted[..low + 1].count(each => each > typical) == 0
   prove sorted[high..].count(each => each < typical) == 0
   prove 2 * sorted.count(each => each > typical) <= sorted.size

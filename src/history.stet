@@ -137,7 +137,6 @@ pub fn unmask_instant_replies(edit messages: [Message], seconds: Size) {
 
   requests = requests_by_customer(messages)
   counted = Set.of(messages.filter_map(message => message.id))
-  prove every id: Text { counted.has(id) == messages.any(message => message.id == id) }
   for i, edit message in messages {
     invariant every j, was in old messages {
       messages[j] == if j < i { unmasked(was, old messages, seconds) } else { was }

@@ -124,6 +124,7 @@ fn measure(key: Key, subject: Str, wait: Wait, open: Timetable) -> Entry {
   end = wait.answered_at else open.last
   minutes = open.open_minutes(wait.since, end)
   minutes_to_any_reply: Size? = if wait.notified_at is some(at) and at <= end {
+    // The open time until the notice is a part of the whole wait's.
     proof adds_up(open.hours, wait.since, max(at, wait.since), end)
     open.open_minutes(wait.since, at)
   } else if wait.answered_at is not none {

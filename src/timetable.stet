@@ -69,6 +69,7 @@ pub fn Timetable.new(hours: Schedule, first: Instant, last: Instant) -> Timetabl
     rows.push(Row { start, end, is_open: stretch.is_open, open_before })
     if end == last { return Timetable { hours, first, last, rows } }
 
+    // The running total grows by all of the row, or by none of it.
     proof adds_up(hours, first, start, end)
     proof all_or_nothing(hours, start, end, stretch.is_open)
     if stretch.is_open { open_before += end - start }

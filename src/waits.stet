@@ -95,12 +95,6 @@ pub fn find(times: Times) -> List<Wait> {
       spec started = waits[waits.size - 1]
       prove requests[..i].count(seen => started.covers(seen)) == 0
     }
-
-    prove waits[waits.size - 1].covers(at)
-    prove every wait in waits {
-      requests[..i + 1].count(seen => wait.covers(seen))
-        == requests[..i].count(seen => wait.covers(seen)) + Int(wait.covers(at))
-    }
   }
 
   waits

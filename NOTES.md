@@ -2,7 +2,7 @@
 
 ## Open questions
 - **What if a wait took its number from a chase, and the customer then gives the first request another?** Taken as the mirror of a chase that proves to be about another order. The first request moves to the customer's number, and the numbered chase starts a wait of its own, since two orders are never merged.
-- **Does a human mail about an order answer a request that only gets that number later?** Taken as yes if the number comes in the request's own thread and no chase moves with it, so that follow-up starts a new wait. Otherwise no, or a chase would restart the clock. Two waits under one number can then overlap.
+- **Does a human mail about an order answer a request that only gets that number later?** Taken as yes if the number comes in the request's own thread and no chase moves with it, so that follow-up starts a new wait. Otherwise no, or a chase would restart the clock. Two waits under one number can then overlap. Once a chase has set such a mail aside, it answers no request that gets the number afterward either.
 
 ## Rules that must always hold
 1. Only a human answer addressed to the customer ends a wait. An automatic notice, an internal forward or an answer to someone else never does.
@@ -25,7 +25,7 @@ Classifying
 
 Grouping
 - A reply is about its thread's order, whatever its body mentions, unless the customer puts another order in the subject. A new thread is about the first order in its subject, or else in its unquoted body.
-- Mail with no thread headers joins that customer's latest thread with the same subject, unless both name an order. A notice with no links and no order joins the request just before it.
+- Mail with no thread headers joins that customer's latest thread with the same subject, unless both name an order. A notice with no links and no order joins the request just before it. Within one second, answers come first, then requests, then notices, whichever was exported first.
 - When a customer's follow-up supplies a missing order number, the waiting request moves to that order, with any chases of it that named none. One that was already answered stays where it was. "No order" is shown as "-".
 - A thread keeps a guessed number after its wait ends, until the customer names one in that thread.
 - A reply that puts another order in the subject starts a new thread, so it can be a fresh chase. So can a request whose acknowledgment seems to come first, if that replies to it or is of the same second. One that's dated earlier and shares only its subject counts as an earlier thread.
@@ -34,6 +34,7 @@ Grouping
 Timing
 - A request is timed by its topmost Received header, and other mail by its Date. Each falls back on the other. Mail with no sender or no time zone isn't counted, nor is mail from the future unless `--as-of` is given.
 - An answer has to be at least a second later than a request to end its wait. A request after an answer, or in the same second, starts a new wait.
+- In the row "If automatic notices counted", a notice counts from its request's own second on. One that's dated earlier doesn't.
 - A shift belongs to the day on which it starts, so it runs on into a closed day or past a season's end.
 - Hours follow the desk's clock, so an hour that the clock repeats can count twice, and one that it skips never counts.
 - The five longest waits are listed, including any that are still running. Figures are rounded down to whole minutes.

@@ -65,20 +65,38 @@ It exits with 1 if some mail couldn't be counted, which the report then lists, a
 [NOTES.md](NOTES.md) has the other rules for classifying and grouping messages.
 
 ## What's proved
-These hold for any messages, once they've been read and classified:
-- A wait starts with a customer's request, and only a human answer to that customer ends it. Among the messages filed together, the next answer always does.
-- A follow-up that's filed with its request never restarts the clock: among the messages filed together, no wait starts while another is running.
-- Every request falls within one of its customer's waits.
-- A wait's length is exactly the seconds in it when the desk was open, rounded down to minutes.
+These hold for any messages, once they've been read, classified and put in threads. They're about runs that finish: that a run never stops on an internal error is only tested.
 
-Messages are filed together by customer and order. The exception is a wait that gets its number by a guess, which is kept apart from the answers that the order had before then. Filing is only tested.
+**Which mail counts** (src/kinds.stet and src/history.stet)
+- A mail is classified as a human answer only if it's from staff, wasn't found to be automatic, and has the customer in To.
+- Putting mail in order drops only later copies of a message that's kept.
+- Exactly the quick replies described above become notices, and nothing else about any message changes.
 
-Also, a mail is classified as a human answer only if it's from staff, wasn't found to be automatic, and has the customer in To.
+**The waits** (`entries` in src/ledger.stet)
+- A wait starts with a customer's request, and only a human answer to that customer ends it.
+- No answer is dropped. A wait never outlasts a later answer in the thread of one of its requests, or one about an order that it was already under.
+- Every request is part of exactly one wait, and a wait's follow-ups are all its requests but the first.
+- A follow-up in the thread of a waiting request joins that wait, so it never restarts the clock.
+- A customer's waits for one order never overlap, and at most one of them is still owed. The only exception to the first is a wait that began without the number, and took it once the other had ended.
+- Two orders are never merged. A request stays under the number that its thread had named by then, and one with numbers in its subject is under one of those.
+- A wait's length is exactly the seconds in it when the desk was open, rounded down to minutes. If notices counted, it would end at the first notice or answer that's filed with it, and never be longer.
+
+That exception needs the order's earlier answers to be set aside. This only happens when a fresh mail or a chase moves a waiting request under the order, and the order's last answer would otherwise end it (`add` and `move_by_guess` in src/clerk.stet).
+
+**The report** (src/figures.stet, src/report.stet and src/intake.stet)
+- Both rows give the median, average and longest of the waits that ended, beside the number that ended and the number that didn't.
+- "Still owed an answer" has one row for each unanswered wait and no other, with its customer, order, length and follow-ups.
+- Every printed report has both of those tables, made from all the waits.
+
+These proofs stop at a table's cells. Lining them up, and spelling a length as "1h 45m", are only tested.
 
 ## What's only tested
-- Reading mail in Python, reading the desk file, and matching addresses.
-- Recognizing automatic mail, drafts and duplicates, filing each message under the right order, and taking a fresh mail for a chase. These go by rules of thumb, which real mail can defeat.
+- Reading mail in Python, reading the desk file, matching addresses, and choosing the time of the report.
+- Recognizing automatic mail, drafts and order numbers, finding a message's thread and the number that a thread names, and taking a fresh mail for a chase. These go by rules of thumb, which real mail can defeat.
+- Which order a thread is filed under while it has named none, and so which wait an answer in that thread ends.
 - Choosing a day's shifts from the week, the seasons and the holidays.
-- The figures and the printed report, including that the unanswered are shown beside the averages.
+- The rest of the report: its first lines, the longest waits, the times and subjects that it shows, and the lists of messages and of mail that couldn't be counted.
 
-test/large.py compares the report on a year of mail with a separate minute-by-minute model. At ten times its usual size, 490,000 messages in 335 MB, a run takes about 40 seconds and 600 MB.
+test/large.py compares the report on a year of mail, at each of two desks, with a separate minute-by-minute model. That mail has fresh chases, late numbers, unmarked acknowledgments, copies and drafts. test/hostile.py checks that megabytes of broken HTML, and other mail that's made to stall a run, are read in time.
+
+Measured by hand, 490,000 messages in 335 MB take 40 to 75 seconds, depending on the machine, and 600 MB.

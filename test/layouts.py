@@ -1,5 +1,7 @@
 #!/usr/bin/env python3
 """Runs the built program on the ways that mail can be laid out on a disk."""
+import itertools
+
 from letters import maildir, mbox, owed, reply, request, write
 
 MONA = "mona@mail.example"
@@ -15,4 +17,35 @@ def drafts_answer_nobody():
         assert owed(INBOX, export) == {MONA: "48211"}, export
 
 
+def stored(top, name, mail):
+    """Returns each way to export a mailbox of that name, which holds the one mail."""
+    maildir(f"{top}/nested/.{name}", {"new/1": mail})
+    return [
+        maildir(f"{top}/nested", {}),
+        *[maildir(f"{top}/{name}", {"cur/1:2,S": mail}) + end for end in ["", "/", "/."]],
+        *[write(f"{top}/files/{name}{end}", mbox([mail])) for end in ["", ".mbox", ".MBOX"]],
+        write(f"{top}/apple/{name}.mbox/mbox", mbox([mail])),
+        write(f"{top}/saved/{name}/1.eml", mail),
+    ]
+
+
+def a_reply_counts_exactly_if_it_was_sent():
+    drafts = ["Drafts", "drafts", "INBOX.Drafts", "[Gmail].Drafts", "Old Drafts", "المسودات"]
+    for number, name in enumerate(drafts + ["Sent", "Overdrafts", "Drafts done", "المرسلة"]):
+        # What the export as a whole is kept in says nothing about its mail.
+        for export in stored(f"kept/Drafts/{number}", name, reply(MONA)):
+            assert (MONA in owed(INBOX, export)) == (name in drafts), export
+
+    flag_sets = ["", "S", "RS", "Sd", "D", "DS", "DFSa"]
+    for number, (mark, flags) in enumerate(itertools.product(":;!", flag_sets)):
+        export = maildir(f"flags/{number}", {f"cur/1.D2.host,S=90{mark}2,{flags}": reply(MONA)})
+        assert (MONA in owed(INBOX, export)) == ("D" in flags), (mark, flags)
+
+    drafts = ["X-Status: T", "X-Status: FT", "X-Gmail-Labels: تم فتحها,المسودات"]
+    for header in drafts + ["X-Status: AF", "X-Status: D", "X-Gmail-Labels: Sent,Overdrafts"]:
+        export = write("marked.mbox", mbox([reply(MONA, f"{header}\n\nHello\n".encode())]))
+        assert (MONA in owed(INBOX, export)) == (header in drafts), header
+
+
 drafts_answer_nobody()
+a_reply_counts_exactly_if_it_was_sent()

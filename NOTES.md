@@ -21,7 +21,8 @@ Classifying
 - A stock phrase counts in the desk's own unquoted words, or in a subject that has no "Re:" or "Fwd:".
 - Mail from the desk or a partner to no customer, with a customer in Reply-To, is that customer's request, as from a contact form. That doesn't apply to a "Fwd:".
 - Any other mail from staff with no customer in To, or from a partner, is an internal forward.
-- Drafts are left out. So is a second copy of a message: one with the same Message-ID, Date, subject and kind.
+- Drafts are left out. They're known by a flag, a label or a header, or by a mailbox whose name ends in the word "Drafts" or "المسودات". An .eml file's mailbox is its folder.
+- A second copy of a message is left out too: one with the same Message-ID, Date, subject and kind.
 
 Grouping
 - A reply is about its thread's order, whatever its body mentions, unless the customer puts another order in the subject. A new thread is about the first order in its subject, or else in its unquoted body.

@@ -125,6 +125,18 @@ def parse(data, place, is_marked_draft):
     )
 
 
+def holds_drafts(box_path):
+    """Goes by the last word of the mailbox's name, as in ".INBOX.Drafts" or "Drafts.mbox"."""
+    name = os.path.basename(os.path.abspath(box_path)).lower().removesuffix(".mbox")
+    return re.split(r"[\W_]", name)[-1] in {"drafts", "المسودات"}
+
+
+def flagged_drafts(folder, box):
+    """Returns their keys. Where a file's name can't have a colon, another mark stands in."""
+    names = os.listdir(os.path.join(folder, "cur"))
+    return {name.split(box.colon)[0] for name in names if re.search(r"[:;!]2,[A-Z]*D", name)}
+
+
 def raise_error(error):
     raise error
 
@@ -140,11 +152,11 @@ def maildir_messages(top):
 
     for folder in sorted(folders):
         box = mailbox.Maildir(folder, create=False)
-        is_drafts = os.path.basename(folder).lower().endswith("drafts")
+        is_drafts, flagged = holds_drafts(folder), flagged_drafts(folder, box)
         for key in sorted(box.keys()):
             place = os.path.relpath(os.path.join(folder, key), top)
             with box.get_file(key) as file:
-                yield file.read(), decode(os.fsencode(place)), is_drafts
+                yield file.read(), decode(os.fsencode(place)), is_drafts or key in flagged
 
 
 def mbox_messages(path):
@@ -153,10 +165,12 @@ def mbox_messages(path):
         if file.read(5) not in [b"From ", b""]:
             raise Unreadable("this isn't an mbox file, an .eml file or a Maildir")
 
+    # Apple Mail exports a mailbox as NAME.mbox/mbox.
+    is_drafts = holds_drafts(os.path.dirname(path) if os.path.basename(path) == "mbox" else path)
     box = mailbox.mbox(path, create=False)
     try:
         for number, key in enumerate(box.iterkeys(), 1):
-            yield box.get_bytes(key), f"message {number}", False
+            yield box.get_bytes(key), f"message {number}", is_drafts
     finally:
         box.close()
 
@@ -166,7 +180,8 @@ def messages(path):
         return maildir_messages(path)
     if path.lower().endswith(".eml"):
         with open(path, "rb") as file:
-            return [(file.read().removeprefix(b"\xef\xbb\xbf"), "message 1", False)]
+            data = file.read().removeprefix(b"\xef\xbb\xbf")
+        return [(data, "message 1", holds_drafts(os.path.dirname(path)))]
     return mbox_messages(path)
 
 

@@ -17,7 +17,7 @@ pub data Mail {
   cc: List<Text> = [],
 
   body: Text = "",                // as plain text, with no attachments
-  is_marked_draft: Bool = false,  // by the mailbox's own flags
+  is_marked_draft: Bool = false,  // by the mailbox's own name or flags
 }
 
 pub data Unreadable { reason: Text }

@@ -1,8 +1,9 @@
 #!/usr/bin/env python3
 """Runs the built program on the ways that mail can be laid out on a disk."""
 import itertools
+import os
 
-from letters import maildir, mbox, owed, reply, request, write
+from letters import maildir, mbox, owed, reply, request, run, write
 
 MONA = "mona@mail.example"
 INBOX = write("inbox.mbox", mbox([request(MONA)]))
@@ -47,5 +48,27 @@ def a_reply_counts_exactly_if_it_was_sent():
         assert (MONA in owed(INBOX, export)) == (header in drafts), header
 
 
+def a_linked_folder_is_read_or_refused():
+    maildir("linked", {})
+    os.symlink(os.path.abspath(maildir("elsewhere", {"cur/1": request(MONA)})), "linked/.Support")
+    done = run("linked")  # The program may only read what its command line names.
+    assert done.returncode == 2 and ".Support" in done.stderr, done
+    assert owed("linked", "elsewhere") == {MONA: "48211"}
+
+
+def mail_beside_a_maildir_is_read():
+    maildir("beside/Sent", {})
+    write("beside/inbox.mbox", mbox([request(MONA)]))
+    assert owed("beside") == {MONA: "48211"}
+
+
+def files_named_for_their_times_are_all_read():
+    files = {f"cur/2026-01-05T10:0{n}": request(f"{n}{MONA}") for n in range(2)}
+    assert len(owed(maildir("timed", files))) == 2
+
+
 drafts_answer_nobody()
 a_reply_counts_exactly_if_it_was_sent()
+a_linked_folder_is_read_or_refused()
+mail_beside_a_maildir_is_read()
+files_named_for_their_times_are_all_read()

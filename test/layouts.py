@@ -2,6 +2,7 @@
 """Runs the built program on the ways that mail can be laid out on a disk."""
 import itertools
 import os
+import random
 
 from letters import maildir, mbox, owed, reply, request, run, write
 
@@ -67,8 +68,41 @@ def files_named_for_their_times_are_all_read():
     assert len(owed(maildir("timed", files))) == 2
 
 
+def every_mail_in_a_tree_is_read_once(top):
+    """These mails have no id, so one that's read twice isn't dropped as a copy."""
+    folders, customers = [maildir(top, {})], []
+    for number in range(30):
+        folder, customer = random.choice(folders), f"c{number}@mail.example"
+        mail = request(customer)
+        match random.choice(["folder", "link", "clutter", "mbox", "eml", "maildir"]):
+            case "folder":
+                folders.append(maildir(f"{folder}/{random.choice(['', '.', 'a/'])}{number}", {}))
+            case "link":
+                os.symlink(os.path.abspath(random.choice(folders)), f"{folder}/.Alias{number}")
+            case "clutter":
+                write(f"{folder}/dovecot.index", b"\0\1")
+                write(f"{folder}/tmp/{number}.eml", mail)  # It hasn't been delivered yet.
+            case "mbox":
+                name = random.choice(["{}", "{}.mbox", "{}.mbox/mbox"]).format(number)
+                write(f"{folder}/{name}", mbox([mail]))
+                customers.append(customer)
+            case "eml":
+                write(f"{folder}/{random.choice(['', 'saved/'])}{number}.EML", mail)
+                customers.append(customer)
+            case "maildir":
+                name = random.choice(["new/{}", "new/{}.eml", "cur/{}:2,S", "cur/10:{}:2,"])
+                write(f"{folder}/{name.format(number)}", mail)
+                customers.append(customer)
+
+    assert set(owed(top)) == set(customers), top
+    assert f"Read {len(customers)} requests," in run(top).stdout, top
+
+
 drafts_answer_nobody()
 a_reply_counts_exactly_if_it_was_sent()
 a_linked_folder_is_read_or_refused()
 mail_beside_a_maildir_is_read()
 files_named_for_their_times_are_all_read()
+random.seed(1)
+for tree in range(20):
+    every_mail_in_a_tree_is_read_once(f"tree{tree}")

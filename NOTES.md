@@ -14,6 +14,9 @@
 7. Waits about two different order numbers are never merged.
 
 ## Other rules
+Reading
+- A named folder has to hold a Maildir. Any mbox and .eml files in it are read too, and other files are passed over. Links are followed, and one that leads nowhere, or outside what the command line names, stops the run.
+
 Classifying
 - A customer is any address that isn't listed as staff, a partner or an automatic sender. Case is ignored. A request belongs to its Reply-To address, if that's a customer's, since answers go there.
 - A customer who is only on Cc isn't answered, and a "thanks!" is a request.

@@ -6,6 +6,7 @@ import email.utils
 import mailbox
 import os
 import re
+import stat
 from html.parser import HTMLParser
 
 from stet import Header, Mail, Unreadable
@@ -127,8 +128,11 @@ def parse(data, place, is_marked_draft):
 
 def holds_drafts(box_path):
     """Goes by the last word of the mailbox's name, as in ".INBOX.Drafts" or "Drafts.mbox"."""
-    name = os.path.basename(os.path.abspath(box_path)).lower().removesuffix(".mbox")
-    return re.split(r"[\W_]", name)[-1] in {"drafts", "المسودات"}
+    for path in [os.path.abspath(box_path), os.path.realpath(box_path)]:
+        name = os.path.basename(path).lower().removesuffix(".mbox")
+        if re.split(r"[\W_]", name)[-1] in {"drafts", "المسودات"}:
+            return True
+    return False
 
 
 def flagged_drafts(folder, box):
@@ -141,29 +145,66 @@ def raise_error(error):
     raise error
 
 
-def maildir_messages(top):
-    folders = [
-        folder
-        for folder, inside, _ in os.walk(top, onerror=raise_error)
-        if "cur" in inside or "new" in inside
-    ]
-    if not folders:
-        raise Unreadable("this folder holds no Maildir")
+def walk_once(top):
+    """Follows links, and visits a folder just once, however many of them lead to it."""
+    seen = set()
+    for folder, inside, files in os.walk(top, onerror=raise_error, followlinks=True):
+        real = os.path.realpath(folder)
+        if real in seen:
+            inside.clear()
+            continue
+        seen.add(real)
+        inside.sort()
+        yield folder, inside, sorted(files)
 
-    for folder in sorted(folders):
-        box = mailbox.Maildir(folder, create=False)
-        is_drafts, flagged = holds_drafts(folder), flagged_drafts(folder, box)
-        for key in sorted(box.keys()):
-            place = os.path.relpath(os.path.join(folder, key), top)
-            with box.get_file(key) as file:
-                yield file.read(), decode(os.fsencode(place)), is_drafts or key in flagged
+
+def maildir_messages(folder):
+    box = mailbox.Maildir(folder, create=False)
+    box.colon = ":2,"  # Otherwise, names that only differ after a colon are taken for one mail's.
+    is_drafts, flagged = holds_drafts(folder), flagged_drafts(folder, box)
+    for key in sorted(box.keys()):
+        with box.get_file(key) as file:
+            yield file.read(), key, is_drafts or key in flagged
+
+
+def is_eml(path):
+    return path.lower().endswith(".eml")
+
+
+def is_mbox(path):
+    with open(path, "rb") as file:
+        return file.read(5) in [b"From ", b""]
+
+
+def folder_messages(top):
+    """Yields the mail of each Maildir in the folder, and of any mbox and .eml files beside them."""
+
+    def below(folder, name):
+        return decode(os.fsencode(os.path.relpath(os.path.join(folder, name), top)))
+
+    maildir_parts = set()
+    for folder, inside, files in walk_once(top):
+        if "cur" in inside or "new" in inside:
+            maildir_parts.update(os.path.join(folder, part) for part in ["cur", "new", "tmp"])
+            for data, key, is_draft in maildir_messages(folder):
+                yield data, below(folder, key), is_draft
+        if folder in maildir_parts:
+            continue
+        for name in files:
+            path = os.path.join(folder, name)
+            # A link that leads nowhere may be a missing folder, so stat is left to fail.
+            if stat.S_ISREG(os.stat(path).st_mode) and (is_eml(path) or is_mbox(path)):
+                for data, place, is_draft in file_messages(path):
+                    yield data, f"{below(folder, name)}, {place}", is_draft
+
+    if not maildir_parts:
+        raise Unreadable("this folder holds no Maildir")
 
 
 def mbox_messages(path):
     # The mailbox module would take any other file for an empty mbox.
-    with open(path, "rb") as file:
-        if file.read(5) not in [b"From ", b""]:
-            raise Unreadable("this isn't an mbox file, an .eml file or a Maildir")
+    if not is_mbox(path):
+        raise Unreadable("this isn't an mbox file, an .eml file or a Maildir")
 
     # Apple Mail exports a mailbox as NAME.mbox/mbox.
     is_drafts = holds_drafts(os.path.dirname(path) if os.path.basename(path) == "mbox" else path)
@@ -175,10 +216,8 @@ def mbox_messages(path):
         box.close()
 
 
-def messages(path):
-    if os.path.isdir(path):
-        return maildir_messages(path)
-    if path.lower().endswith(".eml"):
+def file_messages(path):
+    if is_eml(path):
         with open(path, "rb") as file:
             data = file.read().removeprefix(b"\xef\xbb\xbf")
         return [(data, "message 1", holds_drafts(os.path.dirname(path)))]
@@ -186,6 +225,7 @@ def messages(path):
 
 
 def each_mail(export, visit):
+    messages = folder_messages if os.path.isdir(export) else file_messages
     try:
         for data, place, is_marked_draft in messages(export):
             try:

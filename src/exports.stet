@@ -23,7 +23,7 @@ pub data Mail {
 pub data Unreadable { reason: Text }
 
 pub port Exports {
-  // Visits each message of an mbox file, an .eml file, or a Maildir and its folders.
+  // Visits each message of an mbox file, an .eml file, or a Maildir and all that is in it.
   each_mail(export: grants.Readable, visit: fn(Mail) fails glue.Stopped) within forever
     -> ok | failed(Unreadable)
 }

@@ -22,6 +22,7 @@ def drafts_answer_nobody():
 def stored(top, name, mail):
     """Returns each way to export a mailbox of that name, which holds the one mail."""
     maildir(f"{top}/nested/.{name}", {"new/1": mail})
+    os.symlink(f".{name}", f"{top}/nested/.Alias")
     return [
         maildir(f"{top}/nested", {}),
         *[maildir(f"{top}/{name}", {"cur/1:2,S": mail}) + end for end in ["", "/", "/."]],

@@ -147,6 +147,31 @@ test "an answer that a guess has set aside doesn't end a request that's numbered
   ])[2..] == [Row { since: 3, order: "1111", follow_ups: 4 }]
 }
 
+test "requests about two orders stay apart if their sender reuses an id" {
+  expect rows([
+    request(1, "Cold", body: "order 1111"),
+    Message { ..request(2, "Charged twice", body: "order 2222"), id: "1" },
+    answer(3, "Order 1111"),
+  ]) == [Row { since: 1, order: "1111", answered_at: 3 }, Row { since: 2, order: "2222" }]
+}
+
+test "a request with a reused id isn't put under the order of the mail that had it before" {
+  expect rows([
+    request(1, "Order 1111"),
+    answer(2, "Sorry", parent: 1),
+    Message { ..request(3, "Coupons"), id: "1" },
+  ]) == [Row { since: 1, order: "1111", answered_at: 2 }, Row { since: 3, order: none }]
+}
+
+test "an acknowledgment that seems to come first doesn't choose its request's order" {
+  (body, order): (Str, Order) = each<(Str, Order)>(("order 1111", "1111"), ("", none))
+  expect rows([
+    Message { ..notice(1, "Thank you", parent: 2), body_orders: ["9999"] },
+    request(2, "Cold", body: body),
+    request(3, "Re: Thank you", parent: 1),
+  ]) == [Row { since: 2, order, follow_ups: 1 }]
+}
+
 type Act = asks_afresh | replies | is_answered | is_notified
 type Pick = Int where 0 <= it < 4
 data Step { act: Act, thread: Pick, number: Pick }

@@ -317,7 +317,7 @@ pub fn file(messages: [Message], positions: [Size]) -> Map<Size, Filed> {
   prove every position, filed in clerk.filed {
     clerk.link_at(position) == filed.link
       and position < messages.size
-      and threads.fits_subject(filed.link.order, messages[position])
+      and threads.fits_request(filed.link.order, messages[position])
   }
 
   clerk.filed

@@ -42,7 +42,7 @@ pub spec fn is_answered(
 pub spec fn keeps_orders_apart(all: Map<Size, Filed>, messages: [Message]) -> Bool {
   every position, filed in all {
     position < messages.size
-      and threads.fits_subject(filed.thread.order, messages[position])
+      and threads.fits_request(filed.thread.order, messages[position])
       and (filed.link.order is none
         or (filed.link.order == filed.thread.order and filed.since == messages[position].at))
   }

@@ -3,7 +3,7 @@ import ./conversations { Conversation, are_as_filed, asked, times_where, was_ans
 import ./filings { Filing, Key }
 import ./messages { Message }
 import ./schedule { Instant, Schedule }
-import ./threads { fits_subject }
+import ./threads { fits_request }
 import ./timetable { Timetable, adds_up, open_seconds }
 import ./waits { Times, Wait }
 
@@ -236,7 +236,7 @@ pub fn entries(messages: [Message], hours: Schedule, as_of: Instant) -> List<Ent
     every position, message in messages {
       if entry.includes(messages, filed, position)
           and filed.place(entry.key.customer, position) is some(place) {
-        fits_subject(entry.key.order, message)
+        fits_request(entry.key.order, message)
           and (place.link.order is none or place.link.order == entry.key.order)
       }
     }

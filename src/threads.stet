@@ -96,10 +96,15 @@ fn starts_thread(request: Message, first: Message) -> Bool {
   first.at == request.at or (request.id is some(id) and first.parents.has(id))
 }
 
-// A request is about an order in its subject, if it has any there.
-pub spec fn fits_subject(order: Order, message: Message) -> Bool {
-  if message.kind is :request(_) and not message.subject_orders.is_empty() {
+// A request is about an order in its subject, if it has any there. Failing that, one that replies
+// to nothing is about an order in its body.
+pub spec fn fits_request(order: Order, message: Message) -> Bool {
+  if message.kind is not :request(_) {
+    true
+  } else if not message.subject_orders.is_empty() {
     order is some(number) and message.subject_orders.has(number)
+  } else if message.parents.is_empty() and not message.body_orders.is_empty() {
+    order is some(number) and message.body_orders.has(number)
   } else {
     true
   }
@@ -114,7 +119,7 @@ pub spec fn agree(a: Link, b: Link) -> Bool {
 pub fn follow(messages: [Message], positions: [Size]) -> List<Link> {
   claim result.size == positions.size and every i, link in result { link.position == positions[i] }
   claim every link in result {
-    link.position < messages.size and fits_subject(link.order, messages[link.position])
+    link.position < messages.size and fits_request(link.order, messages[link.position])
   }
 
   claim every a in result {

@@ -28,7 +28,8 @@ Classifying
 - A second copy of a message is left out too: one with the same Message-ID, Date, subject and kind.
 
 Grouping
-- A reply is about its thread's order, whatever its body mentions, unless the customer puts another order in the subject. A new thread is about the first order in its subject, or else in its unquoted body.
+- A reply is about its thread's order, whatever its body mentions, unless the customer puts another order in the subject. A new thread is about the first order in its subject, or else in its unquoted body. An acknowledgment doesn't number the request that it replies to, even if it's dated earlier.
+- Two mails aren't in one thread just because they have the same Message-ID. A reply to that id goes with the later one.
 - Mail with no thread headers joins that customer's latest thread with the same subject, unless both name an order. A notice with no links and no order joins the request just before it. Within one second, answers come first, then requests, then notices, whichever was exported first.
 - When a customer's follow-up supplies a missing order number, the waiting request moves to that order, with any chases of it that named none. One that was already answered stays where it was. "No order" is shown as "-".
 - A thread keeps a guessed number after its wait ends, until the customer names one in that thread.

@@ -78,7 +78,7 @@ These hold for any messages, once they've been read, classified and put in threa
 - Every request is part of exactly one wait, and a wait's follow-ups are all its requests but the first.
 - A follow-up in the thread of a waiting request joins that wait, so it never restarts the clock.
 - A customer's waits for one order never overlap, and at most one of them is still owed. The only exception to the first is a wait that began without the number, and took it once the other had ended.
-- Two orders are never merged. A request stays under the number that its thread had named by then, and one with numbers in its subject is under one of those.
+- Two orders are never merged. A request stays under the number that its thread had named by then, and one with numbers in its subject is under one of those. Failing that, one that replies to nothing is under a number in its body, if it has any.
 - A wait's length is exactly the seconds in it when the desk was open, rounded down to minutes. If notices counted, it would end at the first notice or answer that's filed with it, and never be longer.
 
 That exception needs the order's earlier answers to be set aside. This only happens when a fresh mail or a chase moves a waiting request under the order, and the order's last answer would otherwise end it (`add` and `move_by_guess` in src/clerk.stet).

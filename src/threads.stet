@@ -26,13 +26,19 @@ fn named_order(message: Message) -> Order {
   message.subject_orders.first() else message.body_orders.first()
 }
 
-// A message's own id is already known if a reply to it seems to have come first.
+// A message's own id is already known if a reply to it seems to have come first. But one that an
+// earlier message had as its own has just been reused, and links nothing.
 fn Threads.by_headers(self, message: Message) -> Size? {
   for parent in message.parents {
     if @by_id.get(parent) is some(thread) { return thread }
   }
 
-  try @by_id.get(try message.id)
+  id = try message.id
+  if @to_come.has(id) { try @by_id.get(id) } else { none }
+}
+
+fn Threads.precedes_its_parent(self, message: Message) -> Bool {
+  message.parents.any(parent => @to_come.has(parent))
 }
 
 // An acknowledgment often has nothing to tie it to its request, and yet customers reply to it.
@@ -50,16 +56,19 @@ fn Threads.find(self, message: Message) -> Size? {
   if @by_headers(message) is some(thread) { return thread }
 
   // A reply that seems to precede its request mustn't drag that request into a guessed thread.
-  if message.parents.any(parent => @to_come.has(parent)) { return none }
+  if @precedes_its_parent(message) { return none }
   @by_timing(message) else @by_subject(message)
 }
 
-// A customer may reply to old mail, and put a new order in its subject.
+// A customer may reply to old mail, and put a new order in its subject. A reply's body may mention
+// any order, but the body of a request that replies to nothing says what it's about.
 fn Thread.is_left_by(self, message: Message) -> Bool {
+  goes_by_body = message.subject_orders.is_empty() and message.parents.is_empty()
+  about = if goes_by_body { message.body_orders } else { message.subject_orders }
   message.kind is :request(_)
     and @order is some(order)
-    and not message.subject_orders.is_empty()
-    and not message.subject_orders.has(order)
+    and not about.is_empty()
+    and not about.has(order)
 }
 
 // Adds a message to its thread, which may be a new one, and returns that thread's position.
@@ -72,7 +81,9 @@ fn Threads.add(edit self, message: Message) -> Size {
   thread = if found is some(known) and not @all[known].is_left_by(message) {
     known
   } else {
-    @all.push(Thread { order: named_order(message) })
+    // An acknowledgment that only seems to come first leaves the number to its request.
+    is_early = message.kind is :notice(_) and @precedes_its_parent(message)
+    @all.push(Thread { order: if is_early { none } else { named_order(message) } })
     @all.size - 1
   }
 

@@ -1,5 +1,7 @@
 #!/usr/bin/env python3
 """Runs the built program on the ways that a mail's words can be written down."""
+import random
+
 from letters import HELP, letter, mbox, owed, write
 
 MONA = "mona@mail.example"
@@ -33,5 +35,43 @@ def headings_stay_apart():
     check_orders([text("<h2>Order 48211</h2><h3>2 items missing</h3>", "html")])
 
 
+BLOCKS = """address article aside caption center dd div dl dt fieldset figcaption figure footer form
+    h1 h2 h3 h4 h5 h6 header legend li main nav ol p pre section table td th tr ul""".split()
+
+# What a reader doesn't see as the sender's words.
+EXTRAS = [
+    PHOTO,
+    b"Content-Disposition: attachment\n" + text("Order 9999"),
+    b"Content-Type: message/rfc822\n\nSubject: Receipt\n\nOrder 9999",
+    text(" "),
+]
+
+
+def showing(lines, depth=3):
+    """Returns a random part that a reader would see as these lines."""
+    match random.choice(["plain", "html"] + ["split", "extra", "alternative"] * (depth > 0)):
+        case "plain":
+            return text("\n".join(lines))
+        case "html":
+            tag, inline = random.choice(BLOCKS), random.choice(["b", "span", "a", "o:p"])
+            marked = [line.replace("82", f"<{inline}>82</{inline}>") for line in lines]
+            return text("".join(f"<{tag}>{line}</{tag}>" for line in marked), "html")
+        case "split":
+            cut = random.randint(0, len(lines))
+            first, second = showing(lines[:cut], depth - 1), showing(lines[cut:], depth - 1)
+            return multipart("mixed", [first, PHOTO, second])
+        case "extra":
+            parts = random.sample([showing(lines, depth - 1), random.choice(EXTRAS)], 2)
+            return multipart(random.choice(["mixed", "related"]), parts)
+        case "alternative":
+            return multipart("alternative", [showing(lines, depth - 1) for _ in range(2)])
+
+
+def any_layout_of_the_same_words_names_the_same_order():
+    check_orders([showing(["Look at this", "Order 48211", "2 are missing"]) for _ in range(2000)])
+
+
+random.seed(1)
 text_after_a_photo_is_read()
 headings_stay_apart()
+any_layout_of_the_same_words_names_the_same_order()

@@ -46,7 +46,11 @@ def decode_words(value):
 class PlainText(HTMLParser):
     """Renders HTML as lines of text, with "> " before the quoted ones."""
 
-    BREAKS = {"blockquote", "br", "div", "hr", "li", "p", "tr"}
+    BREAKS = set(
+        """address article aside blockquote br caption center dd div dl dt fieldset figcaption
+        figure footer form h1 h2 h3 h4 h5 h6 header hr legend li main nav ol p pre section table tr
+        ul""".split()
+    )
     HIDDEN = {"script", "style", "title"}
 
     def __init__(self):
@@ -84,25 +88,29 @@ def plain_text(html):
     return "".join(parser.pieces)
 
 
-def own_parts(part):
-    """Yields a message's parts, apart from attachments and the messages that it encloses."""
+def body_of(part):
+    """Returns the text that a reader sees, apart from attachments and enclosed messages."""
     if part.get_content_disposition() == "attachment":
-        return
-    if part.get_content_maintype() == "multipart" and part.is_multipart():
-        for inner in part.get_payload():
-            yield from own_parts(inner)
-    else:
-        yield part
+        return ""
+    content_type = part.get_content_type()
+    if content_type in {"text/plain", "text/html"}:
+        text = decode(part.get_payload(decode=True), part.get_content_charset())
+        return plain_text(text) if content_type == "text/html" else text
+    if part.get_content_maintype() != "multipart" or not part.is_multipart():
+        return ""
 
+    parts = part.get_payload()
+    if content_type == "multipart/alternative":
+        plain_first = sorted(parts, key=lambda inner: inner.get_content_type() != "text/plain")
+        return next((text for text in map(body_of, plain_first) if text.strip()), "")
 
-def body_of(message):
-    for content_type, render in [("text/plain", str), ("text/html", plain_text)]:
-        for part in own_parts(message):
-            if part.get_content_type() == content_type:
-                text = decode(part.get_payload(decode=True), part.get_content_charset())
-                if text.strip():
-                    return render(text)
-    return ""
+    # A phone splits the text at each photo. But a named file after the text isn't part of it.
+    texts = []
+    for inner in parts:
+        text = body_of(inner)
+        if text.strip() and not (texts and inner.get_filename()):
+            texts.append(text)
+    return "\n".join(texts)
 
 
 def parse(data, place, is_marked_draft):

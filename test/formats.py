@@ -31,6 +31,11 @@ def text_after_a_photo_is_read():
     check_orders([multipart("mixed", [text("Look at this"), PHOTO, text("Order 48211")])])
 
 
+def a_file_after_the_text_names_no_order():
+    receipt = b"Content-Disposition: inline; filename=receipt.txt\n" + text("Order 9999")
+    check_orders([multipart("mixed", [text("Look at this"), receipt, text("Order 48211")])])
+
+
 def headings_stay_apart():
     check_orders([text("<h2>Order 48211</h2><h3>2 items missing</h3>", "html")])
 
@@ -73,5 +78,6 @@ def any_layout_of_the_same_words_names_the_same_order():
 
 random.seed(1)
 text_after_a_photo_is_read()
+a_file_after_the_text_names_no_order()
 headings_stay_apart()
 any_layout_of_the_same_words_names_the_same_order()

@@ -2,7 +2,7 @@
 """Runs the built program on the ways that a mail's words can be written down."""
 import random
 
-from letters import HELP, letter, mbox, owed, write
+from letters import HELP, letter, mbox, owed, reply, request, write
 
 MONA = "mona@mail.example"
 PHOTO = b"Content-Type: image/jpeg\nContent-Disposition: inline; filename=a.jpg\n\nJFIF"
@@ -76,8 +76,26 @@ def any_layout_of_the_same_words_names_the_same_order():
     check_orders([showing(["Look at this", "Order 48211", "2 are missing"]) for _ in range(2000)])
 
 
+PHRASE = "تم استلام رسالتك"  # The demo's desk file lists it.
+
+
+def check_notices(bodies):
+    """Each of these has to be taken for an acknowledgment, and so end no wait."""
+    mails = []
+    for number, body in enumerate(bodies):
+        mails += [request(f"{number}{MONA}"), reply(f"{number}{MONA}", body)]
+    waiting = owed(write("notices.mbox", mbox(mails)))
+    for number, body in enumerate(bodies):
+        assert f"{number}{MONA}" in waiting, body
+
+
+def an_excerpt_may_end_inside_a_letter():
+    check_notices([text(f"{PHRASE}: الأكل")[:-1] + b"..."])
+
+
 random.seed(1)
 text_after_a_photo_is_read()
 a_file_after_the_text_names_no_order()
 headings_stay_apart()
 any_layout_of_the_same_words_names_the_same_order()
+an_excerpt_may_end_inside_a_letter()

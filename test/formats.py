@@ -93,9 +93,24 @@ def an_excerpt_may_end_inside_a_letter():
     check_notices([text(f"{PHRASE}: الأكل")[:-1] + b"..."])
 
 
+def damage_outside_the_words_changes_nothing():
+    def damaged(words):
+        excerpt = "الأكل وصل بارد، فين المندوب؟"
+        for label in ["; charset=utf-8", "; charset=us-ascii", "; charset=unknown", ""]:
+            start = f"Content-Type: text/plain{label}\n\n".encode()
+            for charset in ["utf-8", "cp1256"]:
+                line, tail = f"{words}\n".encode(charset), excerpt.encode(charset)
+                yield from (start + line + tail[:cut] + b"..." for cut in range(len(tail)))
+                yield from (start + bytes([stray, 32]) + line + tail for stray in range(128, 256))
+
+    check_notices(list(damaged(PHRASE)))
+    check_orders(list(damaged("الطلب رقم 48211")))
+
+
 random.seed(1)
 text_after_a_photo_is_read()
 a_file_after_the_text_names_no_order()
 headings_stay_apart()
 any_layout_of_the_same_words_names_the_same_order()
 an_excerpt_may_end_inside_a_letter()
+damage_outside_the_words_changes_nothing()

@@ -17,6 +17,7 @@
 Reading
 - A named folder has to hold a Maildir. Any mbox and .eml files in it are read too, and other files are passed over. Links are followed, and one that leads nowhere, or outside what the command line names, stops the run.
 - A mail's body is all of its text parts, apart from attachments. Where it offers both plain text and HTML, the plain text is read.
+- Text that doesn't fit its charset is read as UTF-8 if most of it is, and otherwise as Arabic Windows.
 
 Classifying
 - A customer is any address that isn't listed as staff, a partner or an automatic sender. Case is ignored. A request belongs to its Reply-To address, if that's a customer's, since answers go there.

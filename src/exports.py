@@ -13,7 +13,7 @@ from stet import Header, Mail, Unreadable
 
 
 def decode(data, charset=None):
-    """Mail often misstates its charset. Text that isn't UTF-8 is then taken for Arabic Windows."""
+    """Mail often misstates its charset. Text that isn't mostly UTF-8 is taken for Arabic Windows."""
     for candidate in [charset or "utf-8", "utf-8"]:
         try:
             text = data.decode(candidate)
@@ -21,7 +21,12 @@ def decode(data, charset=None):
             return text
         except (LookupError, ValueError):
             continue
-    return data.decode("cp1256")
+
+    # An excerpt may be cut inside a letter, which mustn't garble the rest.
+    text = data.decode("utf-8", "replace")
+    damaged = text.count("\ufffd")
+    intact = sum(not c.isascii() for c in text) - damaged
+    return text if intact > damaged else data.decode("cp1256")
 
 
 def unfold(value):

@@ -107,6 +107,11 @@ def damage_outside_the_words_changes_nothing():
     check_orders(list(damaged("الطلب رقم 48211")))
 
 
+def a_name_with_an_at_sign_is_no_address():
+    answer = letter(f"Omar @ Wassalni <{HELP}>", MONA, "10:30", "Order 48211")
+    assert owed(write("names.mbox", mbox([request(MONA), answer]))) == {}
+
+
 random.seed(1)
 text_after_a_photo_is_read()
 a_file_after_the_text_names_no_order()
@@ -114,3 +119,4 @@ headings_stay_apart()
 any_layout_of_the_same_words_names_the_same_order()
 an_excerpt_may_end_inside_a_letter()
 damage_outside_the_words_changes_nothing()
+a_name_with_an_at_sign_is_no_address()

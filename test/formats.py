@@ -112,6 +112,33 @@ def a_name_with_an_at_sign_is_no_address():
     assert owed(write("names.mbox", mbox([request(MONA), answer]))) == {}
 
 
+def names_change_nobodys_address():
+    names = [
+        "", "Mona", "منى", "Mona @ Home", "mona@old.example", HELP, "Hassan, Mona", "Mona :(",
+        "Mona <3", "Mona [Home]", f'"Hassan, Mona <{HELP}>"', r'"Mona \"M, m@x\" H"',
+        f"Mona (for {HELP}, <{HELP}>)", "=?utf-8?q?Mona_=40_Home?=",
+    ]
+
+    def named(address):
+        bare = [address, f"{address} (Mona)"]
+        return random.choice(bare + [f"{name} <{address}>" for name in names])
+
+    mails, unanswered = [], {}
+    for number in range(2000):
+        customer, other = f"{number}{MONA}", f"other{number}@mail.example"
+        form = letter(named(HELP), HELP, "10:00", "Order 48211", b"Reply-To: ")
+        form += named(customer).encode() + b"\n"
+        mails.append(random.choice([request(named(customer)), form]))
+
+        to = random.sample([named(customer), named(other), named(HELP)], 2)
+        pattern = random.choice(["{}, {}", "{}; {}", "{},\n {},", "Customers: {}, {};"])
+        mails.append(letter(named(HELP), pattern.format(*to), "10:30", "Order 48211"))
+        if not any(customer in each for each in to):
+            unanswered[customer] = "48211"
+
+    assert owed(write("names.mbox", mbox(mails))) == unanswered
+
+
 random.seed(1)
 text_after_a_photo_is_read()
 a_file_after_the_text_names_no_order()
@@ -120,3 +147,4 @@ any_layout_of_the_same_words_names_the_same_order()
 an_excerpt_may_end_inside_a_letter()
 damage_outside_the_words_changes_nothing()
 a_name_with_an_at_sign_is_no_address()
+names_change_nobodys_address()

@@ -118,6 +118,22 @@ def body_of(part):
     return "\n".join(texts)
 
 
+def addresses_in(value):
+    """Where an entry has an address in angle brackets, the rest is a name, even if it has an @."""
+    entries = [[]]
+    for token in re.findall(r'"(?:[^"\\]|\\.)*"?|\([^()]*\)|<[^<>]*>|[^"(<,;]+|.', value):
+        if token in {",", ";"}:
+            entries.append([])
+        else:
+            entries[-1].append(token)
+
+    found = []
+    for tokens in entries:
+        bracketed = [token for token in tokens if token[0] == "<" and "@" in token]
+        found += email.utils.getaddresses(bracketed or ["".join(tokens)])
+    return [address for _, address in found if "@" in address]
+
+
 def parse(data, place, is_marked_draft):
     message = email.message_from_bytes(data)
     headers = [(name.lower(), unfold(value)) for name, value in message.raw_items()]
@@ -125,7 +141,7 @@ def parse(data, place, is_marked_draft):
     # Addresses are split before they're decoded, so that a display name can't pass for one.
     def addresses(wanted):
         values = [value for name, value in headers if name == wanted]
-        return [address for _, address in email.utils.getaddresses(values) if "@" in address]
+        return [address for value in values for address in addresses_in(value)]
 
     return Mail(
         place=place,

@@ -42,6 +42,9 @@ check("a script that never ends", request(html="Order 48211<script>" + many("</s
 check("a body full of order words", request(html=many("order no. ") + "48211"))
 check("a subject full of prefixes", request(subject=many("Re: ") + "Cold"))
 
+for piece in ['"', '"\\', "<a", "(a)", "a@b.example, "]:
+    check(f"a list of addresses full of {piece!r}", request(extra=f"Cc: {many(piece)}\n"))
+
 ids = " ".join(f"<{number}>" for number in range(200_000))
 check("a long list of references", request(extra=f"References: {ids}\n"))
 

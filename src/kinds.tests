@@ -67,3 +67,14 @@ test "a stock phrase only counts in what the desk itself wrote" {
   expect not is_automatic(subject: "Re: We got your message")
   expect not is_automatic(from: mona, words: "you said we got your message")
 }
+
+test "a tag doesn't hide a subject's prefix" {
+  expect not is_automatic(subject: "[Wassalni] Re: We got your message")
+  expect is_automatic(from: mona, subject: "[EXTERNAL] Automatic reply: Cold food")
+}
+
+test "an out-of-office prefix has several spellings" {
+  prefix =
+    each("Autoreply", "Auto Reply", "Auto-Response", "Out of Office AutoReply", "الرد التلقائي")
+  expect is_automatic(subject: "{prefix}: Cold food")
+}

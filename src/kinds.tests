@@ -78,3 +78,28 @@ test "an out-of-office prefix has several spellings" {
     each("Autoreply", "Auto Reply", "Auto-Response", "Out of Office AutoReply", "الرد التلقائي")
   expect is_automatic(subject: "{prefix}: Cold food")
 }
+
+table Piece    | text: Str {
+  reply        | "Re: "
+  arabic_reply | "رد: "
+  forward      | "Fwd: "
+  away         | "Automatic reply: "
+  gateway_tag  | "[EXTERNAL] "
+  ticket_tag   | "[Ticket: 77]"
+  stock_tag    | "[We got your message] "
+}
+
+test "only what the sender put before a subject's first prefix is their own" (pieces: List<Piece>) {
+  first = pieces.find_where(piece => piece is :reply | :arabic_reply | :forward | :away)
+  is_away = first is some(at) and pieces[at] == :away
+  (topic, is_stock) = each(("Cold: again", false), ("We got your message", true))
+  has_phrase = pieces[..first else pieces.size].has(:stock_tag) or (first is none and is_stock)
+
+  subject = pieces.map(piece => copy piece.text).join("") + topic
+  expect is_automatic(subject: subject) == (is_away or has_phrase)
+  expect is_automatic(from: mona, subject: subject) == is_away
+
+  // A prefix never changes what a mail is about.
+  tags = pieces.filter(piece => piece.text.starts_with("[")).map(piece => copy piece.text)
+  expect Subject.read(subject).topic == Subject.read(tags.join("") + topic).topic
+}

@@ -22,8 +22,8 @@ Reading
 Classifying
 - A customer is any address that isn't listed as staff, a partner or an automatic sender. Case is ignored. A request belongs to its Reply-To address, if that's a customer's, since answers go there.
 - A customer who is only on Cc isn't answered, and a "thanks!" is a request.
-- Mail is automatic if it has Auto-Submitted, X-Autoreply or X-Autorespond (other than "no"), a Precedence of bulk, junk or auto_reply, or an empty Return-Path. So is a bounce, an out-of-office subject, and mail from noreply, postmaster and the like. A customer's automatic mail isn't a request.
-- A stock phrase counts in the desk's own unquoted words, or in a subject that has no "Re:" or "Fwd:".
+- Mail is automatic if it has Auto-Submitted, X-Autoreply or X-Autorespond (other than "no"), a Precedence of bulk, junk or auto_reply, or an empty Return-Path. So is a bounce, a subject with a prefix such as "Automatic reply:" or "Out of office:", and mail from noreply, postmaster and the like. A customer's automatic mail isn't a request.
+- A stock phrase counts in the desk's own unquoted words, or in its subject before any "Re:" or "Fwd:". Tags such as "[Ticket 77]" may stand before a prefix.
 - Mail from the desk or a partner to no customer, with a customer in Reply-To, is that customer's request, as from a contact form. That doesn't apply to a "Fwd:".
 - Any other mail from staff with no customer in To, or from a partner, is an internal forward.
 - Drafts are left out. They're known by a flag, a label or a header, or by a mailbox whose name ends in the word "Drafts" or "المسودات". An .eml file's mailbox is its folder.

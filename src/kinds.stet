@@ -89,7 +89,7 @@ fn has_automatic_headers(mail: Mail) -> Bool {
 pub fn Policy.is_automatic(self, mail: Mail, from: Str, subject: Subject, own_words: Str) -> Bool {
   // Customers repeat an acknowledgment's words, and a person's reply inherits its subject.
   has_stock_phrase = @staff.has(from) and @automatic_phrases.any(phrase => {
-    own_words.contains(phrase) or (subject.prefix is none and subject.topic.contains(phrase))
+    own_words.contains(phrase) or subject.own_words.contains(phrase)
   })
 
   has_stock_phrase

@@ -24,25 +24,43 @@ pub fn fold(text: Str) -> Text {
 pub type Prefix = reply | forward | automatic
 
 table prefix_named(word: Str) -> Prefix? {
-  "re" or "رد"                                => :reply
-  "fw" or "fwd" or "اعادة توجيه"              => :forward
-  "auto" or "auto-reply" or "automatic reply" => :automatic
-  "out of office" or "رد تلقائي"              => :automatic
-  else                                        => none
+  "re" or "رد"                                 => :reply
+  "fw" or "fwd" or "اعادة توجيه"               => :forward
+  "auto" or "auto-reply" or "automatic reply"  => :automatic
+  "autoreply" or "auto reply" or "auto-response" => :automatic
+  "out of office" or "out of office autoreply" => :automatic
+  "رد تلقائي" or "الرد التلقائي"               => :automatic
+  else                                         => none
 }
 
-// `prefix` is the outermost one, and `topic` is the folded text after all of them.
-pub data Subject { prefix: Prefix?, topic: Text }
+pub data Subject {
+  prefix: Prefix?,  // the outermost one
+  topic: Text,      // the folded text, without any of them
+  own_words: Text,  // the folded text before the first, which no earlier mail supplied
+}
 
+// Helpdesks and gateways put tags such as "[Ticket 77]" among the prefixes. One may name the order,
+// so they stay in the topic.
 pub fn Subject.read(subject: Str) -> Subject {
   folded = fold(subject)
-  var outermost: Prefix? = none, rest = folded[..]
-  while rest.cut(':') is (word, some(after)) and prefix_named(word.trim()) is some(prefix) {
-    outermost = outermost else prefix
-    rest = after.trim()
+  var outermost: Prefix? = none, own_size = folded.size, tags = "", rest = folded[..]
+  loop {
+    if rest.starts_with("[") and rest.cut(']') is (tag, some(after)) {
+      tags.add("{tag}] ")
+      rest = after.trim()
+    } else if rest.cut(':') is (word, some(after)) and prefix_named(word.trim()) is some(prefix) {
+      if outermost is none {
+        outermost = prefix
+        own_size = folded.size - rest.size
+      }
+
+      rest = after.trim()
+    } else {
+      break
+    }
   }
 
-  Subject { prefix: outermost, topic: rest }
+  Subject { prefix: outermost, topic: "{tags}{rest}".trim(), own_words: folded[..own_size] }
 }
 
 // Tests a folded line for the start of an earlier message that's included without ">" marks.

@@ -2,10 +2,14 @@ expect fold("  Order\u{a0}\t#\u{200f}١٢۳4 أين ") == "order #1234 اين"
 
 test "a subject's prefixes are taken off, and the outermost is kept" {
   expect Subject.read("RE: Fwd:Re : Cold: again")
-    == Subject { prefix: :reply, topic: "cold: again" }
-  expect Subject.read("إعادة توجيه: رد: طلب") == Subject { prefix: :forward, topic: "طلب" }
-  expect Subject.read("Automatic reply: Hi") == Subject { prefix: :automatic, topic: "hi" }
-  expect Subject.read("") == Subject { prefix: none, topic: "" }
+    == Subject { prefix: :reply, topic: "cold: again", own_words: "" }
+  expect Subject.read("إعادة توجيه: رد: طلب")
+    == Subject { prefix: :forward, topic: "طلب", own_words: "" }
+  expect Subject.read("Automatic reply: Hi")
+    == Subject { prefix: :automatic, topic: "hi", own_words: "" }
+  expect Subject.read("") == Subject { prefix: none, topic: "", own_words: "" }
+  expect Subject.read("[Order 1234] Re: Cold")
+    == Subject { prefix: :reply, topic: "[order 1234] cold", own_words: "[order 1234] " }
 }
 
 test "quoted mail isn't the sender's own words" {

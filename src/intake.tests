@@ -60,3 +60,10 @@ test "a request that can't be timed is still shown" {
 
 expect report_of(:now(noon()), [])
   .ends_with("Longest waits: none\n\nStill owed an answer: nobody\n")
+
+test "junk mail with a false date doesn't lengthen the waits that are still running" {
+  var junk = mail("deals@spam.example", omar, "11:55", extra: "x-autoreply")
+  junk.headers.push(Header { name: "received", value: "by desk; 1 Feb 2026 09:30 +0200" })
+  text = report_of(:now(noon()), [mail(mona, omar, "09:00"), junk])
+  expect text.contains("as of Sun 2026-02-01 09:30 +0200") and text.contains("30m")
+}

@@ -67,3 +67,14 @@ test "any mail can be read" (mail: Mail, date: Text, references: Text) {
   _ = reading(mona, ["date: {date}"])
   _ = reading(mona, [dated, "references: {references}"])
 }
+
+test "no outsider's clock times a mail that the desk's server has stamped" (
+  others: List<Header>,
+  body: Text,
+) {
+  mark = each("x-extra: 1", "precedence: bulk", "subject: Auto: Hi", "return-path: <>")
+  lines =
+    [copy received, copy dated, copy mark] + others.map(other => "{other.name}: {other.value}")
+  expect reading(each(mona, "noreply@shop.example"), lines, body) is :message(message)
+    and message.at == at("2026-02-01T10:30+02:00")
+}

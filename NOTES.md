@@ -39,7 +39,7 @@ Grouping
 - An answer counts for its thread's order, and for each order that it names. It ends no other wait of that customer.
 
 Timing
-- A request is timed by its topmost Received header, and other mail by its Date. Each falls back on the other. Mail with no sender or no time zone isn't counted, nor is mail from the future unless `--as-of` is given.
+- An answer or a notice to a customer is timed by its Date, and other mail by its topmost Received header. Each falls back on the other. Mail with no sender or no time zone isn't counted, nor is mail from the future unless `--as-of` is given.
 - An answer has to be at least a second later than a request to end its wait. A request after an answer, or in the same second, starts a new wait.
 - In the row "If automatic notices counted", a notice counts from its request's own second on. One that's dated earlier doesn't.
 - A shift belongs to the day on which it starts, so it runs on into a closed day or past a season's end.

@@ -55,13 +55,13 @@ fn arrived_at(mail: Mail) -> Instant? {
   parse_time(try (try mail.header("received")).cut_last(';').1)
 }
 
-// A customer's own clock may be wrong, so a request is timed by the desk's mail server if it can
-// be.
+// A sender's own clock may be wrong, and any mail can set the time of the report. So only mail to
+// a customer goes by its Date, and the rest by the desk's mail server if it can.
 fn time_of(mail: Mail, kind: Kind) -> Instant? {
-  if kind is :request(_) {
-    arrived_at(mail) else sent_at(mail)
-  } else {
+  if kind is :answer(customers) | :notice(customers) and not customers.is_empty() {
     sent_at(mail) else arrived_at(mail)
+  } else {
+    arrived_at(mail) else sent_at(mail)
   }
 }
 

@@ -44,3 +44,15 @@ test "everyone who is owed is listed, even if nobody was answered or no open tim
   expect still_owed(entries, cairo()).count("@mail.example") == 200
   expect longest_waits(entries, cairo()).count("@mail.example") == 5
 }
+
+fn apology(customers: Size) -> Message {
+  to = List.filled_by(customers, i => "{i}@mail.example")
+  Message { ..answer(0, "Outage"), kind: :answer(to) }
+}
+
+test "a mail to many customers doesn't widen every row of the list of messages" {
+  expect message_list([request(0, "Cold"), apology(500)], cairo()).lines()[2..] == [
+    "1970-01-01 02:00:00  request       mona@mail.example  mona@mail.example                         Cold",
+    "1970-01-01 02:00:00  human answer  omar@desk.example  0@mail.example, 1@mail.example, 498 more  Outage",
+  ]
+}

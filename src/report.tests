@@ -56,3 +56,16 @@ test "a mail to many customers doesn't widen every row of the list of messages" 
     "1970-01-01 02:00:00  human answer  omar@desk.example  0@mail.example, 1@mail.example, 498 more  Outage",
   ]
 }
+
+type Crowd = Size where it <= 300
+
+test "the list of messages stays narrow, however many customers a mail has" (count: Crowd) {
+  to = List.filled_by(count, i => "{i}@mail.example")
+  mail = Message { ..answer(0, "Outage"), kind: each(:answer(to), :notice(to)) }
+  text = message_list([mail], cairo())
+  expect text.lines().all(line => line.size <= 120)
+
+  // Each customer is either shown or counted.
+  hidden = count - text.count("@mail.example")
+  expect if hidden == 0 { not text.contains("more") } else { text.contains(", {hidden} more") }
+}

@@ -45,3 +45,6 @@ Timing
 - A shift belongs to the day on which it starts, so it runs on into a closed day or past a season's end.
 - Hours follow the desk's clock, so an hour that the clock repeats can count twice, and one that it skips never counts.
 - The five longest waits are listed, including any that are still running. Figures are rounded down to whole minutes.
+
+Reporting
+- `--messages` shows the first two customers of a mail, and counts the rest.

@@ -8,6 +8,7 @@ import ./messages { Message }
 import ./schedule { Instant, Schedule }
 
 const longest_shown = 5
+const customers_shown = 2
 
 pub fn local_time(hours: Schedule, at: Instant, pattern: Str = "%a %Y-%m-%d %H:%M") -> Text {
   zone.Offset { seconds: hours.offset_at(at), name: "" }.format(pattern, Moment.from_seconds(at))
@@ -122,14 +123,21 @@ pub fn still_owed(entries: [Entry], hours: Schedule) -> Text {
   "Still owed an answer: {owed.size}\n" + unicode.format_table(rows, [:right, :left, :right])
 }
 
+// Every row is padded to the widest cell, so a mail to hundreds of customers can't list them all.
+fn customers_cell(customers: [Text]) -> Text {
+  shown = customers.first_items(customers_shown).join(", ")
+  hidden = customers.size - customers_shown
+  if hidden > 0 { "{shown}, {hidden} more" } else { shown }
+}
+
 // Shows what each message was taken for, so that a lead can spot a notice that passes as human.
 pub fn message_list(messages: [Message], hours: Schedule) -> Text {
   var rows: List<List<Text>> = [["Time", "Kind", "From", "Customer", "Subject"]]
   for message in messages {
     (kind, whose): (Text, Text) = match message.kind {
       :request(customer) => ("request", customer)
-      :answer(customers) => ("human answer", customers.join(", "))
-      :notice(customers) => ("automatic notice", customers.join(", "))
+      :answer(customers) => ("human answer", customers_cell(customers))
+      :notice(customers) => ("automatic notice", customers_cell(customers))
       :forward => ("internal forward", "")
     }
 

@@ -78,7 +78,7 @@ These hold for any messages, once they've been read, classified and put in threa
 - Every request is part of exactly one wait, and a wait's follow-ups are all its requests but the first.
 - A follow-up in the thread of a waiting request joins that wait, so it never restarts the clock.
 - A customer's waits for one order never overlap, and at most one of them is still owed. The only exception to the first is a wait that began without the number, and took it once the other had ended.
-- Two orders are never merged. A request stays under the number that its thread had named by then, and one with numbers in its subject is under one of those. Failing that, one that replies to nothing is under a number in its body, if it has any.
+- Waits about two orders are never merged. A request stays under the number that its thread had named by then. One with numbers in its subject is under one of those, and otherwise one that replies to nothing is under a number in its body, if it has any. A second order in the same mail gets no wait of its own.
 - A wait's length is exactly the seconds in it when the desk was open, rounded down to minutes. If notices counted, it would end at the first notice or answer that's filed with it, and never be longer.
 
 That exception needs the order's earlier answers to be set aside. This only happens when a fresh mail or a chase moves a waiting request under the order, and the order's last answer would otherwise end it (`add` and `move_by_guess` in src/clerk.stet).
@@ -91,12 +91,12 @@ That exception needs the order's earlier answers to be set aside. This only happ
 These proofs stop at a table's cells. Lining them up, and spelling a length as "1h 45m", are only tested.
 
 ## What's only tested
-- Reading mail in Python, reading the desk file, matching addresses, and choosing the time of the report.
+- Finding and reading mail in Python, reading the desk file, matching addresses, and choosing the time of each mail and of the report.
 - Recognizing automatic mail, drafts and order numbers, finding a message's thread and the number that a thread names, and taking a fresh mail for a chase. These go by rules of thumb, which real mail can defeat.
 - Which order a thread is filed under while it has named none, and so which wait an answer in that thread ends.
 - Choosing a day's shifts from the week, the seasons and the holidays.
 - The rest of the report: its first lines, the longest waits, the times and subjects that it shows, and the lists of messages and of mail that couldn't be counted.
 
-test/large.py compares the report on a year of mail, at each of two desks, with a separate minute-by-minute model. That mail has fresh chases, late numbers, unmarked acknowledgments, copies and drafts. test/hostile.py checks that megabytes of broken HTML, and other mail that's made to stall a run, are read in time.
+test/large.py compares the report on a year of mail, at each of two desks, with a separate minute-by-minute model. That mail has fresh chases, late numbers, unmarked acknowledgments, copies and drafts. test/hostile.py checks that megabytes of broken HTML, and other mail that's made to stall a run, are read in time. test/layouts.py tries drafts and random trees of folders, and test/formats.py tries many ways to write the same words and addresses.
 
 Measured by hand, 490,000 messages in 335 MB take 40 to 75 seconds, depending on the machine, and 600 MB.

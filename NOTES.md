@@ -1,22 +1,7 @@
 # Notes
 
 ## Open questions
-- **What if a wait took its number from a chase, and the customer then gives the first request another?** Taken as the mirror of a chase that proves to be about another order. The first request moves to the customer's number, and the numbered chase starts a wait of its own, since two orders are never merged.
-- **Does a human mail about an order answer a request that only gets that number later?** Taken as yes if the number comes in the request's own thread and no chase moves with it, so that follow-up starts a new wait. Otherwise no, or a chase would restart the clock. Two waits under one number can then overlap. Once a chase has set such a mail aside, it answers no request that gets the number afterward either.
-
-Each of these was tried, and follows the rules below, but can give a wrong figure with no warning.
-- **Should an instant acknowledgment of a follow-up be automatic if it replies to the thread's first mail?** Today it's human unless a header or a phrase marks it, so it ends the wait. Counting it as automatic would also catch a person's answer that crosses a follow-up.
-- **Should an acknowledgment with no links join a request that's dated just after it?** Today it doesn't. A customer's reply to it then starts a second wait, and the answer to that leaves the first one owed. Joining them would need a guess at how far the two clocks differ.
-- **Should a chase have a time limit, and is "thanks!" a request?** Today an unnumbered "thanks!" waits for good, and the customer's next order takes over its start, so 10 minutes can show as days. An unrelated question is taken for a chase too, and its answer ends the older wait.
-- **Should one mail be able to wait on two orders?** Today a request is under just one, and a reply's body can't add another. So "order 48390 never came either" gets no row, and is ended by the first order's answer.
-- **Which wait does a fresh mail from the desk end, if it names no order?** Today it ends the unnumbered wait, even if it's an unmarked promotion, and never a numbered one.
-- **Should a noreply sender with a customer in Reply-To be taken for a contact form?** Today that needs an entry in `partners`. Without one, its requests are counted as automatic notices. Guessing would turn newsletters into requests.
-- **Should an answer that's dated before the request that it replies to end the wait?** Today it doesn't, so an agent's slow clock leaves the customer owed.
-- **Should these wordings be read another way?** Each change would misread other mail.
-  - "Refund my order." and then a phone number names that number as the order.
-  - Text after "On Monday, … wrote:" with no ">" marks is the sender's own, so a person who quotes an acknowledgment that way is taken for automatic.
-  - Text after a line such as "From: mona@…" is a quotation, so a contact form that starts that way loses its order number.
-  - A subject of just "Out of office" isn't automatic, unless it's in `automatic_phrases`.
+None.
 
 ## Rules that must always hold
 1. Only a human answer addressed to the customer ends a wait. An automatic notice, an internal forward or an answer to someone else never does.
@@ -48,6 +33,8 @@ Grouping
 - Two mails aren't in one thread just because they have the same Message-ID. A reply to that id goes with the later one.
 - Mail with no thread headers joins that customer's latest thread with the same subject, unless both name an order. A notice with no links and no order joins the request just before it. Within one second, answers come first, then requests, then notices, whichever was exported first.
 - When a customer's follow-up supplies a missing order number, the waiting request moves to that order, with any chases of it that named none. One that was already answered stays where it was. "No order" is shown as "-".
+- If a wait took its number from a chase, and the customer then gives the first request another, that request moves to the customer's number. The numbered chase starts a wait of its own.
+- A human mail about an order answers an earlier request that only gets that number later, if the number comes in the request's own thread and no chase moves with it. That follow-up then starts a new wait. Otherwise it doesn't, and two waits under one number can overlap. Once a chase has set such a mail aside, it answers no request that gets the number afterward either.
 - A thread keeps a guessed number after its wait ends, until the customer names one in that thread.
 - A reply that puts another order in the subject starts a new thread, so it can be a fresh chase. So can a request whose acknowledgment seems to come first, if that replies to it or is of the same second. One that's dated earlier and shares only its subject counts as an earlier thread.
 - An answer counts for its thread's order, and for each order that it names. It ends no other wait of that customer.

@@ -51,16 +51,27 @@ It exits with 1 if some mail couldn't be counted, which the report then lists, a
 
 ## Rules of thumb, and their limits
 **A chase in a fresh mail.** A request that's tied to no earlier thread, by its headers or its subject, is a follow-up if that customer has exactly one wait running, unless the two are about different order numbers. If only one has a number, the wait is under that number. It keeps its first request's time and subject, and a human answer in either thread ends it.
-- An unrelated question can be taken for a chase. If it named no order, and the customer gives a different number in its thread before it's answered, it moves to that number, and the older numbered wait stays where it was.
+- There's no time limit, so a request that was never answered gives its start to the customer's next order, even days later.
+- An unrelated question can be taken for a chase, and its answer then ends the older wait. If it named no order, and the customer gives a different number in its thread before it's answered, it moves to that number, and the older numbered wait stays where it was.
 - With several waits running, no guess is made.
 
 **A quick reply.** One that comes within `instant_seconds` of a request is automatic if it replies to that request or to nothing. Ids that belong to no counted message, such as a helpdesk's ticket id, are passed over, and it replies to the nearest that's left.
-- A quick reply to some other counted message stays human, even if a machine sent it, since a person's answer may cross a request by chance.
+- A quick reply to some other counted message stays human, even if a machine sent it, since a person's answer may cross a request by chance. So an unmarked acknowledgment of a follow-up ends the wait, if it replies to the thread's first mail.
 
 **An order number.** Only these may stand between the order word and the number, in any mix, so "My order cost 1250 pounds" names no order:
 - spaces, and the marks `#`, `:`, `-`, `.` and `(`
 - "number", "no", "id" and "is"
 - "رقم", "هو" and "بتاعي"
+
+**Other mail that can give a wrong figure,** with no warning:
+- A request waits on just one order, and a reply's body can't add another. So "order 48390 never came either" gets no row, and is ended by the first order's answer.
+- A fresh mail from the desk that names no order ends the customer's unnumbered wait, even if it's an unmarked promotion. It never ends a numbered one.
+- An answer that's dated before the request that it replies to doesn't end the wait, so an agent's slow clock leaves the customer owed.
+- An acknowledgment with no links doesn't join a request that's dated just after it. A customer's reply to it then starts a second wait, and the answer to that leaves the first one owed.
+- A contact form that writes from a noreply address needs an entry in `partners`. Without one, its requests are counted as automatic notices.
+- Text after "On Monday, … wrote:" with no ">" marks is the sender's own, so a person who quotes an acknowledgment that way is taken for automatic.
+- Text after a line such as "From: mona@…" is a quotation, so a contact form that starts that way loses its order number.
+- A subject of just "Out of office" isn't automatic. For the desk's own mail, add it to `automatic_phrases`.
 
 [NOTES.md](NOTES.md) has the other rules for classifying and grouping messages.
 

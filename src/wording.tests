@@ -47,6 +47,48 @@ test "only the words and marks that README.md lists may stand before the number"
   expect orders("{word} {between.join(" ")} {number}").is_empty()
 }
 
+table Network | code: Str {
+  vodafone    | "010"
+  etisalat    | "011"
+  orange      | "012"
+  we          | "015"
+}
+
+type Subscriber = Int where 0 <= it <= 99_999_999
+data Mobile { network: Network, subscriber: Subscriber, is_arabic: Bool }
+
+fn Mobile.written(self) -> Text {
+  western = "{@network.code}{@subscriber.zero_pad(8)}"
+  if not @is_arabic { return western }
+  western.bytes.map(digit => "{"٠١٢٣٤٥٦٧٨٩".char_list()[digit - '0']}").join("")
+}
+
+const pieces: List<Text> = ["order", "الطلب", "48211", "٤٨٣٩٠", "12", "no.", "#", ",", "call"]
+
+test "a text names the same orders with mobile numbers anywhere in it" (
+  picks: List<(u8, List<Mobile>)>,
+) {
+  var plain = "Order", with_mobiles = "Order"
+  for (pick, mobiles) in picks {
+    for mobile in mobiles { with_mobiles.add(" {mobile.written()}") }
+
+    plain.add(" {pieces[pick % pieces.size]}")
+    with_mobiles.add(" {pieces[pick % pieces.size]}")
+  }
+
+  expect orders(with_mobiles) == orders(plain)
+}
+
+test "any other number can be an order's, however much it looks like a mobile's" {
+  for start in 0..1000 {
+    for size in 4..=14 {
+      number = start.zero_pad(3).pad_end(size, '7')
+      is_mobile = size == 11 and Network.all.any(network => network.code == number[..3])
+      expect orders("Order {number}") == if is_mobile { [] } else { [copy number] }
+    }
+  }
+}
+
 test "any text can be read" (text: Text) {
   expect fold(fold(text)) == fold(text)
   _ = Subject.read(text)

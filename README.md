@@ -62,6 +62,7 @@ It exits with 1 if some mail couldn't be counted, which the report then lists, a
 - spaces, and the marks `#`, `:`, `-`, `.` and `(`
 - "number", "no", "id" and "is"
 - "رقم", "هو" and "بتاعي"
+- a mobile number, which is never an order number. That's exactly eleven digits, Western or Arabic, that begin 010, 011, 012 or 015. A phone number written in another way, such as "0100 123 4567" or a landline's, can still be misread as an order.
 
 **Other mail that can give a wrong figure,** with no warning:
 - A request waits on just one order, and a reply's body can't add another. So "order 48390 never came either" gets no row, and is ended by the first order's answer.

@@ -92,13 +92,22 @@ const fillers: [Str; 13] = [
 
 const digits = ascii_set("0123456789")
 
+fn is_mobile_number(number: Str) -> Bool {
+  number.size == 11 and number[..3] is "010" | "011" | "012" | "015"
+}
+
+// Returns the first digits, looking past any fillers and mobile numbers.
 fn digits_at_start(text: Str) -> Str {
   var rest = text
-  while fillers.first_where(each => rest.starts_with(each)) is some(filler) {
-    rest = rest[filler.size..]
-  }
+  loop {
+    while fillers.first_where(each => rest.starts_with(each)) is some(filler) {
+      rest = rest[filler.size..]
+    }
 
-  rest[..rest.bytes.skip(0, digits)]
+    number = rest[..rest.bytes.skip(0, digits)]
+    if not is_mobile_number(number) { return number }
+    rest = rest[number.size..]
+  }
 }
 
 // Returns the order numbers in folded text, in the order that it names them.

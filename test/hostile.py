@@ -40,6 +40,7 @@ for piece in ["<a ", "<a", "</", "<?", "<!", "<!--", "<![", "<a b='", '<a b="', 
 
 check("a script that never ends", request(html="Order 48211<script>" + many("</script ")))
 check("a body full of order words", request(html=many("order no. ") + "48211"))
+check("a body full of mobile numbers", request(html="order " + many("01001234567 ") + "48211"))
 check("a subject full of prefixes", request(subject=many("Re: ") + "Cold"))
 check("a subject full of tags", request(subject=many("[a]") + "Cold"))
 

@@ -118,6 +118,25 @@ def body_of(part):
     return "\n".join(texts)
 
 
+def is_attachment_or_picture(part):
+    if part.get_content_maintype() == "multipart":
+        return part.get_content_disposition() == "attachment"
+    if part.get_content_disposition() == "attachment" or part.get_filename():
+        return True
+    if part.get_content_type() == "text/html":
+        html = decode(part.get_payload(decode=True), part.get_content_charset())
+        return re.search(r"<(img|svg|video|object|embed)\b", html, re.IGNORECASE) is not None
+    return part.get_content_type() != "text/plain"
+
+
+def has_attachment(message):
+    """Looks in every part, since a picture may only be in the HTML that body_of passes over."""
+    try:
+        return any(map(is_attachment_or_picture, message.walk()))
+    except (TypeError, ValueError):
+        return True  # A part with a damaged name or charset mustn't cost us the rest of the mail.
+
+
 def addresses_in(value):
     """Where an entry has an address in angle brackets, the rest is a name, even if it has an @."""
     entries = [[]]
@@ -151,6 +170,7 @@ def parse(data, place, is_marked_draft):
         to=addresses("to"),
         cc=addresses("cc"),
         body=body_of(message),
+        has_attachment=has_attachment(message),
         is_marked_draft=is_marked_draft,
     )
 

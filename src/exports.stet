@@ -17,6 +17,7 @@ pub data Mail {
   cc: List<Text> = [],
 
   body: Text = "",                // as plain text, with no attachments
+  has_attachment: Bool = false,   // or a picture
   is_marked_draft: Bool = false,  // by the mailbox's own name or flags
 }
 

@@ -27,6 +27,19 @@ test "HTML becomes text, and attachments are left out" {
   expect odd_mail(2).body == "Fish & chips\n> Quoted\n"
 }
 
+test "an attachment or a picture is noticed, wherever it is" {
+  mails = read(grants.readable("testdata/exports/attachments.mbox"))
+  expect mails.all(mail => mail.body.trim() == "Thanks")
+  expect mails.map(mail => "{mail.header("subject") else ""}: {mail.has_attachment}") == [
+    "Text and HTML: false",
+    "A picture in the HTML alone: true",
+    "An unnamed photo: true",
+    "A named text: true",
+    "An enclosed message: true",
+    "A damaged name: true",
+  ]
+}
+
 test "a message that defeats the parser still has its place" {
   expect odd_mail(3) == Mail { place: "message 4" }
   expect odd_mail(4) == Mail { place: "message 5" }

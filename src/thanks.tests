@@ -82,3 +82,76 @@ test "any mix of phrases and decorations is thanks, and nothing is once more is 
     expect not says_thanks(longer.join(" ")) and not says_thanks(longer.join(""))
   }
 }
+
+fn read(lines: [Text]) -> Text {
+  own_words(lines.join("\n"), Addresses { patterns: ["@desk.example"] })
+}
+
+// What mail programs add to a reply.
+const additions: List<Text> = [
+  "",
+  "> Refunded. Anything else?\r\n>\r\n>> Cold food",
+  "On Mon, Jan 5, 2026 at 10:20 AM Omar <omar@desk.example> wrote:\n\n> Refunded.",
+  "On Mon, Jan 5, 2026 at 10:20 AM Omar <\nomar@desk.example> wrote:\n> Refunded.",
+  "On 5 Jan 2026, at 10:20, Omar <omar@desk.example>\nwrote:\n> Refunded.",
+  "On Monday, Omar wrote:\n> Refunded.",
+  "> On 5 Jan 2026, at 10:20, Omar wrote:\n> Refunded.",
+  "\u{202b}في الاثنين، 5 يناير 2026 في 10:10 ص، كتب Omar <omar@desk.example>:\u{202c}\n> تم",
+  "في ٥ يناير ٢٠٢٦، كتب/كتبت Omar\n<omar@desk.example>:\n\n> تم",
+  "Sent from my iPhone",
+  "Sent from my Samsung Galaxy S21 smartphone.",
+  "Get Outlook for Android<https://aka.ms/AAb9ysg>",
+  "\u{200f}أُرسلت من الـ iPhone",
+]
+
+// Quotations with no marks, which run to the end.
+const endings: List<Text> = [
+  "",
+  "-----Original Message-----\nRefunded.",
+  "From: Omar <Omar@desk.example>\nSent: Monday\n\nRefunded.",
+  "From: Omar [mailto:omar@desk.example]\nRefunded.",
+  "من: omar@desk.example\nتم",
+]
+
+// What a customer might write, and looks like one of those.
+const lookalikes: List<Text> = [
+  "On Monday the drink was missing",
+  "On second thought, no. You wrote:",
+  "في 2 مشروب ناقص",
+  "في حاجة ناقصة وانت كتبت:",
+  "Sent from my bank, and never arrived",
+  "Sent from my iPhone but no refund",
+  "Sent from my iPhone 2?",
+  "Sent from my iPhone 2؟",
+  "Sent: the wrong drink",
+  "From: mona@mail.example",
+  "From: omar@desk.example I got nothing",
+  ">From yesterday, no refund",
+  "-- see my original message",
+  "-- \nMona",
+]
+
+fn picked(choices: [Text], picks: [u8]) -> List<Text> {
+  picks.map(pick => choices[pick % choices.size])
+}
+
+test "all that the customer wrote is kept, wherever it is, and nothing that their program added" (
+  above: List<u8>,
+  below: List<u8>,
+  ending: u8,
+) {
+  for written in ["Thanks"] + lookalikes {
+    lines =
+      picked(additions, above) + [written] + picked(additions, below) + picked(endings, [ending])
+    expect read(lines) == fold(written)
+  }
+}
+
+test "\"On … wrote:\" is the customer's own unless it's just before a quotation" {
+  body = each("On Monday you wrote:", "On Monday you wrote:\nRefunded.")
+  expect read([body]) == fold(body)
+  expect read(["On Monday", "", "you wrote:", "> Refunded."]) == "on monday you wrote:"
+  expect read(["On Monday I wrote:", "On Monday Omar wrote:", "> a", "> b"]) == "on monday i wrote:"
+}
+
+test "any body can be read" (body: Text) { _ = is_only_thanks(read([body]), usual) }

@@ -333,3 +333,204 @@ test "a mobile number isn't an order" {
 
     """
 }
+
+test "a thank-you doesn't start the customer's next wait" {
+  mails = [
+    from_customer("mona", "<a>", "09:00:00", "Cold food"),
+    to_customer("mona", "<b>", "09:20:00", "Re: Cold food", "<a>"),
+    from_customer("mona", "<c>", "09:30:00", "Re: Cold food", "<b>", "Thanks!"),
+    from_customer("mona", "<d>", "15:00:00", "Order 48390"),
+    to_customer("mona", "<e>", "15:10:00", "Re: Order 48390", "<d>"),
+  ]
+
+  expect report_of(mails) == """
+    Waits in open hours, as of Mon 2026-01-05 17:00 +0200
+    Read 2 requests, 2 human answers, 0 automatic notices, 0 internal forwards, 1 thank-you.
+
+                                  Typical  Average  Longest  Answered  Unanswered
+    Wait for a human answer           15m      15m      20m         2           0
+    If automatic notices counted      15m      15m      20m         2           0
+
+    Longest waits
+    Waited  Asked                 Answered              Order  Customer
+       20m  Mon 2026-01-05 09:00  Mon 2026-01-05 09:20  -      mona@mail.example
+       10m  Mon 2026-01-05 15:00  Mon 2026-01-05 15:10  48390  mona@mail.example
+
+    Still owed an answer: nobody
+
+    """
+}
+
+test "a thank-you may quote the answer, and come from a phone" {
+  mails = [
+    from_customer("mona", "<mona1>", "10:00:00", "Order 48211"),
+    to_customer("mona", "<mona2>", "10:10:00", "Re: Order 48211", "<mona1>"),
+    from_customer(
+      "mona",
+      "<mona3>",
+      "12:10:00",
+      "Re: Order 48211",
+      "<mona2>",
+      "شكراً جزيلاً 🙏\n\nفي الاثنين، 5 يناير 2026 في 10:10 ص، كتب Wassalni <help@wassalni.example>:\n\n> Refunded.",
+    ),
+    from_customer("ali", "<ali1>", "10:00:00", "Order 48390"),
+    to_customer("ali", "<ali2>", "10:20:00", "Re: Order 48390", "<ali1>"),
+    from_customer(
+      "ali",
+      "<ali3>",
+      "12:20:00",
+      "Re: Order 48390",
+      "<ali2>",
+      "THANK YOU very much.\n\nOn Mon, Jan 5, 2026 at 10:20 AM Wassalni Support <help@wassalni.example>\nwrote:\n\n> Refunded. Anything else?",
+    ),
+    from_customer("salma", "<salma1>", "10:00:00", "Order 48502"),
+    to_customer("salma", "<salma2>", "10:30:00", "Re: Order 48502", "<salma1>"),
+    from_customer(
+      "salma",
+      "<salma3>",
+      "12:30:00",
+      "RE: Re: Order 48502",
+      "<salma2>",
+      "Thanks, متشكرة!\n\nSent from my iPhone",
+    ),
+  ]
+
+  expect report_of(mails) == """
+    Waits in open hours, as of Mon 2026-01-05 17:00 +0200
+    Read 3 requests, 3 human answers, 0 automatic notices, 0 internal forwards, 3 thank-yous.
+
+                                  Typical  Average  Longest  Answered  Unanswered
+    Wait for a human answer           20m      20m      30m         3           0
+    If automatic notices counted      20m      20m      30m         3           0
+
+    Longest waits
+    Waited  Asked                 Answered              Order  Customer
+       30m  Mon 2026-01-05 10:00  Mon 2026-01-05 10:30  48502  salma@mail.example
+       20m  Mon 2026-01-05 10:00  Mon 2026-01-05 10:20  48390  ali@mail.example
+       10m  Mon 2026-01-05 10:00  Mon 2026-01-05 10:10  48211  mona@mail.example
+
+    Still owed an answer: nobody
+
+    """
+}
+
+test "thanks with more words, a question, another subject or a photo is a request" {
+  mails = [
+    from_customer("mona", "<mona1>", "10:00:00", "Order 48211"),
+    to_customer("mona", "<mona2>", "10:10:00", "Re: Order 48211", "<mona1>"),
+    from_customer(
+      "mona",
+      "<mona3>",
+      "12:10:00",
+      "Re: Order 48211",
+      "<mona2>",
+      "Thanks. But the drink is missing",
+    ),
+    from_customer("ali", "<ali1>", "10:00:00", "Order 48390"),
+    to_customer("ali", "<ali2>", "10:20:00", "Re: Order 48390", "<ali1>"),
+    from_customer("ali", "<ali3>", "12:20:00", "Re: Order 48390", "<ali2>", "Thanks?"),
+    from_customer("salma", "<salma1>", "10:00:00", "Order 48502"),
+    to_customer("salma", "<salma2>", "10:30:00", "Re: Order 48502", "<salma1>"),
+    from_customer("salma", "<salma3>", "12:30:00", "Order 48777 never came", "<salma2>", "Thanks"),
+    from_customer("hany", "<hany1>", "10:00:00", "Order 48600"),
+    to_customer("hany", "<hany2>", "10:40:00", "Re: Order 48600", "<hany1>"),
+    from_customer(
+      "hany",
+      "<hany3>",
+      "12:40:00",
+      "Re: Order 48600",
+      "<hany2>",
+      "Thanks\n\nOn Mon, Jan 5, 2026 at 10:40 AM <help@wassalni.example> wrote:\n> Refunded.\n\nThe money has not arrived.",
+    ),
+    from_customer("nour", "<nour1>", "10:00:00", "Order 48700"),
+    to_customer("nour", "<nour2>", "10:50:00", "Re: Order 48700", "<nour1>"),
+    Mail {
+      ..from_customer("nour", "<nour3>", "12:50:00", "Re: Order 48700", "<nour2>", "Thanks"),
+      has_attachment: true,
+    },
+  ]
+
+  expect report_of(mails) == """
+    Waits in open hours, as of Mon 2026-01-05 17:00 +0200
+    Read 10 requests, 5 human answers, 0 automatic notices, 0 internal forwards.
+
+                                  Typical  Average  Longest  Answered  Unanswered
+    Wait for a human answer           30m      30m      50m         5           5
+    If automatic notices counted      30m      30m      50m         5           5
+
+    Longest waits
+    Waited  Asked                 Answered  Order  Customer
+    4h 50m  Mon 2026-01-05 12:10  not yet   48211  mona@mail.example
+    4h 40m  Mon 2026-01-05 12:20  not yet   48390  ali@mail.example
+    4h 30m  Mon 2026-01-05 12:30  not yet   48777  salma@mail.example
+    4h 20m  Mon 2026-01-05 12:40  not yet   48600  hany@mail.example
+    4h 10m  Mon 2026-01-05 12:50  not yet   48700  nour@mail.example
+
+    Still owed an answer: 5
+    So far  Asked                 Follow-ups  Order  Customer            Subject
+    4h 50m  Mon 2026-01-05 12:10           0  48211  mona@mail.example   Re: Order 48211
+    4h 40m  Mon 2026-01-05 12:20           0  48390  ali@mail.example    Re: Order 48390
+    4h 30m  Mon 2026-01-05 12:30           0  48777  salma@mail.example  Order 48777 never came
+    4h 20m  Mon 2026-01-05 12:40           0  48600  hany@mail.example   Re: Order 48600
+    4h 10m  Mon 2026-01-05 12:50           0  48700  nour@mail.example   Re: Order 48700
+
+    """
+}
+
+test "thanks for a notice, or in a fresh mail, is a request" {
+  mails = [
+    from_customer("mona", "<a>", "10:00:00", "Order 48211"),
+    to_customer("mona", "<b>", "10:00:02", "Re: Order 48211", "<a>", "Ticket opened."),
+    from_customer("mona", "<c>", "10:05:00", "Re: Order 48211", "<b>", "Thanks"),
+    from_customer("ali", "<d>", "11:00:00", "Coupon refused", "Thanks"),
+  ]
+
+  expect report_of(mails) == """
+    Waits in open hours, as of Mon 2026-01-05 17:00 +0200
+    Read 3 requests, 0 human answers, 1 automatic notice, 0 internal forwards.
+
+                                  Typical  Average  Longest  Answered  Unanswered
+    Wait for a human answer             -        -        -         0           2
+    If automatic notices counted       0m       0m       0m         1           1
+
+    Longest waits
+    Waited  Asked                 Answered  Order  Customer
+    7h 00m  Mon 2026-01-05 10:00  not yet   48211  mona@mail.example
+    6h 00m  Mon 2026-01-05 11:00  not yet   -      ali@mail.example
+
+    Still owed an answer: 2
+    So far  Asked                 Follow-ups  Order  Customer           Subject
+    7h 00m  Mon 2026-01-05 10:00           1  48211  mona@mail.example  Order 48211
+    6h 00m  Mon 2026-01-05 11:00           0  -      ali@mail.example   Coupon refused
+
+    """
+}
+
+test "a thank-you is no follow-up, and a quick reply to it is automatic" {
+  mails = [
+    from_customer("mona", "<a>", "10:00:00", "Order 48211"),
+    to_customer("mona", "<b>", "11:00:00", "Re: Order 48211", "<a>"),
+    from_customer("mona", "<c>", "12:00:00", "Re: Order 48211", "<b>", "The drink is missing too."),
+    from_customer("mona", "<d>", "12:05:00", "Re: Order 48211", "<b>", "Thank you"),
+    to_customer("mona", "<e>", "12:05:03", "Re: Order 48211", "<d>", "Ticket updated."),
+  ]
+
+  expect report_of(mails) == """
+    Waits in open hours, as of Mon 2026-01-05 17:00 +0200
+    Read 2 requests, 1 human answer, 1 automatic notice, 0 internal forwards, 1 thank-you.
+
+                                  Typical  Average  Longest  Answered  Unanswered
+    Wait for a human answer        1h 00m   1h 00m   1h 00m         1           1
+    If automatic notices counted      32m      32m   1h 00m         2           0
+
+    Longest waits
+    Waited  Asked                 Answered              Order  Customer
+    5h 00m  Mon 2026-01-05 12:00  not yet               48211  mona@mail.example
+    1h 00m  Mon 2026-01-05 10:00  Mon 2026-01-05 11:00  48211  mona@mail.example
+
+    Still owed an answer: 1
+    So far  Asked                 Follow-ups  Order  Customer           Subject
+    5h 00m  Mon 2026-01-05 12:00           0  48211  mona@mail.example  Re: Order 48211
+
+    """
+}

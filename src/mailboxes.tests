@@ -534,3 +534,54 @@ test "a thank-you is no follow-up, and a quick reply to it is automatic" {
 
     """
 }
+
+type Act = asks | is_answered | is_notified
+type Minute = Int where 0 <= it < 480
+
+table Topic   | subject: Str  | body: Str {
+  cold_food   | "Cold food"   | "Hello."
+  help_first  | "Help"        | "Order 48211"
+  help_second | "Help"        | "Order 48390"
+  help        | "Help"        | "Hello."
+  first       | "Order 48211" | "Hello."
+}
+
+// `thanked_at` has the times at which an answer is thanked, by a clock that may be far out.
+data Step { act: Act, is_mona: Bool, topic: Topic, parent: u8?, thanked_at: List<Minute> }
+
+fn clock(minute: Int, second: Int) -> Text {
+  "{(9 + minute / 60).zero_pad(2)}:{(minute % 60).zero_pad(2)}:{second.zero_pad(2)}"
+}
+
+test "thanking any answers, at any time, changes nothing in the report but the count" (
+  steps: List<Step>,
+) {
+  var mails = List<Mail>(), thank_yous = List<Mail>(), ids = Map<Text, List<Text>>()
+  for i, step in steps.first_items(40) {
+    name = if step.is_mona { "mona" } else { "ali" }
+    edit theirs = ids.get_or_insert(name, [])
+    parent = if step.parent is some(pick) { theirs.get(pick % (theirs.size + 1)) } else { none }
+
+    // A notice with no links would be taken to acknowledge a thank-you just before it.
+    if step.act == :is_notified and parent is none { continue }
+    var mail =
+      from_customer(name, "<{i}>", clock(10 * i, 0), step.topic.subject, parent, step.topic.body)
+    if step.act != :asks { mail = Mail { ..mail, from: mail.to, to: mail.from } }
+    if step.act == :is_notified {
+      mail.headers.push(Header { name: "auto-submitted", value: "auto-replied" })
+    }
+
+    mails.push(mail)
+    theirs.push("<{i}>")
+    if step.act != :is_answered { continue }
+    for minute in step.thanked_at {
+      id = "<thanks{thank_yous.size}>"
+      subject = "[EXTERNAL] ".repeat(minute % 2) + "Re: {step.topic.subject}"
+      thank_yous.push(from_customer(name, id, clock(minute, 30), subject, "<{i}>", "Thanks!"))
+    }
+  }
+
+  count = thank_yous.size.with_noun("thank-you", "thank-yous")
+  ending = if thank_yous.is_empty() { "forwards." } else { "forwards, {count}." }
+  expect report_of(mails + thank_yous) == report_of(mails).replace("forwards.", ending)
+}

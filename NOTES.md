@@ -11,6 +11,8 @@ None.
 5. Unanswered requests are always shown beside the averages.
 6. Mail that can't be counted is reported, and never dropped in silence.
 7. Waits about two different order numbers are never merged.
+8. A thank-you never starts, joins or ends a wait, and every one is counted in the report.
+9. A mail whose own words say anything more than thanks is never taken for a thank-you.
 
 ## Other rules
 Reading
@@ -20,13 +22,22 @@ Reading
 
 Classifying
 - A customer is any address that isn't listed as staff, a partner or an automatic sender. Case is ignored. A request belongs to its Reply-To address, if that's a customer's, since answers go there.
-- A customer who is only on Cc isn't answered, and a "thanks!" is a request.
+- A customer who is only on Cc isn't answered.
 - Mail is automatic if it has Auto-Submitted, X-Autoreply or X-Autorespond (other than "no"), a Precedence of bulk, junk or auto_reply, or an empty Return-Path. So is a bounce, a subject with a prefix such as "Automatic reply:" or "Out of office:", and mail from noreply, postmaster and the like. A customer's automatic mail isn't a request.
 - A stock phrase counts in the desk's own unquoted words, or in its subject before any "Re:" or "Fwd:". Tags such as "[Ticket 77]" may stand before a prefix.
 - Mail from the desk or a partner to no customer, with a customer in Reply-To, is that customer's request, as from a contact form. That doesn't apply to a "Fwd:".
 - Any other mail from staff with no customer in To, or from a partner, is an internal forward.
 - Drafts are left out. They're known by a flag, a label or a header, or by a mailbox whose name ends in the word "Drafts" or "المسودات". An .eml file's mailbox is its folder.
 - A second copy of a message is left out too: one with the same Message-ID, Date, subject and kind.
+
+Thank-yous
+- Bare thanks replies to the nearest id in its headers that a counted message has, as a quick reply does. If that id was reused, it means the customer's last mail that had it by then. The answer may be dated after the thanks.
+- A tag only counts as one at the start of a subject, or among its prefixes.
+- A picture in the mail's HTML counts even if it's in the quotation, or the plain text is what's read.
+- Other question marks, such as "❓", count as "?". Symbols that are neither punctuation nor emoji, such as "$", count as words.
+- "On … wrote:" has to have a digit or a day's name on its first line. "Sent from …" may only name a known device or mail program.
+- For this rule, a quotation with no ">" marks only begins at "Original Message", "Forwarded message" or a "From:" line that ends in a staff address. A line that begins ">From " is the customer's own, since an mbox writes "From " that way.
+- A reply to a thank-you is in its thread, and so is a notice with no links and no order just after it. A thank-you doesn't make its thread the latest with that subject.
 
 Grouping
 - A reply is about its thread's order, whatever its body mentions, unless the customer puts another order in the subject. A new thread is about the first order in its subject, or else in its unquoted body. An acknowledgment doesn't number the request that it replies to, even if it's dated earlier.

@@ -55,7 +55,17 @@ It exits with 1 if some mail couldn't be counted, which the report then lists, a
 - An unrelated question can be taken for a chase, and its answer then ends the older wait. If it named no order, and the customer gives a different number in its thread before it's answered, it moves to that number, and the older numbered wait stays where it was.
 - With several waits running, no guess is made.
 
-**A quick reply.** One that comes within `instant_seconds` of a request is automatic if it replies to that request or to nothing. Ids that belong to no counted message, such as a helpdesk's ticket id, are passed over, and it replies to the nearest that's left.
+**A thank-you.** It starts no wait, ends none, and is neither a follow-up nor a chase. The report's second line counts them, if there are any. A mail that would be a request is a thank-you if all of these hold:
+- By its headers, it replies to a human answer to that customer. It keeps that answer's subject, apart from prefixes such as "Re:" and tags such as "[Ticket 77]".
+- It has no attachment or picture, not even the desk's own logo in the quotation.
+- The customer's own words are one or more thanks phrases, and nothing else but spaces, punctuation and emoji, with no "?" or "؟". Case, Arabic vowel marks and forms of alef are ignored. Own words leave out quoted text, the "On … wrote:" or "في … كتب …:" before it, and a line such as "Sent from my iPhone".
+
+The phrases are "thanks", "thank you", "thanks a lot", "thank you very much", "many thanks", "شكرا", "شكرا جزيلا", "متشكر", "متشكرة" and "تسلم". The rule has these limits:
+- Anything else stays a request, such as "Thanks. But the drink is missing", thanks with a signature, or thanks for an automatic notice. It's shown as owed until someone answers it, and the customer's next order can take over its start.
+- A bare thanks for "We're looking into it" leaves nobody owed, since that answer ended the wait.
+- Words that look just like a quotation aren't seen. That's so of any that a customer types below an "Original Message" with no ">" marks, or of "On Monday it was cold, and you wrote:" just above a quotation.
+
+**A quick reply.** One that comes within `instant_seconds` of a request or a thank-you is automatic if it replies to that mail or to nothing. Ids that belong to no counted message, such as a helpdesk's ticket id, are passed over, and it replies to the nearest that's left.
 - A quick reply to some other counted message stays human, even if a machine sent it, since a person's answer may cross a request by chance. So an unmarked acknowledgment of a follow-up ends the wait, if it replies to the thread's first mail.
 
 **An order number.** Only these may stand between the order word and the number, in any mix, so "My order cost 1250 pounds" names no order:
@@ -82,10 +92,12 @@ These hold for any messages, once they've been read, classified and put in threa
 **Which mail counts** (src/kinds.stet and src/history.stet)
 - A mail is classified as a human answer only if it's from staff, wasn't found to be automatic, and has the customer in To.
 - Putting mail in order drops only later copies of a message that's kept.
-- Exactly the quick replies described above become notices, and nothing else about any message changes.
+- Exactly the quick replies described above become notices.
+- A request becomes a thank-you only if it was found to be bare thanks, and replies to a human answer to that customer under the same subject. It always does then, unless the answer's id was reused. Nothing else about any message changes.
+- In words that pass for bare thanks, every character is part of a phrase, or is a space, punctuation or an emoji (`is_made_of` in src/thanks.stet). Finding the customer's own words, and telling punctuation and emoji from the rest, are only tested.
 
 **The waits** (`entries` in src/ledger.stet)
-- A wait starts with a customer's request, and only a human answer to that customer ends it.
+- A wait starts with a customer's request, and only a human answer to that customer ends it. Only requests are part of it, so a thank-you never starts, joins or ends one.
 - No answer is dropped. A wait never outlasts a later answer in the thread of one of its requests, or one about an order that it was already under.
 - Every request is part of exactly one wait, and a wait's follow-ups are all its requests but the first.
 - A follow-up in the thread of a waiting request joins that wait, so it never restarts the clock.
@@ -104,10 +116,11 @@ These proofs stop at a table's cells. Lining them up, and spelling a length as "
 
 ## What's only tested
 - Finding and reading mail in Python, reading the desk file, matching addresses, and choosing the time of each mail and of the report.
-- Recognizing automatic mail, drafts and order numbers, finding a message's thread and the number that a thread names, and taking a fresh mail for a chase. These go by rules of thumb, which real mail can defeat.
+- Recognizing automatic mail, drafts, bare thanks, attachments, a subject's tags, and order and mobile numbers, finding a message's thread and the number that a thread names, and taking a fresh mail for a chase. These go by rules of thumb, which real mail can defeat.
 - Which order a thread is filed under while it has named none, and so which wait an answer in that thread ends.
 - Choosing a day's shifts from the week, the seasons and the holidays.
-- The rest of the report: its first lines, the longest waits, the times and subjects that it shows, and the lists of messages and of mail that couldn't be counted.
+- That a thank-you doesn't change which thread other mail is put in.
+- The rest of the report: its first lines (which count the thank-yous), the longest waits, the times and subjects that it shows, and the lists of messages and of mail that couldn't be counted.
 
 test/large.py compares the report on a year of mail, at each of two desks, with a separate minute-by-minute model. That mail has fresh chases, late numbers, unmarked acknowledgments, copies and drafts. test/hostile.py checks that megabytes of broken HTML, and other mail that's made to stall a run, are read in time. test/layouts.py tries drafts and random trees of folders, and test/formats.py tries many ways to write the same words and addresses.
 

@@ -3,6 +3,7 @@ import json { Json }
 import time
 import ./kinds { Addresses, Policy }
 import ./schedule { ClockChange, Schedule, Season, Shift, Week }
+import ./thanks
 import ./wording { OrderStyle }
 
 type Pattern = Text where is_pattern(it), "must be an address, or a domain that begins with @"
@@ -43,7 +44,13 @@ data DeskFile is Json {
   closed_days: List<time.Date> = [],
 }
 
-pub data Desk { hours: Schedule, policy: Policy, orders: OrderStyle, instant_seconds: Size }
+pub data Desk {
+  hours: Schedule,
+  policy: Policy,
+  orders: OrderStyle,
+  instant_seconds: Size,
+  thanks_phrases: List<Text>,  // folded
+}
 
 pub type Conflict = seasons_overlap(Text, Text) | two_changes_at(time.Timestamp) | never_open
 
@@ -159,5 +166,6 @@ pub fn parse(source: [u8]) -> Desk {
     policy,
     orders: OrderStyle { words, min_digits: file.order_min_digits },
     instant_seconds: file.instant_seconds,
+    thanks_phrases: thanks.usual_phrases,
   }
 }

@@ -1,19 +1,10 @@
 // Where every message is filed, for each of its customers.
 import ./clerk { Filed, Matter }
-import ./kinds { Kind }
 import ./messages { Message }
 import ./threads { Order }
 
 // clerk.Matter says when an order has more than one round.
 pub data Key { customer: Text, order: Order, round: Size = 0 }
-
-fn customers_of(kind: Kind) -> List<Text> {
-  match kind {
-    :request(customer) => [customer]
-    :answer(customers) | :notice(customers) => customers
-    :forward => []
-  }
-}
 
 // Where each message is filed, for each customer, by the message's position.
 pub type Filing { filed: Map<Text, Map<Size, Filed>> }
@@ -70,7 +61,7 @@ spec fn are_theirs(positions: [Size], customer: Text, messages: [Message], count
 
 spec fn is_theirs(message: Message, customer: Text) -> Bool {
   match message.kind {
-    :request(sender) => sender == customer
+    :request(sender) | :thanks(sender) => sender == customer
     :answer(customers) | :notice(customers) => customers.has(customer)
     :forward => false
   }
@@ -95,7 +86,7 @@ fn positions_by_customer(messages: [Message]) -> Map<Text, List<Size>> {
     invariant every whose, theirs in positions { are_theirs(theirs, whose, messages, position) }
     invariant lists_all(positions, messages[..position])
 
-    customers = customers_of(message.kind)
+    customers = message.kind.customers()
     for i, customer in customers {
       invariant lists_all(positions, messages[..position])
       invariant every whose in customers[..i] {

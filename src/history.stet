@@ -2,6 +2,7 @@
 import ./kinds { Kind }
 import ./messages { Message, is_oldest_first }
 import ./schedule { Instant }
+import ./wording
 
 spec fn are_copies(a: Message, b: Message) -> Bool {
   a.id is not none
@@ -152,5 +153,129 @@ pub fn unmask_instant_replies(edit messages: [Message], seconds: Size) {
     ) {
       message.kind = :notice(customers)
     }
+  }
+}
+
+spec fn can_be_thanked(mail: Message, reply: Message, customer: Text) -> Bool {
+  mail.kind is :answer(customers)
+    and customers.has(customer)
+    and wording.without_tags(mail.topic) == wording.without_tags(reply.topic)
+}
+
+// A request becomes a thank-you only if it's bare thanks for a human answer to that customer. It
+// always does then, unless other mail of theirs has reused the answer's id.
+spec fn is_marked(now: Message, was: Message, messages: [Message]) -> Bool {
+  :request(customer) = was.kind else return now == was
+  parent = was.parents.first_where(id => messages.any(message => message.id == id))
+  thanks_an_answer = was.is_bare_thanks
+    and parent is not none
+    and any mail in messages { mail.id == parent and can_be_thanked(mail, was, customer) }
+
+  is_id_reused = any mail in messages {
+    mail.id == parent
+      and mail.kind.customers().has(customer)
+      and not can_be_thanked(mail, was, customer)
+  }
+
+  if now == was {
+    not thanks_an_answer or is_id_reused
+  } else {
+    thanks_an_answer and now == Message { ..was, kind: :thanks(customer) }
+  }
+}
+
+pub spec fn has_thank_yous_marked(now: [Message], was: [Message]) -> Bool {
+  now.size == was.size and every i, message in was { is_marked(now[i], message, was) }
+}
+
+// The positions of messages, by id and customer.
+type Index = Map<(Text, Text), List<Size>>
+
+// The index lists just the messages with these ids, as far as `next`, which it only lists for the
+// customers who are `done`.
+spec fn is_index_of(
+  index: Index,
+  messages: [Message],
+  ids: Set<Text>,
+  next: Int,
+  done: [Text],
+) -> Bool {
+  every key: (Text, Text) {
+    (id, customer) = key
+    every at: Size {
+      (index.get(key) is some(positions) and positions.has(at))
+        == (at < messages.size
+          and messages[at].id == id
+          and ids.has(id)
+          and ((at < next and messages[at].kind.customers().has(customer))
+            or (at == next and done.has(customer))))
+    }
+  }
+}
+
+fn index_of(messages: [Message], ids: Set<Text>) -> Index {
+  claim is_index_of(result, messages, ids, messages.size, [])
+
+  var index: Index = Map()
+  for position, message in messages {
+    invariant is_index_of(index, messages, ids, position, [])
+
+    id = message.id else continue
+    if not ids.has(id) { continue }
+    customers = message.kind.customers()
+    for i, customer in customers {
+      invariant is_index_of(index, messages, ids, position, customers[..i])
+
+      index.get_or_insert((id, customer), []).push(position)
+    }
+  }
+
+  index
+}
+
+// What bare thanks may be replying to.
+data Parents {
+  wanted: Set<Text>,   // the ids in its headers
+  counted: Set<Text>,  // the ids of all the messages
+  index: Index,        // of the wanted ones
+}
+
+fn Parents.kind_of(self, reply: Message, messages: [Message]) -> Kind {
+  proved require is_index_of(@index, messages, @wanted, messages.size, [])
+  proved require every id: Text {
+    @counted.has(id) == messages.any(message => message.id == id)
+  }
+
+  proved require not reply.is_bare_thanks or every id in reply.parents { @wanted.has(id) }
+  claim is_marked(Message { ..reply, kind: result }, reply, messages)
+
+  :request(customer) = reply.kind else return reply.kind
+  if not reply.is_bare_thanks { return reply.kind }
+  parent = reply.parents.first_where(id => @counted.has(id)) else return reply.kind
+  theirs = @index.get((parent, customer)) else return reply.kind
+
+  // A reused id means the last mail that had it by then. But an answer's clock may be fast.
+  earlier = theirs.partition_point(position => messages[position].at < reply.at)
+  mail = messages[theirs[if earlier > 0 { earlier - 1 } else { 0 }]]
+  keeps_subject = wording.without_tags(mail.topic) == wording.without_tags(reply.topic)
+  if mail.kind is :answer(_) and keeps_subject { :thanks(customer) } else { reply.kind }
+}
+
+// Turns each request that only thanks a person into a thank-you. An instant reply is no person's,
+// so those have to be unmasked first.
+pub fn mark_thank_yous(edit messages: [Message]) {
+  claim has_thank_yous_marked(messages, old messages)
+
+  wanted = Set.of(messages.flat_map(each => if each.is_bare_thanks { each.parents } else { [] }))
+  counted = Set.of(messages.filter_map(message => message.id))
+  parents = Parents { index: index_of(messages, wanted), wanted, counted }
+  kinds = messages.map(message => parents.kind_of(message, messages))
+  prove every i, was in messages { is_marked(Message { ..was, kind: kinds[i] }, was, messages) }
+  for i, kind in kinds {
+    invariant every j, was in old messages {
+      messages[j] == if j < i { Message { ..was, kind: kinds[j] } } else { was }
+    }
+
+    messages[i].kind = kind
   }
 }

@@ -68,3 +68,49 @@ test "a quick reply is only human if it's to some other counted message" (
   expect messages.any(message => message.id == "reply" and message.kind is :notice(_))
     == is_automatic
 }
+
+fn thanks(sent: Instant, subject: Str, parent: Instant) -> Message {
+  Message { ..request(sent, subject, parent), is_bare_thanks: true }
+}
+
+fn is_thank_you(reply: Message, others: [Message]) -> Bool {
+  var messages = in_order([request(0, "Cold"), reply] + others)
+  mark_thank_yous(edit messages)
+  messages.any(message => message.kind is :thanks(_))
+}
+
+test "a thank-you keeps the answer's subject, apart from prefixes and tags" {
+  sorry = answer(100, each("Cold", "[Ticket 77] Re: Cold"), parent: 0)
+  expect is_thank_you(thanks(200, each("رد: COLD", "[EXTERNAL] Re: [Ticket 77] Cold"), 100), [
+    sorry,
+  ])
+  expect not is_thank_you(thanks(200, each("", "Re: Cold again", "Cold [still]"), 100), [sorry])
+}
+
+test "a thank-you replies to a human answer to that customer" {
+  other = each(
+    notice(100, "Re: Cold"),
+    request(100, "Re: Cold"),
+    answer(100, "Re: Cold", to: ali),
+    Message { ..answer(100, "Re: Cold"), kind: :forward },
+  )
+
+  reply = Message { ..thanks(200, "Re: Cold", 100), parents: ["ticket77", "100", "50"] }
+  expect not is_thank_you(reply, [answer(50, "Re: Cold"), other])
+  expect is_thank_you(reply, [answer(50, "Re: Cold")])
+}
+
+test "thanks for a reused id is for the customer's last mail that had it" {
+  reply = thanks(200, "Re: Cold", 100)
+  expect is_thank_you(reply, [
+    notice(100, "Re: Cold"),
+    Message { ..answer(150, "Re: Cold"), id: "100" },
+    Message { ..answer(160, "Re: Late", to: ali), id: "100" },
+    Message { ..notice(200, "Re: Cold"), id: "100" },
+  ])
+
+  expect not is_thank_you(reply, [
+    answer(100, "Re: Cold"),
+    Message { ..notice(150, "Re: Cold"), id: "100" },
+  ])
+}

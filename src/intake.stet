@@ -50,12 +50,15 @@ pub fn Intake.add(edit self, export: Str, mail: Mail) {
 }
 
 fn Intake.counts(self, kept: [Message]) -> Text {
-  kinds = [
+  var kinds: List<Text> = [
     kept.count(each => each.kind is :request(_)).with_noun("request", "requests"),
     kept.count(each => each.kind is :answer(_)).with_noun("human answer", "human answers"),
     kept.count(each => each.kind is :notice(_)).with_noun("automatic notice", "automatic notices"),
     kept.count(each => each.kind is :forward).with_noun("internal forward", "internal forwards"),
   ]
+
+  thank_yous = kept.count(each => each.kind is :thanks(_))
+  if thank_yous > 0 { kinds.push(thank_yous.with_noun("thank-you", "thank-yous")) }
 
   left_out = [
     (@messages.size - kept.size).with_noun("duplicate", "duplicates"),
@@ -77,12 +80,11 @@ fn Intake.uncounted_table(self) -> Text {
 }
 
 fn Intake.sections(self, lists_messages: Bool) -> List<Text> {
-  // The ledger gets all the mail but for copies, once the instant replies have been unmasked.
+  // The ledger gets all the mail but for copies, with its instant replies and thank-yous marked.
   claim before ledger.entries(counted, schedule, _) {
     schedule == @desk.hours and any history.in_order(mail) returned ordered {
-      mail == @messages and counted.size == ordered.size and every i, message in ordered {
-        counted[i] == history.unmasked(message, ordered, @desk.instant_seconds)
-      }
+      unmasked = ordered.map(message => history.unmasked(message, ordered, @desk.instant_seconds))
+      mail == @messages and history.has_thank_yous_marked(counted, unmasked)
     }
   }
 
@@ -94,6 +96,7 @@ fn Intake.sections(self, lists_messages: Bool) -> List<Text> {
 
   var kept = history.in_order(@messages)
   history.unmask_instant_replies(edit kept, @desk.instant_seconds)
+  history.mark_thank_yous(edit kept)
 
   // An export says nothing of what happened after it was made, so its last message stands for now.
   as_of = match @cutoff {

@@ -1,5 +1,5 @@
 // Decides whether a message is a request, a human answer, an automatic notice or an internal
-// forward.
+// forward. history.stet then finds the thank-yous among the requests.
 import ./exports { Mail }
 import ./wording { Prefix, Subject }
 
@@ -36,6 +36,15 @@ pub type Kind =
   | answer(customers: List<Text>)
   | notice(customers: List<Text>)
   | forward
+  | thanks(customer: Text)  // Only the mail that it replies to can tell this from a request.
+
+pub fn Kind.customers(self) -> List<Text> {
+  match self {
+    :request(customer) | :thanks(customer) => [customer]
+    :answer(customers) | :notice(customers) => customers
+    :forward => []
+  }
+}
 
 pub fn Policy.kind_of(self, mail: Envelope) -> Kind {
   claim (result is :answer(_))

@@ -4,6 +4,7 @@ import ./desk { Desk }
 import ./exports { Mail }
 import ./kinds { Envelope, Kind }
 import ./schedule { Instant }
+import ./thanks
 import ./wording { Subject }
 
 pub data Message {
@@ -17,6 +18,7 @@ pub data Message {
   topic: Text = "",          // the subject, folded and without prefixes
   subject_orders: List<Text> = [],
   body_orders: List<Text> = [],
+  is_bare_thanks: Bool = false,  // a request with nothing in it but thanks
 }
 
 pub spec fn Message.names(self, order: Text?) -> Bool {
@@ -77,6 +79,11 @@ fn lowered(addresses: [Text]) -> List<Text> {
   Set.of(addresses.map(each => each.lower_ascii())).keys()
 }
 
+fn is_bare_thanks(mail: Mail, desk: Desk) -> Bool {
+  not mail.has_attachment
+    and thanks.is_only_thanks(thanks.own_words(mail.body, desk.policy.staff), desk.thanks_phrases)
+}
+
 pub fn read(mail: Mail, desk: Desk) -> Reading {
   from = (mail.from.first() else return :unreadable(:no_sender)).lower_ascii()
   if not desk.policy.is_customer(from) and is_draft(mail) { return :draft }
@@ -105,5 +112,6 @@ pub fn read(mail: Mail, desk: Desk) -> Reading {
     topic: subject.topic,
     subject_orders: desk.orders.orders_in(subject.topic),
     body_orders: desk.orders.orders_in(own_words),
+    is_bare_thanks: kind is :request(_) and is_bare_thanks(mail, desk),
   })
 }

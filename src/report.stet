@@ -139,6 +139,7 @@ pub fn message_list(messages: [Message], hours: Schedule) -> Text {
       :answer(customers) => ("human answer", customers_cell(customers))
       :notice(customers) => ("automatic notice", customers_cell(customers))
       :forward => ("internal forward", "")
+      :thanks(customer) => ("thank-you", customer)
     }
 
     time = local_time(hours, message.at, "%Y-%m-%d %H:%M:%S")

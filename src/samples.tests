@@ -47,6 +47,7 @@ pub fn sample_desk() -> Desk {
     policy: Policy { staff: Addresses { patterns: ["@desk.example"] } },
     orders: OrderStyle { words: ["order"], min_digits: 4 },
     instant_seconds: 15,
+    thanks_phrases: ["thanks"],
   }
 }
 

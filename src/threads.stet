@@ -19,7 +19,7 @@ type Threads {
   all: List<Thread> = [],
   by_id: Map<Text, Size> = Map(),
   by_topic: Map<Text, Size> = Map(),
-  just_asked: Size? = none,  // the latest message's thread, if that was a request
+  just_asked: Size? = none,  // the latest message's thread, if that was a request or a thank-you
 }
 
 fn named_order(message: Message) -> Order {
@@ -87,9 +87,14 @@ fn Threads.add(edit self, message: Message) -> Size {
     @all.size - 1
   }
 
-  // Replies to a message that the export lacks still belong together.
-  for parent in message.parents {
-    if not @by_id.has(parent) { @by_id[parent] = thread }
+  // A thank-you draws nothing into its thread but the replies to it, so that it moves no wait.
+  if message.kind is not :thanks(_) {
+    @by_topic[message.topic] = thread
+
+    // Replies to a message that the export lacks still belong together.
+    for parent in message.parents {
+      if not @by_id.has(parent) { @by_id[parent] = thread }
+    }
   }
 
   if message.id is some(id) {
@@ -97,8 +102,7 @@ fn Threads.add(edit self, message: Message) -> Size {
     _ = @to_come.swap_remove(id)
   }
 
-  @by_topic[message.topic] = thread
-  @just_asked = if message.kind is :request(_) { thread } else { none }
+  @just_asked = if message.kind is :request(_) | :thanks(_) { thread } else { none }
   thread
 }
 

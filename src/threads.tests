@@ -77,6 +77,20 @@ test "an acknowledgment with no links belongs to the request just before it" {
   ]) == "1111 1111 2222 2222 1111"
 }
 
+test "a reply to a thank-you, or an acknowledgment just after it, is in its thread" {
+  expect filed([
+    request(1, "Order 1111"),
+    answer(2, "Sorry", parent: 1),
+    request(3, "Order 2222"),
+    Message { ..request(4, "Re: Sorry", parent: 2), kind: :thanks(samples.mona) },
+    each(
+      notice(5, "Ticket updated"),
+      answer(5, "Welcome", parent: 4),
+      request(5, "And", parent: 4),
+    ),
+  ]) == "1111 1111 2222 1111 1111"
+}
+
 test "an acknowledgment that seems to come first doesn't tie its request to an older order" {
   expect filed([
     request(1, "Order 1111"),

@@ -63,6 +63,12 @@ pub fn Subject.read(subject: Str) -> Subject {
   Subject { prefix: outermost, topic: "{tags}{rest}".trim(), own_words: folded[..own_size] }
 }
 
+pub fn without_tags(topic: Str) -> Str {
+  var rest = topic
+  while rest.starts_with("[") and rest.cut(']') is (_, some(after)) { rest = after.trim() }
+  rest
+}
+
 // Tests a folded line for the start of an earlier message that's included without ">" marks.
 fn starts_earlier_message(line: Str) -> Bool {
   (line.starts_with("--") and ["original message", "forwarded message"].any(w => line.contains(w)))

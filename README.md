@@ -42,7 +42,8 @@ It exits with 1 if some mail couldn't be counted, which the report then lists, a
 | `partners` | Restaurants, couriers and contact-form services, which aren't customers. |
 | `automatic_senders` | Addresses whose mail is always automatic. |
 | `automatic_phrases` | Wording that marks the desk's own mail as automatic. |
-| `instant_seconds` | A reply this soon after a request is automatic. The default is 15. |
+| `instant_seconds` | A reply this soon after a request or a thank-you is automatic. The default is 15. |
+| `thanks_phrases` | What a thank-you may say, in place of the phrases listed below. An empty list turns thank-yous off, and a blank phrase is refused. |
 | `order_words`, `order_min_digits` | An order number is at least 4 digits after "order", "طلب", "طلبي" or "اوردر". Add a prefix such as "ORD-" by listing your own words. |
 | `offset`, `clock_changes` | The desk's offset from UTC, and each time that it changes. |
 | `hours` | The shifts of each day, `sat` to `fri`. A day that's left out is closed, and `21:00-02:00` runs past midnight. |
@@ -60,7 +61,7 @@ It exits with 1 if some mail couldn't be counted, which the report then lists, a
 - It has no attachment or picture, not even the desk's own logo in the quotation.
 - The customer's own words are one or more thanks phrases, and nothing else but spaces, punctuation and emoji, with no "?" or "؟". Case, Arabic vowel marks and forms of alef are ignored. Own words leave out quoted text, the "On … wrote:" or "في … كتب …:" before it, and a line such as "Sent from my iPhone".
 
-The phrases are "thanks", "thank you", "thanks a lot", "thank you very much", "many thanks", "شكرا", "شكرا جزيلا", "متشكر", "متشكرة" and "تسلم". The rule has these limits:
+The usual phrases are "thanks", "thank you", "thanks a lot", "thank you very much", "many thanks", "شكرا", "شكرا جزيلا", "متشكر", "متشكرة" and "تسلم". The rule has these limits:
 - Anything else stays a request, such as "Thanks. But the drink is missing", thanks with a signature, or thanks for an automatic notice. It's shown as owed until someone answers it, and the customer's next order can take over its start.
 - A bare thanks for "We're looking into it" leaves nobody owed, since that answer ended the wait.
 - Words that look just like a quotation aren't seen. That's so of any that a customer types below an "Original Message" with no ">" marks, or of "On Monday it was cold, and you wrote:" just above a quotation.

@@ -50,6 +50,18 @@ test "a pattern that would match nothing, or a phrase that would match everythin
   expect complaint("We got  your message", " ") == `"automatic_phrases[0]": can't be blank`
 }
 
+test "the thanks phrases are README.md's unless the file has others, and none may be blank" {
+  expect parse(cairo_file()).thanks_phrases.join(", ")
+    == "thanks, thank you, thanks a lot, thank you very much, many thanks, "
+      + "شكرا, شكرا جزيلا, متشكر, متشكرة, تسلم"
+
+  blank = each("", " ", "\u{200f}", " \u{64b} ")
+  expect complaint(
+    `"staff"`,
+    `"thanks_phrases": ["merci", "BLANK"], "staff"`.replace("BLANK", blank),
+  ) == `"thanks_phrases[1]": can't be blank`
+}
+
 expect parse_offset("-03:30") == -12_600
 expect parse_offset(each("02:00", "+2", "+24:00", "+02:00:00", "")) is none
 expect parse_shift("00:00-24:00") == Shift { opens: 0, closes: 86_400 }

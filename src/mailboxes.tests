@@ -37,8 +37,10 @@ fn to_customer(
   Mail { ..mail, from: mail.to, to: mail.from }
 }
 
-fn report_of(mails: [Mail]) -> Text {
-  var intake = Intake.new(desk.parse(desk_file), :chosen(at("2026-01-05T17:00+02:00")))
+fn report_of(mails: [Mail], thanks_phrases: Str? = none) -> Text {
+  field = if thanks_phrases is some(list) { `"thanks_phrases": ` + list + ", " } else { "" }
+  settings = desk.parse(desk_file.replace(`"staff"`, field + `"staff"`))
+  var intake = Intake.new(settings, :chosen(at("2026-01-05T17:00+02:00")))
   for mail in mails { intake.add("mail.mbox", mail) }
 
   intake.report()
@@ -531,6 +533,64 @@ test "a thank-you is no follow-up, and a quick reply to it is automatic" {
     Still owed an answer: 1
     So far  Asked                 Follow-ups  Order  Customer           Subject
     5h 00m  Mon 2026-01-05 12:00           0  48211  mona@mail.example  Re: Order 48211
+
+    """
+}
+
+test "the desk's own thanks phrases replace the usual ones" {
+  mails = [
+    from_customer("mona", "<mona1>", "10:00:00", "Order 48211"),
+    to_customer("mona", "<mona2>", "10:10:00", "Re: Order 48211", "<mona1>"),
+    from_customer("mona", "<mona3>", "12:10:00", "Re: Order 48211", "<mona2>", "Merci! الف شكر"),
+    from_customer("ali", "<ali1>", "10:00:00", "Order 48390"),
+    to_customer("ali", "<ali2>", "10:20:00", "Re: Order 48390", "<ali1>"),
+    from_customer("ali", "<ali3>", "12:20:00", "Re: Order 48390", "<ali2>", "Thanks!"),
+  ]
+
+  expect report_of(mails, thanks_phrases: `["merci", "ألف شكر"]`) == """
+    Waits in open hours, as of Mon 2026-01-05 17:00 +0200
+    Read 3 requests, 2 human answers, 0 automatic notices, 0 internal forwards, 1 thank-you.
+
+                                  Typical  Average  Longest  Answered  Unanswered
+    Wait for a human answer           15m      15m      20m         2           1
+    If automatic notices counted      15m      15m      20m         2           1
+
+    Longest waits
+    Waited  Asked                 Answered              Order  Customer
+    4h 40m  Mon 2026-01-05 12:20  not yet               48390  ali@mail.example
+       20m  Mon 2026-01-05 10:00  Mon 2026-01-05 10:20  48390  ali@mail.example
+       10m  Mon 2026-01-05 10:00  Mon 2026-01-05 10:10  48211  mona@mail.example
+
+    Still owed an answer: 1
+    So far  Asked                 Follow-ups  Order  Customer          Subject
+    4h 40m  Mon 2026-01-05 12:20           0  48390  ali@mail.example  Re: Order 48390
+
+    """
+}
+
+test "with no thanks phrases, thanks is a request" {
+  mails = [
+    from_customer("mona", "<mona1>", "10:00:00", "Order 48211"),
+    to_customer("mona", "<mona2>", "10:10:00", "Re: Order 48211", "<mona1>"),
+    from_customer("mona", "<mona3>", "12:10:00", "Re: Order 48211", "<mona2>", "Thanks!"),
+  ]
+
+  expect report_of(mails, thanks_phrases: `[]`) == """
+    Waits in open hours, as of Mon 2026-01-05 17:00 +0200
+    Read 2 requests, 1 human answer, 0 automatic notices, 0 internal forwards.
+
+                                  Typical  Average  Longest  Answered  Unanswered
+    Wait for a human answer           10m      10m      10m         1           1
+    If automatic notices counted      10m      10m      10m         1           1
+
+    Longest waits
+    Waited  Asked                 Answered              Order  Customer
+    4h 50m  Mon 2026-01-05 12:10  not yet               48211  mona@mail.example
+       10m  Mon 2026-01-05 10:00  Mon 2026-01-05 10:10  48211  mona@mail.example
+
+    Still owed an answer: 1
+    So far  Asked                 Follow-ups  Order  Customer           Subject
+    4h 50m  Mon 2026-01-05 12:10           0  48211  mona@mail.example  Re: Order 48211
 
     """
 }

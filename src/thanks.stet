@@ -4,19 +4,6 @@ import unicode
 import ./kinds { Addresses }
 import ./wording
 
-pub const usual_phrases: List<Text> = [
-  "thanks",
-  "thank you",
-  "thanks a lot",
-  "thank you very much",
-  "many thanks",
-  "شكرا",
-  "شكرا جزيلا",
-  "متشكر",
-  "متشكرة",
-  "تسلم",
-]
-
 fn is_vowel_mark(c: Char) -> Bool { c is '\u{64b}'..='\u{65f}' | '\u{670}' }
 
 // Like wording.fold, and without Arabic vowel marks.

@@ -1,4 +1,4 @@
-const listed_in_readme: List<Text> = [
+const usual: List<Text> = [
   "thanks",
   "thank you",
   "thanks a lot",
@@ -11,9 +11,7 @@ const listed_in_readme: List<Text> = [
   "تسلم",
 ]
 
-fn says_thanks(words: Str, phrases: [Text] = usual_phrases) -> Bool {
-  is_only_thanks(fold(words), phrases)
-}
+fn says_thanks(words: Str, phrases: [Text] = usual) -> Bool { is_only_thanks(fold(words), phrases) }
 
 expect fold("شُكْرًا ٱلإ\u{654}أ THANKS") == "شكرا الاا thanks"
 
@@ -71,7 +69,7 @@ test "any mix of phrases and decorations is thanks, and nothing is once more is 
   others: List<(u8, u8)>,
   at: u8,
 ) {
-  phrases = listed_in_readme + spellings
+  phrases = usual + spellings
   var pieces = List<Text>()
   for (phrase, decoration) in [first] + others {
     pieces.append([decorations[decoration % decorations.size], phrases[phrase % phrases.size]])
@@ -156,4 +154,4 @@ test "\"On … wrote:\" is the customer's own unless it's just before a quotatio
   expect read(["On Monday I wrote:", "On Monday Omar wrote:", "> a", "> b"]) == "on monday i wrote:"
 }
 
-test "any body can be read" (body: Text) { _ = is_only_thanks(read([body]), usual_phrases) }
+test "any body can be read" (body: Text) { _ = is_only_thanks(read([body]), usual) }

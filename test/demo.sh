@@ -48,3 +48,5 @@ fails 2 'holds no Maildir' --desk desk.json Maildir/tmp
 fails 2 'no such file' --desk missing.json inbox.mbox
 sed 's/21:00-02:00/late/' desk.json > wrong.json
 fails 2 'seasons.*09:00-17:00' --desk wrong.json inbox.mbox
+sed 's/"staff"/"thanks_phrases": [" "], &/' desk.json > wrong.json
+fails 2 'thanks_phrases.*blank' --desk wrong.json inbox.mbox

@@ -123,6 +123,6 @@ These proofs stop at a table's cells. Lining them up, and spelling a length as "
 - That a thank-you doesn't change which thread other mail is put in.
 - The rest of the report: its first lines (which count the thank-yous), the longest waits, the times and subjects that it shows, and the lists of messages and of mail that couldn't be counted.
 
-test/large.py compares the report on a year of mail, at each of two desks, with a separate minute-by-minute model. That mail has fresh chases, late numbers, unmarked acknowledgments, copies and drafts. test/hostile.py checks that megabytes of broken HTML, and other mail that's made to stall a run, are read in time. test/layouts.py tries drafts and random trees of folders, and test/formats.py tries many ways to write the same words and addresses.
+test/large.py compares the report on a year of mail, at each of two desks, with a separate minute-by-minute model. That mail has fresh chases, late numbers, mobile numbers, thank-yous, unmarked acknowledgments, copies and drafts. test/hostile.py checks that megabytes of broken HTML, and other mail that's made to stall a run, are read in time. test/layouts.py tries drafts and random trees of folders, and test/formats.py tries many ways to write the same words, thanks and addresses.
 
 Measured by hand, 490,000 messages in 335 MB take 40 to 75 seconds, depending on the machine, and 600 MB.

@@ -45,6 +45,12 @@ test "everyone who is owed is listed, even if nobody was answered or no open tim
   expect longest_waits(entries, cairo()).count("@mail.example") == 5
 }
 
+test "the list of messages shows a thank-you" {
+  thanks = Message { ..request(0, "Re: Cold", from: ali), kind: :thanks(ali) }
+  expect message_list([thanks], cairo()).lines()[2]
+    == "1970-01-01 02:00:00  thank-you  ali@mail.example  ali@mail.example  Re: Cold"
+}
+
 fn apology(customers: Size) -> Message {
   to = List.filled_by(customers, i => "{i}@mail.example")
   Message { ..answer(0, "Outage"), kind: :answer(to) }

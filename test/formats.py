@@ -107,6 +107,32 @@ def damage_outside_the_words_changes_nothing():
     check_orders(list(damaged("الطلب رقم 48211")))
 
 
+def check_thanks(bodies, is_thank_you):
+    """Each of these is a reply to an answer. Any but a thank-you leaves its sender owed."""
+    mails = []
+    for number, body in enumerate(bodies):
+        customer, name = f"{number}{MONA}", b"<%d>\n" % number
+        mails += [request(customer), reply(customer, b"Message-ID: " + name + b"\nRefunded.")]
+        mails.append(letter(customer, HELP, "11:00", "Order 48211", b"In-Reply-To: " + name + body))
+    waiting = owed(write("thanks.mbox", mbox(mails)))
+    for number, body in enumerate(bodies):
+        assert (f"{number}{MONA}" not in waiting) == is_thank_you, body
+
+
+def any_layout_of_thanks_is_a_thank_you_unless_it_holds_more():
+    quotation = "<div>On 5 Jan, Omar wrote:<br></div><blockquote>Anything else?</blockquote>"
+    quoting = text(f"<div>Thanks&nbsp;&#128591;</div>{quotation}", "html")
+    check_thanks([quoting, multipart("alternative", [text("Thanks"), quoting])], True)
+    check_thanks([quoting + b"No refund yet", quoting + b"<img src=bag.jpg>"], False)
+
+    layouts = [showing(["Thanks!", "شكرا"]) for _ in range(1000)]
+    attached = [body for body in layouts if any(extra in body for extra in EXTRAS[:3])]
+    check_thanks(attached, False)
+    check_thanks([body for body in layouts if body not in attached], True)
+    more = ["Thanks!", "شكرا", "No refund yet"]
+    check_thanks([showing(random.sample(more, 3)) for _ in range(1000)], False)
+
+
 def a_name_with_an_at_sign_is_no_address():
     answer = letter(f"Omar @ Wassalni <{HELP}>", MONA, "10:30", "Order 48211")
     assert owed(write("names.mbox", mbox([request(MONA), answer]))) == {}
@@ -148,3 +174,4 @@ an_excerpt_may_end_inside_a_letter()
 damage_outside_the_words_changes_nothing()
 a_name_with_an_at_sign_is_no_address()
 names_change_nobodys_address()
+any_layout_of_thanks_is_a_thank_you_unless_it_holds_more()

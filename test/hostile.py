@@ -47,6 +47,10 @@ check("a subject full of tags", request(subject=many("[a]") + "Cold"))
 for piece in ['"', '"\\', "<a", "(a)", "a@b.example, "]:
     check(f"a list of addresses full of {piece!r}", request(extra=f"Cc: {many(piece)}\n"))
 
+for piece in ["thanks ", "🙏", "On 5 Jan wrote:<blockquote></blockquote>", "<br>", "Sent from my "]:
+    html = f"Thanks<br>{many(piece)} order 48211"
+    check(f"thanks and a body full of {piece!r}", request(html=html))
+
 ids = " ".join(f"<{number}>" for number in range(200_000))
 check("a long list of references", request(extra=f"References: {ids}\n"))
 

@@ -18,6 +18,7 @@ STORIES = int(sys.argv[1]) if len(sys.argv) > 1 else 20_000
 TOP = os.path.join(os.path.dirname(os.path.abspath(__file__)), "..")
 START = datetime(2026, 1, 1, tzinfo=timezone.utc)
 YEAR = 365 * 24 * 60
+THANKS = ["Thanks!", "شكراً جزيلاً 🙏", "Many thanks\n\nSent from my iPhone\nOn 5 Jan, Omar wrote:"]
 
 
 class Cairo:
@@ -82,7 +83,7 @@ class Mailbox:
         self.mails.append(
             f"From {sender} Thu Jan  1 00:00:00 2026\nMessage-ID: <{name}>\nFrom: {sender}\n"
             f"To: {to}\nDate: {format_datetime(sent)}\nSubject: {subject}\n{extra}\n{body}\n"
-            + "The food was cold. الأكل وصل بارد.\n" * 10
+            + f"{'> ' * (kind == 'thank-you')}The food was cold. الأكل وصل بارد.\n" * 10
         )
         self.counts[kind] += 1
         if kind != "draft" and random.random() < 0.02:
@@ -140,9 +141,16 @@ class Story:
         self.box.add(kind, self.desk.staff, to, self.later(), subject, request.id, extra=extra)
 
     def answer(self, parent=None, body=""):
-        return self.box.add(
-            "answer", self.desk.staff, self.customer, self.later(), "Sorry", parent, body
-        ).minute
+        """One in five is thanked, and the desk acknowledges that too."""
+        desk, customer = self.desk, self.customer
+        sent = self.box.add("answer", desk.staff, customer, self.later(), "Sorry", parent, body)
+        if random.random() < 0.2:
+            words, minute = random.choice(THANKS), sent.minute + random.randrange(1, 9)
+            thanks = self.box.add(
+                "thank-you", customer, desk.staff, minute, "Re: Sorry", sent.id, words
+            )
+            self.box.add("notice", desk.staff, customer, minute, "Updated", thanks.id, seconds=3)
+        return sent.minute
 
     def expect(self, order, requests, answered):
         self.box.waits.append(Wait(self.customer, order, requests[0], len(requests) - 1, answered))
@@ -167,9 +175,13 @@ def fresh_chases(story):
 
 
 def late_number(story):
-    """The number comes in the first thread, in a chase's, or in a fresh mail."""
+    """The number comes in the first thread, in a chase's, or in a fresh mail. The first mail only
+    has a mobile number."""
     order, words = story.new_order()
-    first, chase = story.acknowledge(story.ask("Cold food")), story.ask("Hello?")
+    mobile = f"01{random.choice('0125')}{random.randrange(10**8):08}"
+    call_me = random.choice(story.desk.wordings).format(mobile)
+    first = story.acknowledge(story.ask("Cold food", body=call_me))
+    chase = story.ask("Hello?")
     numbered = story.ask("I forgot", random.choice([first.id, chase.id, None]), words)
     story.distract(numbered)
     story.end(order, first, chase, numbered)
@@ -241,7 +253,8 @@ def compare(report, box):
     ]
     check(heading[1:], [
         f"Read {counts['request']:,} requests, {counts['answer']:,} human answers, "
-        f"{counts['notice']:,} automatic notices, {counts['forward']:,} internal forwards.",
+        f"{counts['notice']:,} automatic notices, {counts['forward']:,} internal forwards, "
+        f"{counts['thank-you']:,} thank-yous.",
         f"Left out {counts['duplicate']:,} duplicates, {counts['draft']:,} drafts.",
     ])
     check(averages[1:], [

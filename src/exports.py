@@ -120,7 +120,8 @@ def body_of(part):
 
 def is_attachment_or_picture(part):
     if part.get_content_maintype() == "multipart":
-        return part.get_content_disposition() == "attachment"
+        # One that can't be split into its parts may hold anything.
+        return part.get_content_disposition() == "attachment" or not part.is_multipart()
     if part.get_content_disposition() == "attachment" or part.get_filename():
         return True
     if part.get_content_type() == "text/html":
@@ -133,7 +134,7 @@ def has_attachment(message):
     """Looks in every part, since a picture may only be in the HTML that body_of passes over."""
     try:
         return any(map(is_attachment_or_picture, message.walk()))
-    except (TypeError, ValueError):
+    except Exception:
         return True  # A part with a damaged name or charset mustn't cost us the rest of the mail.
 
 

@@ -37,6 +37,7 @@ test "an attachment or a picture is noticed, wherever it is" {
     "A named text: true",
     "An enclosed message: true",
     "A damaged name: true",
+    "A part with no boundary: true",
   ]
 }
 

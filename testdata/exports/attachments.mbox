@@ -74,3 +74,16 @@ Content-Disposition: inline; filename*=a; filename*0=b
 
 Thanks
 --b--
+
+From MAILER-DAEMON Sun Feb  1 07:00:00 2026
+Subject: A part with no boundary
+Content-Type: multipart/mixed; boundary=b
+
+--b
+
+Thanks
+--b
+Content-Type: multipart/related
+
+No refund yet
+--b--

@@ -270,6 +270,8 @@ pub fn mark_thank_yous(edit messages: [Message]) {
   counted = Set.of(messages.filter_map(message => message.id))
   parents = Parents { index: index_of(messages, wanted), wanted, counted }
   kinds = messages.map(message => parents.kind_of(message, messages))
+
+  // Each kind is right before any is stored. Without this step, the proof takes a long search.
   prove every i, was in messages { is_marked(Message { ..was, kind: kinds[i] }, was, messages) }
   for i, kind in kinds {
     invariant every j, was in old messages {

@@ -121,7 +121,11 @@ fn is_attribution(first: Str, second: Str) -> Bool {
 fn without_attribution(lines: [Text]) -> [Text] {
   last = lines.find_last_where(line => not line.is_empty()) else return lines
   if is_attribution(lines[last], "") { return lines[..last] }
-  if last > 0 and is_attribution(lines[last - 1], lines[last]) { lines[..last - 1] } else { lines }
+
+  // A line that ends in a colon is complete, so what follows it is the customer's.
+  is_wrapped =
+    last > 0 and not lines[last - 1].ends_with(":") and is_attribution(lines[last - 1], lines[last])
+  if is_wrapped { lines[..last - 1] } else { lines }
 }
 
 // All that follows is taken for a quotation, so a line that a customer might write won't do, such

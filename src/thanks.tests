@@ -154,4 +154,10 @@ test "\"On … wrote:\" is the customer's own unless it's just before a quotatio
   expect read(["On Monday I wrote:", "On Monday Omar wrote:", "> a", "> b"]) == "on monday i wrote:"
 }
 
+test "words that are typed between \"On … wrote:\" and its quotation aren't its second line" {
+  (attribution, written) =
+    each(("On 5 Jan, Omar wrote:", "No refund. You wrote:"), ("في 5 يناير كتب عمر:", "ده محصلش:"))
+  expect read([attribution, written, "> Refunded."]).ends_with(fold(written))
+}
+
 test "any body can be read" (body: Text) { _ = is_only_thanks(read([body]), usual) }

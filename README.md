@@ -120,7 +120,6 @@ These proofs stop at a table's cells. Lining them up, and spelling a length as "
 - Recognizing automatic mail, drafts, bare thanks, attachments, a subject's tags, and order and mobile numbers, finding a message's thread and the number that a thread names, and taking a fresh mail for a chase. These go by rules of thumb, which real mail can defeat.
 - Which order a thread is filed under while it has named none, and so which wait an answer in that thread ends.
 - Choosing a day's shifts from the week, the seasons and the holidays.
-- That a thank-you doesn't change which thread other mail is put in.
 - The rest of the report: its first lines (which count the thank-yous), the longest waits, the times and subjects that it shows, and the lists of messages and of mail that couldn't be counted.
 
 test/large.py compares the report on a year of mail, at each of two desks, with a separate minute-by-minute model. That mail has fresh chases, late numbers, mobile numbers, thank-yous, unmarked acknowledgments, copies and drafts. test/hostile.py checks that megabytes of broken HTML, and other mail that's made to stall a run, are read in time. test/layouts.py tries drafts and random trees of folders, and test/formats.py tries many ways to write the same words, thanks and addresses.

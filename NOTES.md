@@ -1,18 +1,20 @@
 # Notes
 
 ## Open questions
-None.
+- Should a dismissed reply that puts another order in its subject still start a thread of its own? The ticket says to treat it as a thank-you, so it stays in the thread that it replies to. An answer to it then ends the older order's wait, which it wouldn't without the row.
 
 ## Rules that must always hold
-1. Only a human answer addressed to the customer ends a wait. An automatic notice, an internal forward or an answer to someone else never does.
+1. Only a human answer addressed to the customer ends a wait, and an applied "answered" row counts as one. An automatic notice, an internal forward or an answer to someone else never does.
 2. A customer's follow-up never restarts the clock, including a fresh mail that's taken for one by the rule in README.md.
 3. Counted minutes all fall within open hours, and no open time is left out.
-4. Nobody who is owed an answer goes missing: every request is part of exactly one wait.
+4. Nobody who is owed an answer goes missing: every request is part of exactly one wait, unless an applied row dismisses that very mail. A dismissed request never counts as answered.
 5. Unanswered requests are always shown beside the averages.
 6. Mail that can't be counted is reported, and never dropped in silence.
 7. Waits about two different order numbers are never merged.
 8. A thank-you never starts, joins or ends a wait, and every one is counted in the report.
 9. A mail whose own words say anything more than thanks is never taken for a thank-you.
+10. No correction is hidden: every row is listed with its true result, and the uncorrected figures stand beside the corrected ones.
+11. The order of the corrections' rows changes no result and no wait.
 
 ## Other rules
 Reading
@@ -57,6 +59,13 @@ Timing
 - A shift belongs to the day on which it starts, so it runs on into a closed day or past a season's end.
 - Hours follow the desk's clock, so an hour that the clock repeats can count twice, and one that it skips never counts.
 - The five longest waits are listed, including any that are still running. Figures are rounded down to whole minutes.
+
+Corrections
+- Cells aren't trimmed, and the header and the correction are in lower case. A row that hasn't five cells is broken CSV, unless they're all empty. A file with no header is refused.
+- A time is written just as `--messages` writes it, with or without the seconds. Without them, it stands for the start of its minute, except in naming a mail.
+- A `time` that the clock shows twice names the mail of both showings, so two mails an hour apart can be "several mails".
+- An "answered" row ends whatever a reply to its request would have ended, even if that request had been answered already. Its answer has no subject, so it draws no mail into its thread. Like any answer, it parts a request from a later notice with no links.
+- In the list of corrections, a line break or other control character in a cell is shown as "�", as in every table.
 
 Reporting
 - `--messages` shows the first two customers of a mail, and counts the rest.

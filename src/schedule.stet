@@ -30,7 +30,7 @@ pub data Schedule {
 
 pub fn instant(moment: Moment) -> Instant? { Instant.of(moment.seconds()) }
 
-pub fn Schedule.offset_at(self, at: Instant) -> Offset {
+pub fn Schedule.offset_at(self, at: Int) -> Offset {
   claim if @changes.all(change => at < change.at) { result == @offset }
   claim every i, change in @changes {
     if change.at <= at and every j in i + 1..@changes.size { at < @changes[j].at } {
@@ -39,6 +39,13 @@ pub fn Schedule.offset_at(self, at: Instant) -> Offset {
   }
 
   @changes.last_where(change => change.at <= at)?.offset else @offset
+}
+
+// Returns each time at which the desk's clock shows `local`, in seconds since it showed 1970. The
+// clock may skip that time, or repeat it.
+pub fn Schedule.times_showing(self, local: Int) -> List<Int> {
+  offsets = Set.of([@offset] + @changes.map(change => change.offset)).keys()
+  offsets.filter(offset => @offset_at(local - offset) == offset).map(offset => local - offset)
 }
 
 // Returns the shifts that start on a day.

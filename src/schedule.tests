@@ -28,3 +28,15 @@ test "the hours follow the desk's clock into summer time and back" {
   expect not is_open_at("2026-04-23T06:30Z") and is_open_at("2026-04-25T06:30Z")
   expect is_open_at("2026-10-29T06:30Z") and not is_open_at("2026-10-31T06:30Z")
 }
+
+fn showings(local: Str) -> List<Int> { cairo().times_showing(at("{local}Z")).sorted() }
+
+test "the clock skips an hour in spring, and shows one twice in autumn" {
+  expect showings("2026-04-23T23:59") == [at("2026-04-23T23:59+02:00")]
+  expect showings(each("2026-04-24T00:00", "2026-04-24T00:59")).is_empty()
+  expect showings("2026-04-24T01:00") == [at("2026-04-24T01:00+03:00")]
+  expect showings("2026-10-29T22:59") == [at("2026-10-29T22:59+03:00")]
+  expect showings("2026-10-29T23:00")
+    == [at("2026-10-29T23:00+03:00"), at("2026-10-29T23:00+02:00")]
+  expect showings("2026-10-30T00:00") == [at("2026-10-30T00:00+02:00")]
+}

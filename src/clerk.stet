@@ -276,9 +276,9 @@ fn Clerk.put(edit self, messages: [Message], link: Link) {
 
 // An answer can't be to a request of its own second, but an acknowledgment can.
 table turn(kind: Kind) -> Int {
-  :answer(_)                => 0
-  :request(_) or :thanks(_) => 1
-  else                      => 2
+  :answer(_)                                 => 0
+  :request(_) or :thanks(_) or :dismissed(_) => 1
+  else                                       => 2
 }
 
 // Files the messages at these positions, which are one customer's, oldest first.

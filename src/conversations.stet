@@ -126,7 +126,7 @@ fn add(edit groups: Map<Key, Conversation>, messages: [Message], filing: Filing,
         groups.get_or_insert(key, Conversation {}).times.notices.push(message.at)
       }
     }
-    :forward | :thanks(_) => {}
+    :forward | :thanks(_) | :dismissed(_) => {}
   }
 }
 

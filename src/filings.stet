@@ -61,7 +61,7 @@ spec fn are_theirs(positions: [Size], customer: Text, messages: [Message], count
 
 spec fn is_theirs(message: Message, customer: Text) -> Bool {
   match message.kind {
-    :request(sender) | :thanks(sender) => sender == customer
+    :request(sender) | :thanks(sender) | :dismissed(sender) => sender == customer
     :answer(customers) | :notice(customers) => customers.has(customer)
     :forward => false
   }

@@ -36,11 +36,12 @@ pub type Kind =
   | answer(customers: List<Text>)
   | notice(customers: List<Text>)
   | forward
-  | thanks(customer: Text)  // Only the mail that it replies to can tell this from a request.
+  | thanks(customer: Text)     // Only the mail that it replies to can tell this from a request.
+  | dismissed(customer: Text)  // A request that a lead says needs no answer.
 
 pub fn Kind.customers(self) -> List<Text> {
   match self {
-    :request(customer) | :thanks(customer) => [customer]
+    :request(customer) | :thanks(customer) | :dismissed(customer) => [customer]
     :answer(customers) | :notice(customers) => customers
     :forward => []
   }

@@ -72,3 +72,41 @@ test "matches stopwatches that only run in open hours" (steps: List<Step>) {
 
   expect found.sorted() == expected.sorted()
 }
+
+table Topic | subject: Str {
+  blank     | ""
+  help      | "Help"
+  first     | "Order 1111"
+  second    | "Order 2222"
+}
+
+data Letter { act: Act, topic: Topic, parent: u8?, is_chosen: Bool }
+
+// Two letters share each second, and each may reply to any other. An id is a position.
+fn mailbox(letters: [Letter]) -> List<Message> {
+  List.filled_by(letters.size, i => Message {
+    ..request(
+      i / 2,
+      letters[i].topic.subject,
+      letters[i].parent.map(pick => Instant(pick % letters.size)),
+    ),
+    id: "{i}",
+    kind: match letters[i].act {
+      :asks => :request(mona)
+      :is_answered => :answer([mona])
+      :is_notified => :notice([mona])
+      :is_discussed => :forward
+    },
+  })
+}
+
+test "a dismissed request does just what a thank-you would" (letters: List<Letter>) {
+  var dismissed = mailbox(letters), thanked = mailbox(letters)
+  for i, letter in letters {
+    if letter.act != :asks or not letter.is_chosen { continue }
+    dismissed[i].kind = :dismissed(mona)
+    thanked[i].kind = :thanks(mona)
+  }
+
+  expect entries(dismissed, cairo(), letters.size) == entries(thanked, cairo(), letters.size)
+}

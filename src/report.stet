@@ -140,6 +140,7 @@ pub fn message_list(messages: [Message], hours: Schedule) -> Text {
       :notice(customers) => ("automatic notice", customers_cell(customers))
       :forward => ("internal forward", "")
       :thanks(customer) => ("thank-you", customer)
+      :dismissed(customer) => ("dismissed", customer)
     }
 
     time = local_time(hours, message.at, "%Y-%m-%d %H:%M:%S")

@@ -51,6 +51,12 @@ test "the list of messages shows a thank-you" {
     == "1970-01-01 02:00:00  thank-you  ali@mail.example  ali@mail.example  Re: Cold"
 }
 
+test "the list of messages shows a dismissed request" {
+  spam = Message { ..request(0, "Offer", from: ali), kind: :dismissed(ali) }
+  expect message_list([spam], cairo()).lines()[2]
+    == "1970-01-01 02:00:00  dismissed  ali@mail.example  ali@mail.example  Offer"
+}
+
 fn apology(customers: Size) -> Message {
   to = List.filled_by(customers, i => "{i}@mail.example")
   Message { ..answer(0, "Outage"), kind: :answer(to) }

@@ -19,7 +19,7 @@ type Threads {
   all: List<Thread> = [],
   by_id: Map<Text, Size> = Map(),
   by_topic: Map<Text, Size> = Map(),
-  just_asked: Size? = none,  // the latest message's thread, if that was a request or a thank-you
+  just_asked: Size? = none,  // the latest message's thread, if the customer wrote that
 }
 
 fn named_order(message: Message) -> Order {
@@ -88,7 +88,8 @@ fn Threads.add(edit self, message: Message) -> Size {
   }
 
   // A thank-you draws nothing into its thread but the replies to it, so that it moves no wait.
-  if message.kind is not :thanks(_) {
+  // Nor does a dismissed request.
+  if message.kind is not (:thanks(_) | :dismissed(_)) {
     @by_topic[message.topic] = thread
 
     // Replies to a message that the export lacks still belong together.
@@ -102,7 +103,7 @@ fn Threads.add(edit self, message: Message) -> Size {
     _ = @to_come.swap_remove(id)
   }
 
-  @just_asked = if message.kind is :request(_) | :thanks(_) { thread } else { none }
+  @just_asked = if message.kind is :request(_) | :thanks(_) | :dismissed(_) { thread } else { none }
   thread
 }
 

@@ -281,7 +281,7 @@ table turn(kind: Kind) -> Int {
   else                                       => 2
 }
 
-// Files the messages at these positions, which are one customer's, oldest first.
+// Files the messages at these positions, which are one customer's, in the order of their times.
 pub fn file(messages: [Message], positions: [Size]) -> Map<Size, Filed> {
   proved require positions.strictly_sorted((a, b) => a < b)
   claim every position: Size { result.has(position) == positions.has(position) }

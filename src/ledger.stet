@@ -183,7 +183,7 @@ fn entries_of(key: Key, conversation: Conversation, open: Timetable) -> List<Ent
   list
 }
 
-// The messages are oldest first.
+// The mail is oldest first, and any answers that aren't mail come after it.
 pub fn entries(messages: [Message], hours: Schedule, as_of: Instant) -> List<Entry> {
   require messages.all(message => message.at <= as_of)
   spec filed = Filing.new(messages)

@@ -110,3 +110,18 @@ test "a dismissed request does just what a thank-you would" (letters: List<Lette
 
   expect entries(dismissed, cairo(), letters.size) == entries(thanked, cairo(), letters.size)
 }
+
+test "an answer that isn't mail does just what a reply would" (letters: List<Letter>, delay: Gap) {
+  var phoned = mailbox(letters), mailed = mailbox(letters)
+  for i, letter in letters {
+    if letter.act != :asks or not letter.is_chosen { continue }
+    sent = phoned[i].at + delay
+    phoned.push(Message.unmailed_answer(mona, request: i, at: sent))
+    mailed.push(Message { ..answer(sent, "Call {i}", parent: i), id: none })
+  }
+
+  mailed.sort_by(message => message.at)
+  as_of = letters.size + delay
+  expect entries(phoned, cairo(), as_of).sorted_by(entry => "{entry}")
+    == entries(mailed, cairo(), as_of).sorted_by(entry => "{entry}")
+}

@@ -19,6 +19,14 @@ pub data Message {
   subject_orders: List<Text> = [],
   body_orders: List<Text> = [],
   is_bare_thanks: Bool = false,  // a request with nothing in it but thanks
+
+  // For an answer that isn't mail, the position of its request, whose id may be missing or reused.
+  settles: Size? = none,
+}
+
+// An answer that a person gave some other way, such as by phone.
+pub fn Message.unmailed_answer(customer: Text, request: Size, at: Instant) -> Message {
+  Message { at, kind: :answer([customer]), from: "", settles: request }
 }
 
 pub spec fn Message.names(self, order: Text?) -> Bool {

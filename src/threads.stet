@@ -19,7 +19,8 @@ type Threads {
   all: List<Thread> = [],
   by_id: Map<Text, Size> = Map(),
   by_topic: Map<Text, Size> = Map(),
-  just_asked: Size? = none,  // the latest message's thread, if the customer wrote that
+  by_request: Map<Size, Size> = Map(),  // by the request's position
+  just_asked: Size? = none,             // the latest message's thread, if the customer wrote that
 }
 
 fn named_order(message: Message) -> Order {
@@ -53,6 +54,10 @@ fn Threads.by_subject(self, message: Message) -> Size? {
 }
 
 fn Threads.find(self, message: Message) -> Size? {
+  if message.settles is some(request) {
+    return @by_request.get(request) else panic("a request comes before the answer that settles it")
+  }
+
   if @by_headers(message) is some(thread) { return thread }
 
   // A reply that seems to precede its request mustn't drag that request into a guessed thread.
@@ -88,8 +93,8 @@ fn Threads.add(edit self, message: Message) -> Size {
   }
 
   // A thank-you draws nothing into its thread but the replies to it, so that it moves no wait.
-  // Nor does a dismissed request.
-  if message.kind is not (:thanks(_) | :dismissed(_)) {
+  // Nor does a dismissed request, or an answer that isn't mail.
+  if message.kind is not (:thanks(_) | :dismissed(_)) and message.settles is none {
     @by_topic[message.topic] = thread
 
     // Replies to a message that the export lacks still belong together.
@@ -158,6 +163,7 @@ pub fn follow(messages: [Message], positions: [Size]) -> List<Link> {
     if message.kind is :request(_) {
       is_fresh_request = not thread.has_request and starts_thread(message, messages[first])
       thread = Thread { order: thread.order else named_order(message), has_request: true }
+      threads.by_request[position] = index
     }
 
     links.push(Link { position, thread: index, order: thread.order, is_fresh_request })

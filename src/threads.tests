@@ -106,3 +106,20 @@ test "an answer in a follow-up's own second comes first, whichever was exported 
   expect filed([request(1, "Cold"), reply, follow_up]) == "- - 1111"
   expect filed([request(1, "Cold"), follow_up, reply]) == "- 1111 -"
 }
+
+test "an answer that isn't mail is in its request's thread, even if the id is missing or reused" {
+  id = each<Text?>(none, "same")
+  expect filed([
+    Message { ..request(1, "Order 1111"), id },
+    Message { ..request(2, "Order 2222"), id },
+    Message.unmailed_answer(samples.mona, request: 0, at: 3),
+  ]) == "1111 2222 1111"
+}
+
+test "an answer that isn't mail draws no mail with a blank subject into its thread" {
+  expect filed([
+    request(1, "Order 1111"),
+    request(3, ""),
+    Message.unmailed_answer(samples.mona, request: 0, at: 2),
+  ]) == "1111 - 1111"
+}

@@ -5,6 +5,7 @@ import ./kinds { Addresses, Policy }
 import ./messages { Message }
 import ./wording { OrderStyle }
 import ./schedule { ClockChange, Instant, Schedule, Season, Shift, Week }
+import ./sheet { Row }
 
 pub const hour = 3_600
 
@@ -90,3 +91,17 @@ pub fn answer(
 pub fn notice(sent: Instant, subject: Str, parent: Instant? = none) -> Message {
   Message { ..answer(sent, subject, parent), kind: :notice([mona]) }
 }
+
+// A row of corrections. A time with no date is on Monday, January 5, 2026.
+pub fn row(mail_time: Str, correction: Str, answered: Str = "", customer: Str = mona) -> Row {
+  times = [mail_time, answered].map(each => if each.count("-") == 0 and each != "" {
+    "2026-01-05 {each}"
+  } else {
+    copy each
+  })
+
+  line = "{customer},{times[0]},{correction},{times[1]},A note"
+  sheet.parse("customer,time,correction,answered,note\n{line}", cairo())[0]
+}
+
+pub fn monday(clock: Str) -> Instant { at("2026-01-05T{clock}+02:00") }

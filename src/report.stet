@@ -5,7 +5,9 @@ import zone
 import ./figures { Figures }
 import ./ledger { Entry }
 import ./messages { Message }
+import ./results { Result }
 import ./schedule { Instant, Schedule }
+import ./sheet { Row }
 
 const longest_shown = 5
 const customers_shown = 2
@@ -39,26 +41,42 @@ fn figures_row(label: Str, figures: Figures) -> List<Text> {
   [label, typical, average, longest, "{figures.answered}", "{figures.unanswered}"]
 }
 
-pub fn averages(entries: [Entry]) -> Text {
-  spec to_answer =
-    entries.map(entry => if entry.wait.answered_at is none { none } else { some(entry.minutes) })
+spec fn minutes_to_answer(entry: Entry) -> Size? {
+  if entry.wait.answered_at is none { none } else { some(entry.minutes) }
+}
+
+fn real_figures(entries: [Entry]) -> Figures {
+  Figures.of(entries.map(entry => if entry.is_owed() { none } else { some(entry.minutes) }))
+}
+
+pub fn averages(entries: [Entry], uncorrected: List<Entry>? = none) -> Text {
+  spec to_answer = entries.map(entry => minutes_to_answer(entry))
   spec to_any_reply = entries.map(entry => entry.minutes_to_any_reply)
   claim any unicode.format_table(cells, _) returned text {
     result == text
-      and cells.size == 3
+      and cells.size >= 3
       and cells[1] == figures_row("Wait for a human answer", Figures.of(to_answer))
       and cells[2] == figures_row("If automatic notices counted", Figures.of(to_any_reply))
       and cells[1][5] == "{entries.count(entry => entry.wait.answered_at is none)}"
       and cells[2][5] == "{entries.count(entry => entry.minutes_to_any_reply is none)}"
+      and if uncorrected is some(waits) {
+        figures = Figures.of(waits.map(entry => minutes_to_answer(entry)))
+        cells.size == 4 and cells[3] == figures_row("Before corrections", figures)
+      } else {
+        cells.size == 3
+      }
   }
 
-  real = Figures.of(entries.map(entry => if entry.is_owed() { none } else { some(entry.minutes) }))
   flattered = Figures.of(entries.map(entry => entry.minutes_to_any_reply))
-  rows: List<List<Text>> = [
+  var rows: List<List<Text>> = [
     ["", "Typical", "Average", "Longest", "Answered", "Unanswered"],
-    figures_row("Wait for a human answer", real),
+    figures_row("Wait for a human answer", real_figures(entries)),
     figures_row("If automatic notices counted", flattered),
   ]
+
+  if uncorrected is some(waits) {
+    rows.push(figures_row("Before corrections", real_figures(waits)))
+  }
 
   unicode.format_table(rows, [:left, :right, :right, :right, :right, :right])
 }
@@ -121,6 +139,26 @@ pub fn still_owed(entries: [Entry], hours: Schedule) -> Text {
   for entry in owed { rows.push(owed_row(entry, hours)) }
 
   "Still owed an answer: {owed.size}\n" + unicode.format_table(rows, [:right, :left, :right])
+}
+
+table result_cell(outcome: Result) -> Str {
+  :later         => "later"
+  :no_such_mail  => "no such mail"
+  :several_mails => "several mails"
+  :named_twice   => "named twice"
+  :too_early     => "too early"
+  :applied(_)    => "applied"
+}
+
+pub fn correction_list(rows: [Row], settled: [Result]) -> Text {
+  require settled.size == rows.size
+
+  if rows.is_empty() { return "Corrections: none\n" }
+  var lines: List<List<Text>> = [["Result", "Customer", "Time", "Correction", "Answered", "Note"]]
+  for i, row in rows { lines.push([copy result_cell(settled[i])] + row.cells) }
+
+  applied = settled.count(each => each is :applied(_))
+  "Corrections: {applied} of {rows.size} applied\n" + unicode.format_table(lines, [])
 }
 
 // Every row is padded to the widest cell, so a mail to hundreds of customers can't list them all.

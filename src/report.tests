@@ -1,4 +1,4 @@
-import ./samples { ali, answer, at, cairo, hour, notice, request }
+import ./samples { ali, answer, at, cairo, hour, notice, request, row }
 
 fn morning() -> List<Entry> {
   nine = at("2026-05-03T09:00+03:00")
@@ -18,6 +18,28 @@ test "the unanswered are beside both rows of averages" {
     "Wait for a human answer        2h 05m   2h 05m   2h 05m         1           1",
     "If automatic notices counted       0m       0m       0m         1           1",
   ]
+}
+
+test "the uncorrected figures are a third row, with their own unanswered" {
+  expect averages([], uncorrected: morning()).lines()[1..] == [
+    "Wait for a human answer             -        -        -         0           0",
+    "If automatic notices counted        -        -        -         0           0",
+    "Before corrections             2h 05m   2h 05m   2h 05m         1           1",
+  ]
+}
+
+expect correction_list([], []) == "Corrections: none\n"
+
+test "a note can't forge a row of corrections, or erase one" {
+  var sly = row("10:00", "dismissed")
+  sly.cells[4] = "Spam\napplied\u{1b}[1A"
+  expect correction_list([row("09:00:30", "automatic"), sly], [:applied(0), :named_twice]).lines()
+    == [
+      "Corrections: 1 of 2 applied",
+      "Result       Customer           Time                 Correction  Answered  Note",
+      "applied      mona@mail.example  2026-01-05 09:00:30  automatic             A note",
+      "named twice  mona@mail.example  2026-01-05 10:00     dismissed             Spam\u{fffd}applied\u{fffd}[1A",
+    ]
 }
 
 test "the longest waits include those that are still running" {

@@ -1,17 +1,19 @@
 // Collects the mail of all the exports, and keeps track of what can't be counted.
 import unicode
+import ./corrections { Corrected }
 import ./desk { Desk }
 import ./exports { Mail }
 import ./history
-import ./ledger
+import ./ledger { Entry }
 import ./messages { Message }
 import ./report
 import ./schedule { Instant }
+import ./sheet { Row }
 
 // Mail after a time that the user chose is simply left out. Mail from the future is a flaw.
 pub type Cutoff = chosen(Instant) | now(Instant)
 
-pub data Uncounted { place: Text, reason: Text, from: Text, subject: Text }
+data Uncounted { place: Text, reason: Text, from: Text, subject: Text }
 
 pub type Intake {
   desk: Desk,
@@ -19,7 +21,7 @@ pub type Intake {
   messages: List<Message> = [],
   drafts: Int = 0,
   later: Int = 0,
-  pub readonly uncounted: List<Uncounted> = [],
+  uncounted: List<Uncounted> = [],
 }
 
 pub fn Intake.new(desk: Desk, cutoff: Cutoff) -> Intake { Intake { desk, cutoff } }
@@ -60,6 +62,11 @@ fn Intake.counts(self, kept: [Message]) -> Text {
   thank_yous = kept.count(each => each.kind is :thanks(_))
   if thank_yous > 0 { kinds.push(thank_yous.with_noun("thank-you", "thank-yous")) }
 
+  dismissed = kept.count(each => each.kind is :dismissed(_))
+  if dismissed > 0 {
+    kinds.push(dismissed.with_noun("dismissed request", "dismissed requests"))
+  }
+
   left_out = [
     (@messages.size - kept.size).with_noun("duplicate", "duplicates"),
     @drafts.with_noun("draft", "drafts"),
@@ -79,24 +86,30 @@ fn Intake.uncounted_table(self) -> Text {
   "Couldn't be counted, so check by hand: {@uncounted.size}\n" + unicode.format_table(rows, [])
 }
 
-fn Intake.sections(self, lists_messages: Bool) -> List<Text> {
-  // The ledger gets all the mail but for copies, with its instant replies and thank-yous marked.
-  claim before ledger.entries(counted, schedule, _) {
-    schedule == @desk.hours and any history.in_order(mail) returned ordered {
-      unmasked = ordered.map(message => history.unmasked(message, ordered, @desk.instant_seconds))
-      mail == @messages and history.has_thank_yous_marked(counted, unmasked)
+data Findings { as_of: Instant, corrected: Corrected, entries: List<Entry> }
+
+fn Intake.findings(self, rows: [Row]) -> Findings {
+  // The ledger gets all the mail but for copies, with its instant replies marked, and corrected.
+  claim any history.in_order(mail) returned ordered {
+    unmasked = ordered.map(message => history.unmasked(message, ordered, @desk.instant_seconds))
+    mail == @messages and any corrections.apply(applied, given, hours, as_of) returned corrected {
+      applied == rows
+        and given == unmasked
+        and hours == @desk.hours
+        and as_of == result.as_of
+        and corrected == result.corrected
     }
   }
 
-  // The averages never appear without those still owed, and both are of all the ledger's waits.
-  claim any ledger.entries(_, _, _) returned waits {
-    (any report.averages(summed) returned text { summed == waits and result.has(text) })
-      and any report.still_owed(listed, _) returned text { listed == waits and result.has(text) }
+  claim any ledger.entries(counted, hours, as_of) returned waits {
+    counted == result.corrected.messages
+      and hours == @desk.hours
+      and as_of == result.as_of
+      and waits == result.entries
   }
 
   var kept = history.in_order(@messages)
   history.unmask_instant_replies(edit kept, @desk.instant_seconds)
-  history.mark_thank_yous(edit kept)
 
   // An export says nothing of what happened after it was made, so its last message stands for now.
   as_of = match @cutoff {
@@ -104,23 +117,48 @@ fn Intake.sections(self, lists_messages: Bool) -> List<Text> {
     :now(at) => kept.last()?.at else at
   }
 
+  corrected = corrections.apply(rows, kept, @desk.hours, as_of)
+  entries = ledger.entries(corrected.messages, @desk.hours, as_of)
+  Findings { as_of, corrected, entries }
+}
+
+pub data Report {
+  sections: List<Text>,
+  has_faults: Bool,  // mail that couldn't be counted, or a correction that's at fault
+}
+
+pub fn Report.text(self) -> Text { @sections.join("\n") }
+
+// `rows` is none if there's no file of corrections.
+pub fn Intake.report(self, rows: List<Row>? = none, lists_messages: Bool = false) -> Report {
+  // The averages never appear without those still owed, and both are of all the ledger's waits.
+  claim any Intake.findings(_, applied) returned found {
+    applied == (rows else [])
+      and (any report.averages(summed, _) returned text {
+        summed == found.entries and result.sections.has(text)
+      })
+      and any report.still_owed(listed, _) returned text {
+        listed == found.entries and result.sections.has(text)
+      }
+  }
+
+  uncorrected: List<Entry>? = if rows is none { none } else { @findings([]).entries }
+  Findings { as_of, corrected, entries } = @findings(rows else [])
   hours = @desk.hours
-  entries = ledger.entries(kept, hours, as_of)
   shown = report.local_time(hours, as_of, "%a %Y-%m-%d %H:%M %z")
   var sections: List<Text> = [
-    "Waits in open hours, as of {shown}\n{@counts(kept)}",
-    report.averages(entries),
+    "Waits in open hours, as of {shown}\n{@counts(corrected.mails())}",
+    report.averages(entries, uncorrected),
     report.longest_waits(entries, hours),
     report.still_owed(entries, hours),
   ]
 
+  if rows is some(listed) {
+    sections.push(report.correction_list(listed, corrected.results))
+  }
+
   if not @uncounted.is_empty() { sections.push(@uncounted_table()) }
-  if lists_messages { sections.push(report.message_list(kept, hours)) }
-  sections
-}
-
-pub fn Intake.report(self, lists_messages: Bool = false) -> Text {
-  claim any Intake.sections(_, _) returned sections { result == sections.join("\n") }
-
-  @sections(lists_messages).join("\n")
+  if lists_messages { sections.push(report.message_list(corrected.mails(), hours)) }
+  has_faults = not @uncounted.is_empty() or corrected.results.any(each => each.is_fault())
+  Report { sections, has_faults }
 }

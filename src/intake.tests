@@ -18,7 +18,7 @@ fn report_of(cutoff: Cutoff, mails: [Mail]) -> Text {
   var intake = Intake.new(sample_desk(), cutoff)
   for each_mail in mails { intake.add("inbox", each_mail) }
 
-  intake.report()
+  intake.report().text()
 }
 
 fn noon() -> Instant { at("2026-02-01T12:00+02:00") }

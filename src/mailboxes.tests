@@ -4,10 +4,10 @@ import ./exports { Header, Mail }
 import ./intake { Intake }
 import ./samples { at }
 
-const desk_file =
+pub const desk_file =
   `{"staff": ["@wassalni.example"], "offset": "+02:00", "hours": {"mon": ["09:00-17:00"]}}`
 
-fn from_customer(
+pub fn from_customer(
   name: Str,
   id: Str,
   time: Str,
@@ -25,7 +25,7 @@ fn from_customer(
   Mail { from: ["{name}@mail.example"], to: ["help@wassalni.example"], headers, body }
 }
 
-fn to_customer(
+pub fn to_customer(
   name: Str,
   id: Str,
   time: Str,
@@ -43,7 +43,7 @@ fn report_of(mails: [Mail], thanks_phrases: Str? = none) -> Text {
   var intake = Intake.new(settings, :chosen(at("2026-01-05T17:00+02:00")))
   for mail in mails { intake.add("mail.mbox", mail) }
 
-  intake.report()
+  intake.report().text()
 }
 
 test "a fresh chase continues the wait, and its answer ends it" {

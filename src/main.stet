@@ -1,5 +1,6 @@
-// waitledger --desk DESK.json [--as-of TIME] [--messages] EXPORT...
+// waitledger --desk DESK.json [--as-of TIME] [--corrections FILE] [--messages] EXPORT...
 import cli
+import csv
 import grants
 import io
 import system
@@ -7,7 +8,8 @@ import time
 import ./desk
 import ./exports { Exports }
 import ./intake { Cutoff, Intake }
-import ./schedule { Instant }
+import ./schedule { Instant, Schedule }
+import ./sheet { Row }
 
 type ExportFiles = List<cli.File> where not it.is_empty(), "name at least one export"
 
@@ -16,11 +18,15 @@ data Options {
   exports: ExportFiles,    // an mbox file, an .eml file or a Maildir. Include the sent mail
   desk: cli.File,          // the JSON file with the desk's addresses, hours and clock offsets
   as_of: time.Timestamp?,  // such as 2026-03-01T17:00:00+02:00. By default, the last message's time
+  corrections: cli.File?,  // a CSV file of what the mailbox can't show, such as answers by phone
   messages: Bool,          // also list how each message was classified
 }
 
 Options is cli.Cli {
-  exports as "EXPORT", desk as "--desk FILE", as_of as "--as-of TIME"
+  exports as "EXPORT",
+  desk as "--desk FILE",
+  as_of as "--as-of TIME",
+  corrections as "--corrections FILE"
 }
 
 type Failure { message: LogLine }
@@ -37,11 +43,23 @@ fn read_export(file: cli.File, edit mails: Intake) {
   }
 }
 
-// Returns 1 if some mail couldn't be counted.
+fn read_corrections(file: cli.File, hours: Schedule) -> List<Row> {
+  source = io.read(file.path()) catch e { fail Failure { message: "{e}" } }
+  sheet.parse(source, hours) catch e {
+    (line, reason) = match e {
+      sheet.Mistake(mistake) => (mistake.line, mistake.flaw.message)
+      csv.ParseError(broken) => (broken.line, system.unquoted_line(broken.kind.message().text()))
+    }
+
+    fail Failure { message: "{file}: line {line}: {reason}" }
+  }
+}
+
+// Returns 1 if some mail couldn't be counted, or a correction is at fault.
 fn run(options: Options) -> u8 {
   claim if succeeds {
-    any Intake.report(_, _) returned text {
-      any io.write_stdout(written) returned _ { written == text.bytes }
+    any Intake.report(_, _, _) returned made {
+      any io.write_stdout(written) returned _ { written == made.sections.join("\n").bytes }
     }
   }
 
@@ -52,14 +70,16 @@ fn run(options: Options) -> u8 {
     none => :now(instant(Clock.now()))
   }
 
+  rows = options.corrections.map(file => read_corrections(file, settings.hours))
   var mails = Intake.new(settings, cutoff)
   for file in options.exports { read_export(file, edit mails) }
 
-  io.write_stdout(mails.report(options.messages)) catch e {
+  report = mails.report(rows, options.messages)
+  io.write_stdout(report.text()) catch e {
     fail Failure { message: "the report is incomplete: {e}" }
   }
 
-  if mails.uncounted.is_empty() { 0 } else { 1 }
+  if report.has_faults { 1 } else { 0 }
 }
 
 fn main() -> u8 {

@@ -34,10 +34,6 @@ pub table Flaw       | message: LogLine {
 
 pub data Mistake { line: Size, flaw: Flaw }
 
-pub Mistake is Shown {
-  fn text(self) -> LogLine { "line {@line}: {@flaw.message}" }
-}
-
 fn ClockTime.parse(text: Str) -> ClockTime? {
   (date, some(clock)) = text.cut(' ') else return none
   if clock.has('.') { return none }

@@ -50,3 +50,19 @@ sed 's/21:00-02:00/late/' desk.json > wrong.json
 fails 2 'seasons.*09:00-17:00' --desk wrong.json inbox.mbox
 sed 's/"staff"/"thanks_phrases": [" "], &/' desk.json > wrong.json
 fails 2 'thanks_phrases.*blank' --desk wrong.json inbox.mbox
+
+"$PROGRAM" --desk desk.json --corrections corrections.csv inbox.mbox sent.mbox > report
+diff corrected.txt report
+
+# A later row is no fault, but one that names no mail is.
+"$PROGRAM" --desk desk.json --corrections corrections.csv --as-of 2026-02-19T11:00:00+02:00 \
+  inbox.mbox sent.mbox > report
+grep -q '^Corrections: 0 of 3 applied' report
+fails 1 '^no such mail  ali@' --desk desk.json --corrections corrections.csv inbox.mbox
+
+fails 2 'missing.csv.*no such file' --desk desk.json --corrections missing.csv inbox.mbox
+for note in ' ' '"Our own test'; do
+  sed "s/Our own test/$note/" corrections.csv > wrong.csv
+  fails 2 'wrong.csv: line 4' --desk desk.json --corrections wrong.csv inbox.mbox
+  test "$(wc -l < output)" -eq 1
+done

@@ -56,3 +56,11 @@ check("a long list of references", request(extra=f"References: {ids}\n"))
 
 chases = [request(f"Hello {number}", "Anyone?") for number in range(20_000)]
 check("one customer's fresh chases", request() + "".join(chases), follow_ups=len(chases))
+
+# Every row here names every mail.
+with open("fixes.csv", "w", encoding="utf-8") as file:
+    file.write("customer,time,correction,answered,note\n")
+    file.write("mona@mail.example,2026-01-05 10:00,dismissed,,Spam\n" * 200_000)
+command = [os.environ["PROGRAM"], "--desk", DESK, "--corrections", "fixes.csv", "hostile.mbox"]
+done = subprocess.run(command, capture_output=True, encoding="utf-8", timeout=LIMIT_SECONDS)
+assert done.returncode == 1 and done.stdout.count("\nseveral mails  ") == 200_000

@@ -1,9 +1,10 @@
 #!/usr/bin/env python3
 """Runs the built program on a large year of mail at each of two desks. The mail is written from
-stories whose waits are known, and those are measured here minute by minute. An argument sets the
-number of stories."""
+stories whose waits are known, and those are measured here minute by minute. A third year has
+thousands of corrections. An argument sets the number of stories."""
 import bisect
 import collections
+import csv
 import dataclasses
 import itertools
 import os
@@ -18,6 +19,7 @@ STORIES = int(sys.argv[1]) if len(sys.argv) > 1 else 20_000
 TOP = os.path.join(os.path.dirname(os.path.abspath(__file__)), "..")
 START = datetime(2026, 1, 1, tzinfo=timezone.utc)
 YEAR = 365 * 24 * 60
+HOUR = timedelta(hours=1)
 THANKS = ["Thanks!", "شكراً جزيلاً 🙏", "Many thanks\n\nSent from my iPhone\nOn 5 Jan, Omar wrote:"]
 
 
@@ -71,7 +73,7 @@ Wait = collections.namedtuple("Wait", "customer order request follow_ups answere
 
 class Mailbox:
     def __init__(self, desk):
-        self.desk, self.mails, self.waits = desk, [], []
+        self.desk, self.mails, self.waits, self.rows = desk, [], [], []
         self.counts, self.numbers = collections.Counter(), itertools.count(100_000)
 
     def add(self, kind, sender, to, minute, subject, parent=None, body="", extra="", seconds=0):
@@ -161,6 +163,39 @@ class Story:
         self.expect(order, requests, self.answer(random.choice(requests).id) if is_answered else None)
 
 
+class CorrectedStory(Story):
+    """One whose mail gives the wrong waits until a lead corrects it."""
+
+    def __init__(self, box, customer):
+        super().__init__(box, customer)
+        stray = box.add("dismissed", customer, self.desk.staff, self.now, "Cold food")
+        self.correct(stray, "dismissed")
+
+    def correct(self, mail, correction, answered=""):
+        time = f"{local_time(self.desk, mail.minute):%Y-%m-%d %H:%M}" + random.choice(["", ":00"])
+        self.box.rows.append([self.customer.title(), time, correction, answered, mail.id])
+
+    def acknowledge(self, request):
+        request.noticed = request.minute + random.randrange(1, 10)
+        staff, customer = self.desk.staff, self.customer
+        slow = self.box.add("notice", staff, customer, request.noticed, "Queued", request.id)
+        self.correct(slow, "automatic")
+        return request
+
+    def later(self):
+        """Keeps out of the hour that the clock repeats, where a row could mean another time."""
+        while abs(START + timedelta(minutes=super().later()) - self.desk.summer[1]) <= HOUR:
+            pass
+        return self.now
+
+    def end(self, order, *requests):
+        if random.random() < 0.5:
+            return super().end(order, *requests)
+        phoned = f"{local_time(self.desk, self.later()):%Y-%m-%d %H:%M}"
+        self.correct(random.choice(requests), "answered", phoned)
+        self.expect(order, requests, self.now)
+
+
 def clean_thread(story):
     order, words = story.new_order()
     first = story.acknowledge(story.ask(words))
@@ -247,14 +282,12 @@ def compare(report, box):
         start = [duration(length(wait, wait.answered, YEAR)), shown(wait.request.minute)]
         return " ".join(map(str, [*start, *cells]))
 
-    heading, averages, longest, owed = [
-        [" ".join(line.split()) for line in section.splitlines()]
-        for section in report.split("\n\n")
-    ]
+    heading, averages, longest, owed = report
+    dismissed = f", {counts['dismissed']:,} dismissed requests" if box.rows else ""
     check(heading[1:], [
         f"Read {counts['request']:,} requests, {counts['answer']:,} human answers, "
         f"{counts['notice']:,} automatic notices, {counts['forward']:,} internal forwards, "
-        f"{counts['thank-you']:,} thank-yous.",
+        f"{counts['thank-you']:,} thank-yous{dismissed}.",
         f"Left out {counts['duplicate']:,} duplicates, {counts['draft']:,} drafts.",
     ])
     check(averages[1:], [
@@ -278,18 +311,43 @@ def check(lines, expected):
         assert line == wanted, (line, wanted)
 
 
-random.seed(1)
-for desk, stories in [(Cairo(), STORIES), (NightDesk(), STORIES // 5)]:
+def write_year(desk, stories, tangled=Story):
     box = Mailbox(desk)
     for number in range(stories // 2):
         # A regular's orders may overlap. A guess depends on the other waits, so a tangle has none.
         clean_thread(Story(box, f"regular{random.randrange(stories // 6)}@mail.example"))
-        random.choice(TANGLES)(Story(box, f"c{number}@mail.example"))
+        random.choice(TANGLES)(tangled(box, f"c{number}@mail.example"))
 
     random.shuffle(box.mails)
-    export = f"{type(desk).__name__}.mbox"
-    with open(export, "w", encoding="utf-8") as file:
+    with open("year.mbox", "w", encoding="utf-8") as file:
         file.write("\n".join(box.mails))
+    return box
 
-    options = ["--desk", os.path.join(TOP, desk.file), "--as-of", "2027-01-01T00:00:00Z"]
-    compare(subprocess.check_output([os.environ["PROGRAM"], *options, export], encoding="utf-8"), box)
+
+def run(desk, *extra):
+    """Returns the lines of each section, with single spaces."""
+    options = ["--desk", os.path.join(TOP, desk.file), "--as-of", "2027-01-01T00:00:00Z", *extra]
+    text = subprocess.check_output([os.environ["PROGRAM"], *options, "year.mbox"], encoding="utf-8")
+    return [[" ".join(line.split()) for line in part.splitlines()] for part in text.split("\n\n")]
+
+
+def compare_corrected(box):
+    random.shuffle(box.rows)
+    with open("fixes.csv", "w", encoding="utf-8-sig", newline="") as file:
+        header = ["customer", "time", "correction", "answered", "note"]
+        csv.writer(file).writerows([header, *box.rows])
+
+    heading, [*averages, before], longest, owed, listed = run(box.desk, "--corrections", "fixes.csv")
+    compare([heading, averages, longest, owed], box)
+    uncorrected = run(box.desk)[1][1]
+    check([before], [uncorrected.replace("Wait for a human answer", "Before corrections")])
+    check(listed[:1], [f"Corrections: {len(box.rows)} of {len(box.rows)} applied"])
+    check(listed[2:], [" ".join(["applied", *filter(None, row)]) for row in box.rows])
+
+
+random.seed(1)
+for desk, stories in [(Cairo(), STORIES), (NightDesk(), STORIES // 5)]:
+    box = write_year(desk, stories)
+    compare(run(desk), box)
+
+compare_corrected(write_year(Cairo(), STORIES // 4, CorrectedStory))

@@ -44,8 +44,11 @@ pub fn Schedule.offset_at(self, at: Int) -> Offset {
 // Returns each time at which the desk's clock shows `local`, in seconds since it showed 1970. The
 // clock may skip that time, or repeat it.
 pub fn Schedule.times_showing(self, local: Int) -> List<Int> {
+  claim every at: Int { result.has(at) == (at + @offset_at(at) == local) }
+
   offsets = Set.of([@offset] + @changes.map(change => change.offset)).keys()
-  offsets.filter(offset => @offset_at(local - offset) == offset).map(offset => local - offset)
+  prove every at: Int { offsets.has(@offset_at(at)) }
+  offsets.map(offset => local - offset).filter(at => at + @offset_at(at) == local)
 }
 
 // Returns the shifts that start on a day.

@@ -154,6 +154,21 @@ pub proof fn order_changes_no_result(
   claim outcome == other
 }
 
+// Each applied row has a mail to itself, of the kind that it takes.
+pub spec fn can_be_applied(settled: [Result], rows: [Row], mails: [Message]) -> Bool {
+  settled.size == rows.size and every i, row in rows {
+    if settled[i] is :applied(position) {
+      position < mails.size
+        and (if row.correction is :automatic {
+          mails[position].kind is :answer(_)
+        } else {
+          mails[position].kind is :request(_)
+        })
+        and every j in 0..i { settled[j] != settled[i] }
+    }
+  }
+}
+
 // The row's result, if no other row names its mail and its answer isn't too early.
 fn provisional(row: Row, index: Map<Name, Found>, as_of: Instant) -> Result {
   if row.earliest > as_of or (row.correction is :answered(at) and at > as_of) { return :later }
@@ -167,6 +182,7 @@ fn provisional(row: Row, index: Map<Name, Found>, as_of: Instant) -> Result {
 pub fn settle(rows: [Row], mails: [Message], hours: Schedule, as_of: Instant) -> List<Result> {
   claim result.size == rows.size
   claim every i, row in rows { result[i].is_true(row, rows, mails, hours, as_of) }
+  claim can_be_applied(result, rows, mails)
 
   index = index_of(rows, mails, hours)
   so_far = rows.map(row => provisional(row, index, as_of))

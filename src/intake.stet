@@ -142,6 +142,22 @@ pub fn Intake.report(self, rows: List<Row>? = none, lists_messages: Bool = false
       }
   }
 
+  // No correction is hidden: every row is listed, and the figures with no rows are beside the rest.
+  claim if rows is some(all) {
+    any Intake.findings(_, applied) returned found {
+      any Intake.findings(_, no_rows) returned plain {
+        applied == all
+          and no_rows.is_empty()
+          and (any report.averages(summed, beside) returned text {
+            summed == found.entries and beside == plain.entries and result.sections.has(text)
+          })
+          and any report.correction_list(listed, settled) returned text {
+            listed == all and settled == found.corrected.results and result.sections.has(text)
+          }
+      }
+    }
+  }
+
   uncorrected: List<Entry>? = if rows is none { none } else { @findings([]).entries }
   Findings { as_of, corrected, entries } = @findings(rows else [])
   hours = @desk.hours

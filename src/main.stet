@@ -63,6 +63,15 @@ fn run(options: Options) -> u8 {
     }
   }
 
+  // The report gets the rows of the file of corrections, whenever there is one.
+  claim before Intake.report(_, given, _) {
+    if options.corrections is none {
+      given is none
+    } else {
+      any sheet.parse(_, _) returned parsed { given == parsed }
+    }
+  }
+
   source = io.read(options.desk.path()) catch e { fail Failure { message: "{e}" } }
   settings = desk.parse(source) catch e { fail Failure { message: "{options.desk}: {e}" } }
   cutoff: Cutoff = match options.as_of {

@@ -150,12 +150,28 @@ table result_cell(outcome: Result) -> Str {
   :applied(_)    => "applied"
 }
 
+fn correction_row(row: Row, outcome: Result) -> List<Text> {
+  claim result.first() == result_cell(outcome) and result[1..] == row.cells
+
+  [copy result_cell(outcome)] + row.cells
+}
+
 pub fn correction_list(rows: [Row], settled: [Result]) -> Text {
   require settled.size == rows.size
+  claim if rows.is_empty() {
+    result == "Corrections: none\n"
+  } else {
+    any unicode.format_table(cells, _) returned text {
+      count = settled.count(each => each is :applied(_))
+      result == "Corrections: {count} of {rows.size} applied\n" + text
+        and cells.size == rows.size + 1
+        and every i, row in rows { cells[i + 1] == correction_row(row, settled[i]) }
+    }
+  }
 
   if rows.is_empty() { return "Corrections: none\n" }
   var lines: List<List<Text>> = [["Result", "Customer", "Time", "Correction", "Answered", "Note"]]
-  for i, row in rows { lines.push([copy result_cell(settled[i])] + row.cells) }
+  for i, row in rows { lines.push(correction_row(row, settled[i])) }
 
   applied = settled.count(each => each is :applied(_))
   "Corrections: {applied} of {rows.size} applied\n" + unicode.format_table(lines, [])

@@ -289,6 +289,7 @@ pub fn file(messages: [Message], positions: [Size]) -> Map<Size, Filed> {
   claim takes_rounds_in_turn(result, messages)
   claim keeps_threads_together(result, messages)
   claim keeps_requests_answered(result, messages) and has_only_named_orders(result, messages)
+  claim links_unmailed_answers(result, messages)
 
   in_turn = positions.sorted_by(position => (messages[position].at, turn(messages[position].kind)))
   links = threads.follow(messages, in_turn)

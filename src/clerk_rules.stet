@@ -92,6 +92,15 @@ pub spec fn keeps_requests_answered(all: Map<Size, Filed>, messages: [Message]) 
   }
 }
 
+// An answer that isn't mail is in the thread of the request that it settles.
+pub spec fn links_unmailed_answers(all: Map<Size, Filed>, messages: [Message]) -> Bool {
+  every q, answer in all {
+    if is_answer(messages, q) and messages[q].settles is some(p) {
+      all.get(p) is some(request) and request.link.thread == answer.link.thread
+    }
+  }
+}
+
 pub spec fn has_only_named_orders(all: Map<Size, Filed>, messages: [Message]) -> Bool {
   every position, filed in all {
     every matter in filed.named {

@@ -24,7 +24,7 @@ pub spec fn Filing.share_thread(self, customer: Text, p: Int, q: Int) -> Bool {
 pub spec fn Filing.is_meant_for(self, customer: Text, p: Int, q: Int, reply: Message) -> Bool {
   @place(customer, p) is some(request)
     and @place(customer, q) is some(filed)
-    and filed.is_meant_for(request, reply)
+    and (filed.is_meant_for(request, reply) or (reply.settles is some(settled) and settled == p))
 }
 
 // These three say whether the message at a position is of that kind, and is filed under the key.
@@ -110,6 +110,7 @@ spec fn is_well_filed(theirs: Map<Size, Filed>, customer: Text, messages: [Messa
     and clerk.takes_rounds_in_turn(theirs, messages)
     and clerk.keeps_threads_together(theirs, messages)
     and clerk.keeps_requests_answered(theirs, messages)
+    and clerk.links_unmailed_answers(theirs, messages)
     and clerk.has_only_named_orders(theirs, messages)
     and every position, _ in theirs {
       position < messages.size and is_theirs(messages[position], customer)

@@ -81,6 +81,9 @@ fn Threads.add(edit self, message: Message) -> Size {
   claim (old @all).is_prefix_of(@all)
     and result < @all.size
     and not @all[result].is_left_by(message)
+  claim if message.kind is :answer(_) and message.settles is some(request) {
+    @by_request.get(request) == result
+  }
 
   found = @find(message)
   thread = if found is some(known) and not @all[known].is_left_by(message) {
@@ -136,6 +139,18 @@ pub spec fn agree(a: Link, b: Link) -> Bool {
   a.thread != b.thread or a.order is none or b.order is none or a.order == b.order
 }
 
+// An answer that isn't mail is in the thread of the request that it settles.
+pub spec fn is_with_its_request(link: Link, links: [Link], messages: [Message]) -> Bool {
+  message = messages.get(link.position) else return false
+  if message.kind is :answer(_) and message.settles is some(position) {
+    any request in links {
+      request.position == position and request.thread == link.thread
+    }
+  } else {
+    true
+  }
+}
+
 // The positions are those of one customer's messages, oldest first.
 pub fn follow(messages: [Message], positions: [Size]) -> List<Link> {
   claim result.size == positions.size and every i, link in result { link.position == positions[i] }
@@ -147,12 +162,19 @@ pub fn follow(messages: [Message], positions: [Size]) -> List<Link> {
     every b in result { agree(a, b) }
   }
 
+  claim every link in result { is_with_its_request(link, result, messages) }
+
   var threads = Threads { to_come: Set.of(positions.filter_map(position => messages[position].id)) }
   var links = List<Link>(), first_positions = Map<Size, Size>()
   for position in positions {
     invariant every link in links {
       link.thread < threads.all.size
         and (link.order is none or link.order == threads.all[link.thread].order)
+    }
+
+    invariant every link in links { is_with_its_request(link, links, messages) }
+    invariant every request, its_thread in threads.by_request {
+      any link in links { link.position == request and link.thread == its_thread }
     }
 
     message = messages[position]

@@ -30,8 +30,9 @@ Name any number of mbox files, .eml files and Maildirs, and include the sent mai
 
 - `--as-of 2026-02-19T11:00:00+02:00` reports as of that time. The default is the time of the last message.
 - `--messages` also lists what each message was taken for. Use it to spot an acknowledgment that passes as human, and add its wording to the desk file.
+- `--corrections FILE` applies a lead's [corrections](#corrections), such as answers that were given by phone.
 
-It exits with 1 if some mail couldn't be counted, which the report then lists, and with 2 if an option or a file is wrong.
+It exits with 1 if some mail couldn't be counted or a correction is at fault, which the report then lists, and with 2 if an option or a file is wrong.
 
 ## The desk file
 [demo/desk.json](demo/desk.json) is one to copy. Only `staff`, `offset` and `hours` are required.
@@ -49,6 +50,56 @@ It exits with 1 if some mail couldn't be counted, which the report then lists, a
 | `hours` | The shifts of each day, `sat` to `fri`. A day that's left out is closed, and `21:00-02:00` runs past midnight. |
 | `seasons` | Dates with hours of their own, such as Ramadan. They can't overlap. |
 | `closed_days` | Holidays, on which no shift starts. |
+
+## Corrections
+The mailbox can't show that a request was settled by phone, or needed no answer. Such a request stays owed, and the customer's next order can inherit its start. To correct that, keep a sheet like [demo/corrections.csv](demo/corrections.csv), and save it as UTF-8 CSV:
+
+```
+customer,time,correction,answered,note
+salma@mail.example,2026-02-21 14:00,answered,2026-02-22 13:20,Omar phoned
+ali@mail.example,2026-02-21 10:15,automatic,,"The courier app, not a person"
+youssef@mail.example,2026-02-22 21:10,dismissed,,Our own test
+```
+
+    tmp/main --desk demo/desk.json --corrections demo/corrections.csv demo/inbox.mbox demo/sent.mbox
+
+[The report](demo/corrected.txt) is then of the corrected mail. It gains a row for what "Wait for a human answer" would be without the option, and a list of all the corrections:
+
+```
+                              Typical  Average  Longest  Answered  Unanswered
+Wait for a human answer        5h 55m   5h 55m   9h 20m         2           1
+If automatic notices counted       0m       0m       1m         3           0
+Before corrections             1h 45m   1h 33m   2h 30m         3           1
+…
+Corrections: 3 of 3 applied
+Result   Customer              Time              Correction  Answered          Note
+applied  salma@mail.example    2026-02-21 14:00  answered    2026-02-22 13:20  Omar phoned
+applied  ali@mail.example      2026-02-21 10:15  automatic                     The courier app, not a person
+applied  youssef@mail.example  2026-02-22 21:10  dismissed                     Our own test
+```
+
+Times are on the desk's clock, and may have seconds. A row names one counted mail, by its customer (case is ignored) and the minute or second that `--messages` shows. Every row needs a note.
+
+| Correction | It takes | What it does |
+|-|-|-|
+| `answered` | a request | Counts as a human answer to that request at the `answered` time, naming no order. If the clock shows that time twice, the later counts. It's never a quick reply. It isn't mail, so "Read …" and `--messages` leave it out. |
+| `dismissed` | a request | Treats that mail alone as a thank-you is treated, but counts it apart. Its follow-ups stay requests. |
+| `automatic` | a human answer | Makes it an automatic notice, for all its customers. Bare thanks for it is then a request, which another row may name. |
+
+Each row gets the first result that fits. Results 2 to 5 are faults, which give exit code 1.
+1. "later": either of its times is after the report's time, which corrections never move, so use `--as-of` for a call after the last mail. Here a `time` that the clock shows twice means the earlier.
+2. "no such mail".
+3. "several mails". Adding the seconds usually mends that.
+4. "named twice": another row that got this far names the same mail. Neither is applied.
+5. "too early": the answer isn't at least a second after its request.
+6. "applied".
+
+It exits with 2 and no report, naming the line, for broken CSV, another header, an unknown correction, a blank customer or note, a time that's unreadable or that the clock skips, or an `answered` time that's missing or is given for another correction.
+
+Corrections have these limits:
+- A correction is taken on trust. Nothing checks that a call was made, or that a dismissed request needed no answer.
+- One customer's mails of the same kind and second can't be told apart, so no row can name one of them.
+- A dismissed mail is no chase, so an answer to a dismissed fresh mail no longer ends the wait that it chased. Nor can a dismissed reply leave its thread by putting another order in the subject, so an answer to it ends that thread's wait.
 
 ## Rules of thumb, and their limits
 **A chase in a fresh mail.** A request that's tied to no earlier thread, by its headers or its subject, is a follow-up if that customer has exactly one wait running, unless the two are about different order numbers. If only one has a number, the wait is under that number. It keeps its first request's time and subject, and a human answer in either thread ends it.
@@ -94,12 +145,17 @@ These hold for any messages, once they've been read, classified and put in threa
 - A mail is classified as a human answer only if it's from staff, wasn't found to be automatic, and has the customer in To.
 - Putting mail in order drops only later copies of a message that's kept.
 - Exactly the quick replies described above become notices.
-- A request becomes a thank-you only if it was found to be bare thanks, and replies to a human answer to that customer under the same subject. It always does then, unless the answer's id was reused. Nothing else about any message changes.
+- A request becomes a thank-you only if it was found to be bare thanks, and replies to a human answer to that customer under the same subject. It always does then, unless the answer's id was reused. Without corrections, nothing else about any message changes.
 - In words that pass for bare thanks, every character is part of a phrase, or is a space, punctuation or an emoji (`is_made_of` in src/thanks.stet). Finding the customer's own words, and telling punctuation and emoji from the rest, are only tested.
 
+**Corrections** (src/results.stet and src/corrections.stet), once their file has been read
+- Each row gets the first result that fits, and the order of the rows doesn't change which result fits given mail.
+- A request is dismissed, or an answer made automatic, exactly when an applied row says so of that very mail. The only other request that's left out of the waits is a thank-you.
+- Each applied `answered` row adds an answer to its request's customer at its time, and no other row adds any.
+
 **The waits** (`entries` in src/ledger.stet)
-- A wait starts with a customer's request, and only a human answer to that customer ends it. Only requests are part of it, so a thank-you never starts, joins or ends one.
-- No answer is dropped. A wait never outlasts a later answer in the thread of one of its requests, or one about an order that it was already under.
+- A wait starts with a customer's request, and only a human answer to that customer ends it. Only requests are part of it, so a thank-you or a dismissed request never starts, joins or ends one.
+- No answer is dropped. A wait never outlasts a later answer in the thread of one of its requests, one about an order that it was already under, or one that an applied row gives to one of its requests.
 - Every request is part of exactly one wait, and a wait's follow-ups are all its requests but the first.
 - A follow-up in the thread of a waiting request joins that wait, so it never restarts the clock.
 - A customer's waits for one order never overlap, and at most one of them is still owed. The only exception to the first is a wait that began without the number, and took it once the other had ended.
@@ -109,19 +165,21 @@ These hold for any messages, once they've been read, classified and put in threa
 That exception needs the order's earlier answers to be set aside. This only happens when a fresh mail or a chase moves a waiting request under the order, and the order's last answer would otherwise end it (`add` and `move_by_guess` in src/clerk.stet).
 
 **The report** (src/figures.stet, src/report.stet and src/intake.stet)
-- Both rows give the median, average and longest of the waits that ended, beside the number that ended and the number that didn't.
+- Each row of averages gives the median, average and longest of the waits that ended, beside the number that ended and the number that didn't.
 - "Still owed an answer" has one row for each unanswered wait and no other, with its customer, order, length and follow-ups.
 - Every printed report has both of those tables, made from all the waits.
+- With corrections, it lists every row in the file's order, with its result and cells, and "Before corrections" is of the waits with no row applied.
 
 These proofs stop at a table's cells. Lining them up, and spelling a length as "1h 45m", are only tested.
 
 ## What's only tested
-- Finding and reading mail in Python, reading the desk file, matching addresses, and choosing the time of each mail and of the report.
+- Finding and reading mail in Python, reading the desk file and the corrections file, matching addresses, and choosing the time of each mail and of the report.
 - Recognizing automatic mail, drafts, bare thanks, attachments, a subject's tags, and order and mobile numbers, finding a message's thread and the number that a thread names, and taking a fresh mail for a chase. These go by rules of thumb, which real mail can defeat.
 - Which order a thread is filed under while it has named none, and so which wait an answer in that thread ends.
+- That the order of the corrections changes nothing else in a whole run, that a dismissed request affects threads just as a thank-you does, and the exit codes.
 - Choosing a day's shifts from the week, the seasons and the holidays.
-- The rest of the report: its first lines (which count the thank-yous), the longest waits, the times and subjects that it shows, and the lists of messages and of mail that couldn't be counted.
+- The rest of the report: its first lines (which count the thank-yous and dismissed requests), the longest waits, the times and subjects that it shows, and the lists of messages and of mail that couldn't be counted.
 
-test/large.py compares the report on a year of mail, at each of two desks, with a separate minute-by-minute model. That mail has fresh chases, late numbers, mobile numbers, thank-yous, unmarked acknowledgments, copies and drafts. test/hostile.py checks that megabytes of broken HTML, and other mail that's made to stall a run, are read in time. test/layouts.py tries drafts and random trees of folders, and test/formats.py tries many ways to write the same words, thanks and addresses.
+test/large.py compares the report on a year of mail, at each of two desks, with a separate minute-by-minute model. That mail has fresh chases, late numbers, mobile numbers, thank-yous, unmarked acknowledgments, copies and drafts, and a third year has thousands of corrections. test/hostile.py checks that megabytes of broken HTML, and other mail that's made to stall a run, are read in time. test/layouts.py tries drafts and random trees of folders, and test/formats.py tries many ways to write the same words, thanks and addresses.
 
-Measured by hand, 490,000 messages in 335 MB take 40 to 75 seconds, depending on the machine, and 600 MB.
+Measured by hand, 490,000 messages in 335 MB take 40 to 75 seconds, depending on the machine, and 600 MB. With 106,000 corrections, a run on 464,000 messages took 60 seconds in place of 53, and 70 MB more.

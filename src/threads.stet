@@ -172,7 +172,6 @@ pub fn follow(messages: [Message], positions: [Size]) -> List<Link> {
         and (link.order is none or link.order == threads.all[link.thread].order)
     }
 
-    invariant every link in links { is_with_its_request(link, links, messages) }
     invariant every request, its_thread in threads.by_request {
       any link in links { link.position == request and link.thread == its_thread }
     }

@@ -1,20 +1,22 @@
 # Notes
 
 ## Open questions
-- Should a dismissed reply that puts another order in its subject still start a thread of its own? The ticket says to treat it as a thank-you, so it stays in the thread that it replies to. An answer to it then ends the older order's wait, which it wouldn't without the row.
+- Should `--since` hide an earlier wait that's still unanswered? Its ticket leaves out all earlier waits, but rules 4 and 5 and SPEC.md say that everyone who is owed is always shown, and the ticket doesn't lift them. So such a wait stays under "Unanswered" and "Still owed an answer", and isn't counted as left out. It's in no other figure, nor in "Longest waits".
 
 ## Rules that must always hold
 1. Only a human answer addressed to the customer ends a wait, and an applied "answered" row counts as one. An automatic notice, an internal forward or an answer to someone else never does.
 2. A customer's follow-up never restarts the clock, including a fresh mail that's taken for one by the rule in README.md.
 3. Counted minutes all fall within open hours, and no open time is left out.
 4. Nobody who is owed an answer goes missing: every request is part of exactly one wait, unless an applied row dismisses that very mail. A dismissed request never counts as answered.
-5. Unanswered requests are always shown beside the averages.
+5. Unanswered requests are always shown beside the averages, even those from before `--since`.
 6. Mail that can't be counted is reported, and never dropped in silence.
 7. Waits about two different order numbers are never merged.
 8. A thank-you never starts, joins or ends a wait, and every one is counted in the report.
 9. A mail whose own words say anything more than thanks is never taken for a thank-you.
 10. No correction is hidden: every row is listed with its true result, and the uncorrected figures stand beside the corrected ones.
 11. The order of the corrections' rows changes no result and no wait.
+12. `--since` never changes a wait's start, length or follow-ups.
+13. Every wait is either in the report's figures or counted as left out, and never both.
 
 ## Other rules
 Reading
@@ -50,6 +52,7 @@ Grouping
 - A human mail about an order answers an earlier request that only gets that number later, if the number comes in the request's own thread and no chase moves with it. That follow-up then starts a new wait. Otherwise it doesn't, and two waits under one number can overlap. Once a chase has set such a mail aside, it answers no request that gets the number afterward either.
 - A thread keeps a guessed number after its wait ends, until the customer names one in that thread.
 - A reply that puts another order in the subject starts a new thread, so it can be a fresh chase. So can a request whose acknowledgment seems to come first, if that replies to it or is of the same second. One that's dated earlier and shares only its subject counts as an earlier thread.
+- A dismissed reply starts a new thread too, if its thread had named an order and its subject has another. It's no chase, and it gives no number to a thread that has named none.
 - An answer counts for its thread's order, and for each order that it names. It ends no other wait of that customer.
 
 Timing
@@ -69,3 +72,5 @@ Corrections
 
 Reporting
 - `--messages` shows the first two customers of a mail, and counts the rest.
+- With `--since`, each row of the averages leaves out the earlier waits that have ended by that row's own reckoning. So an earlier wait that only got a notice isn't in "If automatic notices counted", and one that only a correction settles is unanswered in "Before corrections".
+- If the clock goes back over midnight, a wait's date is the one that the clock showed as it began.

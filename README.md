@@ -83,7 +83,7 @@ Times are on the desk's clock, and may have seconds. A row names one counted mai
 | Correction | It takes | What it does |
 |-|-|-|
 | `answered` | a request | Counts as a human answer to that request at the `answered` time, naming no order. If the clock shows that time twice, the later counts. It's never a quick reply. It isn't mail, so "Read …" and `--messages` leave it out. |
-| `dismissed` | a request | Treats that mail alone as a thank-you is treated, but counts it apart. Its follow-ups stay requests. |
+| `dismissed` | a request | Treats that mail alone as a thank-you is treated, but counts it apart. Its follow-ups stay requests. If it's a reply that puts another order in its subject, it still starts a thread of its own. |
 | `automatic` | a human answer | Makes it an automatic notice, for all its customers. Bare thanks for it is then a request, which another row may name. |
 
 Each row gets the first result that fits. Results 2 to 5 are faults, which give exit code 1.
@@ -99,7 +99,8 @@ It exits with 2 and no report, naming the line, for broken CSV, another header, 
 Corrections have these limits:
 - A correction is taken on trust. Nothing checks that a call was made, or that a dismissed request needed no answer.
 - One customer's mails of the same kind and second can't be told apart, so no row can name one of them.
-- A dismissed mail is no chase, so an answer to a dismissed fresh mail no longer ends the wait that it chased. Nor can a dismissed reply leave its thread by putting another order in the subject, so an answer to it ends that thread's wait.
+- A dismissed mail is no chase, so an answer to a dismissed fresh mail no longer ends the wait that it chased.
+- A dismissed reply can't leave or number a thread that has named no order. So an answer to it ends that thread's wait, even one that got another number by the guess about chases.
 
 ## Rules of thumb, and their limits
 **A chase in a fresh mail.** A request that's tied to no earlier thread, by its headers or its subject, is a follow-up if that customer has exactly one wait running, unless the two are about different order numbers. If only one has a number, the wait is under that number. It keeps its first request's time and subject, and a human answer in either thread ends it.
@@ -176,7 +177,7 @@ These proofs stop at a table's cells. Lining them up, and spelling a length as "
 - Finding and reading mail in Python, reading the desk file and the corrections file, matching addresses, and choosing the time of each mail and of the report.
 - Recognizing automatic mail, drafts, bare thanks, attachments, a subject's tags, and order and mobile numbers, finding a message's thread and the number that a thread names, and taking a fresh mail for a chase. These go by rules of thumb, which real mail can defeat.
 - Which order a thread is filed under while it has named none, and so which wait an answer in that thread ends.
-- That the order of the corrections changes nothing else in a whole run, that a dismissed request affects threads just as a thank-you does, and the exit codes.
+- That the order of the corrections changes nothing else in a whole run, that a dismissed request with no other order in its subject affects threads just as a thank-you does, and the exit codes.
 - Choosing a day's shifts from the week, the seasons and the holidays.
 - The rest of the report: its first lines (which count the thank-yous and dismissed requests), the longest waits, the times and subjects that it shows, and the lists of messages and of mail that couldn't be counted.
 

@@ -177,6 +177,25 @@ test "a dismissed request is like a thank-you, but is counted and listed apart" 
     """
 }
 
+test "an answer to a dismissed reply about another order leaves the older order owed" {
+  mails = [
+    from_customer("mona", "<a>", "10:00:00", "Order 48211"),
+    from_customer("mona", "<b>", "10:30:00", "Re: Order 48390", "<a>", "This one came on time."),
+    to_customer("mona", "<c>", "11:00:00", "Re: Order 48390", "<b>", "Glad to hear it."),
+  ]
+
+  fixes = """
+    customer,time,correction,answered,note
+    mona@mail.example,2026-01-05 10:30,dismissed,,Only praise
+    """
+
+  expect report_of(mails, fixes).sections[3].lines() == [
+    "Still owed an answer: 1",
+    "So far  Asked                 Follow-ups  Order  Customer           Subject",
+    "7h 00m  Mon 2026-01-05 10:00           0  48211  mona@mail.example  Order 48211",
+  ]
+}
+
 test "automatic rows come first, so that another row can name the thanks" {
   mails = [
     from_customer("mona", "<a>", "10:00:00", "Order 48211"),

@@ -100,7 +100,15 @@ fn mailbox(letters: [Letter]) -> List<Message> {
   })
 }
 
-test "a dismissed request does just what a thank-you would" (letters: List<Letter>) {
+test "a dismissed request with no other order does what a thank-you would" (drawn: List<Letter>) {
+  // Either all the mail is about one order, or the dismissed mail names none.
+  has_one_order = each(true, false)
+  letters = drawn.map(letter => if has_one_order {
+    Letter { ..letter, topic: if letter.topic == :second { :first } else { letter.topic } }
+  } else {
+    Letter { ..letter, is_chosen: letter.is_chosen and letter.topic is :blank | :help }
+  })
+
   var dismissed = mailbox(letters), thanked = mailbox(letters)
   for i, letter in letters {
     if letter.act != :asks or not letter.is_chosen { continue }

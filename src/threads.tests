@@ -29,6 +29,37 @@ test "a customer starts a new thread by naming another order in the subject" {
   ]) == "1111 2222 2222 1111"
 }
 
+fn dismissed(mail: Message) -> Message { Message { ..mail, kind: :dismissed(samples.mona) } }
+
+test "a dismissed reply starts a new thread that way too, and its replies follow it" {
+  expect filed([
+    request(1, "Order 1111"),
+    dismissed(request(2, "Order 2222", parent: 1)),
+    each(answer(3, "Good", parent: 2), request(3, "And", parent: 2), notice(3, "Ticket updated")),
+    answer(4, "Sorry", parent: 1),
+  ]) == "1111 2222 2222 1111"
+}
+
+test "a dismissed reply stays in its thread, unless its subject has only other orders" {
+  subject = each("Hello?", "Re: Order 1111", "Order 2222 and order 1111")
+  expect filed([
+    request(1, "Order 1111"),
+    dismissed(request(2, subject, parent: 1, body: "just like order 2222")),
+    answer(3, "Sorry", parent: 2),
+  ]) == "1111 1111 1111"
+}
+
+test "a dismissed reply neither leaves nor numbers a thread that has named no order" {
+  thread: List<Message> = [
+    request(2, "Cold"),
+    dismissed(request(3, "Order 2222", parent: 2)),
+    answer(4, "Sorry", parent: 3),
+  ]
+
+  expect filed(thread) == "- - -"
+  expect filed([request(1, "Order 1111")] + thread) == "1111 1111 1111 1111"
+}
+
 test "the same subject links mail that has lost its headers, but not two orders" {
   first = request(1, "Help", body: "order 1111")
   expect filed([first, answer(2, "RE: help")]) == "1111 1111"

@@ -20,7 +20,7 @@ fn report_of(
   intake.report(sheet.parse(fixes, parsed.hours), lists_messages)
 }
 
-fn dated(date: Str, mail: Mail) -> Mail {
+pub fn dated(date: Str, mail: Mail) -> Mail {
   Mail { ..mail, headers: [Header { name: "date", value: date }] + mail.headers }
 }
 

@@ -41,17 +41,19 @@ fn Lengths.of(minutes: [Size]) -> Lengths {
   Lengths { typical, average: minutes.sum() / minutes.size, longest: sorted[sorted.size - 1] }
 }
 
-// Takes each wait's minutes, or none for one that hasn't ended.
-pub fn Figures.of(waits: [Size?]) -> Figures {
-  claim result.unanswered == waits.count(wait => wait is none)
-  claim result.answered + result.unanswered == waits.size
+// Takes each wait's minutes, or none for one that hasn't ended. Of the waits from before the
+// report's first day, only those that haven't ended are counted.
+pub fn Figures.of(waits: [Size?], earlier: [Size?] = []) -> Figures {
+  spec carried_over = earlier.count(wait => wait is none)
+  claim result.unanswered == waits.count(wait => wait is none) + carried_over
+  claim result.answered + result.unanswered == waits.size + carried_over
   claim (result.lengths is none) == (result.answered == 0)
   claim if result.lengths is some(lengths) { lengths.are_true_to(waits.filter_map(wait => wait)) }
 
   ended = waits.filter_map(wait => wait)
   Figures {
     answered: ended.size,
-    unanswered: waits.size - ended.size,
+    unanswered: waits.size - ended.size + earlier.count(wait => wait is none),
     lengths: if ended.is_empty() { none } else { Lengths.of(ended) },
   }
 }

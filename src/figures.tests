@@ -7,6 +7,10 @@ test "unanswered waits are counted, and aren't averaged as zeros" {
   expect Figures.of([none]).lengths is none
 }
 
+test "an earlier wait only counts if it hasn't ended" {
+  expect Figures.of([none, 30], earlier: [500, none]) == Figures.of([none, 30, none])
+}
+
 test "no more than half the waits are on either side of the typical one" (
   first: u16,
   rest: List<u16>,

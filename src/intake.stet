@@ -1,4 +1,5 @@
 // Collects the mail of all the exports, and keeps track of what can't be counted.
+import time
 import unicode
 import ./corrections { Corrected }
 import ./desk { Desk }
@@ -6,6 +7,7 @@ import ./exports { Mail }
 import ./history
 import ./ledger { Entry }
 import ./messages { Message }
+import ./periods { Period }
 import ./report
 import ./schedule { Instant }
 import ./sheet { Row }
@@ -51,7 +53,7 @@ pub fn Intake.add(edit self, export: Str, mail: Mail) {
   }
 }
 
-fn Intake.counts(self, kept: [Message]) -> Text {
+fn Intake.counts(self, kept: [Message], earlier_waits: Size) -> Text {
   var kinds: List<Text> = [
     kept.count(each => each.kind is :request(_)).with_noun("request", "requests"),
     kept.count(each => each.kind is :answer(_)).with_noun("human answer", "human answers"),
@@ -71,6 +73,7 @@ fn Intake.counts(self, kept: [Message]) -> Text {
     (@messages.size - kept.size).with_noun("duplicate", "duplicates"),
     @drafts.with_noun("draft", "drafts"),
     @later.with_noun("later message", "later messages"),
+    earlier_waits.with_noun("earlier wait", "earlier waits"),
   ].filter(count => not count.starts_with("0 "))
 
   text = "Read {kinds.join(", ")}.\n"
@@ -130,12 +133,17 @@ pub data Report {
 pub fn Report.text(self) -> Text { @sections.join("\n") }
 
 // `rows` is none if there's no file of corrections.
-pub fn Intake.report(self, rows: List<Row>? = none, lists_messages: Bool = false) -> Report {
+pub fn Intake.report(
+  self,
+  rows: List<Row>? = none,
+  lists_messages: Bool = false,
+  since: time.Date? = none,
+) -> Report {
   // The averages never appear without those still owed, and both are of all the ledger's waits.
   claim any Intake.findings(_, applied) returned found {
     applied == (rows else [])
       and (any report.averages(summed, _) returned text {
-        summed == found.entries and result.sections.has(text)
+        summed == Period.since(since, found.entries, @desk.hours) and result.sections.has(text)
       })
       and any report.still_owed(listed, _) returned text {
         listed == found.entries and result.sections.has(text)
@@ -149,7 +157,9 @@ pub fn Intake.report(self, rows: List<Row>? = none, lists_messages: Bool = false
         applied == all
           and no_rows.is_empty()
           and (any report.averages(summed, beside) returned text {
-            summed == found.entries and beside == plain.entries and result.sections.has(text)
+            summed == Period.since(since, found.entries, @desk.hours)
+              and beside == Period.since(since, plain.entries, @desk.hours)
+              and result.sections.has(text)
           })
           and any report.correction_list(listed, settled) returned text {
             listed == all and settled == found.corrected.results and result.sections.has(text)
@@ -158,14 +168,19 @@ pub fn Intake.report(self, rows: List<Row>? = none, lists_messages: Bool = false
     }
   }
 
-  uncorrected: List<Entry>? = if rows is none { none } else { @findings([]).entries }
-  Findings { as_of, corrected, entries } = @findings(rows else [])
   hours = @desk.hours
-  shown = report.local_time(hours, as_of, "%a %Y-%m-%d %H:%M %z")
+  uncorrected: Period? = if rows is none {
+    none
+  } else {
+    Period.since(since, @findings([]).entries, hours)
+  }
+
+  Findings { as_of, corrected, entries } = @findings(rows else [])
+  period = Period.since(since, entries, hours)
   var sections: List<Text> = [
-    "Waits in open hours, as of {shown}\n{@counts(corrected.mails())}",
-    report.averages(entries, uncorrected),
-    report.longest_waits(entries, hours),
+    report.title(since, as_of, hours) + @counts(corrected.mails(), period.left_out()),
+    report.averages(period, uncorrected),
+    report.longest_waits(period.waits, hours),
     report.still_owed(entries, hours),
   ]
 

@@ -1,4 +1,4 @@
-// waitledger --desk DESK.json [--as-of TIME] [--corrections FILE] [--messages] EXPORT...
+// waitledger --desk FILE [--since DATE] [--as-of TIME] [--corrections FILE] [--messages] EXPORT...
 import cli
 import csv
 import grants
@@ -15,16 +15,18 @@ type ExportFiles = List<cli.File> where not it.is_empty(), "name at least one ex
 
 // Works out from a support mailbox how long customers waited for a human answer, in open hours.
 data Options {
-  exports: ExportFiles,    // an mbox file, an .eml file or a Maildir. Include the sent mail
-  desk: cli.File,          // the JSON file with the desk's addresses, hours and clock offsets
+  exports: ExportFiles,  // an mbox file, an .eml file or a Maildir. Include the sent mail
+  desk: cli.File,  // the JSON file with the desk's addresses, hours and clock offsets
+  since: time.Date?,  // such as 2026-02-18. Leaves out earlier waits, unless they're still owed
   as_of: time.Timestamp?,  // such as 2026-03-01T17:00:00+02:00. By default, the last message's time
   corrections: cli.File?,  // a CSV file of what the mailbox can't show, such as answers by phone
-  messages: Bool,          // also list how each message was classified
+  messages: Bool,  // also list how each message was classified
 }
 
 Options is cli.Cli {
   exports as "EXPORT",
   desk as "--desk FILE",
+  since as "--since DATE",
   as_of as "--as-of TIME",
   corrections as "--corrections FILE"
 }
@@ -58,13 +60,13 @@ fn read_corrections(file: cli.File, hours: Schedule) -> List<Row> {
 // Returns 1 if some mail couldn't be counted, or a correction is at fault.
 fn run(options: Options) -> u8 {
   claim if succeeds {
-    any Intake.report(_, _, _) returned made {
+    any Intake.report(_, _, _, _) returned made {
       any io.write_stdout(written) returned _ { written == made.sections.join("\n").bytes }
     }
   }
 
   // The report gets the rows of the file of corrections, whenever there is one.
-  claim before Intake.report(_, given, _) {
+  claim before Intake.report(_, given, _, _) {
     if options.corrections is none {
       given is none
     } else {
@@ -83,7 +85,7 @@ fn run(options: Options) -> u8 {
   var mails = Intake.new(settings, cutoff)
   for file in options.exports { read_export(file, edit mails) }
 
-  report = mails.report(rows, options.messages)
+  report = mails.report(rows, options.messages, options.since)
   io.write_stdout(report.text()) catch e {
     fail Failure { message: "the report is incomplete: {e}" }
   }

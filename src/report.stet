@@ -1,10 +1,12 @@
 // Writes the sections of the report. Text from mail only goes in tables, which make it safe to
 // print.
+import time
 import unicode
 import zone
 import ./figures { Figures }
 import ./ledger { Entry }
 import ./messages { Message }
+import ./periods { Period }
 import ./results { Result }
 import ./schedule { Instant, Schedule }
 import ./sheet { Row }
@@ -12,8 +14,13 @@ import ./sheet { Row }
 const longest_shown = 5
 const customers_shown = 2
 
-pub fn local_time(hours: Schedule, at: Instant, pattern: Str = "%a %Y-%m-%d %H:%M") -> Text {
+fn local_time(hours: Schedule, at: Instant, pattern: Str = "%a %Y-%m-%d %H:%M") -> Text {
   zone.Offset { seconds: hours.offset_at(at), name: "" }.format(pattern, Moment.from_seconds(at))
+}
+
+pub fn title(since: time.Date?, as_of: Instant, hours: Schedule) -> Text {
+  start = since.map(day => " since {zone.format("%a", day.start_of_day())} {day}") else ""
+  "Waits in open hours{start}, as of {local_time(hours, as_of, "%a %Y-%m-%d %H:%M %z")}\n"
 }
 
 // There are no days, since an open day isn't 24 hours.
@@ -45,37 +52,52 @@ spec fn minutes_to_answer(entry: Entry) -> Size? {
   if entry.wait.answered_at is none { none } else { some(entry.minutes) }
 }
 
-fn real_figures(entries: [Entry]) -> Figures {
-  Figures.of(entries.map(entry => if entry.is_owed() { none } else { some(entry.minutes) }))
+spec fn figures_to_answer(period: Period) -> Figures {
+  Figures.of(
+    period.waits.map(entry => minutes_to_answer(entry)),
+    period.earlier.map(entry => minutes_to_answer(entry)),
+  )
 }
 
-pub fn averages(entries: [Entry], uncorrected: List<Entry>? = none) -> Text {
-  spec to_answer = entries.map(entry => minutes_to_answer(entry))
-  spec to_any_reply = entries.map(entry => entry.minutes_to_any_reply)
+fn real_minutes(entries: [Entry]) -> List<Size?> {
+  entries.map(entry => if entry.is_owed() { none } else { some(entry.minutes) })
+}
+
+fn real_figures(period: Period) -> Figures {
+  Figures.of(real_minutes(period.waits), real_minutes(period.earlier))
+}
+
+pub fn averages(period: Period, uncorrected: Period? = none) -> Text {
+  spec entries = period.waits + period.earlier
+  spec to_any_reply = period.waits.map(entry => entry.minutes_to_any_reply)
+  spec earlier = period.earlier.map(entry => entry.minutes_to_any_reply)
   claim any unicode.format_table(cells, _) returned text {
     result == text
       and cells.size >= 3
-      and cells[1] == figures_row("Wait for a human answer", Figures.of(to_answer))
-      and cells[2] == figures_row("If automatic notices counted", Figures.of(to_any_reply))
+      and cells[1] == figures_row("Wait for a human answer", figures_to_answer(period))
+      and cells[2] == figures_row("If automatic notices counted", Figures.of(to_any_reply, earlier))
       and cells[1][5] == "{entries.count(entry => entry.wait.answered_at is none)}"
       and cells[2][5] == "{entries.count(entry => entry.minutes_to_any_reply is none)}"
-      and if uncorrected is some(waits) {
-        figures = Figures.of(waits.map(entry => minutes_to_answer(entry)))
-        cells.size == 4 and cells[3] == figures_row("Before corrections", figures)
+      and if uncorrected is some(plain) {
+        cells.size == 4 and cells[3] == figures_row("Before corrections", figures_to_answer(plain))
       } else {
         cells.size == 3
       }
   }
 
-  flattered = Figures.of(entries.map(entry => entry.minutes_to_any_reply))
+  flattered = Figures.of(
+    period.waits.map(entry => entry.minutes_to_any_reply),
+    period.earlier.map(entry => entry.minutes_to_any_reply),
+  )
+
   var rows: List<List<Text>> = [
     ["", "Typical", "Average", "Longest", "Answered", "Unanswered"],
-    figures_row("Wait for a human answer", real_figures(entries)),
+    figures_row("Wait for a human answer", real_figures(period)),
     figures_row("If automatic notices counted", flattered),
   ]
 
-  if uncorrected is some(waits) {
-    rows.push(figures_row("Before corrections", real_figures(waits)))
+  if uncorrected is some(plain) {
+    rows.push(figures_row("Before corrections", real_figures(plain)))
   }
 
   unicode.format_table(rows, [:left, :right, :right, :right, :right, :right])

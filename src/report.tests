@@ -13,7 +13,7 @@ fn morning() -> List<Entry> {
 }
 
 test "the unanswered are beside both rows of averages" {
-  expect averages(morning()).lines() == [
+  expect averages(Period { waits: morning() }).lines() == [
     "                              Typical  Average  Longest  Answered  Unanswered",
     "Wait for a human answer        2h 05m   2h 05m   2h 05m         1           1",
     "If automatic notices counted       0m       0m       0m         1           1",
@@ -21,10 +21,19 @@ test "the unanswered are beside both rows of averages" {
 }
 
 test "the uncorrected figures are a third row, with their own unanswered" {
-  expect averages([], uncorrected: morning()).lines()[1..] == [
+  expect averages(Period { waits: [] }, uncorrected: Period { waits: morning() }).lines()[1..] == [
     "Wait for a human answer             -        -        -         0           0",
     "If automatic notices counted        -        -        -         0           0",
     "Before corrections             2h 05m   2h 05m   2h 05m         1           1",
+  ]
+}
+
+test "earlier waits are in no figure but the unanswered, in any row" {
+  period = Period { waits: [], earlier: morning() }
+  expect averages(period, uncorrected: period).lines()[1..] == [
+    "Wait for a human answer             -        -        -         0           1",
+    "If automatic notices counted        -        -        -         0           1",
+    "Before corrections                  -        -        -         0           1",
   ]
 }
 
@@ -62,7 +71,8 @@ test "a subject can't control the terminal" {
 test "everyone who is owed is listed, even if nobody was answered or no open time has passed" {
   messages = List.filled_by(200, i => request(0, "Help", from: "{i}@mail.example"))
   entries = ledger.entries(messages, cairo(), 0)
-  expect averages(entries).lines()[1].words().list().last_items(5) == ["-", "-", "-", "0", "200"]
+  expect averages(Period { waits: entries }).lines()[1].words().list().last_items(5)
+    == ["-", "-", "-", "0", "200"]
   expect still_owed(entries, cairo()).count("@mail.example") == 200
   expect longest_waits(entries, cairo()).count("@mail.example") == 5
 }

@@ -66,3 +66,19 @@ for note in ' ' '"Our own test'; do
   fails 2 'wrong.csv: line 4' --desk desk.json --corrections wrong.csv inbox.mbox
   test "$(wc -l < output)" -eq 1
 done
+
+"$PROGRAM" --desk desk.json --since 2026-02-19 inbox.mbox sent.mbox > report
+diff since.txt report
+
+# The exit code is still of all the mail, and of all the rows.
+fails 1 'nour@mail.example  Undated' --desk desk.json --since 2026-03-01 inbox.mbox undated.eml
+fails 1 '^no such mail' --desk desk.json --since 2026-03-01 --corrections corrections.csv inbox.mbox
+
+for day in 2026-02-30 2026-02-29 2026-2-18 20260218 18/02/2026 +026-02-18 '2026-02-18 ' '' \
+  2026-02-18T00:00:00+02:00 ٢٠٢٦-٠٢-١٨; do
+  code=0
+  "$PROGRAM" --desk desk.json --since "$day" inbox.mbox > report 2> output || code=$?
+  test "$code" = 2
+  test ! -s report
+  head -n 1 output | grep -q -e --since
+done

@@ -1,0 +1,336 @@
+// Whole reports that start at a chosen day.
+import time
+import ./corrected_mailboxes { dated }
+import ./desk
+import ./exports { Mail }
+import ./intake { Cutoff, Intake }
+import ./mailboxes { from_customer, to_customer }
+import ./samples { at, monday }
+import ./sheet
+
+const by_day = `"hours": {"sun": ["09:00-17:00"], "mon": ["09:00-17:00"]}`
+
+fn report_since(
+  day: Str,
+  mails: [Mail],
+  fixes: Str? = none,
+  lists_messages: Bool = false,
+  cutoff: Cutoff? = none,
+  hours: Str = by_day,
+) -> Text {
+  parsed = desk.parse(`{"staff": ["@wassalni.example"], "offset": "+02:00", ` + hours + `}`)
+  var intake = Intake.new(parsed, cutoff else :chosen(monday("17:00")))
+  for mail in mails { intake.add("mail.mbox", mail) }
+
+  rows = fixes.map(text => sheet.parse(text, parsed.hours))
+  report = intake.report(rows, lists_messages, time.Date.parse(day))
+  expect not report.has_faults
+  report.text()
+}
+
+// Moves one of Monday's mails to the day before.
+fn on_sunday(mail: Mail) -> Mail {
+  date = mail.header("date") else panic("it has a date")
+  dated(date.replace("Mon, 05", "Sun, 04"), mail)
+}
+
+fn next_year() -> Cutoff { :now(at("2027-01-01T00:00Z")) }
+
+test "earlier waits are in no row of the averages, nor among the longest" {
+  mails = [
+    on_sunday(from_customer("mona", "<a>", "09:00:00", "Order 48211")),
+    on_sunday(to_customer("mona", "<a2>", "15:00:00", "Re: Order 48211", "<a>", "Refunded.")),
+    on_sunday(from_customer("hany", "<b>", "11:00:00", "Order 48300")),
+    on_sunday(to_customer("hany", "<b2>", "11:05:00", "Re: Order 48300", "<b>", "Refunded.")),
+    from_customer("ali", "<c>", "10:00:00", "Order 48390"),
+    to_customer("ali", "<c2>", "10:20:00", "Re: Order 48390", "<c>", "Refunded."),
+    from_customer("mona", "<d>", "11:00:00", "Order 48400"),
+    to_customer("mona", "<d2>", "12:00:00", "Re: Order 48400", "<d>", "Refunded."),
+    from_customer("salma", "<e>", "14:00:00", "Order 48502"),
+    to_customer("salma", "<f>", "14:00:02", "Re: Order 48502", "<e>", "Ticket opened."),
+  ]
+
+  expect report_since("2026-01-05", mails) == """
+    Waits in open hours since Mon 2026-01-05, as of Mon 2026-01-05 17:00 +0200
+    Read 5 requests, 4 human answers, 1 automatic notice, 0 internal forwards.
+    Left out 2 earlier waits.
+
+                                  Typical  Average  Longest  Answered  Unanswered
+    Wait for a human answer           40m      40m   1h 00m         2           1
+    If automatic notices counted      20m      26m   1h 00m         3           0
+
+    Longest waits
+    Waited  Asked                 Answered              Order  Customer
+    3h 00m  Mon 2026-01-05 14:00  not yet               48502  salma@mail.example
+    1h 00m  Mon 2026-01-05 11:00  Mon 2026-01-05 12:00  48400  mona@mail.example
+       20m  Mon 2026-01-05 10:00  Mon 2026-01-05 10:20  48390  ali@mail.example
+
+    Still owed an answer: 1
+    So far  Asked                 Follow-ups  Order  Customer            Subject
+    3h 00m  Mon 2026-01-05 14:00           0  48502  salma@mail.example  Order 48502
+
+    """
+}
+
+test "a wait's date is by the desk's calendar, and not by its shift or its sender's clock" {
+  mails = [
+    dated("05 Jan 2026 00:59:59 +0300", from_customer("mona", "<a>", "", "Order 48211")),
+    dated(
+      "05 Jan 2026 02:30:00 +0300",
+      to_customer("mona", "<a2>", "", "Re: Order 48211", "<a>", "Refunded."),
+    ),
+    dated("04 Jan 2026 22:00:00 +0000", from_customer("ali", "<b>", "", "Order 48390")),
+    dated(
+      "04 Jan 2026 22:45:00 +0000",
+      to_customer("ali", "<b2>", "", "Re: Order 48390", "<b>", "Refunded."),
+    ),
+  ]
+
+  hours = `"hours": {"sun": ["21:00-02:00"]}`
+  expect report_since("2026-01-05", mails, cutoff: next_year(), hours: hours) == """
+    Waits in open hours since Mon 2026-01-05, as of Mon 2026-01-05 01:30 +0200
+    Read 2 requests, 2 human answers, 0 automatic notices, 0 internal forwards.
+    Left out 1 earlier wait.
+
+                                  Typical  Average  Longest  Answered  Unanswered
+    Wait for a human answer           45m      45m      45m         1           0
+    If automatic notices counted      45m      45m      45m         1           0
+
+    Longest waits
+    Waited  Asked                 Answered              Order  Customer
+       45m  Mon 2026-01-05 00:00  Mon 2026-01-05 00:45  48390  ali@mail.example
+
+    Still owed an answer: nobody
+
+    """
+}
+
+test "a follow-up on the first day doesn't bring its wait in, but a request after the answer counts" {
+  mails = [
+    on_sunday(from_customer("mona", "<a>", "16:00:00", "Order 48211")),
+    from_customer("mona", "<b>", "09:30:00", "Re: Order 48211", "<a>", "Any news?"),
+    to_customer("mona", "<c>", "10:00:00", "Re: Order 48211", "<b>", "Refunded."),
+    from_customer("mona", "<d>", "13:00:00", "Re: Order 48211", "<c>", "The refund is short."),
+    to_customer("mona", "<e>", "13:25:00", "Re: Order 48211", "<d>", "Mended."),
+    on_sunday(from_customer("ali", "<f>", "10:00:00", "Order 48390")),
+    on_sunday(to_customer("ali", "<f2>", "12:00:00", "Re: Order 48390", "<f>", "Refunded.")),
+    from_customer("ali", "<g>", "09:10:00", "Re: Order 48390", "<f2>", "Thanks!"),
+    from_customer("salma", "<h>", "17:30:00", "Order 48502"),
+  ]
+
+  expect report_since("2026-01-05", mails) == """
+    Waits in open hours since Mon 2026-01-05, as of Mon 2026-01-05 17:00 +0200
+    Read 4 requests, 3 human answers, 0 automatic notices, 0 internal forwards, 1 thank-you.
+    Left out 1 later message, 2 earlier waits.
+
+                                  Typical  Average  Longest  Answered  Unanswered
+    Wait for a human answer           25m      25m      25m         1           0
+    If automatic notices counted      25m      25m      25m         1           0
+
+    Longest waits
+    Waited  Asked                 Answered              Order  Customer
+       25m  Mon 2026-01-05 13:00  Mon 2026-01-05 13:25  48211  mona@mail.example
+
+    Still owed an answer: nobody
+
+    """
+}
+
+test "the uncorrected figures start on that day too, while the lists are of all the mail" {
+  mails = [
+    on_sunday(from_customer("mona", "<a>", "09:00:00", "Order 48211")),
+    on_sunday(to_customer("mona", "<a2>", "14:00:00", "Re: Order 48211", "<a>", "Refunded.")),
+    from_customer("ali", "<b>", "10:00:00", "Order 48390"),
+    to_customer("ali", "<b2>", "12:00:00", "Re: Order 48390", "<b>", "Refunded."),
+    from_customer("salma", "<c>", "13:00:00", "Order 48502"),
+  ]
+
+  fixes = """
+    customer,time,correction,answered,note
+    mona@mail.example,2026-01-04 09:00,answered,2026-01-04 09:40,Omar phoned
+    salma@mail.example,2026-01-05 13:00,answered,2026-01-05 13:30,Omar phoned
+    """
+
+  expect report_since("2026-01-05", mails, fixes, lists_messages: true) == """
+    Waits in open hours since Mon 2026-01-05, as of Mon 2026-01-05 17:00 +0200
+    Read 3 requests, 2 human answers, 0 automatic notices, 0 internal forwards.
+    Left out 1 earlier wait.
+
+                                  Typical  Average  Longest  Answered  Unanswered
+    Wait for a human answer        1h 15m   1h 15m   2h 00m         2           0
+    If automatic notices counted   1h 15m   1h 15m   2h 00m         2           0
+    Before corrections             2h 00m   2h 00m   2h 00m         1           1
+
+    Longest waits
+    Waited  Asked                 Answered              Order  Customer
+    2h 00m  Mon 2026-01-05 10:00  Mon 2026-01-05 12:00  48390  ali@mail.example
+       30m  Mon 2026-01-05 13:00  Mon 2026-01-05 13:30  48502  salma@mail.example
+
+    Still owed an answer: nobody
+
+    Corrections: 2 of 2 applied
+    Result   Customer            Time              Correction  Answered          Note
+    applied  mona@mail.example   2026-01-04 09:00  answered    2026-01-04 09:40  Omar phoned
+    applied  salma@mail.example  2026-01-05 13:00  answered    2026-01-05 13:30  Omar phoned
+
+    Messages
+    Time                 Kind          From                   Customer            Subject
+    2026-01-04 09:00:00  request       mona@mail.example      mona@mail.example   Order 48211
+    2026-01-04 14:00:00  human answer  help@wassalni.example  mona@mail.example   Re: Order 48211
+    2026-01-05 10:00:00  request       ali@mail.example       ali@mail.example    Order 48390
+    2026-01-05 12:00:00  human answer  help@wassalni.example  ali@mail.example    Re: Order 48390
+    2026-01-05 13:00:00  request       salma@mail.example     salma@mail.example  Order 48502
+
+    """
+}
+
+test "the first day may be one whose midnight the clock skips" {
+  mails = [
+    dated("23 Apr 2026 23:30:00 +0200", from_customer("mona", "<a>", "", "Order 48211")),
+    dated(
+      "24 Apr 2026 00:20:00 +0200",
+      to_customer("mona", "<a2>", "", "Re: Order 48211", "<a>", "Refunded."),
+    ),
+    dated("24 Apr 2026 00:00:00 +0200", from_customer("ali", "<b>", "", "Order 48390")),
+    dated(
+      "24 Apr 2026 00:35:00 +0200",
+      to_customer("ali", "<b2>", "", "Re: Order 48390", "<b>", "Refunded."),
+    ),
+  ]
+
+  hours = `"hours": {"thu": ["21:00-02:00"]},`
+    + `"clock_changes": [{"at": "2026-04-24T00:00:00+02:00", "offset": "+03:00"}]`
+  expect report_since("2026-04-24", mails, cutoff: next_year(), hours: hours) == """
+    Waits in open hours since Fri 2026-04-24, as of Fri 2026-04-24 01:35 +0300
+    Read 2 requests, 2 human answers, 0 automatic notices, 0 internal forwards.
+    Left out 1 earlier wait.
+
+                                  Typical  Average  Longest  Answered  Unanswered
+    Wait for a human answer           35m      35m      35m         1           0
+    If automatic notices counted      35m      35m      35m         1           0
+
+    Longest waits
+    Waited  Asked                 Answered              Order  Customer
+       35m  Fri 2026-04-24 01:00  Fri 2026-04-24 01:35  48390  ali@mail.example
+
+    Still owed an answer: nobody
+
+    """
+}
+
+test "the first day may be after the report's time" {
+  mails = [
+    from_customer("mona", "<a>", "10:00:00", "Order 48211"),
+    to_customer("mona", "<a2>", "10:20:00", "Re: Order 48211", "<a>", "Refunded."),
+  ]
+
+  expect report_since("2026-02-01", mails, cutoff: next_year()) == """
+    Waits in open hours since Sun 2026-02-01, as of Mon 2026-01-05 10:20 +0200
+    Read 1 request, 1 human answer, 0 automatic notices, 0 internal forwards.
+    Left out 1 earlier wait.
+
+                                  Typical  Average  Longest  Answered  Unanswered
+    Wait for a human answer             -        -        -         0           0
+    If automatic notices counted        -        -        -         0           0
+
+    Longest waits: none
+
+    Still owed an answer: nobody
+
+    """
+}
+
+test "no line says that nothing was left out, and a dismissed reply still leaves its thread" {
+  mails = [
+    from_customer("mona", "<a>", "10:00:00", "Order 48211"),
+    from_customer("mona", "<b>", "10:30:00", "Re: Order 48390", "<a>", "This one came on time."),
+    to_customer("mona", "<c>", "11:00:00", "Re: Order 48390", "<b>", "Glad to hear it."),
+  ]
+
+  fixes = """
+    customer,time,correction,answered,note
+    mona@mail.example,2026-01-05 10:30,dismissed,,Only praise
+    """
+
+  expect report_since("2026-01-05", mails, fixes) == """
+    Waits in open hours since Mon 2026-01-05, as of Mon 2026-01-05 17:00 +0200
+    Read 1 request, 1 human answer, 0 automatic notices, 0 internal forwards, 1 dismissed request.
+
+                                  Typical  Average  Longest  Answered  Unanswered
+    Wait for a human answer             -        -        -         0           1
+    If automatic notices counted        -        -        -         0           1
+    Before corrections                30m      30m      30m         1           1
+
+    Longest waits
+    Waited  Asked                 Answered  Order  Customer
+    7h 00m  Mon 2026-01-05 10:00  not yet   48211  mona@mail.example
+
+    Still owed an answer: 1
+    So far  Asked                 Follow-ups  Order  Customer           Subject
+    7h 00m  Mon 2026-01-05 10:00           0  48211  mona@mail.example  Order 48211
+
+    Corrections: 1 of 1 applied
+    Result   Customer           Time              Correction  Answered  Note
+    applied  mona@mail.example  2026-01-05 10:30  dismissed             Only praise
+
+    """
+}
+
+test "an earlier wait that's still owed is shown as owed, but in no other figure" {
+  mails = [
+    on_sunday(from_customer("mona", "<a>", "16:00:00", "Order 48211")),
+    on_sunday(to_customer("mona", "<b>", "16:00:02", "Re: Order 48211", "<a>", "Ticket opened.")),
+    from_customer("mona", "<c>", "09:30:00", "Anyone there?"),
+    on_sunday(from_customer("hany", "<d>", "15:00:00", "Order 48300")),
+    on_sunday(from_customer("salma", "<e>", "09:00:00", "Order 48502")),
+    to_customer("salma", "<f>", "16:00:00", "Re: Order 48502", "<e>", "Refunded."),
+    from_customer("ali", "<g>", "10:00:00", "Order 48390"),
+    to_customer("ali", "<h>", "10:20:00", "Re: Order 48390", "<g>", "Refunded."),
+  ]
+
+  expect report_since("2026-01-05", mails) == """
+    Waits in open hours since Mon 2026-01-05, as of Mon 2026-01-05 17:00 +0200
+    Read 5 requests, 2 human answers, 1 automatic notice, 0 internal forwards.
+    Left out 1 earlier wait.
+
+                                  Typical  Average  Longest  Answered  Unanswered
+    Wait for a human answer           20m      20m      20m         1           2
+    If automatic notices counted      20m      20m      20m         1           1
+
+    Longest waits
+    Waited  Asked                 Answered              Order  Customer
+       20m  Mon 2026-01-05 10:00  Mon 2026-01-05 10:20  48390  ali@mail.example
+
+    Still owed an answer: 2
+     So far  Asked                 Follow-ups  Order  Customer           Subject
+    10h 00m  Sun 2026-01-04 15:00           0  48300  hany@mail.example  Order 48300
+     9h 00m  Sun 2026-01-04 16:00           1  48211  mona@mail.example  Order 48211
+
+    """
+}
+
+test "the waits that are counted as left out are the corrected ones" {
+  mails = [
+    on_sunday(from_customer("mona", "<a>", "16:00:00", "Order 48211")),
+    from_customer("mona", "<b>", "09:30:00", "Re: Order 48211", "<a>", "Now it's late."),
+    to_customer("mona", "<c>", "10:00:00", "Re: Order 48211", "<b>", "Refunded."),
+    on_sunday(from_customer("hany", "<d>", "15:00:00", "Order 48300")),
+    on_sunday(from_customer("ali", "<e>", "15:00:00", "Order 48390")),
+  ]
+
+  fixes = """
+    customer,time,correction,answered,note
+    mona@mail.example,2026-01-04 16:00,dismissed,,Sent by mistake
+    hany@mail.example,2026-01-04 15:00,answered,2026-01-05 09:00,Omar phoned
+    ali@mail.example,2026-01-04 15:00,answered,2026-01-04 15:30,Omar phoned
+    """
+
+  expect report_since("2026-01-05", mails, fixes).lines()[2..8] == [
+    "Left out 2 earlier waits.",
+    "",
+    "                              Typical  Average  Longest  Answered  Unanswered",
+    "Wait for a human answer           30m      30m      30m         1           0",
+    "If automatic notices counted      30m      30m      30m         1           0",
+    "Before corrections                  -        -        -         0           2",
+  ]
+}

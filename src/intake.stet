@@ -89,9 +89,9 @@ fn Intake.uncounted_table(self) -> Text {
   "Couldn't be counted, so check by hand: {@uncounted.size}\n" + unicode.format_table(rows, [])
 }
 
-data Findings { as_of: Instant, corrected: Corrected, entries: List<Entry> }
+data Findings { as_of: Instant, corrected: Corrected, entries: List<Entry>, period: Period }
 
-fn Intake.findings(self, rows: [Row]) -> Findings {
+fn Intake.findings(self, rows: [Row], since: time.Date?) -> Findings {
   // The ledger gets all the mail but for copies, with its instant replies marked, and corrected.
   claim any history.in_order(mail) returned ordered {
     unmasked = ordered.map(message => history.unmasked(message, ordered, @desk.instant_seconds))
@@ -111,6 +111,9 @@ fn Intake.findings(self, rows: [Row]) -> Findings {
       and waits == result.entries
   }
 
+  // So `since` changes no wait. It only parts them afterward.
+  claim result.period == Period.since(since, result.entries, @desk.hours)
+
   var kept = history.in_order(@messages)
   history.unmask_instant_replies(edit kept, @desk.instant_seconds)
 
@@ -122,7 +125,7 @@ fn Intake.findings(self, rows: [Row]) -> Findings {
 
   corrected = corrections.apply(rows, kept, @desk.hours, as_of)
   entries = ledger.entries(corrected.messages, @desk.hours, as_of)
-  Findings { as_of, corrected, entries }
+  Findings { as_of, corrected, entries, period: Period.since(since, entries, @desk.hours) }
 }
 
 pub data Report {
@@ -139,44 +142,54 @@ pub fn Intake.report(
   lists_messages: Bool = false,
   since: time.Date? = none,
 ) -> Report {
-  // The averages never appear without those still owed, and both are of all the ledger's waits.
-  claim any Intake.findings(_, applied) returned found {
+  claim before Intake.findings(_, _, first_day) { first_day == since }
+
+  // The averages never appear without those still owed, and both get all the ledger's waits.
+  claim any Intake.findings(_, applied, _) returned found {
     applied == (rows else [])
       and (any report.averages(summed, _) returned text {
-        summed == Period.since(since, found.entries, @desk.hours) and result.sections.has(text)
+        summed == found.period and result.sections.has(text)
       })
       and any report.still_owed(listed, _) returned text {
         listed == found.entries and result.sections.has(text)
       }
   }
 
+  // The earlier waits that were answered are counted, and no earlier wait is among the longest.
+  claim any Intake.findings(_, applied, _) returned found {
+    applied == (rows else [])
+      and (any Intake.counts(_, _, left_out) returned _ {
+        left_out == found.period.earlier.count(entry => entry.wait.answered_at is not none)
+      })
+      and any report.longest_waits(listed, _) returned text {
+        listed == found.period.waits and result.sections.has(text)
+      }
+  }
+
   // No correction is hidden: every row is listed, and the figures with no rows are beside the rest.
   claim if rows is some(all) {
-    any Intake.findings(_, applied) returned found {
-      any Intake.findings(_, no_rows) returned plain {
+    any Intake.findings(_, applied, _) returned found {
+      any Intake.findings(_, no_rows, _) returned plain {
         applied == all
           and no_rows.is_empty()
           and (any report.averages(summed, beside) returned text {
-            summed == Period.since(since, found.entries, @desk.hours)
-              and beside == Period.since(since, plain.entries, @desk.hours)
-              and result.sections.has(text)
+            summed == found.period and beside == plain.period and result.sections.has(text)
           })
-          and any report.correction_list(listed, settled) returned text {
-            listed == all and settled == found.corrected.results and result.sections.has(text)
-          }
       }
     }
   }
 
-  hours = @desk.hours
-  uncorrected: Period? = if rows is none {
-    none
-  } else {
-    Period.since(since, @findings([]).entries, hours)
+  claim if rows is some(all) {
+    any Intake.findings(_, applied, _) returned found {
+      applied == all and any report.correction_list(listed, settled) returned text {
+        listed == all and settled == found.corrected.results and result.sections.has(text)
+      }
+    }
   }
 
-  Findings { as_of, corrected, entries } = @findings(rows else [])
-  period = Period.since(since, entries, hours)
+  uncorrected: Period? = if rows is none { none } else { @findings([], since).period }
+  Findings { as_of, corrected, entries, period } = @findings(rows else [], since)
+  hours = @desk.hours
   var sections: List<Text> = [
     report.title(since, as_of, hours) + @counts(corrected.mails(), period.left_out()),
     report.averages(period, uncorrected),

@@ -74,6 +74,8 @@ fn run(options: Options) -> u8 {
     }
   }
 
+  claim before Intake.report(_, _, _, since) { since == options.since }
+
   source = io.read(options.desk.path()) catch e { fail Failure { message: "{e}" } }
   settings = desk.parse(source) catch e { fail Failure { message: "{options.desk}: {e}" } }
   cutoff: Cutoff = match options.as_of {

@@ -64,7 +64,22 @@ fn real_minutes(entries: [Entry]) -> List<Size?> {
 }
 
 fn real_figures(period: Period) -> Figures {
+  claim result == figures_to_answer(period)
+  claim result.unanswered
+    == (period.waits + period.earlier).count(entry => entry.wait.answered_at is none)
+
   Figures.of(real_minutes(period.waits), real_minutes(period.earlier))
+}
+
+pub proof fn no_wait_is_hidden(since: time.Date?, entries: [Entry], hours: Schedule) {
+  spec period = Period.since(since, entries, hours)
+  spec shown = real_figures(period)
+
+  // Every wait is either in the figures or counted as left out, and never both.
+  claim shown.answered + shown.unanswered + period.left_out() == entries.size
+
+  // No choice of day makes the desk seem to owe fewer answers.
+  claim shown.unanswered == entries.count(entry => entry.wait.answered_at is none)
 }
 
 pub fn averages(period: Period, uncorrected: Period? = none) -> Text {
@@ -90,6 +105,7 @@ pub fn averages(period: Period, uncorrected: Period? = none) -> Text {
     period.earlier.map(entry => entry.minutes_to_any_reply),
   )
 
+  prove flattered.unanswered == entries.count(entry => entry.minutes_to_any_reply is none)
   var rows: List<List<Text>> = [
     ["", "Typical", "Average", "Longest", "Answered", "Unanswered"],
     figures_row("Wait for a human answer", real_figures(period)),

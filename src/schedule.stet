@@ -42,7 +42,11 @@ pub fn Schedule.offset_at(self, at: Int) -> Offset {
 }
 
 // Returns the date that the desk's clock shows, in days since January 1, 1970.
-pub fn Schedule.day_at(self, at: Instant) -> Int { (at + @offset_at(at)).floor_div(day_length) }
+pub fn Schedule.day_at(self, at: Instant) -> Int {
+  claim result * 86_400 <= at + @offset_at(at) < (result + 1) * 86_400
+
+  (at + @offset_at(at)).floor_div(day_length)
+}
 
 // Returns each time at which the desk's clock shows `local`, in seconds since it showed 1970. The
 // clock may skip that time, or repeat it.

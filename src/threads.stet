@@ -160,6 +160,15 @@ pub fn follow(messages: [Message], positions: [Size]) -> List<Link> {
     link.position < messages.size and fits_request(link.order, messages[link.position])
   }
 
+  // A dismissed request is never left in a thread that's about none of the orders in its subject.
+  claim every link in result {
+    if messages.get(link.position) is some(mail)
+        and mail.kind is :dismissed(_)
+        and link.order is some(order) {
+      mail.subject_orders.is_empty() or mail.subject_orders.has(order)
+    }
+  }
+
   claim every a in result {
     every b in result { agree(a, b) }
   }

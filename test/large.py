@@ -263,8 +263,14 @@ def figures(label, lengths):
     return f"{label} {' '.join(map(duration, summary))} {len(ended)} {len(lengths) - len(ended)}"
 
 
-def compare(report, box):
-    desk, waits, counts = box.desk, box.waits, box.counts
+def compare(report, box, since=date.min):
+    desk, counts = box.desk, box.counts
+    waits = [w for w in box.waits if local_time(desk, w.request.minute).date() >= since]
+    owed_earlier = [
+        w for w in box.waits
+        if w.answered is None and local_time(desk, w.request.minute).date() < since
+    ]
+    left_out = len(box.waits) - len(waits) - len(owed_earlier)
     open_minutes = [minute for minute in range(YEAR) if desk.is_open(local_time(desk, minute))]
 
     def length(wait, *ends):
@@ -284,21 +290,24 @@ def compare(report, box):
 
     heading, averages, longest, owed = report
     dismissed = f", {counts['dismissed']:,} dismissed requests" if box.rows else ""
+    earlier = f", {left_out:,} earlier waits" if left_out else ""
     check(heading[1:], [
         f"Read {counts['request']:,} requests, {counts['answer']:,} human answers, "
         f"{counts['notice']:,} automatic notices, {counts['forward']:,} internal forwards, "
         f"{counts['thank-you']:,} thank-yous{dismissed}.",
-        f"Left out {counts['duplicate']:,} duplicates, {counts['draft']:,} drafts.",
+        f"Left out {counts['duplicate']:,} duplicates, {counts['draft']:,} drafts{earlier}.",
     ])
     check(averages[1:], [
-        figures("Wait for a human answer", [length(w, w.answered) for w in waits]),
+        figures("Wait for a human answer", [length(w, w.answered) for w in waits + owed_earlier]),
         figures(
-            "If automatic notices counted", [length(w, w.answered, w.request.noticed) for w in waits]
+            "If automatic notices counted",
+            [length(w, w.answered, w.request.noticed) for w in waits]
+            + [None for w in owed_earlier if w.request.noticed is None],
         ),
     ])
     ranked = sorted(waits, key=lambda w: (-length(w, w.answered, YEAR), w.request.minute))
     check(longest[2:], [row(w, shown(w.answered), w.order, w.customer) for w in ranked[:5]])
-    unanswered = [w for w in waits if w.answered is None]
+    unanswered = [w for w in box.waits if w.answered is None]
     check(owed[:1], [f"Still owed an answer: {len(unanswered)}"])
     check(
         sorted(owed[2:]),
@@ -349,5 +358,8 @@ random.seed(1)
 for desk, stories in [(Cairo(), STORIES), (NightDesk(), STORIES // 5)]:
     box = write_year(desk, stories)
     compare(run(desk), box)
+
+# The night desk's shift is under way as this day starts.
+compare(run(desk, "--since", "2026-09-04"), box, date(2026, 9, 4))
 
 compare_corrected(write_year(Cairo(), STORIES // 4, CorrectedStory))

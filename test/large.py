@@ -1,7 +1,7 @@
 #!/usr/bin/env python3
 """Runs the built program on a large year of mail at each of two desks. The mail is written from
 stories whose waits are known, and those are measured here minute by minute. A third year has
-thousands of corrections. An argument sets the number of stories."""
+many corrections. An argument sets the number of stories, as in slow/large.sh."""
 import bisect
 import collections
 import csv
@@ -15,7 +15,7 @@ import sys
 from datetime import date, datetime, timedelta, timezone
 from email.utils import format_datetime
 
-STORIES = int(sys.argv[1]) if len(sys.argv) > 1 else 20_000
+STORIES = int(sys.argv[1]) if len(sys.argv) > 1 else 3_000
 TOP = os.path.join(os.path.dirname(os.path.abspath(__file__)), "..")
 START = datetime(2026, 1, 1, tzinfo=timezone.utc)
 YEAR = 365 * 24 * 60

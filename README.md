@@ -28,11 +28,34 @@ Still owed an answer: 1
 
 Name any number of mbox files, .eml files and Maildirs, and include the sent mail. "Typical" is the median. The averages cover the answered waits, and the unanswered are counted beside them.
 
+- `--since 2026-02-19` [starts the report at that day](#starting-at-a-chosen-day).
 - `--as-of 2026-02-19T11:00:00+02:00` reports as of that time. The default is the time of the last message.
 - `--messages` also lists what each message was taken for. Use it to spot an acknowledgment that passes as human, and add its wording to the desk file.
 - `--corrections FILE` applies a lead's [corrections](#corrections), such as answers that were given by phone.
 
 It exits with 1 if some mail couldn't be counted or a correction is at fault, which the report then lists, and with 2 if an option or a file is wrong.
+
+## Starting at a chosen day
+Good months can hide a bad one. `--since` makes [the report](demo/since.txt) about the waits that began on a day or later:
+
+    tmp/main --desk demo/desk.json --since 2026-02-19 demo/inbox.mbox demo/sent.mbox
+
+```
+Waits in open hours since Thu 2026-02-19, as of Sun 2026-02-22 21:35 +0200
+Read 6 requests, 3 human answers, 4 automatic notices, 2 internal forwards.
+Left out 1 earlier wait.
+
+                              Typical  Average  Longest  Answered  Unanswered
+Wait for a human answer        1h 05m   1h 05m   1h 45m         2           1
+If automatic notices counted       0m       0m       1m         3           0
+…
+```
+
+A wait is earlier if it began on an earlier date by the desk's clock, whenever it was answered or chased. So 00:30 belongs to its own date, even in a shift that started the evening before. Earlier waits are left out of every row of the averages, and of "Longest waits". With corrections, "Left out …" counts the corrected waits.
+
+**Nobody who is owed an answer is left out.** An earlier wait that's still running is counted under "Unanswered" and listed in "Still owed an answer", just as it is without the option, and isn't counted as left out. It weighs on no typical, average or longest wait.
+
+"Read …", `--messages`, the list of corrections, the mail that couldn't be counted and the exit code are still of all the mail. The day has to be a real date, written that way, and may be after the report's time.
 
 ## The desk file
 [demo/desk.json](demo/desk.json) is one to copy. Only `staff`, `offset` and `hours` are required.
@@ -153,6 +176,7 @@ These hold for any messages, once they've been read, classified and put in threa
 - Each row gets the first result that fits, and the order of the rows doesn't change which result fits given mail.
 - A request is dismissed, or an answer made automatic, exactly when an applied row says so of that very mail. The only other request that's left out of the waits is a thank-you.
 - Each applied `answered` row adds an answer to its request's customer at its time, and no other row adds any.
+- A dismissed request with orders in its subject never stays in a thread that has named a different order.
 
 **The waits** (`entries` in src/ledger.stet)
 - A wait starts with a customer's request, and only a human answer to that customer ends it. Only requests are part of it, so a thank-you or a dismissed request never starts, joins or ends one.
@@ -165,21 +189,26 @@ These hold for any messages, once they've been read, classified and put in threa
 
 That exception needs the order's earlier answers to be set aside. This only happens when a fresh mail or a chase moves a waiting request under the order, and the order's last answer would otherwise end it (`add` and `move_by_guess` in src/clerk.stet).
 
+**Starting at a day** (src/periods.stet, and `no_wait_is_hidden` in src/report.stet)
+- `--since` changes no wait, and a wait is earlier exactly if the desk's clock showed an earlier date as it began.
+- The first row's answered and unanswered waits, and those counted as left out, add up to all the waits.
+- Whatever the day, "Unanswered" and "Still owed an answer" are of all the waits. No other figure in the averages has an earlier wait in it, and "Longest waits" is given none to choose from.
+
 **The report** (src/figures.stet, src/report.stet and src/intake.stet)
-- Each row of averages gives the median, average and longest of the waits that ended, beside the number that ended and the number that didn't.
+- Each row of averages gives the median, average and longest of the waits that ended, beside the number that ended and the number that didn't. Earlier waits are only in that last number.
 - "Still owed an answer" has one row for each unanswered wait and no other, with its customer, order, length and follow-ups.
-- Every printed report has both of those tables, made from all the waits.
+- Every printed report has both of those tables, made from all the waits but those that `--since` leaves out.
 - With corrections, it lists every row in the file's order, with its result and cells, and "Before corrections" is of the waits with no row applied.
 
 These proofs stop at a table's cells. Lining them up, and spelling a length as "1h 45m", are only tested.
 
 ## What's only tested
-- Finding and reading mail in Python, reading the desk file and the corrections file, matching addresses, and choosing the time of each mail and of the report.
+- Finding and reading mail in Python, reading the options, the desk file and the corrections file, matching addresses, and choosing the time of each mail and of the report.
 - Recognizing automatic mail, drafts, bare thanks, attachments, a subject's tags, and order and mobile numbers, finding a message's thread and the number that a thread names, and taking a fresh mail for a chase. These go by rules of thumb, which real mail can defeat.
 - Which order a thread is filed under while it has named none, and so which wait an answer in that thread ends.
 - That the order of the corrections changes nothing else in a whole run, that a dismissed request with no other order in its subject affects threads just as a thank-you does, and the exit codes.
 - Choosing a day's shifts from the week, the seasons and the holidays.
-- The rest of the report: its first lines (which count the thank-yous and dismissed requests), the longest waits, the times and subjects that it shows, and the lists of messages and of mail that couldn't be counted.
+- The rest of the report: its first lines (which count the thank-yous and dismissed requests, and show the day and the number of earlier waits), the longest waits, the times and subjects that it shows, and the lists of messages and of mail that couldn't be counted.
 
 test/large.py compares the report on a year of mail, at each of two desks, with a separate minute-by-minute model. That mail has fresh chases, late numbers, mobile numbers, thank-yous, unmarked acknowledgments, copies and drafts, and a third year has many corrections. slow/large.sh runs it on nearly seven times as much mail. test/hostile.py checks that megabytes of broken HTML, and other mail that's made to stall a run, are read in time. test/layouts.py tries drafts and random trees of folders, and test/formats.py tries many ways to write the same words, thanks and addresses.
 

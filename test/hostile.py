@@ -9,6 +9,11 @@ DESK = os.path.join(os.path.dirname(os.path.abspath(__file__)), "..", "demo", "d
 SIZE = 2_000_000
 LIMIT_SECONDS = 30
 
+# The program and its Python take turns at each mail, which on some machines is far quicker if they
+# share a core.
+if hasattr(os, "sched_setaffinity"):
+    os.sched_setaffinity(0, {max(os.sched_getaffinity(0))})
+
 
 def request(subject="Cold", html="<p>Order 48211</p>", extra=""):
     return (

@@ -163,35 +163,33 @@ The usual phrases are "thanks", "thank you", "thanks a lot", "thank you very muc
 [NOTES.md](NOTES.md) has the other rules for classifying and grouping messages.
 
 ## What's proved
-These hold for any messages, once they've been read, classified and put in threads. They're about runs that finish: that a run never stops on an internal error is only tested.
+These hold for any messages, once they've been read, classified and put in threads. Those steps are [mostly just tested](#whats-only-tested), and a mail that's misread or put in the wrong thread can still end the wrong wait, or restart the clock. The proofs are about runs that finish: that a run never stops on an internal error is only tested.
 
 **Which mail counts** (src/kinds.stet and src/history.stet)
 - A mail is classified as a human answer only if it's from staff, wasn't found to be automatic, and has the customer in To.
 - Putting mail in order drops only later copies of a message that's kept.
-- Exactly the quick replies described above become notices.
+- Exactly the quick replies described above become notices. Since clocks differ, that includes one that's dated up to `instant_seconds` before the customer's mail.
 - A request becomes a thank-you only if it was found to be bare thanks, and replies to a human answer to that customer under the same subject. It always does then, unless the answer's id was reused. Without corrections, nothing else about any message changes.
-- In words that pass for bare thanks, every character is part of a phrase, or is a space, punctuation or an emoji (`is_made_of` in src/thanks.stet). Finding the customer's own words, and telling punctuation and emoji from the rest, are only tested.
+- Bare thanks must say nothing more. One step of that is proved: the phrase matcher accepts only thanks phrases, spaces, punctuation and emoji (`is_made_of` in src/thanks.stet). Finding the customer's own words, telling punctuation and emoji from the rest, and acting on the matcher's answer are only tested.
 
 **Corrections** (src/results.stet and src/corrections.stet), once their file has been read
-- Each row gets the first result that fits, and the order of the rows doesn't change which result fits given mail.
+- Each row gets the first result that fits, by a rule that doesn't depend on the order of the rows.
 - A request is dismissed, or an answer made automatic, exactly when an applied row says so of that very mail. The only other request that's left out of the waits is a thank-you.
 - Each applied `answered` row adds an answer to its request's customer at its time, and no other row adds any.
-- A dismissed request with orders in its subject never stays in a thread that has named a different order.
+- A dismissed request with orders in its subject never stays in a thread that has named a different order. That doesn't cover a thread whose number was only guessed from a chase.
 
-**The waits** (`entries` in src/ledger.stet)
+**The waits** (`entries` in src/ledger.stet, and src/clerk.stet)
 - A wait starts with a customer's request, and only a human answer to that customer ends it. Only requests are part of it, so a thank-you or a dismissed request never starts, joins or ends one.
-- No answer is dropped. A wait never outlasts a later answer in the thread of one of its requests, one about an order that it was already under, or one that an applied row gives to one of its requests.
+- A wait never runs on past an answer to one of its requests. That means a human answer that's dated after the request, and is in its thread, is about the order that it was already under, or is given to it by an applied row.
 - Every request is part of exactly one wait, and a wait's follow-ups are all its requests but the first.
 - A follow-up in the thread of a waiting request joins that wait, so it never restarts the clock.
-- A customer's waits for one order never overlap, and at most one of them is still owed. The only exception to the first is a wait that began without the number, and took it once the other had ended.
-- Waits about two orders are never merged. A request stays under the number that its thread had named by then. One with numbers in its subject is under one of those, and otherwise one that replies to nothing is under a number in its body, if it has any. A second order in the same mail gets no wait of its own.
-- A wait's length is exactly the seconds in it when the desk was open, rounded down to minutes. If notices counted, it would end at the first notice or answer that's filed with it, and never be longer.
-
-That exception needs the order's earlier answers to be set aside. This only happens when a fresh mail or a chase moves a waiting request under the order, and the order's last answer would otherwise end it (`add` and `move_by_guess` in src/clerk.stet).
+- A customer's waits for one order never overlap, and at most one of them is still owed. One overlap is allowed: a wait that began with no number can take that order's, through a chase, after the other wait has ended.
+- Waits about two orders are never merged. A request stays under the number that its thread had named by then. One with numbers in its subject is under one of those, and otherwise one that replies to nothing is under a number in its body, if it has any. That doesn't cover a second order in the same mail, or in a reply's body, which gets no wait of its own.
+- A wait's length is exactly the seconds in it when the desk was open, rounded down to minutes. If notices counted, it would end at the first notice or answer that's grouped with it, and never be longer.
 
 **Starting at a day** (src/periods.stet, and `no_wait_is_hidden` in src/report.stet)
 - `--since` changes no wait, and a wait is earlier exactly if the desk's clock showed an earlier date as it began.
-- The first row's answered and unanswered waits, and those counted as left out, add up to all the waits.
+- The answered and unanswered waits in "Wait for a human answer", and those counted as left out, add up to all the waits.
 - Whatever the day, "Unanswered" and "Still owed an answer" are of all the waits. No other figure in the averages has an earlier wait in it, and "Longest waits" is given none to choose from.
 
 **The report** (src/figures.stet, src/report.stet and src/intake.stet)
@@ -200,10 +198,10 @@ That exception needs the order's earlier answers to be set aside. This only happ
 - Every printed report has both of those tables, made from all the waits but those that `--since` leaves out.
 - With corrections, it lists every row in the file's order, with its result and cells, and "Before corrections" is of the waits with no row applied.
 
-These proofs stop at a table's cells. Lining them up, and spelling a length as "1h 45m", are only tested.
+These proofs stop at a table's cells. Lining them up, the columns' headings, and writing a length as "1h 45m" or a result as "too early" are only tested.
 
 ## What's only tested
-- Finding and reading mail in Python, reading the options, the desk file and the corrections file, matching addresses, and choosing the time of each mail and of the report.
+- Finding and reading mail in Python, reading the options, the desk file and the corrections file, matching addresses, choosing the time of each mail and of the report, and which mail `--as-of` leaves out.
 - Recognizing automatic mail, drafts, bare thanks, attachments, a subject's tags, and order and mobile numbers, finding a message's thread and the number that a thread names, and taking a fresh mail for a chase. These go by rules of thumb, which real mail can defeat.
 - Which order a thread is filed under while it has named none, and so which wait an answer in that thread ends.
 - That the order of the corrections changes nothing else in a whole run, that a dismissed request with no other order in its subject affects threads just as a thank-you does, and the exit codes.

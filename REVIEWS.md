@@ -77,3 +77,87 @@ Someone who was answered stays owed, or a wait is wrong:
 - A form that begins "From: mona@…" loses its order number, and no correction can name one of two requests of the same second.
 
 Speed: 40,000 short messages took 15 to 16 seconds here, from one customer or from many. That's under half the slowest rate that README.md gives.
+
+## 2027-01-08, a second review, at b3ea480
+Seven more bugs, each seen in the built program. The code hasn't changed since the review above.
+
+I tried several and late acknowledgments, ticket numbers, the desk's lists of senders, transfer encodings, the same mail as an mbox and as a Maildir, odd Maildirs and mailbox names, broken desk and corrections files, and `--as-of` in the year 9999. Those gave no fault but the ones below. On 300 random desks, with seasons, holidays, night shifts and clock changes, all 1,500 waits matched a separate minute-by-minute count. 20,000 named .eml files took 4 seconds, and so did one mail of 30 MB.
+
+### Bugs, worst first
+The desk, addresses, times and replies are as in the review above, and each run exits with 0 and no warning. A notice goes from the desk to Mona, with `Auto-Submitted: auto-replied`. Mail that isn't called a reply has no In-Reply-To or References.
+
+**1. In an mbox, a line that begins "From " is taken for a quotation, so two orders are merged.**
+- 09:00, a request "Order 1111".
+- 10:00, a request "Missing drink", with the body "From order 2222 the drink is missing".
+- 11:00, a human answer that replies to the first.
+
+Write them with Python's `mailbox.mbox`, which stores that line as ">From order …".
+
+Right: 2222 is still owed, by rule 7, as it is when the same mails are in a Maildir. Got: one wait under 1111, and "Still owed an answer: nobody".
+
+**2. A space after "base64" hides a mail's words, so an acknowledgment passes for a person.**
+- 09:00, a request "Order 1111".
+- 09:01, the desk's reply, with no automatic header. Its body is the stock phrase "تم استلام رسالتك" in UTF-8 and base64, and the line `Content-Transfer-Encoding: base64` ends in a space.
+
+Right: a notice, and 1111 still owed (rule 1), as without the space, which mail allows. Got: a human answer after 1m, and nobody owed. It's the same if the value is folded onto the next line, or has a comment after it. A request with that space lost the "order 2222" in its body, and was merged as in bug 1.
+
+**3. A late acknowledgment sends an answer to the wrong order.**
+- 09:00, a request "Cold food", with the body "order 1111".
+- 09:01, a request "Missing drink", with the body "order 2222".
+- 09:02, a notice "Re: Cold food".
+- 10:00, a human answer "Re: Cold food", with the body "Refunded".
+
+Right: 1111 waited 1h 00m and 2222 is owed, as without the notice. Got: 2222 is answered, and 1111 is owed. If the answer replies to the notice and says "We refunded order 1111", both end, and nobody is owed. NOTES.md gives such a notice both to the thread with its subject and to the request just before it, but nothing that the desk wrote was about 2222.
+
+**4. A reply to a second notice restarts the clock.**
+- 09:00, a request "Order 1111".
+- 09:00:02, a notice "Ticket received".
+- 09:05, a notice "Ticket assigned".
+- 15:00, Mona replies to that with "any news?", and is answered by a reply at 15:10.
+
+Right: one wait of 6h 10m and nobody owed (rule 2), as without the first notice. Got: a 10m wait with no order, and 1111 still owed.
+
+**5. A ticket number in an Arabic acknowledgment restarts the clock.**
+- 09:00, a request "Order 1111".
+- 09:00:02, a notice that replies to it, with the subject "تم فتح الطلب رقم 7788" ("Request no. 7788 was opened").
+- 15:00, Mona replies with "any news?", keeping that subject, and is answered by a reply at 15:10.
+
+Right: one wait of 6h 10m and nobody owed (rule 2), as with the subject "Ticket 7788 opened". By NOTES.md, a reply leaves its thread only if the customer puts another order in the subject, and here the desk did. Got: a 10m wait under 7788, and 1111 still owed.
+
+**6. Listing an address in `automatic_senders` can turn its mail into a request.**
+Add `"automatic_senders": ["news@vendor.example"]` to the desk. That address writes "Offers" to the desk, with `Precedence: bulk` and `Reply-To: sales@vendor.example`.
+
+Right: an automatic notice. README.md says that its mail is "always automatic", and NOTES.md keeps the Reply-To rule for the desk and partners. Got: a request, with sales@vendor.example owed an answer. Without the entry, it's a notice.
+
+**7. An answer to a dismissed fresh mail still ends a wait that has no number.**
+- 09:00, a request "Cold food".
+- 10:00, a request "Do you deliver to Maadi", answered by a reply at 10:10.
+- The correction `mona@mail.example,2026-01-05 10:00,dismissed,,x`.
+
+Right: "Cold food" is still owed, as it is if its subject is "Order 1111". README.md says that "an answer to a dismissed fresh mail no longer ends the wait that it chased". Got: the row is "applied", the wait ends at 10:10, and nobody is owed.
+
+### For the owner to decide
+I ran each of these. They follow README.md or NOTES.md, or those don't settle them.
+
+Each of these ended a wait, or was listed as a human answer:
+- Unmarked mail from no_reply@, do_not_reply@, noreply+77@ or noreply-orders@ at the desk's domain, though NOTES.md says "noreply, postmaster and the like". Likewise a subject that begins "[Auto-Reply]", "Automated reply:" or "رد تلقائى:", and the stock phrase with a vowel mark.
+- An acknowledgment whose Auto-Submitted comes after a header with a space before its colon.
+- An unmarked acknowledgment of the customer's own out-of-office reply, all within six seconds of the request.
+- Mail from an address in `partners` that's in the staff's domain.
+- An answer that bounced, one in a mailbox named "Outbox", "Drafts (1).mbox" or "مسودات.mbox", and a known draft's unmarked copy in another export.
+- An answer "Re: Order 2222" ended 1111's wait too, since its In-Reply-To was the ticket id of the thread that 2222 had left.
+
+A request or an order isn't shown:
+- Two replies to one promotion, with "order 1111" and "order 2222" in their bodies, make one wait. The answer to the second ends it.
+- An order number below a customer's own line "Sent: pizza" is lost. "Thanks" above her own line ">2 hours late and no drink" is a thank-you, and so are "Thanks 👎😡" and "Thanks ⸮".
+- `"order_words": ["ORD-"]` replaces the usual words, though README.md says "Add a prefix". "Order 1111" and "Order 2222" then made one wait.
+- A request is a notice if a list stamps it `Precedence: bulk`.
+- In a folder, these go unread with no warning: an inbox.mbox.gz, mail in a subfolder of cur/, all but the first mail of an mbox in cur/, and one of two different mails named cur/1 and new/1. In mboxes joined by `cat`, so does the mail just after a byte-order mark.
+
+A wait is wrong, or the run stops:
+- If `--corrections` is given twice, the first file is ignored with no warning. That hid a row, and the customer whom it would have shown as owed.
+- An export tool that adds its own Received header moves a request to the time of the export. One that was answered in 30m was shown as owed since the next day.
+- A chase restarts the clock if it replies to an older receipt, or to an unlinked acknowledgment that's signed with a hotline, "للطلب: 19019".
+- A helpdesk's automatic "Ticket closed" to an agent, with the customer in Reply-To, is a new request. So is her out-of-office reply, if a list passes it on that way.
+- An answer whose only link is to an internal forward went to the later of two orders with the same subject, though the earlier was forwarded.
+- A Maildir with no new/, and a named mbox whose file name isn't UTF-8, are refused with "No such file or directory".

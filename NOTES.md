@@ -1,7 +1,7 @@
 # Notes
 
 ## Open questions
-- Should `--since` hide an earlier wait that's still unanswered? Its ticket leaves out all earlier waits, but rules 4 and 5 and SPEC.md say that everyone who is owed is always shown, and the ticket doesn't lift them. So such a wait stays under "Unanswered" and "Still owed an answer", and isn't counted as left out. It's in no other figure, nor in "Longest waits".
+None.
 
 ## Rules that must always hold
 1. Only a human answer addressed to the customer ends a wait, and an applied "answered" row counts as one. An automatic notice, an internal forward or an answer to someone else never does.

@@ -30,16 +30,16 @@ pub fn to_customer(
   id: Str,
   time: Str,
   subject: Str,
-  parent: Str,
+  parent: Str? = none,
   body: Str = "Hello.",
 ) -> Mail {
   mail = from_customer(name, id, time, subject, parent, body)
   Mail { ..mail, from: mail.to, to: mail.from }
 }
 
-fn report_of(mails: [Mail], thanks_phrases: Str? = none) -> Text {
-  field = if thanks_phrases is some(list) { `"thanks_phrases": ` + list + ", " } else { "" }
-  settings = desk.parse(desk_file.replace(`"staff"`, field + `"staff"`))
+// `fields` are added to the desk file, and each has a comma after it.
+pub fn report_of(mails: [Mail], fields: Str = "") -> Text {
+  settings = desk.parse(desk_file.replace(`"staff"`, fields + `"staff"`))
   var intake = Intake.new(settings, :chosen(at("2026-01-05T17:00+02:00")))
   for mail in mails { intake.add("mail.mbox", mail) }
 
@@ -547,7 +547,7 @@ test "the desk's own thanks phrases replace the usual ones" {
     from_customer("ali", "<ali3>", "12:20:00", "Re: Order 48390", "<ali2>", "Thanks!"),
   ]
 
-  expect report_of(mails, thanks_phrases: `["merci", "ألف شكر"]`) == """
+  expect report_of(mails, `"thanks_phrases": ["merci", "ألف شكر"],`) == """
     Waits in open hours, as of Mon 2026-01-05 17:00 +0200
     Read 3 requests, 2 human answers, 0 automatic notices, 0 internal forwards, 1 thank-you.
 
@@ -575,7 +575,7 @@ test "with no thanks phrases, thanks is a request" {
     from_customer("mona", "<mona3>", "12:10:00", "Re: Order 48211", "<mona2>", "Thanks!"),
   ]
 
-  expect report_of(mails, thanks_phrases: `[]`) == """
+  expect report_of(mails, `"thanks_phrases": [],`) == """
     Waits in open hours, as of Mon 2026-01-05 17:00 +0200
     Read 2 requests, 1 human answer, 0 automatic notices, 0 internal forwards.
 

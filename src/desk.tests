@@ -47,7 +47,8 @@ test "a pattern that would match nothing, or a phrase that would match everythin
   expect complaint("@Desk.example", each("desk.example", "*@desk.example", "Omar <o@desk.example>"))
     == `"staff[0]": must be an address, or a domain that begins with @`
   expect complaint(`"@Desk.example"`, "") == `"staff": must list the desk's addresses`
-  expect complaint("We got  your message", " ") == `"automatic_phrases[0]": can't be blank`
+  expect complaint("We got  your message", each(" ", "ـ", "\u{64e}"))
+    == `"automatic_phrases[0]": can't be blank`
 }
 
 test "the thanks phrases are README.md's unless the file has others, and none may be blank" {

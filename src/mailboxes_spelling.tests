@@ -1,4 +1,5 @@
 // Whole reports on mail in which Arabic is spelled as Egyptians type it.
+import ./exports { Header, Mail }
 import ./mailboxes { from_customer, report_of, to_customer }
 
 test "Egyptian spelling names an order, and a subject is shown as it was written" {
@@ -70,4 +71,95 @@ test "Egyptian spelling marks a notice or a thank-you, in the desk file too" {
     6h 00m  Mon 2026-01-05 11:00           0  3333   salma@mail.example  Order 3333
 
     """
+}
+
+const additions: List<Text> = [
+  "",
+  "\u{64e}",
+  "\u{651}\u{650}",
+  "\u{64b}",
+  "\u{652}",
+  "\u{670}",
+  "ـ",
+  "ـــ",
+]
+
+// The picks choose, in turn, how each Arabic letter is written and what's added after it.
+fn respelled(text: Str, picks: [u8]) -> Text {
+  var written = ""
+  for at, c in text.char_list() {
+    pick = picks.get(at % (picks.size + 1)) else 0
+    written.push_char(match c {
+      'ي' | 'ى' => if pick % 2 == 0 { 'ي' } else { 'ى' }
+      'ة' | 'ه' => if pick % 2 == 0 { 'ة' } else { 'ه' }
+      else => c
+    })
+
+    if c is 'ء'..='ي' { written.add(additions[pick / 2 % additions.size]) }
+  }
+
+  written
+}
+
+fn respelled_mail(take mail: Mail, picks: [u8]) -> Mail {
+  for edit header in mail.headers { header.value = respelled(header.value, picks) }
+
+  Mail { ..mail, body: respelled(mail.body, picks) }
+}
+
+// Returns the report on mail that's respelled, each by picks of its own, without its subjects.
+fn figures_of(mails: [Mail], fields: Str, picks: [u8]) -> Text {
+  written = List.filled_by(mails.size, i => respelled_mail(mails[i], picks[min(i, picks.size)..]))
+  report_of(written, respelled(fields, picks.reversed())).cut_text("\nSo far").0
+}
+
+test "any spelling names the same order, and ties the same subjects" (picks: List<u8>) {
+  (fields, words) = each(
+    ("", "طلبي رقم"),
+    ("", "الاوردر بتاعي هو"),
+    (`"order_words": ["شحنة", "اوردري"],`, "الشحنة رقم"),
+    (`"order_words": ["شحنة", "اوردري"],`, "اوردري"),
+  )
+
+  mails = [
+    from_customer("mona", "<a>", "09:00:00", "{words} 1111"),
+    from_customer("mona", "<b>", "10:00:00", "الوجبة دي باردة", body: "{words} 2222"),
+    to_customer("mona", "<c>", "11:00:00", "رد: الوجبة دي باردة"),
+  ]
+
+  expect figures_of(mails, fields, picks).lines().last_items(4) == [
+    "8h 00m  Mon 2026-01-05 09:00  not yet               1111   mona@mail.example",
+    "1h 00m  Mon 2026-01-05 10:00  Mon 2026-01-05 11:00  2222   mona@mail.example",
+    "",
+    "Still owed an answer: 1",
+  ]
+}
+
+test "any spelling gives mail the same kind" (picks: List<u8>) {
+  fields = `"automatic_phrases": ["سنرد في أقرب فرصة"],`
+  form = to_customer("help", "<f>", "10:40:00", "إعادة توجيه: طلب")
+  draft = to_customer("mona", "<g>", "10:50:00", "طلب")
+  mails = [
+    to_customer("mona", "<a>", "09:00:00", "رد تلقائي: طلب"),
+    to_customer("mona", "<b>", "09:10:00", "الرد التلقائي: طلب"),
+    to_customer("mona", "<c>", "09:20:00", "طلب", body: "سنرد في أقرب فرصة"),
+    to_customer("mona", "<d>", "09:30:00", "وجبة", body: "تاريخ الإرسال:\nسنرد في أقرب فرصة"),
+    from_customer("mona", "<e>", "10:00:00", "رد: وجبة", "<d>", body: """
+      متشكرة
+      مرسلة من هاتفي الذكي
+      أرسلت من الـ iPhone
+      في الجمعة، كتب عمر:
+      > تم
+      """),
+    Mail { ..form, to: form.from, reply_to: ["mona@mail.example"] },
+    Mail {
+      ..draft,
+      headers: draft.headers + [Header { name: "x-gmail-labels", value: "المسودات" }],
+    },
+  ]
+
+  expect figures_of(mails, fields, picks).lines()[1..3] == [
+    "Read 0 requests, 1 human answer, 3 automatic notices, 1 internal forward, 1 thank-you.",
+    "Left out 1 draft.",
+  ]
 }

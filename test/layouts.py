@@ -34,6 +34,7 @@ def stored(top, name, mail):
 
 def a_reply_counts_exactly_if_it_was_sent():
     drafts = ["Drafts", "drafts", "INBOX.Drafts", "[Gmail].Drafts", "Old Drafts", "المسودات"]
+    drafts += ["المسودّات", "المُسـودات"]
     for number, name in enumerate(drafts + ["Sent", "Overdrafts", "Drafts done", "المرسلة"]):
         # What the export as a whole is kept in says nothing about its mail.
         for export in stored(f"kept/Drafts/{number}", name, reply(MONA)):

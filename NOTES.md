@@ -31,7 +31,8 @@ Classifying
 - A stock phrase counts in the desk's own unquoted words, or in its subject before any "Re:" or "Fwd:". Tags such as "[Ticket 77]" may stand before a prefix.
 - Mail from the desk or a partner to no customer, with a customer in Reply-To, is that customer's request, as from a contact form. That doesn't apply to a "Fwd:".
 - Any other mail from staff with no customer in To, or from a partner, is an internal forward.
-- Drafts are left out. They're known by a flag, a label or a header, or by a mailbox whose name ends in the word "Drafts" or "المسودات". An .eml file's mailbox is its folder.
+- Drafts are left out. They're known by a flag, a label or a header, or by a mailbox whose name ends in the word "Drafts" or "المسودات". An .eml file's mailbox is its folder. Vowel marks and stretching are ignored in that word, and in a label.
+- A word or phrase in the desk file that's nothing but vowel marks or stretching is blank, and is refused.
 - A second copy of a message is left out too: one with the same Message-ID, Date, subject and kind.
 
 Thank-yous

@@ -126,6 +126,8 @@ Corrections have these limits:
 - A dismissed reply can't leave or number a thread that has named no order. So an answer to it ends that thread's wait, even one that got another number by the guess about chases.
 
 ## Rules of thumb, and their limits
+**Arabic spelling.** Wherever wording is matched or subjects are compared, ى counts as ي and ة as ه, and vowel marks and stretching (ـ) are ignored. That includes the desk file's words. Subjects are still shown as they were written.
+
 **A chase in a fresh mail.** A request that's tied to no earlier thread, by its headers or its subject, is a follow-up if that customer has exactly one wait running, unless the two are about different order numbers. If only one has a number, the wait is under that number. It keeps its first request's time and subject, and a human answer in either thread ends it.
 - There's no time limit, so a request that was never answered gives its start to the customer's next order, even days later.
 - An unrelated question can be taken for a chase, and its answer then ends the older wait. If it named no order, and the customer gives a different number in its thread before it's answered, it moves to that number, and the older numbered wait stays where it was.

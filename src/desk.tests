@@ -54,7 +54,7 @@ test "a pattern that would match nothing, or a phrase that would match everythin
 test "the thanks phrases are README.md's unless the file has others, and none may be blank" {
   expect parse(cairo_file()).thanks_phrases.join(", ")
     == "thanks, thank you, thanks a lot, thank you very much, many thanks, "
-      + "شكرا, شكرا جزيلا, متشكر, متشكرة, تسلم"
+      + "شكرا, شكرا جزيلا, متشكر, متشكره, تسلم"
 
   blank = each("", " ", "\u{200f}", " \u{64b} ")
   expect complaint(

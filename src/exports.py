@@ -180,6 +180,7 @@ def holds_drafts(box_path):
     """Goes by the last word of the mailbox's name, as in ".INBOX.Drafts" or "Drafts.mbox"."""
     for path in [os.path.abspath(box_path), os.path.realpath(box_path)]:
         name = os.path.basename(path).lower().removesuffix(".mbox")
+        name = re.sub("[\u0640\u064b-\u065f\u0670]", "", name)  # Stretching and vowel marks
         if re.split(r"[\W_]", name)[-1] in {"drafts", "المسودات"}:
             return True
     return False

@@ -49,7 +49,8 @@ pub type Reading = message(Message) | draft | unreadable(Flaw)
 fn is_draft(mail: Mail) -> Bool {
   labels = mail.header("x-gmail-labels") else ""
   mail.is_marked_draft
-    or labels.split(',').any(label => label.trim() is "Draft" | "Drafts" | "المسودات")
+    or labels.split(',')
+      .any(label => label.trim() is "Draft" | "Drafts" or wording.fold(label) == "المسودات")
     or (mail.header("x-status") else "").has('T')
     or mail.header("x-mozilla-draft-info") is not none
     or mail.header("x-unsent") == "1"

@@ -4,12 +4,8 @@ import unicode
 import ./kinds { Addresses }
 import ./wording
 
-fn is_vowel_mark(c: Char) -> Bool { c is '\u{64b}'..='\u{65f}' | '\u{670}' }
-
-// Like wording.fold, and without Arabic vowel marks.
-pub fn fold(text: Str) -> Text {
-  wording.fold(unicode.split_where(text, c => is_vowel_mark(c)).join("")).replace("ٱ", "ا")
-}
+// Like wording.fold, with one more form of alef.
+pub fn fold(text: Str) -> Text { wording.fold(text).replace("ٱ", "ا") }
 
 // The first and last code point of each range.
 const emoji_ranges: List<Int> = unicode.property_ranges("Emoji") else panic("that's a property")
@@ -69,14 +65,14 @@ pub fn is_only_thanks(words: Str, phrases: [Text]) -> Bool {
 }
 
 const device_openings: List<Text> = [
-  "sent from ", "get outlook for ", "ارسل من ", "ارسلت من ", "مرسل من ", "مرسلة من ",
+  "sent from ", "get outlook for ", "ارسل من ", "ارسلت من ", "مرسل من ", "مرسله من ",
   "تم الارسال من ",
 ]
 
 const device_words: List<Text> = [
   "my", "for", "on", "phone", "smartphone", "mobile", "tablet", "device", "iphone", "ipad", "ios",
   "android", "samsung", "galaxy", "huawei", "xiaomi", "oppo", "pixel", "blackberry", "windows",
-  "mail", "gmail", "outlook", "yahoo", "ال", "الـ", "جهاز", "هاتف", "هاتفي", "الذكي", "الخاص", "بي",
+  "mail", "gmail", "outlook", "yahoo", "ال", "جهاز", "هاتف", "هاتفي", "الذكي", "الخاص", "بي",
   "ايفون", "الايفون",
 ]
 
@@ -101,7 +97,7 @@ fn is_device_line(line: Str) -> Bool {
 const days: List<Text> = [
   "sat", "sun", "mon", "tue", "wed", "thu", "fri", "saturday", "sunday", "monday", "tuesday",
   "wednesday", "thursday", "friday", "السبت", "الاحد", "الاثنين", "الثلاثاء", "الاربعاء", "الخميس",
-  "الجمعة",
+  "الجمعه",
 ]
 
 fn words_of(line: Str) -> List<Str> { unicode.split_where(line, c => not unicode.is_letter(c)) }

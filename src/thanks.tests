@@ -11,7 +11,9 @@ const usual: List<Text> = [
   "تسلم",
 ]
 
-fn says_thanks(words: Str, phrases: [Text] = usual) -> Bool { is_only_thanks(fold(words), phrases) }
+fn says_thanks(words: Str, phrases: [Text] = usual) -> Bool {
+  is_only_thanks(fold(words), phrases.map(phrase => fold(phrase)))
+}
 
 expect fold("شُكْرًا ٱلإ\u{654}أ THANKS") == "شكرا الاا thanks"
 
@@ -160,4 +162,4 @@ test "words that are typed between \"On … wrote:\" and its quotation aren't it
   expect read([attribution, written, "> Refunded."]).ends_with(fold(written))
 }
 
-test "any body can be read" (body: Text) { _ = is_only_thanks(read([body]), usual) }
+test "any body can be read" (body: Text) { _ = says_thanks(read([body])) }

@@ -1,7 +1,11 @@
 // Reads what a subject or a body says, in English or Arabic.
 import unicode
 
-// Text in lower case, with single spaces, Western digits, plain alefs and no invisible marks.
+fn is_vowel_mark(c: Char) -> Bool { c is '\u{64b}'..='\u{65f}' | '\u{670}' }
+
+// Text in lower case, with single spaces, Western digits, plain alefs, "ي" for "ى" and "ه" for "ة",
+// and with no vowel marks, stretching or invisible marks. Any word that's looked for in such text
+// has to be written that way too.
 pub fn fold(text: Str) -> Text {
   var folded = ""
   for c in text.chars {
@@ -13,7 +17,11 @@ pub fn fold(text: Str) -> Text {
       folded.add_int(digit)
     } else if c is 'أ' | 'إ' | 'آ' {
       folded.add("ا")
-    } else if not unicode.is_default_ignorable(c) {
+    } else if c == 'ى' {
+      folded.add("ي")
+    } else if c == 'ة' {
+      folded.add("ه")
+    } else if not (is_vowel_mark(c) or c == 'ـ' or unicode.is_default_ignorable(c)) {
       folded.push_char(unicode.lower_char(c))
     }
   }
@@ -25,7 +33,7 @@ pub type Prefix = reply | forward | automatic
 
 table prefix_named(word: Str) -> Prefix? {
   "re" or "رد"                                 => :reply
-  "fw" or "fwd" or "اعادة توجيه"               => :forward
+  "fw" or "fwd" or "اعاده توجيه"               => :forward
   "auto" or "auto-reply" or "automatic reply"  => :automatic
   "autoreply" or "auto reply" or "auto-response" => :automatic
   "out of office" or "out of office autoreply" => :automatic

@@ -4,9 +4,10 @@ import itertools
 import os
 import random
 
-from letters import maildir, mbox, owed, reply, request, run, write
+from letters import HELP, letter, maildir, mbox, owed, reply, request, run, write
 
 MONA = "mona@mail.example"
+MARK = b"\xef\xbb\xbf"  # a byte-order mark
 INBOX = write("inbox.mbox", mbox([request(MONA)]))
 
 
@@ -65,6 +66,48 @@ def mail_beside_a_maildir_is_read():
     assert owed("beside") == {MONA: "48211"}
 
 
+def an_mbox_may_begin_with_a_blank_line_or_a_mark():
+    def asks(name, time, order):
+        rest = f"Message-ID: <{order}>\n\nHello.\n".encode()
+        return letter(f"{name}@mail.example", HELP, time, f"Order {order}", rest)
+
+    def replies(name, time, order, mark=""):
+        rest = f"In-Reply-To: <{order}>\n{mark}\nNoted.\n".encode()
+        return letter(HELP, f"{name}@mail.example", time, f"Re: Order {order}", rest)
+
+    automatic = "Auto-Submitted: auto-replied\n"
+    maildir("export", {
+        "cur/1": replies("mona", "09:00:02", 1111, automatic),
+        "new/2": replies("ali", "10:00:02", 2222, automatic),
+        "inbox.mbox": b"\n" + mbox([asks("mona", "09:00", 1111), asks("ali", "10:00", 2222)]),
+        "more.mbox": MARK + mbox([asks("salma", "11:00", 3333)])
+        + MARK + mbox([asks("hany", "12:00", 4444)]),
+        "notes.txt": b"\nExported on Monday.\n",
+    })
+    sent = mbox([replies("ali", "10:45", 2222), replies("salma", "11:20", 3333)])
+    done = run("--as-of", "2026-01-05T17:00:00+02:00", "export", write("sent", MARK + b"\n" + sent))
+    assert done.returncode == 0 and done.stdout == """\
+Waits in open hours, as of Mon 2026-01-05 17:00 +0200
+Read 4 requests, 2 human answers, 2 automatic notices, 0 internal forwards.
+
+                              Typical  Average  Longest  Answered  Unanswered
+Wait for a human answer           32m      32m      45m         2           2
+If automatic notices counted       0m       6m      20m         3           1
+
+Longest waits
+Waited  Asked                 Answered              Order  Customer
+8h 00m  Mon 2026-01-05 09:00  not yet               1111   mona@mail.example
+5h 00m  Mon 2026-01-05 12:00  not yet               4444   hany@mail.example
+   45m  Mon 2026-01-05 10:00  Mon 2026-01-05 10:45  2222   ali@mail.example
+   20m  Mon 2026-01-05 11:00  Mon 2026-01-05 11:20  3333   salma@mail.example
+
+Still owed an answer: 2
+So far  Asked                 Follow-ups  Order  Customer           Subject
+8h 00m  Mon 2026-01-05 09:00           0  1111   mona@mail.example  Order 1111
+5h 00m  Mon 2026-01-05 12:00           0  4444   hany@mail.example  Order 4444
+""", done
+
+
 def files_named_for_their_times_are_all_read():
     files = {f"cur/2026-01-05T10:0{n}": request(f"{n}{MONA}") for n in range(2)}
     assert len(owed(maildir("timed", files))) == 2
@@ -104,6 +147,7 @@ drafts_answer_nobody()
 a_reply_counts_exactly_if_it_was_sent()
 a_linked_folder_is_read_or_refused()
 mail_beside_a_maildir_is_read()
+an_mbox_may_begin_with_a_blank_line_or_a_mark()
 files_named_for_their_times_are_all_read()
 random.seed(1)
 for tree in range(20):

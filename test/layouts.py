@@ -143,12 +143,58 @@ def every_mail_in_a_tree_is_read_once(top):
     assert f"Read {len(customers)} requests," in run(top).stdout, top
 
 
+def every_mail_in_joined_exports_is_counted_or_reported(top):
+    def padding():
+        return b"".join(random.choices([MARK, b"\n", b" \t\n"], k=random.randrange(4)))
+
+    joined, customers, damaged = b"", [], 0
+    for _ in range(random.randint(1, 4)):
+        mails = []
+        for _ in range(random.randint(1, 3)):
+            if random.random() < 0.1:
+                mails.append(b"No headers\n")
+                damaged += 1
+                continue
+            # A body may begin with a mark too, and an mbox then leaves its "From " as it is.
+            body = b"\n" + random.choice([b"", MARK, MARK + b"From "]) + b"order 48211\n"
+            customers.append(f"c{len(customers)}@mail.example")
+            mails.append(letter(customers[-1], HELP, "10:00", "Cold food", body))
+        start = padding()
+        if start.startswith(MARK) and random.random() < 0.5:
+            joined = joined.rstrip()  # The last export didn't end its last line.
+        joined += start + mbox(mails)
+
+    joined = joined.replace(b"\n", random.choice([b"\n", b"\r\n"]))
+    wide = random.choice([None, None, "utf-16-le", "utf-16-be"])
+    if wide:
+        joined = ("\ufeff" + joined.decode()).encode(wide)
+
+    for export in [maildir(top, {"inbox.mbox": joined}), f"{top}/inbox.mbox"]:
+        done = run(export)
+        assert done.returncode == min(damaged, 1), (done, joined)
+        assert f"Read {len(customers)} request" in done.stdout, (done, joined)
+        assert all(f"48211  {each}" in done.stdout for each in customers), (done, joined)
+        assert done.stdout.count("no readable sender") == damaged, (done, joined)
+
+
+def other_files_are_passed_over_or_refused():
+    texts = [b"", b"Exported on Monday.\n", b"From Monday on, we open at nine.\n", b"\0\1"]
+    for number, (start, text) in enumerate(itertools.product([b"\n", MARK, b"\xff\xfe"], texts)):
+        export = maildir(f"other/{number}", {"cur/1": request(MONA), "notes": start + text})
+        assert owed(export) == {MONA: "48211"}, export
+        done = run(f"{export}/notes")
+        assert done.returncode == 2 and "isn't an mbox" in done.stderr, done
+
+
 drafts_answer_nobody()
 a_reply_counts_exactly_if_it_was_sent()
 a_linked_folder_is_read_or_refused()
 mail_beside_a_maildir_is_read()
 an_mbox_may_begin_with_a_blank_line_or_a_mark()
 files_named_for_their_times_are_all_read()
+other_files_are_passed_over_or_refused()
 random.seed(1)
 for tree in range(20):
     every_mail_in_a_tree_is_read_once(f"tree{tree}")
+for tree in range(60):
+    every_mail_in_joined_exports_is_counted_or_reported(f"joined{tree}")

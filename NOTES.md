@@ -9,7 +9,7 @@ None.
 3. Counted minutes all fall within open hours, and no open time is left out.
 4. Nobody who is owed an answer goes missing: every request is part of exactly one wait, unless an applied row dismisses that very mail. A dismissed request never counts as answered.
 5. Unanswered requests are always shown beside the averages, even those from before `--since`.
-6. Mail that can't be counted is reported, and never dropped in silence.
+6. Mail that can't be counted is reported, and never dropped in silence. So every mail in an mbox is counted or reported.
 7. Waits about two different order numbers are never merged.
 8. A thank-you never starts, joins or ends a wait, and every one is counted in the report.
 9. A mail whose own words say anything more than thanks is never taken for a thank-you.
@@ -21,6 +21,7 @@ None.
 ## Other rules
 Reading
 - A named folder has to hold a Maildir. Any mbox and .eml files in it are read too, and other files are passed over. Links are followed, and one that leads nowhere, or outside what the command line names, stops the run.
+- After a byte-order mark, or the blank lines that begin a file, a "From " line only starts a mail if it has a time such as 09:00:00, or a header comes next. A file with nothing but those marks and lines is no mbox. One that begins with UTF-16's mark is read as UTF-16.
 - A mail's body is all of its text parts, apart from attachments. Where it offers both plain text and HTML, the plain text is read.
 - Text that doesn't fit its charset is read as UTF-8 if most of it is, and otherwise as Arabic Windows.
 

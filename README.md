@@ -26,7 +26,7 @@ Still owed an answer: 1
 11h 35m  Sat 2026-02-21 14:00           1  48502  salma@mail.example  Charged twice
 ```
 
-Name any number of mbox files, .eml files and Maildirs, and include the sent mail. "Typical" is the median. The averages cover the answered waits, and the unanswered are counted beside them.
+Name any number of mbox files, .eml files and Maildirs, and include the sent mail. An mbox may begin with blank lines or a byte-order mark, and so may each of several exports that were joined. "Typical" is the median. The averages cover the answered waits, and the unanswered are counted beside them.
 
 - `--since 2026-02-19` [starts the report at that day](#starting-at-a-chosen-day).
 - `--as-of 2026-02-19T11:00:00+02:00` reports as of that time. The default is the time of the last message.

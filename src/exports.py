@@ -1,8 +1,11 @@
 """The Python side of exports.stet."""
+import codecs
 import email
 import email.errors
 import email.header
 import email.utils
+import io
+import itertools
 import mailbox
 import os
 import re
@@ -10,6 +13,14 @@ import stat
 from html.parser import HTMLParser
 
 from stet import Header, Mail, Unreadable
+
+MARK = codecs.BOM_UTF8
+WIDE_MARKS = (codecs.BOM_UTF16_LE, codecs.BOM_UTF16_BE)
+PADDING = "\ufeff \t\r\n"  # What may stand before an mbox's first mail
+
+# A note or a mail's body may have "From " after padding too. So there, that line only starts a mail
+# if it has a time, or a header comes next. Stopping at the next mark keeps the search linear.
+SURE_START = rb"From (?=(?:(?!%s).)*?(?:\d:\d\d:\d\d|\n[\w-]+:))" % MARK
 
 
 def decode(data, charset=None):
@@ -224,7 +235,15 @@ def is_eml(path):
 
 def is_mbox(path):
     with open(path, "rb") as file:
-        return file.read(5) in [b"From ", b""]
+        start = file.read(5)
+        if start in [b"From ", b""]:
+            return True
+
+        file.seek(0)
+        text = io.TextIOWrapper(file, "utf-16" if start[:2] in WIDE_MARKS else "utf-8", "replace")
+        blocks = (block.lstrip(PADDING) for block in iter(lambda: text.read(4096), ""))
+        opening = next(filter(None, blocks), "") + text.read(4096)
+        return re.match(SURE_START, opening.encode()) is not None
 
 
 def folder_messages(top):
@@ -252,6 +271,29 @@ def folder_messages(top):
         raise Unreadable("this folder holds no Maildir")
 
 
+def split_mails(data):
+    """Splits at each line that starts a mail, and drops the marks that joining exports left."""
+    pieces = re.split(rb"(?m)(?:^From |%s%s).*\n?" % (MARK, SURE_START), data)
+    return [re.sub(rb"(?m)^(?:%s)+" % MARK, b"", piece) for piece in pieces]
+
+
+def mbox_mails(path):
+    """The mailbox module misses a "From " after a mark, and skips all before the first it sees."""
+    with open(path, "rb") as file:
+        skipped = b"".join(itertools.takewhile(lambda line: not line.startswith(b"From "), file))
+    if skipped[:2] in WIDE_MARKS:
+        skipped = skipped.decode("utf-16", "replace").encode()
+    yield from split_mails(skipped.lstrip(PADDING.encode()))[1:]
+
+    box = mailbox.mbox(path, create=False)
+    try:
+        for key in box.iterkeys():
+            data = box.get_bytes(key)
+            yield from split_mails(data) if MARK in data else [data]
+    finally:
+        box.close()
+
+
 def mbox_messages(path):
     # The mailbox module would take any other file for an empty mbox.
     if not is_mbox(path):
@@ -259,18 +301,14 @@ def mbox_messages(path):
 
     # Apple Mail exports a mailbox as NAME.mbox/mbox.
     is_drafts = holds_drafts(os.path.dirname(path) if os.path.basename(path) == "mbox" else path)
-    box = mailbox.mbox(path, create=False)
-    try:
-        for number, key in enumerate(box.iterkeys(), 1):
-            yield box.get_bytes(key), f"message {number}", is_drafts
-    finally:
-        box.close()
+    for number, data in enumerate(mbox_mails(path), 1):
+        yield data, f"message {number}", is_drafts
 
 
 def file_messages(path):
     if is_eml(path):
         with open(path, "rb") as file:
-            data = file.read().removeprefix(b"\xef\xbb\xbf")
+            data = file.read().removeprefix(MARK)
         return [(data, "message 1", holds_drafts(os.path.dirname(path)))]
     return mbox_messages(path)
 

@@ -56,6 +56,10 @@ for piece in ["thanks ", "🙏", "On 5 Jan wrote:<blockquote></blockquote>", "<b
     html = f"Thanks<br>{many(piece)} order 48211"
     check(f"thanks and a body full of {piece!r}", request(html=html))
 
+for piece in ["\ufeff", "\ufeffFrom ", "\ufeff\n"]:
+    check(f"a body full of {piece!r}", request(html=f"Order 48211 {many(piece)}"))
+check("an mbox that starts with much padding", many("\ufeff \n") + request())
+
 ids = " ".join(f"<{number}>" for number in range(200_000))
 check("a long list of references", request(extra=f"References: {ids}\n"))
 

@@ -196,6 +196,58 @@ test "an answer to a dismissed reply about another order leaves the older order 
   ]
 }
 
+test "a dismissed reply with an order leaves a thread whose number is only a guess" {
+  mails = [
+    from_customer("mona", "<a>", "09:00:00", "Order 1111"),
+    from_customer("mona", "<b>", "09:30:00", "Any news"),
+    from_customer("mona", "<c>", "10:00:00", "Order 2222", "<b>"),
+    to_customer("mona", "<d>", "11:00:00", "Re: Order 2222", "<c>", "Glad to hear it."),
+    from_customer("ali", "<e>", "12:00:00", "Cold food"),
+    from_customer("ali", "<f>", "12:10:00", "Order 3333"),
+    from_customer("ali", "<g>", "12:30:00", "Order 4444", "<e>"),
+    to_customer("ali", "<h>", "13:00:00", "Re: Order 4444", "<g>", "Glad to hear it."),
+    from_customer("salma", "<i>", "14:00:00", "Order 5555"),
+    from_customer("salma", "<j>", "14:10:00", "Any news"),
+    from_customer("salma", "<k>", "14:20:00", "Order 5555", "<j>"),
+    to_customer("salma", "<l>", "14:40:00", "Re: Order 5555", "<k>", "Refunded."),
+  ]
+
+  fixes = """
+    customer,time,correction,answered,note
+    mona@mail.example,2026-01-05 10:00,dismissed,,Only praise
+    ali@mail.example,2026-01-05 12:30,dismissed,,Only praise
+    salma@mail.example,2026-01-05 14:20,dismissed,,Sent twice
+    """
+
+  expect report_of(mails, fixes).text() == """
+    Waits in open hours, as of Mon 2026-01-05 17:00 +0200
+    Read 6 requests, 3 human answers, 0 automatic notices, 0 internal forwards, 3 dismissed requests.
+
+                                  Typical  Average  Longest  Answered  Unanswered
+    Wait for a human answer           40m      40m      40m         1           2
+    If automatic notices counted      40m      40m      40m         1           2
+    Before corrections             1h 00m   1h 03m   1h 30m         3           2
+
+    Longest waits
+    Waited  Asked                 Answered              Order  Customer
+    8h 00m  Mon 2026-01-05 09:00  not yet               1111   mona@mail.example
+    5h 00m  Mon 2026-01-05 12:00  not yet               3333   ali@mail.example
+       40m  Mon 2026-01-05 14:00  Mon 2026-01-05 14:40  5555   salma@mail.example
+
+    Still owed an answer: 2
+    So far  Asked                 Follow-ups  Order  Customer           Subject
+    8h 00m  Mon 2026-01-05 09:00           1  1111   mona@mail.example  Order 1111
+    5h 00m  Mon 2026-01-05 12:00           1  3333   ali@mail.example   Cold food
+
+    Corrections: 3 of 3 applied
+    Result   Customer            Time              Correction  Answered  Note
+    applied  mona@mail.example   2026-01-05 10:00  dismissed             Only praise
+    applied  ali@mail.example    2026-01-05 12:30  dismissed             Only praise
+    applied  salma@mail.example  2026-01-05 14:20  dismissed             Sent twice
+
+    """
+}
+
 test "automatic rows come first, so that another row can name the thanks" {
   mails = [
     from_customer("mona", "<a>", "10:00:00", "Order 48211"),

@@ -122,14 +122,16 @@ fn starts_thread(request: Message, first: Message) -> Bool {
   first.at == request.at or (request.id is some(id) and first.parents.has(id))
 }
 
-// A request is about an order in its subject, if it has any there. Failing that, one that replies
-// to nothing is about an order in its body.
+// A request is about an order in its subject, if it has any there, even if it's dismissed. Failing
+// that, one that isn't dismissed and replies to nothing is about an order in its body.
 pub spec fn fits_request(order: Order, message: Message) -> Bool {
-  if message.kind is not :request(_) {
+  if message.kind is not (:request(_) | :dismissed(_)) {
     true
   } else if not message.subject_orders.is_empty() {
     order is some(number) and message.subject_orders.has(number)
-  } else if message.parents.is_empty() and not message.body_orders.is_empty() {
+  } else if message.kind is :request(_)
+      and message.parents.is_empty()
+      and not message.body_orders.is_empty() {
     order is some(number) and message.body_orders.has(number)
   } else {
     true
@@ -158,15 +160,6 @@ pub fn follow(messages: [Message], positions: [Size]) -> List<Link> {
   claim result.size == positions.size and every i, link in result { link.position == positions[i] }
   claim every link in result {
     link.position < messages.size and fits_request(link.order, messages[link.position])
-  }
-
-  // A dismissed request is never left in a thread that's about none of the orders in its subject.
-  claim every link in result {
-    if messages.get(link.position) is some(mail)
-        and mail.kind is :dismissed(_)
-        and link.order is some(order) {
-      mail.subject_orders.is_empty() or mail.subject_orders.has(order)
-    }
   }
 
   claim every a in result {

@@ -54,7 +54,7 @@ Grouping
 - A human mail about an order answers an earlier request that only gets that number later, if the number comes in the request's own thread and no chase moves with it. That follow-up then starts a new wait. Otherwise it doesn't, and two waits under one number can overlap. Once a chase has set such a mail aside, it answers no request that gets the number afterward either.
 - A thread keeps a guessed number after its wait ends, until the customer names one in that thread.
 - A reply that puts another order in the subject starts a new thread, so it can be a fresh chase. So can a request whose acknowledgment seems to come first, if that replies to it or is of the same second. One that's dated earlier and shares only its subject counts as an earlier thread.
-- A dismissed reply starts a new thread too, if its thread had named an order and its subject has another. It's no chase, and it gives no number to a thread that has named none.
+- A dismissed reply that starts a thread of its own is no chase. A thread has "itself named" just the order that it's about, and not one that it only mentions or that was guessed.
 - An answer counts for its thread's order, and for each order that it names. It ends no other wait of that customer.
 
 Timing

@@ -106,7 +106,7 @@ Times are on the desk's clock, and may have seconds. A row names one counted mai
 | Correction | It takes | What it does |
 |-|-|-|
 | `answered` | a request | Counts as a human answer to that request at the `answered` time, naming no order. If the clock shows that time twice, the later counts. It's never a quick reply. It isn't mail, so "Read …" and `--messages` leave it out. |
-| `dismissed` | a request | Treats that mail alone as a thank-you is treated, but counts it apart. Its follow-ups stay requests. If it's a reply that puts another order in its subject, it still starts a thread of its own. |
+| `dismissed` | a request | Treats that mail alone as a thank-you is treated, but counts it apart. Its follow-ups stay requests. If it's a reply with orders in its subject, it only stays in its thread if that thread has itself named one of them. Otherwise it starts its own, under the first. |
 | `automatic` | a human answer | Makes it an automatic notice, for all its customers. Bare thanks for it is then a request, which another row may name. |
 
 Each row gets the first result that fits. Results 2 to 5 are faults, which give exit code 1.
@@ -122,8 +122,7 @@ It exits with 2 and no report, naming the line, for broken CSV, another header, 
 Corrections have these limits:
 - A correction is taken on trust. Nothing checks that a call was made, or that a dismissed request needed no answer.
 - One customer's mails of the same kind and second can't be told apart, so no row can name one of them.
-- A dismissed mail is no chase, so an answer to a dismissed fresh mail no longer ends the wait that it chased.
-- A dismissed reply can't leave or number a thread that has named no order. So an answer to it ends that thread's wait, even one that got another number by the guess about chases.
+- A dismissed mail is no chase, so an answer to a dismissed fresh mail no longer ends a numbered wait that it chased. If neither has a number, it still does.
 
 ## Rules of thumb, and their limits
 **Arabic spelling.** Wherever wording is matched or subjects are compared, ى counts as ي and ة as ه, and vowel marks and stretching (ـ) are ignored. That includes the desk file's words. Subjects are still shown as they were written.
@@ -178,7 +177,7 @@ These hold for any messages, once they've been read, classified and put in threa
 - Each row gets the first result that fits, by a rule that doesn't depend on the order of the rows.
 - A request is dismissed, or an answer made automatic, exactly when an applied row says so of that very mail. The only other request that's left out of the waits is a thank-you.
 - Each applied `answered` row adds an answer to its request's customer at its time, and no other row adds any.
-- A dismissed request with orders in its subject never stays in a thread that has named a different order. That doesn't cover a thread whose number was only guessed from a chase.
+- A dismissed request with orders in its subject is in a thread that has itself named one of them, and is filed under that order.
 
 **The waits** (`entries` in src/ledger.stet, and src/clerk.stet)
 - A wait starts with a customer's request, and only a human answer to that customer ends it. Only requests are part of it, so a thank-you or a dismissed request never starts, joins or ends one.
@@ -206,7 +205,7 @@ These proofs stop at a table's cells. Lining them up, the columns' headings, and
 - Finding and reading mail in Python, reading the options, the desk file and the corrections file, matching addresses, choosing the time of each mail and of the report, and which mail `--as-of` leaves out.
 - Recognizing automatic mail, drafts, bare thanks, attachments, a subject's tags, and order and mobile numbers, finding a message's thread and the number that a thread names, and taking a fresh mail for a chase. These go by rules of thumb, which real mail can defeat.
 - Which order a thread is filed under while it has named none, and so which wait an answer in that thread ends.
-- That the order of the corrections changes nothing else in a whole run, that a dismissed request with no other order in its subject affects threads just as a thank-you does, and the exit codes.
+- That the order of the corrections changes nothing else in a whole run, that a dismissed request with no new order in its subject affects threads just as a thank-you does, and the exit codes.
 - Choosing a day's shifts from the week, the seasons and the holidays.
 - The rest of the report: its first lines (which count the thank-yous and dismissed requests, and show the day and the number of earlier waits), the longest waits, the times and subjects that it shows, and the lists of messages and of mail that couldn't be counted.
 

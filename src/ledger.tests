@@ -100,18 +100,18 @@ fn mailbox(letters: [Letter]) -> List<Message> {
   })
 }
 
-test "a dismissed request with no other order does what a thank-you would" (drawn: List<Letter>) {
-  // Either all the mail is about one order, or the dismissed mail names none.
-  has_one_order = each(true, false)
-  letters = drawn.map(letter => if has_one_order {
-    Letter { ..letter, topic: if letter.topic == :second { :first } else { letter.topic } }
-  } else {
-    Letter { ..letter, is_chosen: letter.is_chosen and letter.topic is :blank | :help }
-  })
-
+test "a dismissed request with no new order does what a thank-you would" (letters: List<Letter>) {
   var dismissed = mailbox(letters), thanked = mailbox(letters)
   for i, letter in letters {
     if letter.act != :asks or not letter.is_chosen { continue }
+
+    // Either it names no order, or it replies to a request that named the same one.
+    repeats_order = letter.parent is some(pick)
+      and letters[..i].get(pick % letters.size) is some(parent)
+      and parent.act == :asks
+      and not parent.is_chosen
+      and parent.topic == letter.topic
+    if letter.topic is :first | :second and not repeats_order { continue }
     dismissed[i].kind = :dismissed(mona)
     thanked[i].kind = :thanks(mona)
   }

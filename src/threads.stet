@@ -67,15 +67,14 @@ fn Threads.find(self, message: Message) -> Size? {
 
 // A customer may reply to old mail, and put a new order in its subject. A reply's body may mention
 // any order, but the body of a request that replies to nothing says what it's about. A dismissed
-// request only leaves by its subject.
+// request only leaves by its subject. It gives no thread a number, so it leaves one that has none.
 fn Thread.is_left_by(self, message: Message) -> Bool {
   goes_by_body =
     message.kind is :request(_) and message.subject_orders.is_empty() and message.parents.is_empty()
   about = if goes_by_body { message.body_orders } else { message.subject_orders }
   message.kind is :request(_) | :dismissed(_)
-    and @order is some(order)
     and not about.is_empty()
-    and not about.has(order)
+    and if @order is some(order) { not about.has(order) } else { message.kind is :dismissed(_) }
 }
 
 // Adds a message to its thread, which may be a new one, and returns that thread's position.

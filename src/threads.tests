@@ -49,15 +49,15 @@ test "a dismissed reply stays in its thread, unless its subject has only other o
   ]) == "1111 1111 1111"
 }
 
-test "a dismissed reply neither leaves nor numbers a thread that has named no order" {
+test "a dismissed reply with an order leaves a thread that has named none, and doesn't number it" {
   thread: List<Message> = [
     request(2, "Cold"),
-    dismissed(request(3, "Order 2222", parent: 2)),
+    dismissed(request(3, "Order 2222 and order 1111", parent: 2)),
     answer(4, "Sorry", parent: 3),
   ]
 
-  expect filed(thread) == "- - -"
-  expect filed([request(1, "Order 1111")] + thread) == "1111 1111 1111 1111"
+  expect filed(thread) == "- 2222 2222"
+  expect filed([request(1, "Order 1111")] + thread) == "1111 1111 2222 2222"
 }
 
 test "the same subject links mail that has lost its headers, but not two orders" {

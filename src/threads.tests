@@ -108,6 +108,21 @@ test "an acknowledgment with no links belongs to the request just before it" {
   ]) == "1111 1111 2222 2222 1111"
 }
 
+test "so does one with other notices before it, but not with an answer" {
+  (between, expected) = each(
+    (notice(2, "Ticket received"), "1111 1111 1111 1111"),
+    (notice(2, "Order 2222 is on its way"), "1111 2222 1111 1111"),
+    (answer(2, "Sorry", parent: 1), "1111 1111 - -"),
+  )
+
+  expect filed([
+    request(1, "Order 1111"),
+    between,
+    notice(3, "Ticket assigned"),
+    request(4, "Re: Ticket assigned", parent: 3),
+  ]) == expected
+}
+
 test "a reply to a thank-you, or an acknowledgment just after it, is in its thread" {
   expect filed([
     request(1, "Order 1111"),

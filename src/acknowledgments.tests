@@ -1,0 +1,78 @@
+// However a desk acknowledges a request, a reply to the acknowledgment never restarts the clock.
+import ./ledger
+import ./messages { Message }
+import ./samples { cairo, notice, request }
+import ./schedule { Instant }
+
+type Pick = Int where 0 <= it < 3
+type Parent = nothing | the_request
+type Wording = stock(Pick) | echo | echo_of_older(Pick)
+
+data Ack { parent: Parent, wording: Wording }
+
+// The first request for an order is fresh, or else replies to the last one under a new subject.
+data Asking { order: Pick, is_fresh: Bool, has_references: Bool, acks: List<Ack> }
+
+// An order's first request, and how many more there are.
+data Story { first: Message, follow_ups: Int = 0 }
+
+fn reply_to(parent: Message, mail: Message, has_references: Bool) -> Message {
+  id = parent.id else panic("every mail here has one")
+  Message { ..mail, parents: if has_references { [id] + parent.parents } else { [id] } }
+}
+
+fn check_askings(askings: [Asking]) {
+  var mails = List<Message>(), stories = Map<Text, Story>(), last: Message? = none
+  for i, asking in askings {
+    (now, order) = (Instant(100 * (i + 1)), "{1111 * (asking.order + 1)}")
+    asked = if stories.get(order) is some(story) {
+      reply_to(story.first, request(now, "Hello?"), asking.has_references)
+    } else if last is some(other) and not asking.is_fresh {
+      reply_to(other, request(now, "Order {order}"), asking.has_references)
+    } else {
+      request(now, "Problem {i}", body: "order {order}")
+    }
+
+    stories.get_or_insert(order, Story { first: asked, follow_ups: -1 }).follow_ups += 1
+    mails.push(asked)
+    last = asked
+    for j, ack in asking.acks.first_items(4) {
+      older = stories.keys()
+      about = if ack.wording is :echo_of_older(pick) and ack.parent == :nothing {
+        older[pick % older.size]
+      } else {
+        order
+      }
+
+      edit story = stories.get(about) else panic("that's its key")
+      subject = match ack.wording {
+        :stock(pick) => copy ["Ticket received", "Ticket assigned", ""][pick]
+        :echo => "Re: {asked.subject}"
+        :echo_of_older(_) => "Re: {story.first.subject}"
+      }
+
+      unlinked = notice(now + 1 + j, subject)
+      sent = match ack.parent {
+        :nothing => unlinked
+        :the_request => reply_to(asked, unlinked, asking.has_references)
+      }
+
+      mails.push(sent)
+      mails.push(
+        reply_to(sent, request(10_000 + mails.size, "Re: {subject}"), asking.has_references)
+      )
+      story.follow_ups += 1
+    }
+  }
+
+  mails.sort_by(mail => mail.at)
+  found = ledger.entries(mails, cairo(), 20_000).sorted_by(entry => entry.wait.since)
+  expect found.map(each => "{each.key.order else "-"} {each.wait.since} {each.wait.follow_ups}")
+    == stories.map((order, story) => "{order} {story.first.at} {story.follow_ups}")
+}
+
+test "each order has one wait, whichever acknowledgments the customer replies to" (
+  askings: List<Asking>,
+) {
+  check_askings(askings.first_items(8))
+}

@@ -5,7 +5,7 @@ None.
 
 ## Rules that must always hold
 1. Only a human answer addressed to the customer ends a wait, and an applied "answered" row counts as one. An automatic notice, an internal forward or an answer to someone else never does.
-2. A customer's follow-up never restarts the clock, including a fresh mail that's taken for one by the rule in README.md.
+2. A customer's follow-up never restarts the clock, including a fresh mail that's taken for one by the rule in README.md, and a reply to its request's acknowledgment, as tied by the rules there.
 3. Counted minutes all fall within open hours, and no open time is left out.
 4. Nobody who is owed an answer goes missing: every request is part of exactly one wait, unless an applied row dismisses that very mail. A dismissed request never counts as answered.
 5. Unanswered requests are always shown beside the averages, even those from before `--since`.
@@ -48,7 +48,8 @@ Thank-yous
 Grouping
 - A reply is about its thread's order, whatever its body mentions, unless the customer puts another order in the subject. A new thread is about the first order in its subject, or else in its unquoted body. An acknowledgment doesn't number the request that it replies to, even if it's dated earlier.
 - Two mails aren't in one thread just because they have the same Message-ID. A reply to that id goes with the later one.
-- Mail with no thread headers joins that customer's latest thread with the same subject, unless both name an order. A notice with no links and no order joins the request just before it. Within one second, answers come first, then requests, then notices, whichever was exported first.
+- Mail with no thread headers joins that customer's latest thread with the same subject, unless both name an order. Within one second, answers come first, then requests, then notices, whichever was exported first.
+- For a notice with no links, a thank-you or a dismissed request counts as the request before it, and a dismissed one may have begun a thread. Subjects are compared with their tags, and a blank one repeats none. If the latest thread that began with the notice's subject is that request's own, it stays there. After a human answer, it just goes by its subject, like other mail.
 - When a customer's follow-up supplies a missing order number, the waiting request moves to that order, with any chases of it that named none. One that was already answered stays where it was. "No order" is shown as "-".
 - If a wait took its number from a chase, and the customer then gives the first request another, that request moves to the customer's number. The numbered chase starts a wait of its own.
 - A human mail about an order answers an earlier request that only gets that number later, if the number comes in the request's own thread and no chase moves with it. That follow-up then starts a new wait. Otherwise it doesn't, and two waits under one number can overlap. Once a chase has set such a mail aside, it answers no request that gets the number afterward either.

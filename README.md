@@ -145,6 +145,9 @@ The usual phrases are "thanks", "thank you", "thanks a lot", "thank you very muc
 **A quick reply.** One that comes within `instant_seconds` of a request or a thank-you is automatic if it replies to that mail or to nothing. Ids that belong to no counted message, such as a helpdesk's ticket id, are passed over, and it replies to the nearest that's left.
 - A quick reply to some other counted message stays human, even if a machine sent it, since a person's answer may cross a request by chance. So an unmarked acknowledgment of a follow-up ends the wait, if it replies to the thread's first mail.
 
+**An acknowledgment with no links.** A notice that has no links and names no order joins the request before it, even with other notices between them. But if it lacks that request's subject, and repeats one with which the customer began another thread, it joins the latest such thread.
+- It doesn't join a request that's dated just after it. A customer's reply to it then goes to an earlier request or starts a second wait, and the answer to that leaves the right one owed.
+
 **An order number.** Only these may stand between the order word and the number, in any mix, so "My order cost 1250 pounds" names no order:
 - spaces, and the marks `#`, `:`, `-`, `.` and `(`
 - "number", "no", "id" and "is"
@@ -155,7 +158,6 @@ The usual phrases are "thanks", "thank you", "thanks a lot", "thank you very muc
 - A request waits on just one order, and a reply's body can't add another. So "order 48390 never came either" gets no row, and is ended by the first order's answer.
 - A fresh mail from the desk that names no order ends the customer's unnumbered wait, even if it's an unmarked promotion. It never ends a numbered one.
 - An answer that's dated before the request that it replies to doesn't end the wait, so an agent's slow clock leaves the customer owed.
-- An acknowledgment with no links doesn't join a request that's dated just after it. A customer's reply to it then starts a second wait, and the answer to that leaves the first one owed.
 - A contact form that writes from a noreply address needs an entry in `partners`. Without one, its requests are counted as automatic notices.
 - Text after "On Monday, … wrote:" with no ">" marks is the sender's own, so a person who quotes an acknowledgment that way is taken for automatic.
 - Text after a line such as "From: mona@…" is a quotation, so a contact form that starts that way loses its order number.

@@ -14,13 +14,20 @@ pub data Link {
 
 data Thread { order: Order, has_request: Bool = false }
 
+data Asked { thread: Size, topic: Text }
+
 type Threads {
   to_come: Set<Text>,  // the ids of the messages that haven't been added yet
   all: List<Thread> = [],
   by_id: Map<Text, Size> = Map(),
   by_topic: Map<Text, Size> = Map(),
   by_request: Map<Size, Size> = Map(),  // by the request's position
-  just_asked: Size? = none,             // the latest message's thread, if the customer wrote that
+  begun: Map<Text, Size> = Map(),       // the latest that the customer began, by its first topic
+  just_asked: Asked? = none,            // the customer's last mail, unless an answer came after it
+}
+
+fn is_from_customer(message: Message) -> Bool {
+  message.kind is :request(_) | :thanks(_) | :dismissed(_)
 }
 
 fn named_order(message: Message) -> Order {
@@ -42,9 +49,13 @@ fn Threads.precedes_its_parent(self, message: Message) -> Bool {
   message.parents.any(parent => @to_come.has(parent))
 }
 
-// An acknowledgment often has nothing to tie it to its request, and yet customers reply to it.
+// An acknowledgment often has nothing to tie it to its request, and yet customers reply to it. One
+// that comes after the customer's next request may still repeat its own request's subject.
 fn Threads.by_timing(self, message: Message) -> Size? {
-  if message.kind is :notice(_) and named_order(message) is none { @just_asked } else { none }
+  if message.kind is not :notice(_) or named_order(message) is not none { return none }
+  asked = try @just_asked
+  if message.topic == asked.topic or message.topic.is_empty() { return asked.thread }
+  @begun.get(message.topic) else asked.thread
 }
 
 // Subjects such as "Help" recur, so one only links a message that can't be about another order.
@@ -112,7 +123,8 @@ fn Threads.add(edit self, message: Message) -> Size {
     _ = @to_come.swap_remove(id)
   }
 
-  @just_asked = if message.kind is :request(_) | :thanks(_) | :dismissed(_) { thread } else { none }
+  if is_from_customer(message) { @just_asked = Asked { thread, topic: message.topic } }
+  if message.kind is :answer(_) { @just_asked = none }
   thread
 }
 
@@ -182,10 +194,14 @@ pub fn follow(messages: [Message], positions: [Size]) -> List<Link> {
     message = messages[position]
     index = threads.add(message)
     first = first_positions.get_or_insert(index, position)
+    is_first = not threads.all[index].has_request and starts_thread(message, messages[first])
+    if is_first and is_from_customer(message) and not threads.precedes_its_parent(message) {
+      threads.begun[message.topic] = index
+    }
+
     edit thread = threads.all[index]
-    var is_fresh_request = false
+    is_fresh_request = is_first and message.kind is :request(_)
     if message.kind is :request(_) {
-      is_fresh_request = not thread.has_request and starts_thread(message, messages[first])
       thread = Thread { order: thread.order else named_order(message), has_request: true }
       threads.by_request[position] = index
     }

@@ -123,6 +123,23 @@ test "so does one with other notices before it, but not with an answer" {
   ]) == expected
 }
 
+test "one that repeats an earlier subject joins the latest thread that the customer began with it" {
+  second = request(2, "Help", body: "order 2222")
+  before: List<Message> = [
+    request(1, "Help", body: "order 1111"),
+    second,
+    request(3, "Re: Help", parent: 1),
+    request(4, "Order 3333"),
+    answer(5, "Sorry", parent: 1),
+    request(6, "Order 3333"),
+  ]
+
+  expect filed(before + [notice(7, "Re: Help")]).ends_with("3333 2222")
+  expect filed(before + [notice(7, "Re: Sorry")]).ends_with("3333 3333")
+  expect filed([request(1, "", body: "order 1111"), second, notice(3, "")]) == "1111 2222 2222"
+  expect filed([dismissed(request(1, "Praise")), second, notice(3, "Re: Praise")]) == "- 2222 -"
+}
+
 test "a reply to a thank-you, or an acknowledgment just after it, is in its thread" {
   expect filed([
     request(1, "Order 1111"),

@@ -5,10 +5,10 @@ import ./samples { cairo, notice, request }
 import ./schedule { Instant }
 
 type Pick = Int where 0 <= it < 3
-type Parent = nothing | the_request
+type Parent = nothing | the_request | the_last_notice
 type Wording = stock(Pick) | echo | echo_of_older(Pick)
 
-data Ack { parent: Parent, wording: Wording }
+data Ack { parent: Parent, wording: Wording, delay: Pick }
 
 // The first request for an order is fresh, or else replies to the last one under a new subject.
 data Asking { order: Pick, is_fresh: Bool, has_references: Bool, acks: List<Ack> }
@@ -21,7 +21,8 @@ fn reply_to(parent: Message, mail: Message, has_references: Bool) -> Message {
   Message { ..mail, parents: if has_references { [id] + parent.parents } else { [id] } }
 }
 
-fn check_askings(askings: [Asking]) {
+// The ranks shuffle the mail of each second, as an export may.
+fn check_askings(askings: [Asking], ranks: [u8]) {
   var mails = List<Message>(), stories = Map<Text, Story>(), last: Message? = none
   for i, asking in askings {
     (now, order) = (Instant(100 * (i + 1)), "{1111 * (asking.order + 1)}")
@@ -36,43 +37,48 @@ fn check_askings(askings: [Asking]) {
     stories.get_or_insert(order, Story { first: asked, follow_ups: -1 }).follow_ups += 1
     mails.push(asked)
     last = asked
-    for j, ack in asking.acks.first_items(4) {
+    var latest = (asked, order)  // with the order that it's about
+    for ack in asking.acks.first_items(4) {
       older = stories.keys()
-      about = if ack.wording is :echo_of_older(pick) and ack.parent == :nothing {
-        older[pick % older.size]
-      } else {
-        order
+      about = match (ack.parent, ack.wording) {
+        (:nothing, :echo_of_older(pick)) => older[pick % older.size]
+        (:the_last_notice, _) => latest.1
+        else => order
       }
 
       edit story = stories.get(about) else panic("that's its key")
       subject = match ack.wording {
         :stock(pick) => copy ["Ticket received", "Ticket assigned", ""][pick]
-        :echo => "Re: {asked.subject}"
-        :echo_of_older(_) => "Re: {story.first.subject}"
+        :echo if about == order => "Re: {asked.subject}"
+        :echo | :echo_of_older(_) => "Re: {story.first.subject}"
       }
 
-      unlinked = notice(now + 1 + j, subject)
+      unlinked = Message { ..notice(latest.0.at + ack.delay, subject), id: "notice {mails.size}" }
       sent = match ack.parent {
         :nothing => unlinked
         :the_request => reply_to(asked, unlinked, asking.has_references)
+        :the_last_notice => reply_to(latest.0, unlinked, asking.has_references)
       }
 
-      mails.push(sent)
-      mails.push(
-        reply_to(sent, request(10_000 + mails.size, "Re: {subject}"), asking.has_references)
-      )
+      chase = request(10_000 + mails.size, "Re: {subject}")
+      mails.append([sent, reply_to(sent, chase, asking.has_references)])
+      latest = (sent, about)
       story.follow_ups += 1
     }
   }
 
-  mails.sort_by(mail => mail.at)
-  found = ledger.entries(mails, cairo(), 20_000).sorted_by(entry => entry.wait.since)
+  exported = List
+    .filled_by(mails.size, i => i)
+    .sorted_by(i => (mails[i].at, ranks.get(i % (ranks.size + 1)) else 0))
+    .map(i => mails[i])
+  found = ledger.entries(exported, cairo(), 20_000).sorted_by(entry => entry.wait.since)
   expect found.map(each => "{each.key.order else "-"} {each.wait.since} {each.wait.follow_ups}")
     == stories.map((order, story) => "{order} {story.first.at} {story.follow_ups}")
 }
 
 test "each order has one wait, whichever acknowledgments the customer replies to" (
   askings: List<Asking>,
+  ranks: List<u8>,
 ) {
-  check_askings(askings.first_items(8))
+  check_askings(askings.first_items(8), ranks)
 }

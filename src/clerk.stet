@@ -1,6 +1,7 @@
 // Files each of one customer's messages under an order, and moves it if later mail shows another.
 import ./kinds { Kind }
 import ./messages { Message }
+import ./origins
 import ./schedule { Instant }
 import ./threads { Link, Order }
 
@@ -291,7 +292,13 @@ pub fn file(messages: [Message], positions: [Size]) -> Map<Size, Filed> {
   claim keeps_requests_answered(result, messages) and has_only_named_orders(result, messages)
   claim links_unmailed_answers(result, messages)
 
-  in_turn = positions.sorted_by(position => (messages[position].at, turn(messages[position].kind)))
+  // Within its second, a notice also comes after any notice that it replies to.
+  by_kind = positions.sorted_by(position => (messages[position].at, turn(messages[position].kind)))
+  traced = origins.trace_back(messages, by_kind)
+  in_turn = positions.sorted_by(position => {
+    (messages[position].at, turn(messages[position].kind), traced.get(position)?.depth else 0)
+  })
+
   links = threads.follow(messages, in_turn)
   var clerk = Clerk {
     now: proof_only(if links.is_empty() { 0 } else { messages[links[0].position].at }),

@@ -172,6 +172,21 @@ test "an acknowledgment that seems to come first doesn't choose its request's or
   ]) == [Row { since: 2, order, follow_ups: 1 }]
 }
 
+test "a reply to an acknowledgment that seems to come first is in its request's thread" {
+  expect rows([
+    request(1, "Order 1111"),
+    answer(2, "Sorry", parent: 1),
+    Message { ..notice(3, "Ticket received"), parents: each<List<Text>>(["4"], ["4", "2", "1"]) },
+    request(4, "Order 2222", parent: 2),
+    request(5, "Re: Ticket received", parent: 3),
+    answer(6, "Sorry", parent: each(3, 5)),
+  ])
+    == [
+      Row { since: 1, order: "1111", answered_at: 2 },
+      Row { since: 4, order: "2222", follow_ups: 1, answered_at: 6 },
+    ]
+}
+
 type Act = asks_afresh | replies | is_answered | is_notified
 type Pick = Int where 0 <= it < 4
 data Step { act: Act, thread: Pick, number: Pick }

@@ -8,7 +8,8 @@ type Pick = Int where 0 <= it < 3
 type Parent = nothing | the_request | the_last_notice
 type Wording = stock(Pick) | echo | echo_of_older(Pick)
 
-data Ack { parent: Parent, wording: Wording, delay: Pick }
+// One that has links may be dated before its request, by a slow clock.
+data Ack { parent: Parent, wording: Wording, delay: Pick, is_early: Bool }
 
 // The first request for an order is fresh, or else replies to the last one under a new subject.
 data Asking { order: Pick, is_fresh: Bool, has_references: Bool, acks: List<Ack> }
@@ -38,6 +39,7 @@ fn check_askings(askings: [Asking], ranks: [u8]) {
     mails.push(asked)
     last = asked
     var latest = (asked, order)  // with the order that it's about
+    var clock = now
     for ack in asking.acks.first_items(4) {
       older = stories.keys()
       about = match (ack.parent, ack.wording) {
@@ -53,7 +55,9 @@ fn check_askings(askings: [Asking], ranks: [u8]) {
         :echo | :echo_of_older(_) => "Re: {story.first.subject}"
       }
 
-      unlinked = Message { ..notice(latest.0.at + ack.delay, subject), id: "notice {mails.size}" }
+      clock += ack.delay
+      dated = if ack.is_early and ack.parent != :nothing { clock - 10 } else { clock }
+      unlinked = Message { ..notice(dated, subject), id: "notice {mails.size}" }
       sent = match ack.parent {
         :nothing => unlinked
         :the_request => reply_to(asked, unlinked, asking.has_references)

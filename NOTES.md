@@ -46,7 +46,7 @@ Thank-yous
 - A reply to a thank-you is in its thread, and so is a notice with no links and no order just after it. A thank-you doesn't make its thread the latest with that subject.
 
 Grouping
-- A reply is about its thread's order, whatever its body mentions, unless the customer puts another order in the subject. A new thread is about the first order in its subject, or else in its unquoted body. An acknowledgment doesn't number the request that it replies to, even if it's dated earlier.
+- A reply is about its thread's order, whatever its body mentions, unless the customer puts another order in the subject. A new thread is about the first order in its subject, or else in its unquoted body. An acknowledgment doesn't number the request that it replies to, even if it's dated earlier. A reply to it is in that request's thread, however the two are dated.
 - Two mails aren't in one thread just because they have the same Message-ID. A reply to that id goes with the later one.
 - Mail with no thread headers joins that customer's latest thread with the same subject, unless both name an order. Within one second, answers come first, then requests, then notices, and a notice comes after one that it replies to, whichever was exported first.
 - For a notice with no links, a thank-you or a dismissed request counts as the request before it, and a dismissed one may have begun a thread. Subjects are compared with their tags, and a blank one repeats none. If the latest thread that began with the notice's subject is that request's own, it stays there. After a human answer, it just goes by its subject, like other mail.

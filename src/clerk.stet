@@ -299,7 +299,7 @@ pub fn file(messages: [Message], positions: [Size]) -> Map<Size, Filed> {
     (messages[position].at, turn(messages[position].kind), traced.get(position)?.depth else 0)
   })
 
-  links = threads.follow(messages, in_turn)
+  links = threads.follow(messages, in_turn, traced)
   var clerk = Clerk {
     now: proof_only(if links.is_empty() { 0 } else { messages[links[0].position].at }),
   }

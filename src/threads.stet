@@ -1,5 +1,7 @@
 // Follows one customer's threads, and finds the order that each of them names.
 import ./messages { Message }
+import ./origins { Origins }
+import ./wording { Subject }
 
 // An order's number, or none for mail that's tied to no order.
 pub type Order = Text?
@@ -21,9 +23,11 @@ type Threads {
   all: List<Thread> = [],
   by_id: Map<Text, Size> = Map(),
   by_topic: Map<Text, Size> = Map(),
-  by_request: Map<Size, Size> = Map(),  // by the request's position
-  begun: Map<Text, Size> = Map(),       // the latest that the customer began, by its first topic
-  just_asked: Asked? = none,            // the customer's last mail, unless an answer came after it
+  by_position: Map<Size, Size> = Map(),
+  begun: Map<Text, Size> = Map(),  // the latest that the customer began, by its first topic
+  just_asked: Asked? = none,       // the customer's last mail, unless an answer came after it
+  // the notices whose origin is still to come, by its position
+  untied: Map<Size, List<Size>> = Map(),
 }
 
 fn is_from_customer(message: Message) -> Bool {
@@ -34,13 +38,17 @@ fn named_order(message: Message) -> Order {
   message.subject_orders.first() else message.body_orders.first()
 }
 
-// A message's own id is already known if a reply to it seems to have come first. But one that an
-// earlier message had as its own has just been reused, and links nothing.
-fn Threads.by_headers(self, message: Message) -> Size? {
+fn Threads.by_parents(self, message: Message) -> Size? {
   for parent in message.parents {
     if @by_id.get(parent) is some(thread) { return thread }
   }
 
+  none
+}
+
+// A message's own id is already known if a reply to it seems to have come first. But one that an
+// earlier message had as its own has just been reused, and links nothing.
+fn Threads.by_replies(self, message: Message) -> Size? {
   id = try message.id
   if @to_come.has(id) { try @by_id.get(id) } else { none }
 }
@@ -66,14 +74,14 @@ fn Threads.by_subject(self, message: Message) -> Size? {
 
 fn Threads.find(self, message: Message) -> Size? {
   if message.settles is some(request) {
-    return @by_request.get(request) else panic("a request comes before the answer that settles it")
+    return @by_position.get(request) else panic("a request comes before the answer that settles it")
   }
 
-  if @by_headers(message) is some(thread) { return thread }
+  if @by_parents(message) is some(thread) { return thread }
 
   // A reply that seems to precede its request mustn't drag that request into a guessed thread.
-  if @precedes_its_parent(message) { return none }
-  @by_timing(message) else @by_subject(message)
+  if @precedes_its_parent(message) { return @by_replies(message) }
+  @by_timing(message) else @by_replies(message) else @by_subject(message)
 }
 
 // A customer may reply to old mail, and put a new order in its subject. A reply's body may mention
@@ -94,7 +102,7 @@ fn Threads.add(edit self, message: Message) -> Size {
     and result < @all.size
     and not @all[result].is_left_by(message)
   claim if message.kind is :answer(_) and message.settles is some(request) {
-    @by_request.get(request) == result
+    @by_position.get(request) == result
   }
 
   found = @find(message)
@@ -128,9 +136,34 @@ fn Threads.add(edit self, message: Message) -> Size {
   thread
 }
 
+// A reply to a notice belongs in the thread of the notice's origin. If the notice seems to come
+// first, that thread isn't known until its origin has been added.
+fn Threads.tie_notices(edit self, messages: [Message], traced: Origins, added: Size) {
+  origin = traced.get(added)?.position else added
+  if traced.has(added) { @untied.get_or_insert(origin, []).push(added) }
+
+  thread = @by_position.get(origin) else return
+  for position in @untied.swap_remove(origin) else [] {
+    if messages[position].id is some(id) { @by_id[id] = thread }
+  }
+}
+
 // A request still starts its thread if its own acknowledgment seems to have come first.
 fn starts_thread(request: Message, first: Message) -> Bool {
   first.at == request.at or (request.id is some(id) and first.parents.has(id))
+}
+
+fn is_reply(message: Message) -> Bool {
+  not message.parents.is_empty() or Subject.read(message.subject).prefix == :reply
+}
+
+// Mail that's no reply has a subject of the customer's own, even if a notice seems to have it
+// first.
+fn Threads.is_begun_by(self, thread: Size, message: Message, first: Message) -> Bool {
+  is_from_customer(message)
+    and not @all[thread].has_request
+    and not @precedes_its_parent(message)
+    and (starts_thread(message, first) or not is_reply(message))
 }
 
 // A request is about an order in its subject, if it has any there, even if it's dismissed. Failing
@@ -167,7 +200,7 @@ pub spec fn is_with_its_request(link: Link, links: [Link], messages: [Message]) 
 }
 
 // The positions are those of one customer's messages, oldest first.
-pub fn follow(messages: [Message], positions: [Size]) -> List<Link> {
+pub fn follow(messages: [Message], positions: [Size], traced: Origins) -> List<Link> {
   claim result.size == positions.size and every i, link in result { link.position == positions[i] }
   claim every link in result {
     link.position < messages.size and fits_request(link.order, messages[link.position])
@@ -187,26 +220,25 @@ pub fn follow(messages: [Message], positions: [Size]) -> List<Link> {
         and (link.order is none or link.order == threads.all[link.thread].order)
     }
 
-    invariant every request, its_thread in threads.by_request {
-      any link in links { link.position == request and link.thread == its_thread }
+    invariant every done, its_thread in threads.by_position {
+      any link in links { link.position == done and link.thread == its_thread }
     }
 
     message = messages[position]
     index = threads.add(message)
     first = first_positions.get_or_insert(index, position)
-    is_first = not threads.all[index].has_request and starts_thread(message, messages[first])
-    if is_first and is_from_customer(message) and not threads.precedes_its_parent(message) {
-      threads.begun[message.topic] = index
-    }
+    if threads.is_begun_by(index, message, messages[first]) { threads.begun[message.topic] = index }
 
     edit thread = threads.all[index]
-    is_fresh_request = is_first and message.kind is :request(_)
+    var is_fresh_request = false
     if message.kind is :request(_) {
+      is_fresh_request = not thread.has_request and starts_thread(message, messages[first])
       thread = Thread { order: thread.order else named_order(message), has_request: true }
-      threads.by_request[position] = index
     }
 
     links.push(Link { position, thread: index, order: thread.order, is_fresh_request })
+    threads.by_position[position] = index
+    threads.tie_notices(messages, traced, position)
   }
 
   links

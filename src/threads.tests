@@ -140,6 +140,16 @@ test "one that repeats an earlier subject joins the latest thread that the custo
   expect filed([dismissed(request(1, "Praise")), second, notice(3, "Re: Praise")]) == "- 2222 -"
 }
 
+test "the customer began a thread whose first notice is dated earlier, unless they replied to it" {
+  (subject, expected) = each(("Cold", "1111"), ("Re: Cold", "2222"))
+  expect filed([
+    notice(1, "Re: Cold"),
+    request(2, subject, body: "order 1111"),
+    request(3, "Order 2222"),
+    notice(4, "Re: Cold"),
+  ]) == "1111 1111 2222 {expected}"
+}
+
 test "a reply to a thank-you, or an acknowledgment just after it, is in its thread" {
   expect filed([
     request(1, "Order 1111"),

@@ -6,7 +6,7 @@ import ./schedule { Instant }
 
 type Pick = Int where 0 <= it < 3
 type Parent = nothing | the_request | the_last_notice
-type Wording = stock(Pick) | echo | echo_of_older(Pick)
+type Wording = stock(Pick) | echo | echo_of_older(Pick) | ticket(is_an_order_too: Bool)
 
 // One that has links may be dated before its request, by a slow clock.
 data Ack { parent: Parent, wording: Wording, delay: Pick, is_early: Bool }
@@ -51,8 +51,11 @@ fn check_askings(askings: [Asking], ranks: [u8]) {
       edit story = stories.get(about) else panic("that's its key")
       subject = match ack.wording {
         :stock(pick) => copy ["Ticket received", "Ticket assigned", ""][pick]
+        :ticket(is_an_order_too) if ack.parent == :the_request => {
+          "Order {if is_an_order_too { older[0] } else { "7788" }} was opened"
+        }
         :echo if about == order => "Re: {asked.subject}"
-        :echo | :echo_of_older(_) => "Re: {story.first.subject}"
+        else => "Re: {story.first.subject}"
       }
 
       clock += ack.delay

@@ -1,7 +1,7 @@
 # Notes
 
 ## Open questions
-None.
+- Is a number a ticket number if a second notice adds it, and that notice only links to the first? The ticket speaks of a notice that replies to a request. So it's one only if the request is in that notice's References, as it usually is. Otherwise it passes for an order, since merging two orders would be the worse mistake.
 
 ## Rules that must always hold
 1. Only a human answer addressed to the customer ends a wait, and an applied "answered" row counts as one. An automatic notice, an internal forward or an answer to someone else never does.
@@ -10,7 +10,7 @@ None.
 4. Nobody who is owed an answer goes missing: every request is part of exactly one wait, unless an applied row dismisses that very mail. A dismissed request never counts as answered.
 5. Unanswered requests are always shown beside the averages, even those from before `--since`.
 6. Mail that can't be counted is reported, and never dropped in silence. So every mail in an mbox is counted or reported.
-7. Waits about two different order numbers are never merged.
+7. Waits about two different order numbers are never merged, however their Arabic is spelled. A ticket number is no order.
 8. A thank-you never starts, joins or ends a wait, and every one is counted in the report.
 9. A mail whose own words say anything more than thanks is never taken for a thank-you.
 10. No correction is hidden: every row is listed with its true result, and the uncorrected figures stand beside the corrected ones.
@@ -50,6 +50,8 @@ Grouping
 - Two mails aren't in one thread just because they have the same Message-ID. A reply to that id goes with the later one.
 - Mail with no thread headers joins that customer's latest thread with the same subject, unless both name an order. Within one second, answers come first, then requests, then notices, and a notice comes after one that it replies to, whichever was exported first.
 - For a notice with no links, a thank-you or a dismissed request counts as the request before it, and a dismissed one may have begun a thread. Subjects are compared with their tags, and a blank one repeats none. If the latest thread that began with the notice's subject is that request's own, it stays there. After a human answer, it just goes by its subject, like other mail.
+- A notice can add a ticket number if its headers have the id of a request, a dismissed request or a thank-you, and only notices stand between the two. It may be dated before that mail. A number isn't one if it's the thread's order, or a person had named it anywhere in the thread's mail.
+- A person's mail that has lost its headers is a reply in a ticket's thread if it has "Re:" and that thread's subject.
 - When a customer's follow-up supplies a missing order number, the waiting request moves to that order, with any chases of it that named none. One that was already answered stays where it was. "No order" is shown as "-".
 - If a wait took its number from a chase, and the customer then gives the first request another, that request moves to the customer's number. The numbered chase starts a wait of its own.
 - A human mail about an order answers an earlier request that only gets that number later, if the number comes in the request's own thread and no chase moves with it. That follow-up then starts a new wait. Otherwise it doesn't, and two waits under one number can overlap. Once a chase has set such a mail aside, it answers no request that gets the number afterward either.

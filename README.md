@@ -154,6 +154,11 @@ The usual phrases are "thanks", "thank you", "thanks a lot", "thank you very muc
 - "رقم", "هو" and "بتاعي"
 - a mobile number, which is never an order number. That's exactly eleven digits, Western or Arabic, that begin 010, 011, 012 or 015. A phone number written in another way, such as "0100 123 4567" or a landline's, can still be misread as an order.
 
+**A ticket number.** When a notice replies to a request, a number in its subject that neither that request nor its thread had named is a ticket number, as in "تم فتح الطلب رقم 7788". In the subjects of later replies in that thread, dismissed or not, it names no order.
+- A true order number that's added this way is missed.
+- The ticket number of a notice with no links still passes for an order, so a reply that keeps that subject starts a second wait.
+- It still names an order in a body, in a fresh mail and in another thread.
+
 **Other mail that can give a wrong figure,** with no warning:
 - A request waits on just one order, and a reply's body can't add another. So "order 48390 never came either" gets no row, and is ended by the first order's answer.
 - A fresh mail from the desk that names no order ends the customer's unnumbered wait, even if it's an unmarked promotion. It never ends a numbered one.

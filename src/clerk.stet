@@ -245,7 +245,7 @@ fn Clerk.put(edit self, messages: [Message], link: Link) {
 
   message = messages[link.position]
   thread = @matter(@orders.get(link.thread))
-  named = (message.subject_orders + message.body_orders).map(order => @matter(order))
+  named = (link.subject_orders + message.body_orders).map(order => @matter(order))
   if message.kind is :answer(_) {
     matters = [thread] + named
     for i, matter in matters {
@@ -325,7 +325,7 @@ pub fn file(messages: [Message], positions: [Size]) -> Map<Size, Filed> {
   prove every position, filed in clerk.filed {
     clerk.link_at(position) == filed.link
       and position < messages.size
-      and threads.fits_request(filed.link.order, messages[position])
+      and threads.fits_request(filed.link.order, messages[position], filed.link)
   }
 
   clerk.filed

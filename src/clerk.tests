@@ -187,6 +187,15 @@ test "a reply to an acknowledgment that seems to come first is in its request's 
     ]
 }
 
+test "an answer doesn't end an order's wait just because its ticket has that number" {
+  expect rows([
+    request(1, "Order 1111"),
+    notice(2, "Order 7788 was opened", parent: 1),
+    request(3, "Order 7788"),
+    answer(4, "Re: Order 7788 was opened", parent: each<Instant?>(1, 2, none)),
+  ]) == [Row { since: 1, order: "1111", answered_at: 4 }, Row { since: 3, order: "7788" }]
+}
+
 type Act = asks_afresh | replies | is_answered | is_notified
 type Pick = Int where 0 <= it < 4
 data Step { act: Act, thread: Pick, number: Pick }

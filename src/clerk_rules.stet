@@ -18,7 +18,7 @@ pub spec fn Filed.counts_for(self, matter: Matter) -> Bool {
 pub spec fn Filed.is_meant_for(self, request: Filed, reply: Message) -> Bool {
   order = request.thread.order
   @link.thread == request.link.thread
-    or (request.since < reply.at and (@thread.order == order or reply.names(order)))
+    or (request.since < reply.at and (@thread.order == order or @link.names(reply, order)))
 }
 
 // An answer that counts for the matter came after `asked`, and no later than `latest`.
@@ -42,7 +42,7 @@ pub spec fn is_answered(
 pub spec fn keeps_orders_apart(all: Map<Size, Filed>, messages: [Message]) -> Bool {
   every position, filed in all {
     position < messages.size
-      and threads.fits_request(filed.thread.order, messages[position])
+      and threads.fits_request(filed.thread.order, messages[position], filed.link)
       and (filed.link.order is none
         or (filed.link.order == filed.thread.order and filed.since == messages[position].at))
   }
@@ -104,7 +104,7 @@ pub spec fn links_unmailed_answers(all: Map<Size, Filed>, messages: [Message]) -
 pub spec fn has_only_named_orders(all: Map<Size, Filed>, messages: [Message]) -> Bool {
   every position, filed in all {
     every matter in filed.named {
-      position < messages.size and messages[position].names(matter.order)
+      position < messages.size and filed.link.names(messages[position], matter.order)
     }
   }
 }

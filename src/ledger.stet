@@ -236,7 +236,7 @@ pub fn entries(messages: [Message], hours: Schedule, as_of: Instant) -> List<Ent
     every position, message in messages {
       if entry.includes(messages, filed, position)
           and filed.place(entry.key.customer, position) is some(place) {
-        fits_request(entry.key.order, message)
+        fits_request(entry.key.order, message, place.link)
           and (place.link.order is none or place.link.order == entry.key.order)
       }
     }

@@ -10,8 +10,9 @@ pub type Order = Text?
 pub data Link {
   position: Size,
   thread: Size,
-  order: Order,            // the one that the thread had named by then
-  is_fresh_request: Bool,  // one that is tied to no earlier thread
+  order: Order,                // the one that the thread had named by then
+  is_fresh_request: Bool,      // one that is tied to no earlier thread
+  subject_orders: List<Text>,  // the message's, without any ticket numbers
 }
 
 data Thread { order: Order, has_request: Bool = false }
@@ -28,14 +29,22 @@ type Threads {
   just_asked: Asked? = none,       // the customer's last mail, unless an answer came after it
   // the notices whose origin is still to come, by its position
   untied: Map<Size, List<Size>> = Map(),
+
+  // Each of these is a thread and a number.
+  named: Set<(Size, Text)> = Set(),    // by a person, anywhere in a mail
+  tickets: Set<(Size, Text)> = Set(),  // that a notice added
 }
 
 fn is_from_customer(message: Message) -> Bool {
   message.kind is :request(_) | :thanks(_) | :dismissed(_)
 }
 
-fn named_order(message: Message) -> Order {
-  message.subject_orders.first() else message.body_orders.first()
+fn is_reply(message: Message) -> Bool {
+  not message.parents.is_empty() or Subject.read(message.subject).prefix == :reply
+}
+
+fn named_order(message: Message, subject_orders: [Text]) -> Order {
+  subject_orders.first() else message.body_orders.first()
 }
 
 fn Threads.by_parents(self, message: Message) -> Size? {
@@ -44,6 +53,19 @@ fn Threads.by_parents(self, message: Message) -> Size? {
   }
 
   none
+}
+
+// A ticket number names no order in a reply, even in a person's that has lost its headers.
+fn Threads.orders_in_subject(self, message: Message) -> List<Text> {
+  thread = if message.kind is :notice(_) or not is_reply(message) {
+    @by_parents(message)
+  } else {
+    @by_parents(message) else @by_topic.get(message.topic)
+  }
+
+  message.subject_orders.filter(
+    number => not (thread is some(known) and @tickets.has((known, number)))
+  )
 }
 
 // A message's own id is already known if a reply to it seems to have come first. But one that an
@@ -60,19 +82,26 @@ fn Threads.precedes_its_parent(self, message: Message) -> Bool {
 // An acknowledgment often has nothing to tie it to its request, and yet customers reply to it. One
 // that comes after the customer's next request may still repeat its own request's subject.
 fn Threads.by_timing(self, message: Message) -> Size? {
-  if message.kind is not :notice(_) or named_order(message) is not none { return none }
+  if message.kind is not :notice(_) or named_order(message, message.subject_orders) is not none {
+    return none
+  }
+
   asked = try @just_asked
   if message.topic == asked.topic or message.topic.is_empty() { return asked.thread }
   @begun.get(message.topic) else asked.thread
 }
 
 // Subjects such as "Help" recur, so one only links a message that can't be about another order.
-fn Threads.by_subject(self, message: Message) -> Size? {
+fn Threads.by_subject(self, message: Message, subject_orders: [Text]) -> Size? {
   thread = try @by_topic.get(message.topic)
-  if named_order(message) is none or @all[thread].order is none { thread } else { none }
+  if named_order(message, subject_orders) is none or @all[thread].order is none {
+    thread
+  } else {
+    none
+  }
 }
 
-fn Threads.find(self, message: Message) -> Size? {
+fn Threads.find(self, message: Message, subject_orders: [Text]) -> Size? {
   if message.settles is some(request) {
     return @by_position.get(request) else panic("a request comes before the answer that settles it")
   }
@@ -81,37 +110,37 @@ fn Threads.find(self, message: Message) -> Size? {
 
   // A reply that seems to precede its request mustn't drag that request into a guessed thread.
   if @precedes_its_parent(message) { return @by_replies(message) }
-  @by_timing(message) else @by_replies(message) else @by_subject(message)
+  @by_timing(message) else @by_replies(message) else @by_subject(message, subject_orders)
 }
 
 // A customer may reply to old mail, and put a new order in its subject. A reply's body may mention
 // any order, but the body of a request that replies to nothing says what it's about. A dismissed
 // request only leaves by its subject. It gives no thread a number, so it leaves one that has none.
-fn Thread.is_left_by(self, message: Message) -> Bool {
+fn Thread.is_left_by(self, message: Message, subject_orders: [Text]) -> Bool {
   goes_by_body =
-    message.kind is :request(_) and message.subject_orders.is_empty() and message.parents.is_empty()
-  about = if goes_by_body { message.body_orders } else { message.subject_orders }
+    message.kind is :request(_) and subject_orders.is_empty() and message.parents.is_empty()
+  about = if goes_by_body { message.body_orders } else { subject_orders }
   message.kind is :request(_) | :dismissed(_)
     and not about.is_empty()
     and if @order is some(order) { not about.has(order) } else { message.kind is :dismissed(_) }
 }
 
 // Adds a message to its thread, which may be a new one, and returns that thread's position.
-fn Threads.add(edit self, message: Message) -> Size {
+fn Threads.add(edit self, message: Message, subject_orders: [Text]) -> Size {
   claim (old @all).is_prefix_of(@all)
     and result < @all.size
-    and not @all[result].is_left_by(message)
+    and not @all[result].is_left_by(message, subject_orders)
   claim if message.kind is :answer(_) and message.settles is some(request) {
     @by_position.get(request) == result
   }
 
-  found = @find(message)
-  thread = if found is some(known) and not @all[known].is_left_by(message) {
+  found = @find(message, subject_orders)
+  thread = if found is some(known) and not @all[known].is_left_by(message, subject_orders) {
     known
   } else {
     // An acknowledgment that only seems to come first leaves the number to its request.
     is_early = message.kind is :notice(_) and @precedes_its_parent(message)
-    @all.push(Thread { order: if is_early { none } else { named_order(message) } })
+    @all.push(Thread { order: if is_early { none } else { named_order(message, subject_orders) } })
     @all.size - 1
   }
 
@@ -131,9 +160,23 @@ fn Threads.add(edit self, message: Message) -> Size {
     _ = @to_come.swap_remove(id)
   }
 
+  if message.kind is not :notice(_) {
+    for number in subject_orders + message.body_orders { @named.add((thread, number)) }
+  }
+
   if is_from_customer(message) { @just_asked = Asked { thread, topic: message.topic } }
   if message.kind is :answer(_) { @just_asked = none }
   thread
+}
+
+// Helpdesks number their tickets, and in Arabic a ticket and an order are both a "طلب".
+fn Threads.note_tickets(edit self, notice: Message, origin: Message, thread: Size) {
+  if not (is_from_customer(origin) and origin.id is some(id) and notice.parents.has(id)) { return }
+  for number in notice.subject_orders {
+    if @all[thread].order != number and not @named.has((thread, number)) {
+      @tickets.add((thread, number))
+    }
+  }
 }
 
 // A reply to a notice belongs in the thread of the notice's origin. If the notice seems to come
@@ -145,16 +188,13 @@ fn Threads.tie_notices(edit self, messages: [Message], traced: Origins, added: S
   thread = @by_position.get(origin) else return
   for position in @untied.swap_remove(origin) else [] {
     if messages[position].id is some(id) { @by_id[id] = thread }
+    @note_tickets(messages[position], messages[origin], thread)
   }
 }
 
 // A request still starts its thread if its own acknowledgment seems to have come first.
 fn starts_thread(request: Message, first: Message) -> Bool {
   first.at == request.at or (request.id is some(id) and first.parents.has(id))
-}
-
-fn is_reply(message: Message) -> Bool {
-  not message.parents.is_empty() or Subject.read(message.subject).prefix == :reply
 }
 
 // Mail that's no reply has a subject of the customer's own, even if a notice seems to have it
@@ -166,13 +206,17 @@ fn Threads.is_begun_by(self, thread: Size, message: Message, first: Message) -> 
     and (starts_thread(message, first) or not is_reply(message))
 }
 
+pub spec fn Link.names(self, message: Message, order: Order) -> Bool {
+  order is some(number) and (@subject_orders.has(number) or message.body_orders.has(number))
+}
+
 // A request is about an order in its subject, if it has any there, even if it's dismissed. Failing
 // that, one that isn't dismissed and replies to nothing is about an order in its body.
-pub spec fn fits_request(order: Order, message: Message) -> Bool {
+pub spec fn fits_request(order: Order, message: Message, link: Link) -> Bool {
   if message.kind is not (:request(_) | :dismissed(_)) {
     true
-  } else if not message.subject_orders.is_empty() {
-    order is some(number) and message.subject_orders.has(number)
+  } else if not link.subject_orders.is_empty() {
+    order is some(number) and link.subject_orders.has(number)
   } else if message.kind is :request(_)
       and message.parents.is_empty()
       and not message.body_orders.is_empty() {
@@ -203,7 +247,7 @@ pub spec fn is_with_its_request(link: Link, links: [Link], messages: [Message]) 
 pub fn follow(messages: [Message], positions: [Size], traced: Origins) -> List<Link> {
   claim result.size == positions.size and every i, link in result { link.position == positions[i] }
   claim every link in result {
-    link.position < messages.size and fits_request(link.order, messages[link.position])
+    link.position < messages.size and fits_request(link.order, messages[link.position], link)
   }
 
   claim every a in result {
@@ -225,7 +269,8 @@ pub fn follow(messages: [Message], positions: [Size], traced: Origins) -> List<L
     }
 
     message = messages[position]
-    index = threads.add(message)
+    subject_orders = threads.orders_in_subject(message)
+    index = threads.add(message, subject_orders)
     first = first_positions.get_or_insert(index, position)
     if threads.is_begun_by(index, message, messages[first]) { threads.begun[message.topic] = index }
 
@@ -233,10 +278,20 @@ pub fn follow(messages: [Message], positions: [Size], traced: Origins) -> List<L
     var is_fresh_request = false
     if message.kind is :request(_) {
       is_fresh_request = not thread.has_request and starts_thread(message, messages[first])
-      thread = Thread { order: thread.order else named_order(message), has_request: true }
+      thread = Thread {
+        order: thread.order else named_order(message, subject_orders),
+        has_request: true,
+      }
     }
 
-    links.push(Link { position, thread: index, order: thread.order, is_fresh_request })
+    links.push(Link {
+      position,
+      thread: index,
+      order: thread.order,
+      is_fresh_request,
+      subject_orders,
+    })
+
     threads.by_position[position] = index
     threads.tie_notices(messages, traced, position)
   }

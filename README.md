@@ -184,7 +184,7 @@ These hold for any messages, once they've been read, classified and put in threa
 - Each row gets the first result that fits, by a rule that doesn't depend on the order of the rows.
 - A request is dismissed, or an answer made automatic, exactly when an applied row says so of that very mail. The only other request that's left out of the waits is a thank-you.
 - Each applied `answered` row adds an answer to its request's customer at its time, and no other row adds any.
-- A dismissed request with orders in its subject is in a thread that has itself named one of them, and is filed under that order.
+- A dismissed request with orders in its subject, apart from ticket numbers, is in a thread that has itself named one of them, and is filed under that order.
 
 **The waits** (`entries` in src/ledger.stet, and src/clerk.stet)
 - A wait starts with a customer's request, and only a human answer to that customer ends it. Only requests are part of it, so a thank-you or a dismissed request never starts, joins or ends one.
@@ -193,6 +193,7 @@ These hold for any messages, once they've been read, classified and put in threa
 - A follow-up in the thread of a waiting request joins that wait, so it never restarts the clock.
 - A customer's waits for one order never overlap, and at most one of them is still owed. One overlap is allowed: a wait that began with no number can take that order's, through a chase, after the other wait has ended.
 - Waits about two orders are never merged. A request stays under the number that its thread had named by then. One with numbers in its subject is under one of those, and otherwise one that replies to nothing is under a number in its body, if it has any. That doesn't cover a second order in the same mail, or in a reply's body, which gets no wait of its own.
+- A number in a subject is only passed over as a ticket's in a reply, and only if some notice had it in its subject, in reply to a customer's mail that didn't name it. The other lines here mean a subject's numbers without those. That the notice was an earlier one in the same thread, that the thread hadn't named the number, and that every ticket number is found are only tested.
 - A wait's length is exactly the seconds in it when the desk was open, rounded down to minutes. If notices counted, it would end at the first notice or answer that's grouped with it, and never be longer.
 
 **Starting at a day** (src/periods.stet, and `no_wait_is_hidden` in src/report.stet)
@@ -210,7 +211,7 @@ These proofs stop at a table's cells. Lining them up, the columns' headings, and
 
 ## What's only tested
 - Finding and reading mail in Python, reading the options, the desk file and the corrections file, matching addresses, choosing the time of each mail and of the report, and which mail `--as-of` leaves out.
-- Recognizing automatic mail, drafts, bare thanks, attachments, a subject's tags, and order and mobile numbers, finding a message's thread and the number that a thread names, and taking a fresh mail for a chase. These go by rules of thumb, which real mail can defeat.
+- Recognizing automatic mail, drafts, bare thanks, attachments, a subject's tags, and order and mobile numbers, folding Arabic spelling, finding a message's thread and the number that a thread names, tying an acknowledgment to its request, and taking a fresh mail for a chase. These go by rules of thumb, which real mail can defeat.
 - Which order a thread is filed under while it has named none, and so which wait an answer in that thread ends.
 - That the order of the corrections changes nothing else in a whole run, that a dismissed request with no new order in its subject affects threads just as a thank-you does, and the exit codes.
 - Choosing a day's shifts from the week, the seasons and the holidays.

@@ -236,7 +236,9 @@ pub fn entries(messages: [Message], hours: Schedule, as_of: Instant) -> List<Ent
     every position, message in messages {
       if entry.includes(messages, filed, position)
           and filed.place(entry.key.customer, position) is some(place) {
-        fits_request(entry.key.order, message, place.link)
+        place.link.position == position
+          and place.link.has_true_orders(messages)
+          and fits_request(entry.key.order, message, place.link)
           and (place.link.order is none or place.link.order == entry.key.order)
       }
     }

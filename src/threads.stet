@@ -1,7 +1,9 @@
 // Follows one customer's threads, and finds the order that each of them names.
 import ./messages { Message }
-import ./origins { Origins }
+import ./origins { Origins, is_notice }
 import ./wording { Subject }
+
+part proofs/threads
 
 // An order's number, or none for mail that's tied to no order.
 pub type Order = Text?
@@ -27,7 +29,8 @@ type Threads {
   by_position: Map<Size, Size> = Map(),
   begun: Map<Text, Size> = Map(),  // the latest that the customer began, by its first topic
   just_asked: Asked? = none,       // the customer's last mail, unless an answer came after it
-  // the notices whose origin is still to come, by its position
+
+  // The notices whose origin is still to come, by its position.
   untied: Map<Size, List<Size>> = Map(),
 
   // Each of these is a thread and a number.
@@ -57,6 +60,11 @@ fn Threads.by_parents(self, message: Message) -> Size? {
 
 // A ticket number names no order in a reply, even in a person's that has lost its headers.
 fn Threads.orders_in_subject(self, message: Message) -> List<Text> {
+  claim every number in result { message.subject_orders.has(number) }
+  claim every number in message.subject_orders {
+    result.has(number) or (is_reply(message) and any ticket in @tickets { ticket.1 == number })
+  }
+
   thread = if message.kind is :notice(_) or not is_reply(message) {
     @by_parents(message)
   } else {
@@ -134,6 +142,13 @@ fn Threads.add(edit self, message: Message, subject_orders: [Text]) -> Size {
     @by_position.get(request) == result
   }
 
+  claim @named.has_all(old @named)
+  claim message.kind is :notice(_) or every number: Text {
+    if subject_orders.has(number) or message.body_orders.has(number) {
+      @named.has((result, number))
+    }
+  }
+
   found = @find(message, subject_orders)
   thread = if found is some(known) and not @all[known].is_left_by(message, subject_orders) {
     known
@@ -169,9 +184,21 @@ fn Threads.add(edit self, message: Message, subject_orders: [Text]) -> Size {
   thread
 }
 
+fn acknowledges(notice: Message, mail: Message) -> Bool {
+  is_from_customer(mail) and mail.id is some(id) and notice.parents.has(id)
+}
+
 // Helpdesks number their tickets, and in Arabic a ticket and an order are both a "طلب".
 fn Threads.note_tickets(edit self, notice: Message, origin: Message, thread: Size) {
-  if not (is_from_customer(origin) and origin.id is some(id) and notice.parents.has(id)) { return }
+  claim identical(self, Threads { ..old self, tickets: @tickets })
+  claim every ticket in @tickets {
+    (old @tickets).has(ticket)
+      or (acknowledges(notice, origin)
+        and notice.subject_orders.has(ticket.1)
+        and not @named.has((thread, ticket.1)))
+  }
+
+  if not acknowledges(notice, origin) { return }
   for number in notice.subject_orders {
     if @all[thread].order != number and not @named.has((thread, number)) {
       @tickets.add((thread, number))
@@ -182,11 +209,19 @@ fn Threads.note_tickets(edit self, notice: Message, origin: Message, thread: Siz
 // A reply to a notice belongs in the thread of the notice's origin. If the notice seems to come
 // first, that thread isn't known until its origin has been added.
 fn Threads.tie_notices(edit self, messages: [Message], traced: Origins, added: Size) {
+  proved require @has_true_tickets(messages)
+  proved require every position, _ in traced { is_notice(messages, position) }
+  claim @has_true_tickets(messages)
+  claim identical(@all, old @all) and identical(@by_position, old @by_position)
+
   origin = traced.get(added)?.position else added
   if traced.has(added) { @untied.get_or_insert(origin, []).push(added) }
 
   thread = @by_position.get(origin) else return
   for position in @untied.swap_remove(origin) else [] {
+    invariant @has_true_tickets(messages)
+    invariant identical(@all, old @all) and identical(@by_position, old @by_position)
+
     if messages[position].id is some(id) { @by_id[id] = thread }
     @note_tickets(messages[position], messages[origin], thread)
   }
@@ -204,6 +239,28 @@ fn Threads.is_begun_by(self, thread: Size, message: Message, first: Message) -> 
     and not @all[thread].has_request
     and not @precedes_its_parent(message)
     and (starts_thread(message, first) or not is_reply(message))
+}
+
+// A notice had the number in its subject, and replied to a customer's mail that didn't name it.
+spec fn is_ticket_number(number: Text, messages: [Message]) -> Bool {
+  any notice in messages {
+    notice.kind is :notice(_) and notice.subject_orders.has(number) and any mail in messages {
+      is_from_customer(mail)
+        and mail.id is some(id)
+        and notice.parents.has(id)
+        and not mail.names(number)
+    }
+  }
+}
+
+// A link has the orders in its message's subject and no others. It only lacks a ticket number, and
+// then only in a reply.
+pub spec fn Link.has_true_orders(self, messages: [Message]) -> Bool {
+  message = messages.get(@position) else return false
+  (every number in @subject_orders { message.subject_orders.has(number) })
+    and every number in message.subject_orders {
+      @subject_orders.has(number) or (is_reply(message) and is_ticket_number(number, messages))
+    }
 }
 
 pub spec fn Link.names(self, message: Message, order: Order) -> Bool {
@@ -243,13 +300,16 @@ pub spec fn is_with_its_request(link: Link, links: [Link], messages: [Message]) 
   }
 }
 
-// The positions are those of one customer's messages, oldest first.
+// The positions are those of one customer's messages, oldest first, and `traced` is of their
+// notices.
 pub fn follow(messages: [Message], positions: [Size], traced: Origins) -> List<Link> {
+  proved require every position, _ in traced { is_notice(messages, position) }
   claim result.size == positions.size and every i, link in result { link.position == positions[i] }
   claim every link in result {
     link.position < messages.size and fits_request(link.order, messages[link.position], link)
   }
 
+  claim every link in result { link.has_true_orders(messages) }
   claim every a in result {
     every b in result { agree(a, b) }
   }
@@ -268,9 +328,18 @@ pub fn follow(messages: [Message], positions: [Size], traced: Origins) -> List<L
       any link in links { link.position == done and link.thread == its_thread }
     }
 
+    invariant every link in links { link.has_true_orders(messages) }
+    invariant threads.has_true_tickets(messages)
+
     message = messages[position]
     subject_orders = threads.orders_in_subject(message)
+    prove every number in message.subject_orders {
+      subject_orders.has(number) or is_ticket_number(number, messages)
+    }
+
     index = threads.add(message, subject_orders)
+    prove threads.has_true_tickets(messages)
+    prove threads.knows(message, index, messages)
     first = first_positions.get_or_insert(index, position)
     if threads.is_begun_by(index, message, messages[first]) { threads.begun[message.topic] = index }
 

@@ -1,0 +1,21 @@
+// What `follow` keeps true of ticket numbers from one message to the next.
+part of threads
+
+// Whatever a customer's mail names is known to its thread, unless it's a ticket number already.
+spec fn Threads.knows(self, message: Message, thread: Size, messages: [Message]) -> Bool {
+  not is_from_customer(message) or every number: Text {
+    if message.names(number) {
+      @named.has((thread, number)) or is_ticket_number(number, messages)
+    }
+  }
+}
+
+spec fn Threads.has_true_tickets(self, messages: [Message]) -> Bool {
+  (every ticket in @tickets { is_ticket_number(ticket.1, messages) })
+    and (every position, thread in @by_position {
+      position < messages.size and @knows(messages[position], thread, messages)
+    })
+    and every _, notices in @untied {
+      every position in notices { is_notice(messages, position) }
+    }
+}

@@ -163,6 +163,7 @@ The usual phrases are "thanks", "thank you", "thanks a lot", "thank you very muc
 - A request waits on just one order, and a reply's body can't add another. So "order 48390 never came either" gets no row, and is ended by the first order's answer.
 - A fresh mail from the desk that names no order ends the customer's unnumbered wait, even if it's an unmarked promotion. It never ends a numbered one.
 - An answer that's dated before the request that it replies to doesn't end the wait, so an agent's slow clock leaves the customer owed.
+- In a folder, a file that's compressed, or has other text before its first "From " line, isn't taken for an mbox, and is passed over. An mbox in cur/ or new/ is read as one mail, and exports in UTF-8 and UTF-16 can't be joined.
 - A contact form that writes from a noreply address needs an entry in `partners`. Without one, its requests are counted as automatic notices.
 - Text after "On Monday, … wrote:" with no ">" marks is the sender's own, so a person who quotes an acknowledgment that way is taken for automatic.
 - Text after a line such as "From: mona@…" is a quotation, so a contact form that starts that way loses its order number.
@@ -217,6 +218,6 @@ These proofs stop at a table's cells. Lining them up, the columns' headings, and
 - Choosing a day's shifts from the week, the seasons and the holidays.
 - The rest of the report: its first lines (which count the thank-yous and dismissed requests, and show the day and the number of earlier waits), the longest waits, the times and subjects that it shows, and the lists of messages and of mail that couldn't be counted.
 
-test/large.py compares the report on a year of mail, at each of two desks, with a separate minute-by-minute model. That mail has fresh chases, late numbers, mobile numbers, thank-yous, unmarked acknowledgments, copies and drafts, and a third year has many corrections. slow/large.sh runs it on nearly seven times as much mail. test/hostile.py checks that megabytes of broken HTML, and other mail that's made to stall a run, are read in time. test/layouts.py tries drafts and random trees of folders, and test/formats.py tries many ways to write the same words, thanks and addresses.
+test/large.py compares the report on a year of mail, at each of two desks, with a separate minute-by-minute model. That mail has fresh chases, late numbers, mobile numbers, thank-yous, unmarked acknowledgments, ticket numbers, late notices, Egyptian spelling, copies and drafts, and a third year has many corrections. slow/large.sh runs it on nearly seven times as much mail. test/hostile.py checks that megabytes of broken HTML, and other mail that's made to stall a run, are read in time. test/layouts.py tries drafts, joined exports and random trees of folders, and test/formats.py tries many ways to write the same words, thanks and addresses.
 
 Measured by hand, 490,000 messages in 335 MB take 40 to 75 seconds, depending on the machine, and 600 MB. With 106,000 corrections, a run on 464,000 messages took 60 seconds in place of 53, and 70 MB more.

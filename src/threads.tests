@@ -252,3 +252,10 @@ test "a notice adds a ticket number if it replies to the customer, with only not
     request(4, "Re: {opened}", parent: 3),
   ]).ends_with(order)
 }
+
+test "a long chain of notices holds together, though each is dated before the one it replies to" {
+  size = 20_000
+  notices = List.filled_by(size, i => notice(i, "Updated", parent: i + 1))
+  rest = [request(size, "Order 1111"), request(size + 1, "Hello?", parent: 0)]
+  expect filed(notices + rest).ends_with("1111 1111")
+}

@@ -63,6 +63,15 @@ check("an mbox that starts with much padding", many("\ufeff \n") + request())
 ids = " ".join(f"<{number}>" for number in range(200_000))
 check("a long list of references", request(extra=f"References: {ids}\n"))
 
+tickets = "".join(f"order {number} " for number in range(100_000, 200_000))
+notice = (
+    "From - Thu Jan  1 00:00:00 2026\nFrom: noreply@wassalni.example\nTo: mona@mail.example\n"
+    f"Date: Mon, 05 Jan 2026 10:00:00 +0200\nSubject: {tickets}\n"
+    "Message-ID: <b>\nIn-Reply-To: <a>\n\n"
+)
+chase = request(f"Re: {tickets}", extra="In-Reply-To: <b>\n").replace("10:00:00", "10:00:30")
+check("a subject full of ticket numbers", request(extra="Message-ID: <a>\n") + notice + chase, 1)
+
 chases = [request(f"Hello {number}", "Anyone?") for number in range(20_000)]
 check("one customer's fresh chases", request() + "".join(chases), follow_ups=len(chases))
 

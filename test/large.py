@@ -27,7 +27,7 @@ class Cairo:
     file = "demo/desk.json"
     staff, colleague = "help@wassalni.example", "ops@wassalni.example"
     robot, phrase, instant_seconds = "noreply@wassalni.example", "تم استلام رسالتك", 15
-    wordings = ["Order {}", "My order number is {}", "الطلب رقم {}"]
+    wordings = ["Order {}", "My order number is {}", "الطلب رقم {}", "طَلبـى رقم {}"]
     summer = [datetime.fromisoformat(t) for t in ["2026-04-23T22:00Z", "2026-10-29T21:00Z"]]
     winter_hours = 2
 
@@ -248,8 +248,28 @@ def overlapping_waits(story):
     story.end(order, unnumbered, story.ask("Still cold", body=words))
 
 
+def reply_to_a_notice(story):
+    """The first notice adds a ticket number, and the others have no links. The customer writes about
+    another order before the last, which repeats the first subject, and then chases through any."""
+    (order, words), (other, other_words) = story.new_order(), story.new_order()
+    first = story.ask("Cold food", body=words)
+
+    def notify(subject, parent=None):
+        return story.box.add(
+            "notice", story.desk.robot, story.customer, story.later(), subject, parent
+        )
+
+    notices = [notify(story.new_order()[1], first.id), notify("Received"), notify("Assigned")]
+    first.noticed = notices[0].minute
+    second = story.ask("Missing drink", body=other_words)
+    notice = random.choice([*notices, notify("Re: Cold food")])
+    story.end(order, first, story.ask(f"Re: {notice.subject}", notice.id))
+    story.end(other, second)
+
+
 TANGLES = [
-    fresh_chases, late_number, asked_for_the_number, chase_about_another_order, overlapping_waits
+    fresh_chases, late_number, asked_for_the_number, chase_about_another_order, overlapping_waits,
+    reply_to_a_notice,
 ]
 
 

@@ -50,7 +50,7 @@ Grouping
 - Two mails aren't in one thread just because they have the same Message-ID. A reply to that id goes with the later one.
 - Mail with no thread headers joins that customer's latest thread with the same subject, unless both name an order. Within one second, answers come first, then requests, then notices, and a notice comes after one that it replies to, whichever was exported first.
 - For a notice with no links, a thank-you or a dismissed request counts as the request before it, and a dismissed one may have begun a thread. Subjects are compared with their tags, and a blank one repeats none. If the latest thread that began with the notice's subject is that request's own, it stays there. After a human answer, it just goes by its subject, like other mail.
-- A notice can add a ticket number if its headers have the id of a request, a dismissed request or a thank-you, and only notices stand between the two. It may be dated before that mail. A number isn't one if it's the thread's order, or a person had named it anywhere in the thread's mail.
+- A notice can add a ticket number if its headers have the id of a request, a dismissed request or a thank-you, and only notices stand between the two. It may be dated before that mail. A number isn't one if it's the thread's order, or a person had named it anywhere in the thread's mail. In "If automatic notices counted", the notice that adds it still counts for an order of that number.
 - A person's mail that has lost its headers is a reply in a ticket's thread if it has "Re:" and that thread's subject.
 - When a customer's follow-up supplies a missing order number, the waiting request moves to that order, with any chases of it that named none. One that was already answered stays where it was. "No order" is shown as "-".
 - If a wait took its number from a chase, and the customer then gives the first request another, that request moves to the customer's number. The numbered chase starts a wait of its own.

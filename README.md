@@ -194,7 +194,7 @@ These hold for any messages, once they've been read, classified and put in threa
 - A follow-up in the thread of a waiting request joins that wait, so it never restarts the clock.
 - A customer's waits for one order never overlap, and at most one of them is still owed. One overlap is allowed: a wait that began with no number can take that order's, through a chase, after the other wait has ended.
 - Waits about two orders are never merged. A request stays under the number that its thread had named by then. One with numbers in its subject is under one of those, and otherwise one that replies to nothing is under a number in its body, if it has any. That doesn't cover a second order in the same mail, or in a reply's body, which gets no wait of its own.
-- A number in a subject is only passed over as a ticket's in a reply, and only if some notice had it in its subject, in reply to a customer's mail that didn't name it. The other lines here mean a subject's numbers without those. That the notice was an earlier one in the same thread, that the thread hadn't named the number, and that every ticket number is found are only tested.
+- A number in a subject is only passed over as a ticket's in a reply, and only if some notice had it in its subject, in reply to a customer's mail that didn't name it. The other lines here mean a subject's numbers without those. Telling a reply from a fresh mail, that the notice was an earlier one in the same thread, that the thread hadn't named the number, and that every ticket number is found are only tested.
 - A wait's length is exactly the seconds in it when the desk was open, rounded down to minutes. If notices counted, it would end at the first notice or answer that's grouped with it, and never be longer.
 
 **Starting at a day** (src/periods.stet, and `no_wait_is_hidden` in src/report.stet)
@@ -220,4 +220,4 @@ These proofs stop at a table's cells. Lining them up, the columns' headings, and
 
 test/large.py compares the report on a year of mail, at each of two desks, with a separate minute-by-minute model. That mail has fresh chases, late numbers, mobile numbers, thank-yous, unmarked acknowledgments, ticket numbers, late notices, Egyptian spelling, copies and drafts, and a third year has many corrections. slow/large.sh runs it on nearly seven times as much mail. test/hostile.py checks that megabytes of broken HTML, and other mail that's made to stall a run, are read in time. test/layouts.py tries drafts, joined exports and random trees of folders, and test/formats.py tries many ways to write the same words, thanks and addresses.
 
-Measured by hand, 490,000 messages in 335 MB take 40 to 75 seconds, depending on the machine, and 600 MB. With 106,000 corrections, a run on 464,000 messages took 60 seconds in place of 53, and 70 MB more.
+Measured by hand, 490,000 messages in 335 MB take 40 to 75 seconds, depending on the machine, and 600 MB. On one core of a slower machine, 374,000 took 103 seconds and 445 MB. With 106,000 corrections, a run on 464,000 messages took 60 seconds in place of 53, and 70 MB more.

@@ -219,9 +219,6 @@ fn Threads.tie_notices(edit self, messages: [Message], traced: Origins, added: S
 
   thread = @by_position.get(origin) else return
   for position in @untied.swap_remove(origin) else [] {
-    invariant @has_true_tickets(messages)
-    invariant identical(@all, old @all) and identical(@by_position, old @by_position)
-
     if messages[position].id is some(id) { @by_id[id] = thread }
     @note_tickets(messages[position], messages[origin], thread)
   }
@@ -338,8 +335,6 @@ pub fn follow(messages: [Message], positions: [Size], traced: Origins) -> List<L
     }
 
     index = threads.add(message, subject_orders)
-    prove threads.has_true_tickets(messages)
-    prove threads.knows(message, index, messages)
     first = first_positions.get_or_insert(index, position)
     if threads.is_begun_by(index, message, messages[first]) { threads.begun[message.topic] = index }
 

@@ -64,11 +64,11 @@ A wait is earlier if it began on an earlier date by the desk's clock, whenever i
 |-|-|
 | `staff` | The desk's addresses, or whole domains such as `@wassalni.example`. List each subdomain too. |
 | `partners` | Restaurants, couriers and contact-form services, which aren't customers. |
-| `automatic_senders` | Addresses whose mail is always automatic. |
+| `automatic_senders` | Addresses whose mail is automatic. But if one writes to no customer, with a customer in Reply-To, that's the customer's request, as from a contact form. |
 | `automatic_phrases` | Wording that marks the desk's own mail as automatic. |
 | `instant_seconds` | A reply this soon after a request or a thank-you is automatic. The default is 15. |
 | `thanks_phrases` | What a thank-you may say, in place of the phrases listed below. An empty list turns thank-yous off, and a blank phrase is refused. |
-| `order_words`, `order_min_digits` | An order number is at least 4 digits after "order", "طلب", "طلبي" or "اوردر". Add a prefix such as "ORD-" by listing your own words. |
+| `order_words`, `order_min_digits` | An order number is at least 4 digits after "order", "طلب", "طلبي" or "اوردر". Your own `order_words` replace those four, so to add a prefix such as "ORD-", list them beside it. |
 | `offset`, `clock_changes` | The desk's offset from UTC, and each time that it changes. |
 | `hours` | The shifts of each day, `sat` to `fri`. A day that's left out is closed, and `21:00-02:00` runs past midnight. |
 | `seasons` | Dates with hours of their own, such as Ramadan. They can't overlap. |
@@ -120,6 +120,7 @@ Each row gets the first result that fits. Results 2 to 5 are faults, which give 
 It exits with 2 and no report, naming the line, for broken CSV, another header, an unknown correction, a blank customer or note, a time that's unreadable or that the clock skips, or an `answered` time that's missing or is given for another correction.
 
 Corrections have these limits:
+- A second `--corrections` replaces the first, with no warning.
 - A correction is taken on trust. Nothing checks that a call was made, or that a dismissed request needed no answer.
 - One customer's mails of the same kind and second can't be told apart, so no row can name one of them.
 - A dismissed mail is no chase, so an answer to a dismissed fresh mail no longer ends a numbered wait that it chased. If neither has a number, it still does.
@@ -154,6 +155,8 @@ The usual phrases are "thanks", "thank you", "thanks a lot", "thank you very muc
 - "رقم", "هو" and "بتاعي"
 - a mobile number, which is never an order number. That's exactly eleven digits, Western or Arabic, that begin 010, 011, 012 or 015. A phone number written in another way, such as "0100 123 4567" or a landline's, can still be misread as an order.
 
+The number ends at its first mark, so "Order 2026-0111" is order 2026.
+
 **A ticket number.** When a notice replies to a request, a number in its subject that neither that request nor its thread had named is a ticket number, as in "تم فتح الطلب رقم 7788". In the subjects of later replies in that thread, dismissed or not, it names no order.
 - A true order number that's added this way is missed.
 - The ticket number of a notice with no links still passes for an order, so a reply that keeps that subject starts a second wait.
@@ -161,13 +164,20 @@ The usual phrases are "thanks", "thank you", "thanks a lot", "thank you very muc
 
 **Other mail that can give a wrong figure,** with no warning:
 - A request waits on just one order, and a reply's body can't add another. So "order 48390 never came either" gets no row, and is ended by the first order's answer.
-- A fresh mail from the desk that names no order ends the customer's unnumbered wait, even if it's an unmarked promotion. It never ends a numbered one.
+- A fresh mail from the desk that names no order ends the customer's unnumbered wait, even if it's an unmarked promotion. It ends a numbered one too if it has that thread's subject, even a blank one or one as common as "Help".
+- A customer's fresh mail with a blank subject, or one that they've used before, joins that older thread in the same way, and so isn't taken for a chase.
 - An answer that's dated before the request that it replies to doesn't end the wait, so an agent's slow clock leaves the customer owed.
 - In a folder, a file that's compressed, or has other text before its first "From " line, isn't taken for an mbox, and is passed over. An mbox in cur/ or new/ is read as one mail, and exports in UTF-8 and UTF-16 can't be joined.
 - A contact form that writes from a noreply address needs an entry in `partners`. Without one, its requests are counted as automatic notices.
 - Text after "On Monday, … wrote:" with no ">" marks is the sender's own, so a person who quotes an acknowledgment that way is taken for automatic.
 - Text after a line such as "From: mona@…" is a quotation, so a contact form that starts that way loses its order number.
 - A subject of just "Out of office" isn't automatic. For the desk's own mail, add it to `automatic_phrases`.
+- Mail from no_reply@, or with the subject "[Auto-Reply]", passes for a person's until the desk file covers it, in `automatic_senders` or `automatic_phrases`.
+- A request that's marked as bulk mail, as a mailing list may do, is taken for an automatic notice.
+- An answer that bounced, or is still in an Outbox, ends the wait.
+- The lines in an HTML `<pre>` aren't told apart, so a quotation there can pass for the sender's own words, or hide them.
+- In an mbox, a body's line that begins "From " is taken for a quotation, so an order number on it is missed.
+- A space after the value of Content-Transfer-Encoding, or a fold or a comment in it, hides the body.
 
 [NOTES.md](NOTES.md) has the other rules for classifying and grouping messages.
 

@@ -484,7 +484,7 @@ test "thanks for a notice, or in a fresh mail, is a request" {
     from_customer("mona", "<a>", "10:00:00", "Order 48211"),
     to_customer("mona", "<b>", "10:00:02", "Re: Order 48211", "<a>", "Ticket opened."),
     from_customer("mona", "<c>", "10:05:00", "Re: Order 48211", "<b>", "Thanks"),
-    from_customer("ali", "<d>", "11:00:00", "Coupon refused", "Thanks"),
+    from_customer("ali", "<d>", "11:00:00", "Coupon refused", body: "Thanks"),
   ]
 
   expect report_of(mails) == """

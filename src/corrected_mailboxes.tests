@@ -1,28 +1,6 @@
 // Whole reports on mail that a lead has corrected.
-import ./desk
-import ./exports { Header, Mail }
-import ./intake { Cutoff, Intake, Report }
-import ./mailboxes { desk_file, from_customer, to_customer }
+import ./reports/mailbox { from_customer, report_of, to_customer }
 import ./samples { at, monday }
-import ./sheet
-
-fn report_of(
-  mails: [Mail],
-  fixes: Str,
-  lists_messages: Bool = false,
-  cutoff: Cutoff? = none,
-  settings: Str = desk_file,
-) -> Report {
-  parsed = desk.parse(settings)
-  var intake = Intake.new(parsed, cutoff else :chosen(monday("17:00")))
-  for mail in mails { intake.add("mail.mbox", mail) }
-
-  intake.report(sheet.parse(fixes, parsed.hours), lists_messages)
-}
-
-pub fn dated(date: Str, mail: Mail) -> Mail {
-  Mail { ..mail, headers: [Header { name: "date", value: date }] + mail.headers }
-}
 
 test "a phone call ends the wait, so the next order doesn't inherit its start" {
   mails = [
@@ -37,9 +15,7 @@ test "a phone call ends the wait, so the next order doesn't inherit its start" {
     mona@mail.example,2026-01-05 09:00,answered,2026-01-05 09:40,Omar phoned
     """
 
-  report = report_of(mails, fixes)
-  expect not report.has_faults
-  expect report.text() == """
+  expect report_of(mails, fixes) == """
     Waits in open hours, as of Mon 2026-01-05 17:00 +0200
     Read 3 requests, 1 human answer, 0 automatic notices, 0 internal forwards.
 
@@ -80,9 +56,7 @@ test "a phone call needs no id, is never a quick reply, and ends only its own wa
     salma@mail.example,2026-01-05 12:00,answered,2026-01-05 14:00,Phoned as well
     """
 
-  report = report_of(mails, fixes)
-  expect not report.has_faults
-  expect report.text() == """
+  expect report_of(mails, fixes) == """
     Waits in open hours, as of Mon 2026-01-05 17:00 +0200
     Read 5 requests, 1 human answer, 1 automatic notice, 0 internal forwards.
 
@@ -134,9 +108,7 @@ test "a dismissed request is like a thank-you, but is counted and listed apart" 
     ali@mail.example,2026-01-05 12:00,dismissed,,Sent by mistake
     """
 
-  report = report_of(mails, fixes, lists_messages: true)
-  expect not report.has_faults
-  expect report.text() == """
+  expect report_of(mails, fixes, lists_messages: true) == """
     Waits in open hours, as of Mon 2026-01-05 17:00 +0200
     Read 3 requests, 2 human answers, 1 automatic notice, 0 internal forwards, 1 thank-you, 3 dismissed requests.
 
@@ -189,7 +161,7 @@ test "an answer to a dismissed reply about another order leaves the older order 
     mona@mail.example,2026-01-05 10:30,dismissed,,Only praise
     """
 
-  expect report_of(mails, fixes).sections[3].lines() == [
+  expect report_of(mails, fixes).split_text("\n\n")[3].lines() == [
     "Still owed an answer: 1",
     "So far  Asked                 Follow-ups  Order  Customer           Subject",
     "7h 00m  Mon 2026-01-05 10:00           0  48211  mona@mail.example  Order 48211",
@@ -219,7 +191,7 @@ test "a dismissed reply with an order leaves a thread whose number is only a gue
     salma@mail.example,2026-01-05 14:20,dismissed,,Sent twice
     """
 
-  expect report_of(mails, fixes).text() == """
+  expect report_of(mails, fixes) == """
     Waits in open hours, as of Mon 2026-01-05 17:00 +0200
     Read 6 requests, 3 human answers, 0 automatic notices, 0 internal forwards, 3 dismissed requests.
 
@@ -268,9 +240,7 @@ test "automatic rows come first, so that another row can name the thanks" {
   ]
 
   fixes = lines.join("\r\n")
-  report = report_of(mails, fixes)
-  expect not report.has_faults
-  expect report.text() == """
+  expect report_of(mails, fixes) == """
     Waits in open hours, as of Mon 2026-01-05 17:00 +0200
     Read 3 requests, 0 human answers, 2 automatic notices, 0 internal forwards, 1 dismissed request.
 
@@ -317,9 +287,7 @@ test "each row at fault is listed with the first result that fits" {
     hany@mail.example,2026-01-05 13:00,dismissed,,Sales mail
     """
 
-  report = report_of(mails, fixes)
-  expect report.has_faults
-  expect report.text() == """
+  expect report_of(mails, fixes, has_faults: true) == """
     Waits in open hours, as of Mon 2026-01-05 17:00 +0200
     Read 4 requests, 0 human answers, 0 automatic notices, 0 internal forwards.
 
@@ -368,9 +336,7 @@ test "corrections never move the report's time, and a later one is no fault" {
     hany@mail.example,2026-01-05 13:00,dismissed,,Sales mail
     """
 
-  report = report_of(mails, fixes, cutoff: :now(monday("17:00")))
-  expect not report.has_faults
-  expect report.text() == """
+  expect report_of(mails, fixes, cutoff: :now(monday("17:00"))) == """
     Waits in open hours, as of Mon 2026-01-05 12:00 +0200
     Read 3 requests, 0 human answers, 0 automatic notices, 0 internal forwards.
 
@@ -401,8 +367,8 @@ test "corrections never move the report's time, and a later one is no fault" {
 
 test "an answer in an hour that the clock repeats is at the later time" {
   mails = [
-    dated("29 Oct 2026 21:30:00 +0200", from_customer("mona", "<a>", "", "Order 48211")),
-    dated("30 Oct 2026 01:30:00 +0200", from_customer("ali", "<b>", "", "Order 48390")),
+    from_customer("mona", "<a>", "29 Oct 2026 21:30:00 +0200", "Order 48211"),
+    from_customer("ali", "<b>", "30 Oct 2026 01:30:00 +0200", "Order 48390"),
   ]
 
   fixes = """
@@ -411,13 +377,9 @@ test "an answer in an hour that the clock repeats is at the later time" {
     ali@mail.example,2026-10-30 01:30,answered,2026-10-30 02:45,Phoned after closing
     """
 
-  settings =
-    `{"staff": ["@wassalni.example"], "offset": "+03:00", "hours": {"thu": ["21:00-02:00"]},`
-      + `"clock_changes": [{"at": "2026-10-30T00:00:00+03:00", "offset": "+02:00"}]}`
-  report =
-    report_of(mails, fixes, cutoff: :chosen(at("2026-10-30T03:00+02:00")), settings: settings)
-  expect not report.has_faults
-  expect report.text() == """
+  hours = `"offset": "+03:00", "hours": {"thu": ["21:00-02:00"]},`
+    + `"clock_changes": [{"at": "2026-10-30T00:00:00+03:00", "offset": "+02:00"}]`
+  expect report_of(mails, fixes, hours: hours, cutoff: :chosen(at("2026-10-30T03:00+02:00"))) == """
     Waits in open hours, as of Fri 2026-10-30 03:00 +0200
     Read 2 requests, 0 human answers, 0 automatic notices, 0 internal forwards.
 
@@ -443,7 +405,7 @@ test "an answer in an hour that the clock repeats is at the later time" {
 
 test "a file with no rows is shown too, before the mail that couldn't be counted" {
   mails = [from_customer("mona", "<a>", "25:00:00", "Cold food")]
-  report = report_of(mails, "customer,time,correction,answered,note")
-  expect report.has_faults and report.text().contains("\nBefore corrections  ")
-  expect report.text().contains("nobody\n\nCorrections: none\n\nCouldn't be counted")
+  report = report_of(mails, "customer,time,correction,answered,note", has_faults: true)
+  expect report.contains("\nBefore corrections  ")
+  expect report.contains("nobody\n\nCorrections: none\n\nCouldn't be counted")
 }

@@ -1,50 +1,6 @@
 // Whole reports on one Monday's mail, at a desk that's open all the while.
-import ./desk
-import ./exports { Header, Mail }
-import ./intake { Intake }
-import ./samples { at }
-
-pub const desk_file =
-  `{"staff": ["@wassalni.example"], "offset": "+02:00", "hours": {"mon": ["09:00-17:00"]}}`
-
-pub fn from_customer(
-  name: Str,
-  id: Str,
-  time: Str,
-  subject: Str,
-  parent: Str? = none,
-  body: Str = "Hello.",
-) -> Mail {
-  var headers: List<Header> = [
-    Header { name: "message-id", value: id },
-    Header { name: "date", value: "Mon, 05 Jan 2026 {time} +0200" },
-    Header { name: "subject", value: subject },
-  ]
-
-  if parent is some(value) { headers.push(Header { name: "in-reply-to", value }) }
-  Mail { from: ["{name}@mail.example"], to: ["help@wassalni.example"], headers, body }
-}
-
-pub fn to_customer(
-  name: Str,
-  id: Str,
-  time: Str,
-  subject: Str,
-  parent: Str? = none,
-  body: Str = "Hello.",
-) -> Mail {
-  mail = from_customer(name, id, time, subject, parent, body)
-  Mail { ..mail, from: mail.to, to: mail.from }
-}
-
-// `fields` are added to the desk file, and each has a comma after it.
-pub fn report_of(mails: [Mail], fields: Str = "") -> Text {
-  settings = desk.parse(desk_file.replace(`"staff"`, fields + `"staff"`))
-  var intake = Intake.new(settings, :chosen(at("2026-01-05T17:00+02:00")))
-  for mail in mails { intake.add("mail.mbox", mail) }
-
-  intake.report().text()
-}
+import ./exports { Mail }
+import ./reports/mailbox { from_customer, report_of, to_customer, with_header }
 
 test "a fresh chase continues the wait, and its answer ends it" {
   mails = [
@@ -195,11 +151,6 @@ test "only a customer's own running wait is chased" {
     """
 }
 
-fn with_references(value: Str, take mail: Mail) -> Mail {
-  mail.headers.push(Header { name: "references", value })
-  mail
-}
-
 test "an instant reply to a ticket id that no mail has is automatic" {
   mails = [
     from_customer("mona", "<a>", "10:00:00", "Order 48211"),
@@ -212,7 +163,8 @@ test "an instant reply to a ticket id that no mail has is automatic" {
       body: "Ticket opened.",
     ),
     from_customer("ali", "<c>", "11:00:00", "Order 48390"),
-    with_references(
+    with_header(
+      "references",
       "<c> <ticket78>",
       to_customer(
         "ali",
@@ -547,7 +499,7 @@ test "the desk's own thanks phrases replace the usual ones" {
     from_customer("ali", "<ali3>", "12:20:00", "Re: Order 48390", "<ali2>", "Thanks!"),
   ]
 
-  expect report_of(mails, `"thanks_phrases": ["merci", "ألف شكر"],`) == """
+  expect report_of(mails, fields: `"thanks_phrases": ["merci", "ألف شكر"],`) == """
     Waits in open hours, as of Mon 2026-01-05 17:00 +0200
     Read 3 requests, 2 human answers, 0 automatic notices, 0 internal forwards, 1 thank-you.
 
@@ -575,7 +527,7 @@ test "with no thanks phrases, thanks is a request" {
     from_customer("mona", "<mona3>", "12:10:00", "Re: Order 48211", "<mona2>", "Thanks!"),
   ]
 
-  expect report_of(mails, `"thanks_phrases": [],`) == """
+  expect report_of(mails, fields: `"thanks_phrases": [],`) == """
     Waits in open hours, as of Mon 2026-01-05 17:00 +0200
     Read 2 requests, 1 human answer, 0 automatic notices, 0 internal forwards.
 
@@ -627,10 +579,7 @@ test "thanking any answers, at any time, changes nothing in the report but the c
     var mail =
       from_customer(name, "<{i}>", clock(10 * i, 0), step.topic.subject, parent, step.topic.body)
     if step.act != :asks { mail = Mail { ..mail, from: mail.to, to: mail.from } }
-    if step.act == :is_notified {
-      mail.headers.push(Header { name: "auto-submitted", value: "auto-replied" })
-    }
-
+    if step.act == :is_notified { mail = with_header("auto-submitted", "auto-replied", mail) }
     mails.push(mail)
     theirs.push("<{i}>")
     if step.act != :is_answered { continue }

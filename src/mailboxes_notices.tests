@@ -1,12 +1,5 @@
 // Whole reports on mail that's tied together by its acknowledgments.
-import ./exports { Header, Mail }
-import ./mailboxes { from_customer, report_of, to_customer }
-
-fn notice_to(name: Str, id: Str, time: Str, subject: Str, parent: Str? = none) -> Mail {
-  var mail = to_customer(name, id, time, subject, parent)
-  mail.headers.push(Header { name: "auto-submitted", value: "auto-replied" })
-  mail
-}
+import ./reports/mailbox { from_customer, notice_to, report_of, to_customer }
 
 test "a late notice with no links goes by its subject, unless that's the last request's" {
   mails = [

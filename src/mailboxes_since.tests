@@ -1,47 +1,12 @@
 // Whole reports that start at a chosen day.
-import time
-import ./corrected_mailboxes { dated }
-import ./desk
-import ./exports { Mail }
-import ./intake { Cutoff, Intake }
-import ./mailboxes { from_customer, to_customer }
-import ./samples { at, monday }
-import ./sheet
-
-const by_day = `"hours": {"sun": ["09:00-17:00"], "mon": ["09:00-17:00"]}`
-
-fn report_since(
-  day: Str,
-  mails: [Mail],
-  fixes: Str? = none,
-  lists_messages: Bool = false,
-  cutoff: Cutoff? = none,
-  hours: Str = by_day,
-) -> Text {
-  parsed = desk.parse(`{"staff": ["@wassalni.example"], "offset": "+02:00", ` + hours + `}`)
-  var intake = Intake.new(parsed, cutoff else :chosen(monday("17:00")))
-  for mail in mails { intake.add("mail.mbox", mail) }
-
-  rows = fixes.map(text => sheet.parse(text, parsed.hours))
-  report = intake.report(rows, lists_messages, time.Date.parse(day))
-  expect not report.has_faults
-  report.text()
-}
-
-// Moves one of Monday's mails to the day before.
-fn on_sunday(mail: Mail) -> Mail {
-  date = mail.header("date") else panic("it has a date")
-  dated(date.replace("Mon, 05", "Sun, 04"), mail)
-}
-
-fn next_year() -> Cutoff { :now(at("2027-01-01T00:00Z")) }
+import ./reports/mailbox { from_customer, next_year, report_of, sunday, to_customer }
 
 test "earlier waits are in no row of the averages, nor among the longest" {
   mails = [
-    on_sunday(from_customer("mona", "<a>", "09:00:00", "Order 48211")),
-    on_sunday(to_customer("mona", "<a2>", "15:00:00", "Re: Order 48211", "<a>", "Refunded.")),
-    on_sunday(from_customer("hany", "<b>", "11:00:00", "Order 48300")),
-    on_sunday(to_customer("hany", "<b2>", "11:05:00", "Re: Order 48300", "<b>", "Refunded.")),
+    from_customer("mona", "<a>", sunday("09:00:00"), "Order 48211"),
+    to_customer("mona", "<a2>", sunday("15:00:00"), "Re: Order 48211", "<a>", "Refunded."),
+    from_customer("hany", "<b>", sunday("11:00:00"), "Order 48300"),
+    to_customer("hany", "<b2>", sunday("11:05:00"), "Re: Order 48300", "<b>", "Refunded."),
     from_customer("ali", "<c>", "10:00:00", "Order 48390"),
     to_customer("ali", "<c2>", "10:20:00", "Re: Order 48390", "<c>", "Refunded."),
     from_customer("mona", "<d>", "11:00:00", "Order 48400"),
@@ -50,7 +15,7 @@ test "earlier waits are in no row of the averages, nor among the longest" {
     to_customer("salma", "<f>", "14:00:02", "Re: Order 48502", "<e>", "Ticket opened."),
   ]
 
-  expect report_since("2026-01-05", mails) == """
+  expect report_of(mails, since: "2026-01-05") == """
     Waits in open hours since Mon 2026-01-05, as of Mon 2026-01-05 17:00 +0200
     Read 5 requests, 4 human answers, 1 automatic notice, 0 internal forwards.
     Left out 2 earlier waits.
@@ -74,20 +39,21 @@ test "earlier waits are in no row of the averages, nor among the longest" {
 
 test "a wait's date is by the desk's calendar, and not by its shift or its sender's clock" {
   mails = [
-    dated("05 Jan 2026 00:59:59 +0300", from_customer("mona", "<a>", "", "Order 48211")),
-    dated(
+    from_customer("mona", "<a>", "05 Jan 2026 00:59:59 +0300", "Order 48211"),
+    to_customer(
+      "mona",
+      "<a2>",
       "05 Jan 2026 02:30:00 +0300",
-      to_customer("mona", "<a2>", "", "Re: Order 48211", "<a>", "Refunded."),
+      "Re: Order 48211",
+      "<a>",
+      "Refunded.",
     ),
-    dated("04 Jan 2026 22:00:00 +0000", from_customer("ali", "<b>", "", "Order 48390")),
-    dated(
-      "04 Jan 2026 22:45:00 +0000",
-      to_customer("ali", "<b2>", "", "Re: Order 48390", "<b>", "Refunded."),
-    ),
+    from_customer("ali", "<b>", "04 Jan 2026 22:00:00 +0000", "Order 48390"),
+    to_customer("ali", "<b2>", "04 Jan 2026 22:45:00 +0000", "Re: Order 48390", "<b>", "Refunded."),
   ]
 
-  hours = `"hours": {"sun": ["21:00-02:00"]}`
-  expect report_since("2026-01-05", mails, cutoff: next_year(), hours: hours) == """
+  hours = `"offset": "+02:00", "hours": {"sun": ["21:00-02:00"]}`
+  expect report_of(mails, hours: hours, since: "2026-01-05", cutoff: next_year()) == """
     Waits in open hours since Mon 2026-01-05, as of Mon 2026-01-05 01:30 +0200
     Read 2 requests, 2 human answers, 0 automatic notices, 0 internal forwards.
     Left out 1 earlier wait.
@@ -107,18 +73,18 @@ test "a wait's date is by the desk's calendar, and not by its shift or its sende
 
 test "a follow-up on the first day doesn't bring its wait in, but a request after the answer counts" {
   mails = [
-    on_sunday(from_customer("mona", "<a>", "16:00:00", "Order 48211")),
+    from_customer("mona", "<a>", sunday("16:00:00"), "Order 48211"),
     from_customer("mona", "<b>", "09:30:00", "Re: Order 48211", "<a>", "Any news?"),
     to_customer("mona", "<c>", "10:00:00", "Re: Order 48211", "<b>", "Refunded."),
     from_customer("mona", "<d>", "13:00:00", "Re: Order 48211", "<c>", "The refund is short."),
     to_customer("mona", "<e>", "13:25:00", "Re: Order 48211", "<d>", "Mended."),
-    on_sunday(from_customer("ali", "<f>", "10:00:00", "Order 48390")),
-    on_sunday(to_customer("ali", "<f2>", "12:00:00", "Re: Order 48390", "<f>", "Refunded.")),
+    from_customer("ali", "<f>", sunday("10:00:00"), "Order 48390"),
+    to_customer("ali", "<f2>", sunday("12:00:00"), "Re: Order 48390", "<f>", "Refunded."),
     from_customer("ali", "<g>", "09:10:00", "Re: Order 48390", "<f2>", "Thanks!"),
     from_customer("salma", "<h>", "17:30:00", "Order 48502"),
   ]
 
-  expect report_since("2026-01-05", mails) == """
+  expect report_of(mails, since: "2026-01-05") == """
     Waits in open hours since Mon 2026-01-05, as of Mon 2026-01-05 17:00 +0200
     Read 4 requests, 3 human answers, 0 automatic notices, 0 internal forwards, 1 thank-you.
     Left out 1 later message, 2 earlier waits.
@@ -138,8 +104,8 @@ test "a follow-up on the first day doesn't bring its wait in, but a request afte
 
 test "the uncorrected figures start on that day too, while the lists are of all the mail" {
   mails = [
-    on_sunday(from_customer("mona", "<a>", "09:00:00", "Order 48211")),
-    on_sunday(to_customer("mona", "<a2>", "14:00:00", "Re: Order 48211", "<a>", "Refunded.")),
+    from_customer("mona", "<a>", sunday("09:00:00"), "Order 48211"),
+    to_customer("mona", "<a2>", sunday("14:00:00"), "Re: Order 48211", "<a>", "Refunded."),
     from_customer("ali", "<b>", "10:00:00", "Order 48390"),
     to_customer("ali", "<b2>", "12:00:00", "Re: Order 48390", "<b>", "Refunded."),
     from_customer("salma", "<c>", "13:00:00", "Order 48502"),
@@ -151,7 +117,7 @@ test "the uncorrected figures start on that day too, while the lists are of all 
     salma@mail.example,2026-01-05 13:00,answered,2026-01-05 13:30,Omar phoned
     """
 
-  expect report_since("2026-01-05", mails, fixes, lists_messages: true) == """
+  expect report_of(mails, fixes, since: "2026-01-05", lists_messages: true) == """
     Waits in open hours since Mon 2026-01-05, as of Mon 2026-01-05 17:00 +0200
     Read 3 requests, 2 human answers, 0 automatic notices, 0 internal forwards.
     Left out 1 earlier wait.
@@ -186,21 +152,22 @@ test "the uncorrected figures start on that day too, while the lists are of all 
 
 test "the first day may be one whose midnight the clock skips" {
   mails = [
-    dated("23 Apr 2026 23:30:00 +0200", from_customer("mona", "<a>", "", "Order 48211")),
-    dated(
+    from_customer("mona", "<a>", "23 Apr 2026 23:30:00 +0200", "Order 48211"),
+    to_customer(
+      "mona",
+      "<a2>",
       "24 Apr 2026 00:20:00 +0200",
-      to_customer("mona", "<a2>", "", "Re: Order 48211", "<a>", "Refunded."),
+      "Re: Order 48211",
+      "<a>",
+      "Refunded.",
     ),
-    dated("24 Apr 2026 00:00:00 +0200", from_customer("ali", "<b>", "", "Order 48390")),
-    dated(
-      "24 Apr 2026 00:35:00 +0200",
-      to_customer("ali", "<b2>", "", "Re: Order 48390", "<b>", "Refunded."),
-    ),
+    from_customer("ali", "<b>", "24 Apr 2026 00:00:00 +0200", "Order 48390"),
+    to_customer("ali", "<b2>", "24 Apr 2026 00:35:00 +0200", "Re: Order 48390", "<b>", "Refunded."),
   ]
 
-  hours = `"hours": {"thu": ["21:00-02:00"]},`
+  hours = `"offset": "+02:00", "hours": {"thu": ["21:00-02:00"]},`
     + `"clock_changes": [{"at": "2026-04-24T00:00:00+02:00", "offset": "+03:00"}]`
-  expect report_since("2026-04-24", mails, cutoff: next_year(), hours: hours) == """
+  expect report_of(mails, hours: hours, since: "2026-04-24", cutoff: next_year()) == """
     Waits in open hours since Fri 2026-04-24, as of Fri 2026-04-24 01:35 +0300
     Read 2 requests, 2 human answers, 0 automatic notices, 0 internal forwards.
     Left out 1 earlier wait.
@@ -224,7 +191,7 @@ test "the first day may be after the report's time" {
     to_customer("mona", "<a2>", "10:20:00", "Re: Order 48211", "<a>", "Refunded."),
   ]
 
-  expect report_since("2026-02-01", mails, cutoff: next_year()) == """
+  expect report_of(mails, since: "2026-02-01", cutoff: next_year()) == """
     Waits in open hours since Sun 2026-02-01, as of Mon 2026-01-05 10:20 +0200
     Read 1 request, 1 human answer, 0 automatic notices, 0 internal forwards.
     Left out 1 earlier wait.
@@ -252,7 +219,7 @@ test "no line says that nothing was left out, and a dismissed reply still leaves
     mona@mail.example,2026-01-05 10:30,dismissed,,Only praise
     """
 
-  expect report_since("2026-01-05", mails, fixes) == """
+  expect report_of(mails, fixes, since: "2026-01-05") == """
     Waits in open hours since Mon 2026-01-05, as of Mon 2026-01-05 17:00 +0200
     Read 1 request, 1 human answer, 0 automatic notices, 0 internal forwards, 1 dismissed request.
 
@@ -278,17 +245,17 @@ test "no line says that nothing was left out, and a dismissed reply still leaves
 
 test "an earlier wait that's still owed is shown as owed, but in no other figure" {
   mails = [
-    on_sunday(from_customer("mona", "<a>", "16:00:00", "Order 48211")),
-    on_sunday(to_customer("mona", "<b>", "16:00:02", "Re: Order 48211", "<a>", "Ticket opened.")),
+    from_customer("mona", "<a>", sunday("16:00:00"), "Order 48211"),
+    to_customer("mona", "<b>", sunday("16:00:02"), "Re: Order 48211", "<a>", "Ticket opened."),
     from_customer("mona", "<c>", "09:30:00", "Anyone there?"),
-    on_sunday(from_customer("hany", "<d>", "15:00:00", "Order 48300")),
-    on_sunday(from_customer("salma", "<e>", "09:00:00", "Order 48502")),
+    from_customer("hany", "<d>", sunday("15:00:00"), "Order 48300"),
+    from_customer("salma", "<e>", sunday("09:00:00"), "Order 48502"),
     to_customer("salma", "<f>", "16:00:00", "Re: Order 48502", "<e>", "Refunded."),
     from_customer("ali", "<g>", "10:00:00", "Order 48390"),
     to_customer("ali", "<h>", "10:20:00", "Re: Order 48390", "<g>", "Refunded."),
   ]
 
-  expect report_since("2026-01-05", mails) == """
+  expect report_of(mails, since: "2026-01-05") == """
     Waits in open hours since Mon 2026-01-05, as of Mon 2026-01-05 17:00 +0200
     Read 5 requests, 2 human answers, 1 automatic notice, 0 internal forwards.
     Left out 1 earlier wait.
@@ -311,11 +278,11 @@ test "an earlier wait that's still owed is shown as owed, but in no other figure
 
 test "the waits that are counted as left out are the corrected ones" {
   mails = [
-    on_sunday(from_customer("mona", "<a>", "16:00:00", "Order 48211")),
+    from_customer("mona", "<a>", sunday("16:00:00"), "Order 48211"),
     from_customer("mona", "<b>", "09:30:00", "Re: Order 48211", "<a>", "Now it's late."),
     to_customer("mona", "<c>", "10:00:00", "Re: Order 48211", "<b>", "Refunded."),
-    on_sunday(from_customer("hany", "<d>", "15:00:00", "Order 48300")),
-    on_sunday(from_customer("ali", "<e>", "15:00:00", "Order 48390")),
+    from_customer("hany", "<d>", sunday("15:00:00"), "Order 48300"),
+    from_customer("ali", "<e>", sunday("15:00:00"), "Order 48390"),
   ]
 
   fixes = """
@@ -325,7 +292,7 @@ test "the waits that are counted as left out are the corrected ones" {
     ali@mail.example,2026-01-04 15:00,answered,2026-01-04 15:30,Omar phoned
     """
 
-  expect report_since("2026-01-05", mails, fixes).lines()[2..8] == [
+  expect report_of(mails, fixes, since: "2026-01-05").lines()[2..8] == [
     "Left out 2 earlier waits.",
     "",
     "                              Typical  Average  Longest  Answered  Unanswered",

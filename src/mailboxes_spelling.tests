@@ -1,6 +1,6 @@
 // Whole reports on mail in which Arabic is spelled as Egyptians type it.
-import ./exports { Header, Mail }
-import ./mailboxes { from_customer, report_of, to_customer }
+import ./exports { Mail }
+import ./reports/mailbox { from_customer, report_of, to_customer, with_header }
 
 test "Egyptian spelling names an order, and a subject is shown as it was written" {
   mails = [
@@ -49,7 +49,7 @@ test "Egyptian spelling marks a notice or a thank-you, in the desk file too" {
   ]
 
   phrases = `"automatic_phrases": ["تم استلام رسالتك", "سنرد فى اقرب فرصه"],`
-  expect report_of(mails, phrases) == """
+  expect report_of(mails, fields: phrases) == """
     Waits in open hours, as of Mon 2026-01-05 17:00 +0200
     Read 4 requests, 1 human answer, 3 automatic notices, 0 internal forwards, 1 thank-you.
 
@@ -110,7 +110,7 @@ fn respelled_mail(take mail: Mail, picks: [u8]) -> Mail {
 // Returns the report on mail that's respelled, each by picks of its own, without its subjects.
 fn figures_of(mails: [Mail], fields: Str, picks: [u8]) -> Text {
   written = List.filled_by(mails.size, i => respelled_mail(mails[i], picks[min(i, picks.size)..]))
-  report_of(written, respelled(fields, picks.reversed())).cut_text("\nSo far").0
+  report_of(written, fields: respelled(fields, picks.reversed())).cut_text("\nSo far").0
 }
 
 test "any spelling names the same order, and ties the same subjects" (picks: List<u8>) {
@@ -138,7 +138,6 @@ test "any spelling names the same order, and ties the same subjects" (picks: Lis
 test "any spelling gives mail the same kind" (picks: List<u8>) {
   fields = `"automatic_phrases": ["سنرد في أقرب فرصة"],`
   form = to_customer("help", "<f>", "10:40:00", "إعادة توجيه: طلب")
-  draft = to_customer("mona", "<g>", "10:50:00", "طلب")
   mails = [
     to_customer("mona", "<a>", "09:00:00", "رد تلقائي: طلب"),
     to_customer("mona", "<b>", "09:10:00", "الرد التلقائي: طلب"),
@@ -152,10 +151,7 @@ test "any spelling gives mail the same kind" (picks: List<u8>) {
       > تم
       """),
     Mail { ..form, to: form.from, reply_to: ["mona@mail.example"] },
-    Mail {
-      ..draft,
-      headers: draft.headers + [Header { name: "x-gmail-labels", value: "المسودات" }],
-    },
+    with_header("x-gmail-labels", "المسودات", to_customer("mona", "<g>", "10:50:00", "طلب")),
   ]
 
   expect figures_of(mails, fields, picks).lines()[1..3] == [

@@ -1,6 +1,6 @@
 // Whole reports on mail that a lead has corrected.
-import ./reports/mailbox { from_customer, report_of, to_customer }
-import ./samples { at, monday }
+import ./mailbox { from_customer, report_of, to_customer }
+import ../samples { at, monday }
 
 test "a phone call ends the wait, so the next order doesn't inherit its start" {
   mails = [

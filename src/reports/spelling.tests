@@ -1,6 +1,6 @@
 // Whole reports on mail in which Arabic is spelled as Egyptians type it.
-import ./exports { Mail }
-import ./reports/mailbox { from_customer, report_of, to_customer, with_header }
+import ../exports { Mail }
+import ./mailbox { from_customer, report_of, to_customer, with_header }
 
 test "Egyptian spelling names an order, and a subject is shown as it was written" {
   mails = [

@@ -1,5 +1,5 @@
 // Whole reports that start at a chosen day.
-import ./reports/mailbox { from_customer, next_year, report_of, sunday, to_customer }
+import ./mailbox { from_customer, next_year, report_of, sunday, to_customer }
 
 test "earlier waits are in no row of the averages, nor among the longest" {
   mails = [

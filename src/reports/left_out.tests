@@ -1,6 +1,7 @@
 // Whole reports on mail that's left out, or can't be counted.
-import ./reports/mailbox { from_customer, report_of, to_customer, with_header }
-import ./samples { monday }
+import ../exports { Mail }
+import ./mailbox { from_customer, report_of, to_customer, with_header }
+import ../samples { monday }
 
 test "a chosen time leaves out later answers" {
   mails = [

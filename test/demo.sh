@@ -67,6 +67,10 @@ for note in ' ' '"Our own test'; do
   test "$(wc -l < output)" -eq 1
 done
 
+# The clock goes from 00:00 to 01:00 on that night.
+sed 's/2026-02-22 13:20/2026-04-24 00:30/' corrections.csv > wrong.csv
+fails 2 'wrong.csv: line 2.*skips' --desk desk.json --corrections wrong.csv inbox.mbox
+
 "$PROGRAM" --desk desk.json --since 2026-02-19 inbox.mbox sent.mbox > report
 diff since.txt report
 

@@ -1,8 +1,10 @@
 #!/usr/bin/env python3
 """Runs the built program on the ways that a mail's words can be written down."""
+import base64
+import json
 import random
 
-from letters import HELP, letter, mbox, owed, reply, request, write
+from letters import HELP, letter, mbox, owed, reply, request, run, write
 
 MONA = "mona@mail.example"
 PHOTO = b"Content-Type: image/jpeg\nContent-Disposition: inline; filename=a.jpg\n\nJFIF"
@@ -107,6 +109,52 @@ def damage_outside_the_words_changes_nothing():
     check_orders(list(damaged("الطلب رقم 48211")))
 
 
+def the_desks_own_words_are_found_in_any_encoding():
+    def encoded(kind, charset, words):
+        header = f"Content-Type: text/{kind}; charset={charset}\nContent-Transfer-Encoding: base64"
+        return f"{header}\n\n".encode() + base64.encodebytes(words.encode(charset))
+
+    desk = write("desk.json", json.dumps({
+        "staff": ["@wassalni.example"], "offset": "+02:00", "hours": {"mon": ["09:00-17:00"]},
+        "order_words": ["ORD-", "شحنة"], "automatic_phrases": [PHRASE], "instant_seconds": 60,
+    }).encode())
+    ali = "ali@mail.example"
+    form = f"Message-ID: <a>\nReply-To: {MONA}\n\nORD-1111 was cold.\n".encode()
+    late = b"Message-ID: <c>\nReceived: by wassalni.example; Mon, 05 Jan 2026 10:00:00 +0200\n"
+    late += encoded("html", "windows-1256", "<p>الشحنة رقم <b>2222</b></p>")
+    quoting = f"<p>Refunded.</p><blockquote>{PHRASE}</blockquote>"
+    quoting = b"Content-Type: text/html\n\n" + quoting.encode("ascii", "xmlcharrefreplace")
+    to_ali = b"In-Reply-To: <c>\n"
+    export = write("encodings.mbox", mbox([
+        letter("form@wassalni.example", HELP, "09:00", "Contact form", form),
+        letter(HELP, MONA, "09:01", "Re: Contact form", b"In-Reply-To: <a>\n\nNoted.\n"),
+        letter(ali, HELP, "08:00", "Late", late),
+        letter(HELP, ali, "10:05", "Re: Late", to_ali + encoded("plain", "utf-8", PHRASE)),
+        letter(HELP, ali, "10:50", "Re: Late", to_ali + quoting),
+        letter("salma@mail.example", HELP, "12:00", "Order 3333"),
+    ]))
+    done = run("--as-of", "2026-01-05T17:00:00+02:00", export, desk=desk)
+    assert done.returncode == 0 and done.stdout == """\
+Waits in open hours, as of Mon 2026-01-05 17:00 +0200
+Read 3 requests, 1 human answer, 2 automatic notices, 0 internal forwards.
+
+                              Typical  Average  Longest  Answered  Unanswered
+Wait for a human answer           50m      50m      50m         1           2
+If automatic notices counted       3m       3m       5m         2           1
+
+Longest waits
+Waited  Asked                 Answered              Order  Customer
+8h 00m  Mon 2026-01-05 09:00  not yet               1111   mona@mail.example
+5h 00m  Mon 2026-01-05 12:00  not yet               -      salma@mail.example
+   50m  Mon 2026-01-05 10:00  Mon 2026-01-05 10:50  2222   ali@mail.example
+
+Still owed an answer: 2
+So far  Asked                 Follow-ups  Order  Customer            Subject
+8h 00m  Mon 2026-01-05 09:00           0  1111   mona@mail.example   Contact form
+5h 00m  Mon 2026-01-05 12:00           0  -      salma@mail.example  Order 3333
+""", done
+
+
 def check_thanks(bodies, is_thank_you):
     """Each of these is a reply to an answer. Any but a thank-you leaves its sender owed."""
     mails = []
@@ -172,6 +220,7 @@ headings_stay_apart()
 any_layout_of_the_same_words_names_the_same_order()
 an_excerpt_may_end_inside_a_letter()
 damage_outside_the_words_changes_nothing()
+the_desks_own_words_are_found_in_any_encoding()
 a_name_with_an_at_sign_is_no_address()
 names_change_nobodys_address()
 any_layout_of_thanks_is_a_thank_you_unless_it_holds_more()

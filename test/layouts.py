@@ -11,6 +11,16 @@ MARK = b"\xef\xbb\xbf"  # a byte-order mark
 INBOX = write("inbox.mbox", mbox([request(MONA)]))
 
 
+def asks(name, time, order):
+    rest = f"Message-ID: <{order}>\n\nHello.\n".encode()
+    return letter(f"{name}@mail.example", HELP, time, f"Order {order}", rest)
+
+
+def replies(name, time, order, mark=""):
+    rest = f"In-Reply-To: <{order}>\n{mark}\nNoted.\n".encode()
+    return letter(HELP, f"{name}@mail.example", time, f"Re: Order {order}", rest)
+
+
 def drafts_answer_nobody():
     for export in [
         maildir("All Mail", {"cur/1:2,DS": reply(MONA)}),
@@ -67,14 +77,6 @@ def mail_beside_a_maildir_is_read():
 
 
 def an_mbox_may_begin_with_a_blank_line_or_a_mark():
-    def asks(name, time, order):
-        rest = f"Message-ID: <{order}>\n\nHello.\n".encode()
-        return letter(f"{name}@mail.example", HELP, time, f"Order {order}", rest)
-
-    def replies(name, time, order, mark=""):
-        rest = f"In-Reply-To: <{order}>\n{mark}\nNoted.\n".encode()
-        return letter(HELP, f"{name}@mail.example", time, f"Re: Order {order}", rest)
-
     automatic = "Auto-Submitted: auto-replied\n"
     maildir("export", {
         "cur/1": replies("mona", "09:00:02", 1111, automatic),
@@ -105,6 +107,45 @@ Still owed an answer: 2
 So far  Asked                 Follow-ups  Order  Customer           Subject
 8h 00m  Mon 2026-01-05 09:00           0  1111   mona@mail.example  Order 1111
 5h 00m  Mon 2026-01-05 12:00           0  4444   hany@mail.example  Order 4444
+""", done
+
+
+def one_export_may_mix_every_layout():
+    undated = f"From: hany@mail.example\nTo: {HELP}\nSubject: Order 4444\n\nHello.\n".encode()
+    maildir("mixed", {
+        "cur/1": asks("mona", "09:00", 1111),
+        "new/2": replies("salma", "11:45", 3333),
+        "cur/3:2,DS": replies("mona", "09:30", 1111),
+        "inbox.mbox": b"\n" + mbox([asks("mona", "09:00", 1111)])
+        + MARK + mbox([undated, asks("ali", "10:00", 2222)]),
+        "saved/late.eml": MARK + asks("salma", "11:00", 3333),
+        "Drafts.mbox": mbox([replies("ali", "10:30", 2222)]),
+    })
+    sent = write("sent.mbox", mbox([replies("salma", "11:10", 3333, "X-Unsent: 1\n")]))
+    done = run("--as-of", "2026-01-05T17:00:00+02:00", "mixed", sent)
+    assert done.returncode == 1 and done.stdout == """\
+Waits in open hours, as of Mon 2026-01-05 17:00 +0200
+Read 3 requests, 1 human answer, 0 automatic notices, 0 internal forwards.
+Left out 1 duplicate, 3 drafts.
+
+                              Typical  Average  Longest  Answered  Unanswered
+Wait for a human answer           45m      45m      45m         1           2
+If automatic notices counted      45m      45m      45m         1           2
+
+Longest waits
+Waited  Asked                 Answered              Order  Customer
+8h 00m  Mon 2026-01-05 09:00  not yet               1111   mona@mail.example
+7h 00m  Mon 2026-01-05 10:00  not yet               2222   ali@mail.example
+   45m  Mon 2026-01-05 11:00  Mon 2026-01-05 11:45  3333   salma@mail.example
+
+Still owed an answer: 2
+So far  Asked                 Follow-ups  Order  Customer           Subject
+8h 00m  Mon 2026-01-05 09:00           0  1111   mona@mail.example  Order 1111
+7h 00m  Mon 2026-01-05 10:00           0  2222   ali@mail.example   Order 2222
+
+Couldn't be counted, so check by hand: 1
+Where                         Why                                From               Subject
+mixed, inbox.mbox, message 2  no readable date with a time zone  hany@mail.example  Order 4444
 """, done
 
 
@@ -191,6 +232,7 @@ a_reply_counts_exactly_if_it_was_sent()
 a_linked_folder_is_read_or_refused()
 mail_beside_a_maildir_is_read()
 an_mbox_may_begin_with_a_blank_line_or_a_mark()
+one_export_may_mix_every_layout()
 files_named_for_their_times_are_all_read()
 other_files_are_passed_over_or_refused()
 random.seed(1)

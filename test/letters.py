@@ -40,8 +40,8 @@ def maildir(path, files):
     return path
 
 
-def run(*exports):
-    command = [os.environ["PROGRAM"], "--desk", DESK, *exports]
+def run(*arguments, desk=DESK):
+    command = [os.environ["PROGRAM"], "--desk", desk, *arguments]
     return subprocess.run(command, capture_output=True, encoding="utf-8", timeout=60)
 
 

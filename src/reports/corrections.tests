@@ -1,4 +1,5 @@
 // Whole reports on mail that a lead has corrected.
+import ../exports { Mail }
 import ./mailbox { from_customer, report_of, to_customer }
 import ../samples { at, monday }
 
@@ -264,6 +265,52 @@ test "automatic rows come first, so that another row can name the thanks" {
     applied  ali@mail.example   2026-01-05 11:10  dismissed             He only says "Thanks"
     applied  mona@mail.example  2026-01-05 10:05  automatic             The queue, not a person
     applied  ali@mail.example   2026-01-05 11:07  automatic             رد آلي
+
+    """
+}
+
+test "a row corrects a mail for all its customers, and not another mail with the same id" {
+  outage = to_customer("mona", "<c>", "10:30:00", "Outage", body: "We are on it.")
+  mails = [
+    from_customer("mona", "<a>", "09:00:00", "App is down"),
+    from_customer("ali", "<b>", "10:00:00", "Cannot pay"),
+    Mail { ..outage, to: ["mona@mail.example", "ali@mail.example"] },
+    from_customer("mona", "<d>", "10:40:00", "Re: Outage", "<c>", "Thanks!"),
+    from_customer("salma", "<e>", "12:00:00", "Order 3333"),
+    from_customer("salma", "<e>", "13:00:00", "Order 4444"),
+  ]
+
+  fixes = """
+    customer,time,correction,answered,note
+    ali@mail.example,2026-01-05 10:30,automatic,,The outage robot
+    salma@mail.example,2026-01-05 13:00,dismissed,,Our own test
+    """
+
+  expect report_of(mails, fixes) == """
+    Waits in open hours, as of Mon 2026-01-05 17:00 +0200
+    Read 4 requests, 0 human answers, 1 automatic notice, 0 internal forwards, 1 dismissed request.
+
+                                  Typical  Average  Longest  Answered  Unanswered
+    Wait for a human answer             -        -        -         0           3
+    If automatic notices counted   1h 00m   1h 00m   1h 30m         2           1
+    Before corrections             1h 00m   1h 00m   1h 30m         2           2
+
+    Longest waits
+    Waited  Asked                 Answered  Order  Customer
+    8h 00m  Mon 2026-01-05 09:00  not yet   -      mona@mail.example
+    7h 00m  Mon 2026-01-05 10:00  not yet   -      ali@mail.example
+    5h 00m  Mon 2026-01-05 12:00  not yet   3333   salma@mail.example
+
+    Still owed an answer: 3
+    So far  Asked                 Follow-ups  Order  Customer            Subject
+    8h 00m  Mon 2026-01-05 09:00           1  -      mona@mail.example   App is down
+    7h 00m  Mon 2026-01-05 10:00           0  -      ali@mail.example    Cannot pay
+    5h 00m  Mon 2026-01-05 12:00           0  3333   salma@mail.example  Order 3333
+
+    Corrections: 2 of 2 applied
+    Result   Customer            Time              Correction  Answered  Note
+    applied  ali@mail.example    2026-01-05 10:30  automatic             The outage robot
+    applied  salma@mail.example  2026-01-05 13:00  dismissed             Our own test
 
     """
 }

@@ -1,5 +1,5 @@
 // Whole reports that start at a chosen day.
-import ./mailbox { from_customer, next_year, report_of, sunday, to_customer }
+import ./mailbox { from_customer, next_year, notice_to, report_of, sunday, to_customer }
 
 test "earlier waits are in no row of the averages, nor among the longest" {
   mails = [
@@ -300,4 +300,46 @@ test "the waits that are counted as left out are the corrected ones" {
     "If automatic notices counted      30m      30m      30m         1           0",
     "Before corrections                  -        -        -         0           2",
   ]
+}
+
+test "an earlier wait that only a correction settles is unanswered before corrections" {
+  mails = [
+    from_customer("mona", "<a>", sunday("16:00:00"), "Order 1111"),
+    notice_to("mona", "<b>", sunday("16:00:02"), "Re: Order 1111", "<a>"),
+    from_customer("mona", "<c>", "09:30:00", "Anyone there?"),
+    from_customer("ali", "<d>", "10:00:00", "Order 2222"),
+    to_customer("ali", "<e>", "10:20:00", "Re: Order 2222", "<d>", "Refunded."),
+    from_customer("hany", "<f>", sunday("15:00:00"), "Order 3333"),
+    from_customer("salma", "<g>", sunday("14:00:00"), "Order 4444"),
+  ]
+
+  fixes = """
+    customer,time,correction,answered,note
+    hany@mail.example,2026-01-04 15:00,answered,2026-01-04 15:30,Omar phoned
+    """
+
+  expect report_of(mails, fixes, since: "2026-01-05") == """
+    Waits in open hours since Mon 2026-01-05, as of Mon 2026-01-05 17:00 +0200
+    Read 5 requests, 1 human answer, 1 automatic notice, 0 internal forwards.
+    Left out 1 earlier wait.
+
+                                  Typical  Average  Longest  Answered  Unanswered
+    Wait for a human answer           20m      20m      20m         1           2
+    If automatic notices counted      20m      20m      20m         1           1
+    Before corrections                20m      20m      20m         1           3
+
+    Longest waits
+    Waited  Asked                 Answered              Order  Customer
+       20m  Mon 2026-01-05 10:00  Mon 2026-01-05 10:20  2222   ali@mail.example
+
+    Still owed an answer: 2
+     So far  Asked                 Follow-ups  Order  Customer            Subject
+    11h 00m  Sun 2026-01-04 14:00           0  4444   salma@mail.example  Order 4444
+     9h 00m  Sun 2026-01-04 16:00           1  1111   mona@mail.example   Order 1111
+
+    Corrections: 1 of 1 applied
+    Result   Customer           Time              Correction  Answered          Note
+    applied  hany@mail.example  2026-01-04 15:00  answered    2026-01-04 15:30  Omar phoned
+
+    """
 }

@@ -174,6 +174,50 @@ test "thanks for a notice, or in a fresh mail, is a request" {
     """
 }
 
+test "\"Sent:\" starts a quotation in an answer, but isn't sure enough to hide words after thanks" {
+  answer = "Refunded.\n\nSent: Monday\nWe have received your message"
+  quoting = "Thanks\n\nFrom: Omar <help@wassalni.example>\nSent: Monday\n\nRefunded."
+  mails = [
+    from_customer("mona", "<a>", "09:00:00", "Order 1111"),
+    to_customer("mona", "<b>", "09:30:00", "Re: Order 1111", "<a>", answer),
+    from_customer(
+      "mona",
+      "<c>",
+      "10:00:00",
+      "Re: Order 1111",
+      "<b>",
+      "Thanks\n\nSent: the wrong drink",
+    ),
+    from_customer("ali", "<d>", "11:00:00", "Order 2222"),
+    to_customer("ali", "<e>", "11:20:00", "Re: Order 2222", "<d>", "Refunded."),
+    from_customer("ali", "<f>", "11:25:00", "Re: Order 2222", "<e>", quoting),
+    from_customer("salma", "<g>", "13:00:00", "Coupon refused", body: "Thanks"),
+  ]
+
+  phrases = `"automatic_phrases": ["We have received your message"],`
+  expect report_of(mails, fields: phrases) == """
+    Waits in open hours, as of Mon 2026-01-05 17:00 +0200
+    Read 4 requests, 2 human answers, 0 automatic notices, 0 internal forwards, 1 thank-you.
+
+                                  Typical  Average  Longest  Answered  Unanswered
+    Wait for a human answer           25m      25m      30m         2           2
+    If automatic notices counted      25m      25m      30m         2           2
+
+    Longest waits
+    Waited  Asked                 Answered              Order  Customer
+    7h 00m  Mon 2026-01-05 10:00  not yet               1111   mona@mail.example
+    4h 00m  Mon 2026-01-05 13:00  not yet               -      salma@mail.example
+       30m  Mon 2026-01-05 09:00  Mon 2026-01-05 09:30  1111   mona@mail.example
+       20m  Mon 2026-01-05 11:00  Mon 2026-01-05 11:20  2222   ali@mail.example
+
+    Still owed an answer: 2
+    So far  Asked                 Follow-ups  Order  Customer            Subject
+    7h 00m  Mon 2026-01-05 10:00           0  1111   mona@mail.example   Re: Order 1111
+    4h 00m  Mon 2026-01-05 13:00           0  -      salma@mail.example  Coupon refused
+
+    """
+}
+
 test "a thank-you is no follow-up, and a quick reply to it is automatic" {
   mails = [
     from_customer("mona", "<a>", "10:00:00", "Order 48211"),

@@ -1,5 +1,5 @@
 // Whole reports on notices that add a ticket number to the subject.
-import ./mailbox { from_customer, notice_to, report_of, to_customer }
+import ./mailbox { from_customer, notice_to, report_of, to_customer, with_header }
 
 test "a ticket number in a reply's subject names no order" {
   mails = [
@@ -82,6 +82,54 @@ test "a number is still an order if its request named it, or the notice has no l
     So far  Asked                 Follow-ups  Order  Customer           Subject
     8h 00m  Mon 2026-01-05 09:00           0  1111   mona@mail.example  Order 1111
     4h 00m  Mon 2026-01-05 13:00           0  3333   ali@mail.example   Order 3333
+
+    """
+}
+
+test "a second notice only adds a ticket number if the request is in its own headers" {
+  (first, second) = ("تم فتح الطلب رقم 7788", "تم فتح الطلب رقم 7789")
+  mails = [
+    from_customer("mona", "<a>", "09:00:00", "Order 1111"),
+    notice_to("mona", "<a2>", "09:00:02", "Ticket received", "<a>"),
+    from_customer("mona", "<b>", "10:00:00", "Order 2222", "<a>"),
+    with_header(
+      "references",
+      "<a> <b>",
+      notice_to("mona", "<c>", "09:59:59", "Ticket received", "<b>"),
+    ),
+    to_customer("mona", "<d>", "11:00:00", "Re: Ticket received", "<c>", "Refunded."),
+    from_customer("ali", "<e>", "12:00:00", "Order 3333"),
+    notice_to("ali", "<f>", "12:00:02", "Ticket received", "<e>"),
+    with_header("references", "<e> <f>", notice_to("ali", "<g>", "12:05:00", first, "<f>")),
+    from_customer("ali", "<h>", "14:00:00", "Re: {first}", body: "Any news?"),
+    from_customer("salma", "<i>", "13:00:00", "Order 4444"),
+    notice_to("salma", "<j>", "13:00:02", "Ticket received", "<i>"),
+    notice_to("salma", "<k>", "13:05:00", second, "<j>"),
+    from_customer("salma", "<l>", "15:00:00", "Re: {second}", "<k>", "Any news?"),
+  ]
+
+  expect report_of(mails) == """
+    Waits in open hours, as of Mon 2026-01-05 17:00 +0200
+    Read 6 requests, 1 human answer, 6 automatic notices, 0 internal forwards.
+
+                                  Typical  Average  Longest  Answered  Unanswered
+    Wait for a human answer        1h 00m   1h 00m   1h 00m         1           4
+    If automatic notices counted       0m      15m   1h 00m         4           1
+
+    Longest waits
+    Waited  Asked                 Answered              Order  Customer
+    8h 00m  Mon 2026-01-05 09:00  not yet               1111   mona@mail.example
+    5h 00m  Mon 2026-01-05 12:00  not yet               3333   ali@mail.example
+    4h 00m  Mon 2026-01-05 13:00  not yet               4444   salma@mail.example
+    2h 00m  Mon 2026-01-05 15:00  not yet               7789   salma@mail.example
+    1h 00m  Mon 2026-01-05 10:00  Mon 2026-01-05 11:00  2222   mona@mail.example
+
+    Still owed an answer: 4
+    So far  Asked                 Follow-ups  Order  Customer            Subject
+    8h 00m  Mon 2026-01-05 09:00           0  1111   mona@mail.example   Order 1111
+    5h 00m  Mon 2026-01-05 12:00           1  3333   ali@mail.example    Order 3333
+    4h 00m  Mon 2026-01-05 13:00           0  4444   salma@mail.example  Order 4444
+    2h 00m  Mon 2026-01-05 15:00           0  7789   salma@mail.example  Re: تم فتح الطلب رقم 7789
 
     """
 }

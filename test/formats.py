@@ -4,9 +4,8 @@ import base64
 import json
 import random
 
-from letters import HELP, letter, mbox, owed, reply, request, run, write
+from letters import HELP, MONA, letter, mbox, owed, reply, request, run, write
 
-MONA = "mona@mail.example"
 PHOTO = b"Content-Type: image/jpeg\nContent-Disposition: inline; filename=a.jpg\n\nJFIF"
 
 

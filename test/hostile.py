@@ -5,7 +5,8 @@ import os
 import subprocess
 import sys
 
-DESK = os.path.join(os.path.dirname(os.path.abspath(__file__)), "..", "demo", "desk.json")
+from letters import HELP, MONA, letter, mbox, owed_rows, run, write
+
 SIZE = 2_000_000
 LIMIT_SECONDS = 30
 
@@ -15,70 +16,65 @@ if hasattr(os, "sched_setaffinity"):
     os.sched_setaffinity(0, {max(os.sched_getaffinity(0))})
 
 
-def request(subject="Cold", html="<p>Order 48211</p>", extra=""):
-    return (
-        "From mona@mail.example Thu Jan  1 00:00:00 2026\nFrom: mona@mail.example\n"
-        "To: help@wassalni.example\nDate: Mon, 05 Jan 2026 10:00:00 +0200\n"
-        f"Subject: {subject}\nContent-Type: text/html\n{extra}\n{html}\n\n"
-    )
+def html_request(subject="Cold", html="<p>Order 48211</p>", extra="", time="10:00:00"):
+    rest = f"Content-Type: text/html\n{extra}\n{html}\n"
+    return letter(MONA, HELP, time, subject, rest.encode())
 
 
 def many(piece):
     return piece * (SIZE // len(piece))
 
 
-def check(name, mbox, follow_ups=0):
-    """The mail has to be read too, since skipping it would be just as quick."""
-    with open("hostile.mbox", "w", encoding="utf-8") as file:
-        file.write(mbox)
-    command = [os.environ["PROGRAM"], "--desk", DESK, "hostile.mbox"]
+def run_in_time(name, *arguments):
     try:
-        report = subprocess.check_output(command, encoding="utf-8", timeout=LIMIT_SECONDS)
+        return run(*arguments, seconds=LIMIT_SECONDS)
     except subprocess.TimeoutExpired:
         sys.exit(f"{name} took over {LIMIT_SECONDS} seconds")
-    [owed] = report.split("Still owed an answer")[1].splitlines()[2:]
-    assert owed.split()[4:7] == [str(follow_ups), "48211", "mona@mail.example"], (name, owed[:200])
+
+
+def check(name, *mails, padding="", follow_ups=0):
+    """The mail has to be read too, since skipping it would be just as quick."""
+    done = run_in_time(name, write("hostile.mbox", padding.encode() + mbox(mails)))
+    assert done.returncode == 0, (name, done.stderr)
+    [owed] = owed_rows(done.stdout)
+    assert owed[4:7] == [str(follow_ups), "48211", MONA], (name, owed[:7])
 
 
 for piece in ["<a ", "<a", "</", "<?", "<!", "<!--", "<![", "<a b='", '<a b="', "&#", "<blockquote>"]:
-    check(f"HTML full of {piece!r}", request(html="Order 48211 " + many(piece)))
+    check(f"HTML full of {piece!r}", html_request(html="Order 48211 " + many(piece)))
 
-check("a script that never ends", request(html="Order 48211<script>" + many("</script ")))
-check("a body full of order words", request(html=many("order no. ") + "48211"))
-check("a body full of mobile numbers", request(html="order " + many("01001234567 ") + "48211"))
-check("a subject full of prefixes", request(subject=many("Re: ") + "Cold"))
-check("a subject full of tags", request(subject=many("[a]") + "Cold"))
+check("a script that never ends", html_request(html="Order 48211<script>" + many("</script ")))
+check("a body full of order words", html_request(html=many("order no. ") + "48211"))
+check("a body full of mobile numbers", html_request(html="order " + many("01001234567 ") + "48211"))
+check("a subject full of prefixes", html_request(subject=many("Re: ") + "Cold"))
+check("a subject full of tags", html_request(subject=many("[a]") + "Cold"))
 
 for piece in ['"', '"\\', "<a", "(a)", "a@b.example, "]:
-    check(f"a list of addresses full of {piece!r}", request(extra=f"Cc: {many(piece)}\n"))
+    check(f"a list of addresses full of {piece!r}", html_request(extra=f"Cc: {many(piece)}\n"))
 
 for piece in ["thanks ", "🙏", "On 5 Jan wrote:<blockquote></blockquote>", "<br>", "Sent from my "]:
     html = f"Thanks<br>{many(piece)} order 48211"
-    check(f"thanks and a body full of {piece!r}", request(html=html))
+    check(f"thanks and a body full of {piece!r}", html_request(html=html))
 
 for piece in ["\ufeff", "\ufeffFrom ", "\ufeff\n"]:
-    check(f"a body full of {piece!r}", request(html=f"Order 48211 {many(piece)}"))
-check("an mbox that starts with much padding", many("\ufeff \n") + request())
+    check(f"a body full of {piece!r}", html_request(html=f"Order 48211 {many(piece)}"))
+check("an mbox that starts with much padding", html_request(), padding=many("\ufeff \n"))
 
 ids = " ".join(f"<{number}>" for number in range(200_000))
-check("a long list of references", request(extra=f"References: {ids}\n"))
+check("a long list of references", html_request(extra=f"References: {ids}\n"))
 
 tickets = "".join(f"order {number} " for number in range(100_000, 200_000))
-notice = (
-    "From - Thu Jan  1 00:00:00 2026\nFrom: noreply@wassalni.example\nTo: mona@mail.example\n"
-    f"Date: Mon, 05 Jan 2026 10:00:00 +0200\nSubject: {tickets}\n"
-    "Message-ID: <b>\nIn-Reply-To: <a>\n\n"
-)
-chase = request(f"Re: {tickets}", extra="In-Reply-To: <b>\n").replace("10:00:00", "10:00:30")
-check("a subject full of ticket numbers", request(extra="Message-ID: <a>\n") + notice + chase, 1)
+first = html_request(extra="Message-ID: <a>\n")
+links = b"Message-ID: <b>\nIn-Reply-To: <a>\n"
+notice = letter("noreply@wassalni.example", MONA, "10:00:00", tickets, links)
+chase = html_request(f"Re: {tickets}", extra="In-Reply-To: <b>\n", time="10:00:30")
+check("a subject full of ticket numbers", first, notice, chase, follow_ups=1)
 
-chases = [request(f"Hello {number}", "Anyone?") for number in range(20_000)]
-check("one customer's fresh chases", request() + "".join(chases), follow_ups=len(chases))
+chases = [html_request(f"Hello {number}", "Anyone?") for number in range(20_000)]
+check("one customer's fresh chases", html_request(), *chases, follow_ups=len(chases))
 
-# Every row here names every mail.
-with open("fixes.csv", "w", encoding="utf-8") as file:
-    file.write("customer,time,correction,answered,note\n")
-    file.write("mona@mail.example,2026-01-05 10:00,dismissed,,Spam\n" * 200_000)
-command = [os.environ["PROGRAM"], "--desk", DESK, "--corrections", "fixes.csv", "hostile.mbox"]
-done = subprocess.run(command, capture_output=True, encoding="utf-8", timeout=LIMIT_SECONDS)
+crowd = write("crowd.mbox", mbox([html_request(), *chases]))
+rows = f"{MONA},2026-01-05 10:00,dismissed,,Spam\n" * 200_000
+fixes = write("fixes.csv", f"customer,time,correction,answered,note\n{rows}".encode())
+done = run_in_time("rows that each name every mail", "--corrections", fixes, crowd)
 assert done.returncode == 1 and done.stdout.count("\nseveral mails  ") == 200_000

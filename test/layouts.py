@@ -4,9 +4,8 @@ import itertools
 import os
 import random
 
-from letters import HELP, letter, maildir, mbox, owed, reply, request, run, write
+from letters import HELP, MONA, letter, maildir, mbox, owed, reply, request, run, write
 
-MONA = "mona@mail.example"
 MARK = b"\xef\xbb\xbf"  # a byte-order mark
 INBOX = write("inbox.mbox", mbox([request(MONA)]))
 

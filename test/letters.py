@@ -4,6 +4,7 @@ import subprocess
 
 DESK = os.path.join(os.path.dirname(os.path.abspath(__file__)), "..", "demo", "desk.json")
 HELP = "help@wassalni.example"
+MONA = "mona@mail.example"
 
 
 def letter(sender, to, time, subject, rest=b"\nHello\n"):
@@ -40,16 +41,21 @@ def maildir(path, files):
     return path
 
 
-def run(*arguments, desk=DESK):
+def run(*arguments, desk=DESK, seconds=60):
     command = [os.environ["PROGRAM"], "--desk", desk, *arguments]
-    return subprocess.run(command, capture_output=True, encoding="utf-8", timeout=60)
+    return subprocess.run(command, capture_output=True, encoding="utf-8", timeout=seconds)
+
+
+def owed_rows(report):
+    """Returns the words of each row of "Still owed an answer"."""
+    return [line.split() for line in report.split("Still owed an answer")[1].splitlines()[2:]]
 
 
 def owed(*exports):
     """Returns the order for which each customer is still owed an answer."""
     done = run(*exports)
     assert done.returncode == 0, done
-    rows = [line.split() for line in done.stdout.split("Still owed an answer")[1].splitlines()[2:]]
+    rows = owed_rows(done.stdout)
     orders = {row[-3]: row[-4] for row in rows}  # Every request's subject here is two words.
     assert len(orders) == len(rows), done.stdout
     return orders

@@ -18,7 +18,7 @@ pub spec fn Filed.counts_for(self, matter: Matter) -> Bool {
 pub spec fn Filed.is_meant_for(self, request: Filed, reply: Message) -> Bool {
   order = request.thread.order
   @link.thread == request.link.thread
-    or (request.since < reply.at and (@thread.order == order or @link.names(reply, order)))
+    or (request.since < reply.at and (@thread.order == order or @link.names_order(reply, order)))
 }
 
 // An answer that counts for the matter came after `asked`, and no later than `latest`.
@@ -106,7 +106,7 @@ pub spec fn links_unmailed_answers(all: Map<Size, Filed>, messages: [Message]) -
 pub spec fn has_only_named_orders(all: Map<Size, Filed>, messages: [Message]) -> Bool {
   every position, filed in all {
     every matter in filed.named {
-      position < messages.size and filed.link.names(messages[position], matter.order)
+      position < messages.size and filed.link.names_order(messages[position], matter.order)
     }
   }
 }

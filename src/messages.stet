@@ -16,7 +16,11 @@ pub data Message {
   parents: List<Text> = [],  // the ids of the messages that it follows, nearest first
   subject: Text = "",        // as it was written
   topic: Text = "",          // the subject, folded and without prefixes
-  subject_orders: List<Text> = [],
+
+  // These look like orders, but a helpdesk's ticket number does too, and only the thread can tell.
+  // The message's Link has the true `subject_orders`.
+  subject_numbers: List<Text> = [],
+
   body_orders: List<Text> = [],
   is_bare_thanks: Bool = false,  // a request with nothing in it but thanks
 
@@ -29,8 +33,16 @@ pub fn Message.unmailed_answer(customer: Text, request: Size, at: Instant) -> Me
   Message { at, kind: :answer([customer]), from: "", settles: request }
 }
 
-pub spec fn Message.names(self, order: Text?) -> Bool {
-  order is some(number) and (@subject_orders.has(number) or @body_orders.has(number))
+pub fn Message.is_from_customer(self) -> Bool { @kind is :request(_) | :thanks(_) | :dismissed(_) }
+
+// A reply may have lost its headers, and have only its "Re:" left.
+pub fn Message.is_reply(self) -> Bool {
+  not @parents.is_empty() or Subject.read(@subject).prefix == :reply
+}
+
+// The number is in its subject or its body, whether as an order or as a ticket number.
+pub spec fn Message.has_number(self, number: Text) -> Bool {
+  @subject_numbers.has(number) or @body_orders.has(number)
 }
 
 pub spec fn is_oldest_first(messages: [Message]) -> Bool {
@@ -119,7 +131,7 @@ pub fn read(mail: Mail, desk: Desk) -> Reading {
     parents: Set.of(ids_in(mail, "in-reply-to") + ids_in(mail, "references").reversed()).keys(),
     subject: subject_line,
     topic: subject.topic,
-    subject_orders: desk.orders.orders_in(subject.topic),
+    subject_numbers: desk.orders.orders_in(subject.topic),
     body_orders: desk.orders.orders_in(own_words),
     is_bare_thanks: kind is :request(_) and is_bare_thanks(mail, desk),
   })

@@ -36,7 +36,7 @@ test "an answer keeps its thread and its orders" {
     parents: ["b", "a"],
     subject: "Re: Order 1234",
     topic: "order 1234",
-    subject_orders: ["1234"],
+    subject_numbers: ["1234"],
     body_orders: ["5678"],
   })
 }

@@ -73,7 +73,7 @@ pub fn request(
     parents: if parent is some(id) { ["{id}"] } else { [] },
     subject,
     topic,
-    subject_orders: sample_desk().orders.orders_in(topic),
+    subject_numbers: sample_desk().orders.orders_in(topic),
     body_orders: sample_desk().orders.orders_in(body),
   }
 }

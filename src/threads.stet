@@ -1,7 +1,6 @@
 // Follows one customer's threads, and finds the order that each of them names.
 import ./messages { Message }
 import ./origins { Origins, is_notice }
-import ./wording { Subject }
 
 part proofs/threads
 
@@ -14,7 +13,7 @@ pub data Link {
   thread: Size,
   order: Order,                // the one that the thread had named by then
   is_fresh_request: Bool,      // one that is tied to no earlier thread
-  subject_orders: List<Text>,  // the message's, without any ticket numbers
+  subject_orders: List<Text>,  // its subject's numbers, without any ticket numbers
 }
 
 data Thread { order: Order, has_request: Bool = false }
@@ -38,14 +37,6 @@ type Threads {
   tickets: Set<(Size, Text)> = Set(),  // that a notice added
 }
 
-fn is_from_customer(message: Message) -> Bool {
-  message.kind is :request(_) | :thanks(_) | :dismissed(_)
-}
-
-fn is_reply(message: Message) -> Bool {
-  not message.parents.is_empty() or Subject.read(message.subject).prefix == :reply
-}
-
 fn named_order(message: Message, subject_orders: [Text]) -> Order {
   subject_orders.first() else message.body_orders.first()
 }
@@ -60,18 +51,18 @@ fn Threads.by_parents(self, message: Message) -> Size? {
 
 // A ticket number names no order in a reply, even in a person's that has lost its headers.
 fn Threads.orders_in_subject(self, message: Message) -> List<Text> {
-  claim every number in result { message.subject_orders.has(number) }
-  claim every number in message.subject_orders {
-    result.has(number) or (is_reply(message) and any ticket in @tickets { ticket.1 == number })
+  claim every number in result { message.subject_numbers.has(number) }
+  claim every number in message.subject_numbers {
+    result.has(number) or (message.is_reply() and any ticket in @tickets { ticket.1 == number })
   }
 
-  thread = if message.kind is :notice(_) or not is_reply(message) {
+  thread = if message.kind is :notice(_) or not message.is_reply() {
     @by_parents(message)
   } else {
     @by_parents(message) else @by_topic.get(message.topic)
   }
 
-  message.subject_orders.filter(
+  message.subject_numbers.filter(
     number => not (thread is some(known) and @tickets.has((known, number)))
   )
 }
@@ -90,7 +81,7 @@ fn Threads.precedes_its_parent(self, message: Message) -> Bool {
 // An acknowledgment often has nothing to tie it to its request, and yet customers reply to it. One
 // that comes after the customer's next request may still repeat its own request's subject.
 fn Threads.by_timing(self, message: Message) -> Size? {
-  if message.kind is not :notice(_) or named_order(message, message.subject_orders) is not none {
+  if message.kind is not :notice(_) or named_order(message, message.subject_numbers) is not none {
     return none
   }
 
@@ -121,16 +112,27 @@ fn Threads.find(self, message: Message, subject_orders: [Text]) -> Size? {
   @by_timing(message) else @by_replies(message) else @by_subject(message, subject_orders)
 }
 
-// A customer may reply to old mail, and put a new order in its subject. A reply's body may mention
-// any order, but the body of a request that replies to nothing says what it's about. A dismissed
-// request only leaves by its subject. It gives no thread a number, so it leaves one that has none.
+// A customer may reply to old mail, and put a new order in its subject.
 fn Thread.is_left_by(self, message: Message, subject_orders: [Text]) -> Bool {
-  goes_by_body =
-    message.kind is :request(_) and subject_orders.is_empty() and message.parents.is_empty()
-  about = if goes_by_body { message.body_orders } else { subject_orders }
-  message.kind is :request(_) | :dismissed(_)
-    and not about.is_empty()
-    and if @order is some(order) { not about.has(order) } else { message.kind is :dismissed(_) }
+  match message.kind {
+    :request(_) => {
+      // A thread with no order takes the request's, so there's no need to leave it.
+      order = @order else return false
+
+      // A reply's body may mention any order, but a fresh mail's says what it's about.
+      goes_by_body = subject_orders.is_empty() and message.parents.is_empty()
+      about = if goes_by_body { message.body_orders } else { subject_orders }
+      not about.is_empty() and not about.has(order)
+    }
+    :dismissed(_) => {
+      if subject_orders.is_empty() { return false }
+
+      // It gives no thread an order, so it has to leave one that has none.
+      order = @order else return true
+      not subject_orders.has(order)
+    }
+    :answer(_) | :notice(_) | :forward | :thanks(_) => false
+  }
 }
 
 // Adds a message to its thread, which may be a new one, and returns that thread's position.
@@ -179,13 +181,13 @@ fn Threads.add(edit self, message: Message, subject_orders: [Text]) -> Size {
     for number in subject_orders + message.body_orders { @named.add((thread, number)) }
   }
 
-  if is_from_customer(message) { @just_asked = Asked { thread, topic: message.topic } }
+  if message.is_from_customer() { @just_asked = Asked { thread, topic: message.topic } }
   if message.kind is :answer(_) { @just_asked = none }
   thread
 }
 
 fn acknowledges(notice: Message, mail: Message) -> Bool {
-  is_from_customer(mail) and mail.id is some(id) and notice.parents.has(id)
+  mail.is_from_customer() and mail.id is some(id) and notice.parents.has(id)
 }
 
 // Helpdesks number their tickets, and in Arabic a ticket and an order are both a "طلب".
@@ -194,12 +196,12 @@ fn Threads.note_tickets(edit self, notice: Message, origin: Message, thread: Siz
   claim every ticket in @tickets {
     (old @tickets).has(ticket)
       or (acknowledges(notice, origin)
-        and notice.subject_orders.has(ticket.1)
+        and notice.subject_numbers.has(ticket.1)
         and not @named.has((thread, ticket.1)))
   }
 
   if not acknowledges(notice, origin) { return }
-  for number in notice.subject_orders {
+  for number in notice.subject_numbers {
     if @all[thread].order != number and not @named.has((thread, number)) {
       @tickets.add((thread, number))
     }
@@ -232,20 +234,20 @@ fn starts_thread(request: Message, first: Message) -> Bool {
 // Mail that's no reply has a subject of the customer's own, even if a notice seems to have it
 // first.
 fn Threads.is_begun_by(self, thread: Size, message: Message, first: Message) -> Bool {
-  is_from_customer(message)
+  message.is_from_customer()
     and not @all[thread].has_request
     and not @precedes_its_parent(message)
-    and (starts_thread(message, first) or not is_reply(message))
+    and (starts_thread(message, first) or not message.is_reply())
 }
 
 // A notice had the number in its subject, and replied to a customer's mail that didn't name it.
 spec fn is_ticket_number(number: Text, messages: [Message]) -> Bool {
   any notice in messages {
-    notice.kind is :notice(_) and notice.subject_orders.has(number) and any mail in messages {
-      is_from_customer(mail)
+    notice.kind is :notice(_) and notice.subject_numbers.has(number) and any mail in messages {
+      mail.is_from_customer()
         and mail.id is some(id)
         and notice.parents.has(id)
-        and not mail.names(number)
+        and not mail.has_number(number)
     }
   }
 }
@@ -254,13 +256,14 @@ spec fn is_ticket_number(number: Text, messages: [Message]) -> Bool {
 // then only in a reply.
 pub spec fn Link.has_true_orders(self, messages: [Message]) -> Bool {
   message = messages.get(@position) else return false
-  (every number in @subject_orders { message.subject_orders.has(number) })
-    and every number in message.subject_orders {
-      @subject_orders.has(number) or (is_reply(message) and is_ticket_number(number, messages))
+  (every number in @subject_orders { message.subject_numbers.has(number) })
+    and every number in message.subject_numbers {
+      @subject_orders.has(number) or (message.is_reply() and is_ticket_number(number, messages))
     }
 }
 
-pub spec fn Link.names(self, message: Message, order: Order) -> Bool {
+// The message names the order. A ticket number in its subject names none.
+pub spec fn Link.names_order(self, message: Message, order: Order) -> Bool {
   order is some(number) and (@subject_orders.has(number) or message.body_orders.has(number))
 }
 
@@ -330,7 +333,7 @@ pub fn follow(messages: [Message], positions: [Size], traced: Origins) -> List<L
 
     message = messages[position]
     subject_orders = threads.orders_in_subject(message)
-    prove every number in message.subject_orders {
+    prove every number in message.subject_numbers {
       subject_orders.has(number) or is_ticket_number(number, messages)
     }
 

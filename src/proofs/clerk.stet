@@ -286,9 +286,9 @@ spec fn has_put(was: Clerk, now: Clerk, messages: [Message], link: Link) -> Bool
             was.answered_at(order)
           }
     })
-    and (every matter in filed.named { link.names(message, matter.order) })
+    and (every matter in filed.named { link.names_order(message, matter.order) })
     and (every order: Order {
-      if link.names(message, order) { filed.named.has(was.matter(order)) }
+      if link.names_order(message, order) { filed.named.has(was.matter(order)) }
     })
     and now.is_pending(link.position) == (message.kind is not :answer(_))
     and every position, other in was.filed {

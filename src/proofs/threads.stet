@@ -3,8 +3,8 @@ part of threads
 
 // Whatever a customer's mail names is known to its thread, unless it's a ticket number already.
 spec fn Threads.knows(self, message: Message, thread: Size, messages: [Message]) -> Bool {
-  not is_from_customer(message) or every number: Text {
-    if message.names(number) {
+  not message.is_from_customer() or every number: Text {
+    if message.has_number(number) {
       @named.has((thread, number)) or is_ticket_number(number, messages)
     }
   }

@@ -1,5 +1,6 @@
 // Values that the tests of several modules share.
 import time
+import ./clerk
 import ./desk { Desk }
 import ./kinds { Addresses, Policy }
 import ./messages { Message }
@@ -90,6 +91,17 @@ pub fn answer(
 
 pub fn notice(sent: Instant, subject: Str, parent: Instant? = none) -> Message {
   Message { ..answer(sent, subject, parent), kind: :notice([mona]) }
+}
+
+pub fn dismissed(mail: Message) -> Message { Message { ..mail, kind: :dismissed(mona) } }
+
+// Returns the order that each of one customer's messages is filed under, with "-" for none.
+pub fn filed(messages: [Message]) -> Text {
+  orders = clerk.file(messages, List.filled_by(messages.size, i => Size(i)))
+  orders.entry_list()
+    .sorted_by(each => each.key)
+    .map(each => each.value.thread.order else "-")
+    .join(" ")
 }
 
 // A row of corrections. A time with no date is on Monday, January 5, 2026.

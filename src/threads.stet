@@ -1,6 +1,7 @@
 // Follows one customer's threads, and finds the order that each of them names.
 import ./messages { Message }
 import ./origins { Origins, is_notice }
+import ./tickets as ticket_numbers { Tickets, is_ticket_number }
 
 part proofs/threads
 
@@ -31,10 +32,6 @@ type Threads {
 
   // The notices whose origin is still to come, by its position.
   untied: Map<Size, List<Size>> = Map(),
-
-  // Each of these is a thread and a number.
-  named: Set<(Size, Text)> = Set(),    // by a person, anywhere in a mail
-  tickets: Set<(Size, Text)> = Set(),  // that a notice added
 }
 
 fn named_order(message: Message, subject_orders: [Text]) -> Order {
@@ -49,22 +46,16 @@ fn Threads.by_parents(self, message: Message) -> Size? {
   none
 }
 
-// A ticket number names no order in a reply, even in a person's that has lost its headers.
-fn Threads.orders_in_subject(self, message: Message) -> List<Text> {
-  claim every number in result { message.subject_numbers.has(number) }
-  claim every number in message.subject_numbers {
-    result.has(number) or (message.is_reply() and any ticket in @tickets { ticket.1 == number })
-  }
+// The thread that a message replies in, or none if it's fresh. A person's reply that has lost its
+// headers goes by its subject.
+fn Threads.replied_in(self, message: Message) -> Size? {
+  claim result is none or message.is_reply()
 
-  thread = if message.kind is :notice(_) or not message.is_reply() {
+  if message.kind is :notice(_) or not message.is_reply() {
     @by_parents(message)
   } else {
     @by_parents(message) else @by_topic.get(message.topic)
   }
-
-  message.subject_numbers.filter(
-    number => not (thread is some(known) and @tickets.has((known, number)))
-  )
 }
 
 // A message's own id is already known if a reply to it seems to have come first. But one that an
@@ -144,13 +135,6 @@ fn Threads.add(edit self, message: Message, subject_orders: [Text]) -> Size {
     @by_position.get(request) == result
   }
 
-  claim @named.has_all(old @named)
-  claim message.kind is :notice(_) or every number: Text {
-    if subject_orders.has(number) or message.body_orders.has(number) {
-      @named.has((result, number))
-    }
-  }
-
   found = @find(message, subject_orders)
   thread = if found is some(known) and not @all[known].is_left_by(message, subject_orders) {
     known
@@ -177,43 +161,23 @@ fn Threads.add(edit self, message: Message, subject_orders: [Text]) -> Size {
     _ = @to_come.swap_remove(id)
   }
 
-  if message.kind is not :notice(_) {
-    for number in subject_orders + message.body_orders { @named.add((thread, number)) }
-  }
-
   if message.is_from_customer() { @just_asked = Asked { thread, topic: message.topic } }
   if message.kind is :answer(_) { @just_asked = none }
   thread
 }
 
-fn acknowledges(notice: Message, mail: Message) -> Bool {
-  mail.is_from_customer() and mail.id is some(id) and notice.parents.has(id)
-}
-
-// Helpdesks number their tickets, and in Arabic a ticket and an order are both a "طلب".
-fn Threads.note_tickets(edit self, notice: Message, origin: Message, thread: Size) {
-  claim identical(self, Threads { ..old self, tickets: @tickets })
-  claim every ticket in @tickets {
-    (old @tickets).has(ticket)
-      or (acknowledges(notice, origin)
-        and notice.subject_numbers.has(ticket.1)
-        and not @named.has((thread, ticket.1)))
-  }
-
-  if not acknowledges(notice, origin) { return }
-  for number in notice.subject_numbers {
-    if @all[thread].order != number and not @named.has((thread, number)) {
-      @tickets.add((thread, number))
-    }
-  }
-}
-
 // A reply to a notice belongs in the thread of the notice's origin. If the notice seems to come
 // first, that thread isn't known until its origin has been added.
-fn Threads.tie_notices(edit self, messages: [Message], traced: Origins, added: Size) {
-  proved require @has_true_tickets(messages)
+fn Threads.tie_notices(
+  edit self,
+  edit tickets: Tickets,
+  messages: [Message],
+  traced: Origins,
+  added: Size,
+) {
+  proved require @has_true_tickets(tickets, messages)
   proved require every position, _ in traced { is_notice(messages, position) }
-  claim @has_true_tickets(messages)
+  claim @has_true_tickets(tickets, messages)
   claim identical(@all, old @all) and identical(@by_position, old @by_position)
 
   origin = traced.get(added)?.position else added
@@ -222,7 +186,7 @@ fn Threads.tie_notices(edit self, messages: [Message], traced: Origins, added: S
   thread = @by_position.get(origin) else return
   for position in @untied.swap_remove(origin) else [] {
     if messages[position].id is some(id) { @by_id[id] = thread }
-    @note_tickets(messages[position], messages[origin], thread)
+    tickets.note_notice(messages[position], messages[origin], thread, @all[thread].order)
   }
 }
 
@@ -238,18 +202,6 @@ fn Threads.is_begun_by(self, thread: Size, message: Message, first: Message) -> 
     and not @all[thread].has_request
     and not @precedes_its_parent(message)
     and (starts_thread(message, first) or not message.is_reply())
-}
-
-// A notice had the number in its subject, and replied to a customer's mail that didn't name it.
-spec fn is_ticket_number(number: Text, messages: [Message]) -> Bool {
-  any notice in messages {
-    notice.kind is :notice(_) and notice.subject_numbers.has(number) and any mail in messages {
-      mail.is_from_customer()
-        and mail.id is some(id)
-        and notice.parents.has(id)
-        and not mail.has_number(number)
-    }
-  }
 }
 
 // A link has the orders in its message's subject and no others. It only lacks a ticket number, and
@@ -317,7 +269,7 @@ pub fn follow(messages: [Message], positions: [Size], traced: Origins) -> List<L
   claim every link in result { is_with_its_request(link, result, messages) }
 
   var threads = Threads { to_come: Set.of(positions.filter_map(position => messages[position].id)) }
-  var links = List<Link>(), first_positions = Map<Size, Size>()
+  var links = List<Link>(), first_positions = Map<Size, Size>(), tickets = Tickets.new()
   for position in positions {
     invariant every link in links {
       link.thread < threads.all.size
@@ -329,15 +281,16 @@ pub fn follow(messages: [Message], positions: [Size], traced: Origins) -> List<L
     }
 
     invariant every link in links { link.has_true_orders(messages) }
-    invariant threads.has_true_tickets(messages)
+    invariant threads.has_true_tickets(tickets, messages)
 
     message = messages[position]
-    subject_orders = threads.orders_in_subject(message)
+    subject_orders = tickets.orders_in_subject(message, threads.replied_in(message))
     prove every number in message.subject_numbers {
       subject_orders.has(number) or is_ticket_number(number, messages)
     }
 
     index = threads.add(message, subject_orders)
+    tickets.note_mail(message, subject_orders, index)
     first = first_positions.get_or_insert(index, position)
     if threads.is_begun_by(index, message, messages[first]) { threads.begun[message.topic] = index }
 
@@ -360,7 +313,7 @@ pub fn follow(messages: [Message], positions: [Size], traced: Origins) -> List<L
     })
 
     threads.by_position[position] = index
-    threads.tie_notices(messages, traced, position)
+    threads.tie_notices(edit tickets, messages, traced, position)
   }
 
   links

@@ -1,15 +1,5 @@
-import ./clerk
-import ./samples { answer, notice, request }
+import ./samples { answer, dismissed, filed, notice, request }
 import ./schedule { Instant }
-
-// Returns each message's order, with "-" for none.
-fn filed(messages: [Message]) -> Text {
-  orders = clerk.file(messages, List.filled_by(messages.size, i => Size(i)))
-  orders.entry_list()
-    .sorted_by(each => each.key)
-    .map(each => each.value.thread.order else "-")
-    .join(" ")
-}
 
 test "a reply follows its thread, whatever order it mentions" {
   expect filed([
@@ -28,8 +18,6 @@ test "a customer starts a new thread by naming another order in the subject" {
     answer(4, "Sorry again", parent: 1),
   ]) == "1111 2222 2222 1111"
 }
-
-fn dismissed(mail: Message) -> Message { Message { ..mail, kind: :dismissed(samples.mona) } }
 
 test "a dismissed reply starts a new thread that way too, and its replies follow it" {
   expect filed([
@@ -195,62 +183,6 @@ test "an answer that isn't mail draws no mail with a blank subject into its thre
     request(3, ""),
     Message.unmailed_answer(samples.mona, request: 0, at: 2),
   ]) == "1111 - 1111"
-}
-
-const opened = "Order 7788 was opened"
-
-test "a ticket number names no order in its thread's replies, dismissed or not" {
-  (subject, order) = each(("Order 1111", "1111"), ("Cold", "-"))
-  chase = request(3, "Re: {opened}", parent: each<Instant?>(2, none))
-  expect filed([request(1, subject), notice(2, opened, parent: 1), each(chase, dismissed(chase))])
-    == "{order} {order} {order}"
-}
-
-test "a reply may name a true order beside the ticket number" {
-  reply = request(3, "Re: {opened}, and order 2222", parent: 2)
-  expect filed([
-    request(1, "Order 1111"),
-    notice(2, opened, parent: 1),
-    each(reply, dismissed(reply)),
-  ]) == "1111 1111 2222"
-}
-
-test "a ticket number is still an order in a fresh mail, or in another thread" {
-  expect filed([
-    request(1, "Order 2222"),
-    request(2, "Order 1111"),
-    notice(3, opened, parent: 2),
-    each(request(4, opened), request(4, "Re: {opened}", parent: 1)),
-  ]) == "2222 1111 1111 7788"
-}
-
-test "a number that a person had named in the thread is no ticket number" {
-  expect filed([
-    request(1, "Order 1111"),
-    each(request(2, "Hello?", 1, "and order 7788"), answer(2, "New order 7788", parent: 1)),
-    request(3, "Hello?", parent: 1),
-    notice(4, opened, parent: 3),
-    request(5, "Re: {opened}", parent: 4),
-  ]).ends_with("1111 7788")
-}
-
-test "a notice adds a ticket number if it replies to the customer, with only notices between" {
-  hello = request(2, "Hello?", parent: 1)
-  (before, parents, order) = each<(Message, List<Text>, Str)>(
-    (hello, ["ticket", "2"], "1111"),
-    (dismissed(hello), ["2"], "1111"),
-    (Message { ..hello, kind: :thanks(samples.mona) }, ["2"], "1111"),
-    (notice(2, "Received", parent: 1), ["2", "1"], "1111"),
-    (notice(2, "Received", parent: 1), ["2"], "7788"),
-    (answer(2, "Sorry", parent: 1), ["2", "1"], "7788"),
-  )
-
-  expect filed([
-    request(1, "Order 1111"),
-    before,
-    Message { ..notice(3, opened), parents },
-    request(4, "Re: {opened}", parent: 3),
-  ]).ends_with(order)
 }
 
 test "a long chain of notices holds together, though each is dated before the one it replies to" {

@@ -2,18 +2,18 @@
 part of threads
 
 // Whatever a customer's mail names is known to its thread, unless it's a ticket number already.
-spec fn Threads.knows(self, message: Message, thread: Size, messages: [Message]) -> Bool {
+spec fn knows(tickets: Tickets, message: Message, thread: Size, messages: [Message]) -> Bool {
   not message.is_from_customer() or every number: Text {
     if message.has_number(number) {
-      @named.has((thread, number)) or is_ticket_number(number, messages)
+      tickets.from_people.has((thread, number)) or is_ticket_number(number, messages)
     }
   }
 }
 
-spec fn Threads.has_true_tickets(self, messages: [Message]) -> Bool {
-  (every ticket in @tickets { is_ticket_number(ticket.1, messages) })
+spec fn Threads.has_true_tickets(self, tickets: Tickets, messages: [Message]) -> Bool {
+  (every ticket in tickets.from_notices { is_ticket_number(ticket.1, messages) })
     and (every position, thread in @by_position {
-      position < messages.size and @knows(messages[position], thread, messages)
+      position < messages.size and knows(tickets, messages[position], thread, messages)
     })
     and every _, notices in @untied {
       every position in notices { is_notice(messages, position) }

@@ -1,7 +1,9 @@
 // Follows one customer's threads, and finds the order that each of them names.
+import ./early_notices { EarlyNotices, starts_thread }
 import ./messages { Message }
 import ./origins { Origins, is_notice }
-import ./tickets as ticket_numbers { Tickets, is_ticket_number }
+import ./tickets { Tickets, is_ticket_number }
+import ./unlinked_notices { UnlinkedNotices }
 
 part proofs/threads
 
@@ -17,21 +19,27 @@ pub data Link {
   subject_orders: List<Text>,  // its subject's numbers, without any ticket numbers
 }
 
-data Thread { order: Order, has_request: Bool = false }
-
-data Asked { thread: Size, topic: Text }
+data Thread {
+  first: Size,  // the position of its first mail
+  order: Order,
+  has_request: Bool = false,
+}
 
 type Threads {
-  to_come: Set<Text>,  // the ids of the messages that haven't been added yet
   all: List<Thread> = [],
   by_id: Map<Text, Size> = Map(),
-  by_topic: Map<Text, Size> = Map(),
+  by_topic: Map<Text, Size> = Map(),  // the latest with that topic
   by_position: Map<Size, Size> = Map(),
-  begun: Map<Text, Size> = Map(),  // the latest that the customer began, by its first topic
-  just_asked: Asked? = none,       // the customer's last mail, unless an answer came after it
+}
 
-  // The notices whose origin is still to come, by its position.
-  untied: Map<Size, List<Size>> = Map(),
+// Where a message was put.
+data Place {
+  thread: Size,
+  order: Order,  // the one that the thread has named by now
+
+  // The position of the thread's first mail, which may be this one. It's none if the thread had a
+  // request already, since this message then can't be what started it.
+  opened_by: Size?,
 }
 
 fn named_order(message: Message, subject_orders: [Text]) -> Order {
@@ -58,27 +66,8 @@ fn Threads.replied_in(self, message: Message) -> Size? {
   }
 }
 
-// A message's own id is already known if a reply to it seems to have come first. But one that an
-// earlier message had as its own has just been reused, and links nothing.
-fn Threads.by_replies(self, message: Message) -> Size? {
-  id = try message.id
-  if @to_come.has(id) { try @by_id.get(id) } else { none }
-}
-
-fn Threads.precedes_its_parent(self, message: Message) -> Bool {
-  message.parents.any(parent => @to_come.has(parent))
-}
-
-// An acknowledgment often has nothing to tie it to its request, and yet customers reply to it. One
-// that comes after the customer's next request may still repeat its own request's subject.
-fn Threads.by_timing(self, message: Message) -> Size? {
-  if message.kind is not :notice(_) or named_order(message, message.subject_numbers) is not none {
-    return none
-  }
-
-  asked = try @just_asked
-  if message.topic == asked.topic or message.topic.is_empty() { return asked.thread }
-  @begun.get(message.topic) else asked.thread
+fn Threads.by_early_reply(self, message: Message, early: EarlyNotices) -> Size? {
+  @by_id.get(try early.awaited_id(message))
 }
 
 // Subjects such as "Help" recur, so one only links a message that can't be about another order.
@@ -91,16 +80,22 @@ fn Threads.by_subject(self, message: Message, subject_orders: [Text]) -> Size? {
   }
 }
 
-fn Threads.find(self, message: Message, subject_orders: [Text]) -> Size? {
+fn Threads.find(
+  self,
+  message: Message,
+  subject_orders: [Text],
+  early: EarlyNotices,
+  unlinked: UnlinkedNotices,
+) -> Size? {
   if message.settles is some(request) {
     return @by_position.get(request) else panic("a request comes before the answer that settles it")
   }
 
   if @by_parents(message) is some(thread) { return thread }
-
-  // A reply that seems to precede its request mustn't drag that request into a guessed thread.
-  if @precedes_its_parent(message) { return @by_replies(message) }
-  @by_timing(message) else @by_replies(message) else @by_subject(message, subject_orders)
+  if early.is_early(message) { return @by_early_reply(message, early) }
+  unlinked.guess_thread(message)
+    else @by_early_reply(message, early)
+    else @by_subject(message, subject_orders)
 }
 
 // A customer may reply to old mail, and put a new order in its subject.
@@ -126,25 +121,8 @@ fn Thread.is_left_by(self, message: Message, subject_orders: [Text]) -> Bool {
   }
 }
 
-// Adds a message to its thread, which may be a new one, and returns that thread's position.
-fn Threads.add(edit self, message: Message, subject_orders: [Text]) -> Size {
-  claim (old @all).is_prefix_of(@all)
-    and result < @all.size
-    and not @all[result].is_left_by(message, subject_orders)
-  claim if message.kind is :answer(_) and message.settles is some(request) {
-    @by_position.get(request) == result
-  }
-
-  found = @find(message, subject_orders)
-  thread = if found is some(known) and not @all[known].is_left_by(message, subject_orders) {
-    known
-  } else {
-    // An acknowledgment that only seems to come first leaves the number to its request.
-    is_early = message.kind is :notice(_) and @precedes_its_parent(message)
-    @all.push(Thread { order: if is_early { none } else { named_order(message, subject_orders) } })
-    @all.size - 1
-  }
-
+// Lets later mail find the message's thread.
+fn Threads.index(edit self, position: Size, message: Message, thread: Size) {
   // A thank-you draws nothing into its thread but the replies to it, so that it moves no wait.
   // Nor does a dismissed request, or an answer that isn't mail.
   if message.kind is not (:thanks(_) | :dismissed(_)) and message.settles is none {
@@ -156,52 +134,98 @@ fn Threads.add(edit self, message: Message, subject_orders: [Text]) -> Size {
     }
   }
 
-  if message.id is some(id) {
-    @by_id[id] = thread
-    _ = @to_come.swap_remove(id)
-  }
-
-  if message.is_from_customer() { @just_asked = Asked { thread, topic: message.topic } }
-  if message.kind is :answer(_) { @just_asked = none }
-  thread
+  @send_replies_to(thread, message)
+  @by_position[position] = thread
 }
 
-// A reply to a notice belongs in the thread of the notice's origin. If the notice seems to come
-// first, that thread isn't known until its origin has been added.
-fn Threads.tie_notices(
+fn Threads.send_replies_to(edit self, thread: Size, message: Message) {
+  if message.id is some(id) { @by_id[id] = thread }
+}
+
+// Adds a message to its thread, which may be a new one.
+fn Threads.add(
   edit self,
-  edit tickets: Tickets,
-  messages: [Message],
-  traced: Origins,
-  added: Size,
-) {
-  proved require @has_true_tickets(tickets, messages)
+  position: Size,
+  message: Message,
+  subject_orders: [Text],
+  early: EarlyNotices,
+  unlinked: UnlinkedNotices,
+) -> Place {
+  claim result.thread < @all.size
+    and result.order == @all[result.thread].order
+    and not @all[result.thread].is_left_by(message, subject_orders)
+  claim if message.kind is :answer(_) and message.settles is some(request) {
+    (old @by_position).get(request) == result.thread
+  }
+
+  // No thread is lost, and none changes an order that it has named.
+  claim every i, was in old @all {
+    i < @all.size and (was.order is none or @all[i].order == was.order)
+  }
+
+  found = @find(message, subject_orders, early, unlinked)
+  index = if found is some(known) and not @all[known].is_left_by(message, subject_orders) {
+    known
+  } else {
+    is_early_notice = message.kind is :notice(_) and early.is_early(message)
+    order = if is_early_notice { none } else { named_order(message, subject_orders) }
+    @all.push(Thread { first: position, order })
+    @all.size - 1
+  }
+
+  @index(position, message, index)
+  edit thread = @all[index]
+  opened_by = if thread.has_request { none } else { some(thread.first) }
+  if message.kind is :request(_) {
+    thread.order = thread.order else named_order(message, subject_orders)
+    thread.has_request = true
+  }
+
+  Place { thread: index, order: thread.order, opened_by }
+}
+
+// What's known of one customer's mail so far. Each part looks after its own state.
+type Linker {
+  threads: Threads = Threads {},
+  early: EarlyNotices,
+  unlinked: UnlinkedNotices = UnlinkedNotices.new(),
+  tickets: Tickets = Tickets.new(),
+}
+
+fn Linker.add(edit self, messages: [Message], position: Size) -> Link {
+  message = messages[position]
+  subject_orders = @tickets.orders_in_subject(message, @threads.replied_in(message))
+  place = @threads.add(position, message, subject_orders, @early, @unlinked)
+
+  @tickets.note_mail(message, subject_orders, place.thread)
+  @early.note_mail(message)
+  begins_it =
+    place.opened_by is some(first) and @early.gives_thread_its_subject(message, messages[first])
+  @unlinked.note_mail(message, place.thread, begins_it)
+
+  is_fresh_request = message.kind is :request(_)
+    and place.opened_by is some(first)
+    and starts_thread(message, messages[first])
+  Link { position, thread: place.thread, order: place.order, is_fresh_request, subject_orders }
+}
+
+// A notice is tied to its origin once both have been added, whichever of them came last. Replies to
+// it then go to the origin's thread, and it may add ticket numbers there.
+fn Linker.tie_notices(edit self, messages: [Message], traced: Origins, added: Size) {
+  proved require @has_true_tickets(messages)
   proved require every position, _ in traced { is_notice(messages, position) }
-  claim @has_true_tickets(tickets, messages)
-  claim identical(@all, old @all) and identical(@by_position, old @by_position)
+  claim @has_true_tickets(messages)
+  claim identical(@threads.all, old @threads.all)
+    and identical(@threads.by_position, old @threads.by_position)
 
   origin = traced.get(added)?.position else added
-  if traced.has(added) { @untied.get_or_insert(origin, []).push(added) }
+  if traced.has(added) { @early.hold(added, origin) }
 
-  thread = @by_position.get(origin) else return
-  for position in @untied.swap_remove(origin) else [] {
-    if messages[position].id is some(id) { @by_id[id] = thread }
-    tickets.note_notice(messages[position], messages[origin], thread, @all[thread].order)
+  thread = @threads.by_position.get(origin) else return
+  for notice in @early.release(origin) {
+    @threads.send_replies_to(thread, messages[notice])
+    @tickets.note_notice(messages[notice], messages[origin], thread, @threads.all[thread].order)
   }
-}
-
-// A request still starts its thread if its own acknowledgment seems to have come first.
-fn starts_thread(request: Message, first: Message) -> Bool {
-  first.at == request.at or (request.id is some(id) and first.parents.has(id))
-}
-
-// Mail that's no reply has a subject of the customer's own, even if a notice seems to have it
-// first.
-fn Threads.is_begun_by(self, thread: Size, message: Message, first: Message) -> Bool {
-  message.is_from_customer()
-    and not @all[thread].has_request
-    and not @precedes_its_parent(message)
-    and (starts_thread(message, first) or not message.is_reply())
 }
 
 // A link has the orders in its message's subject and no others. It only lacks a ticket number, and
@@ -268,52 +292,22 @@ pub fn follow(messages: [Message], positions: [Size], traced: Origins) -> List<L
 
   claim every link in result { is_with_its_request(link, result, messages) }
 
-  var threads = Threads { to_come: Set.of(positions.filter_map(position => messages[position].id)) }
-  var links = List<Link>(), first_positions = Map<Size, Size>(), tickets = Tickets.new()
+  var linker = Linker { early: EarlyNotices.new(messages, positions) }, links = List<Link>()
   for position in positions {
     invariant every link in links {
-      link.thread < threads.all.size
-        and (link.order is none or link.order == threads.all[link.thread].order)
+      link.thread < linker.threads.all.size
+        and (link.order is none or link.order == linker.threads.all[link.thread].order)
     }
 
-    invariant every done, its_thread in threads.by_position {
+    invariant every done, its_thread in linker.threads.by_position {
       any link in links { link.position == done and link.thread == its_thread }
     }
 
     invariant every link in links { link.has_true_orders(messages) }
-    invariant threads.has_true_tickets(tickets, messages)
+    invariant linker.has_true_tickets(messages)
 
-    message = messages[position]
-    subject_orders = tickets.orders_in_subject(message, threads.replied_in(message))
-    prove every number in message.subject_numbers {
-      subject_orders.has(number) or is_ticket_number(number, messages)
-    }
-
-    index = threads.add(message, subject_orders)
-    tickets.note_mail(message, subject_orders, index)
-    first = first_positions.get_or_insert(index, position)
-    if threads.is_begun_by(index, message, messages[first]) { threads.begun[message.topic] = index }
-
-    edit thread = threads.all[index]
-    var is_fresh_request = false
-    if message.kind is :request(_) {
-      is_fresh_request = not thread.has_request and starts_thread(message, messages[first])
-      thread = Thread {
-        order: thread.order else named_order(message, subject_orders),
-        has_request: true,
-      }
-    }
-
-    links.push(Link {
-      position,
-      thread: index,
-      order: thread.order,
-      is_fresh_request,
-      subject_orders,
-    })
-
-    threads.by_position[position] = index
-    threads.tie_notices(edit tickets, messages, traced, position)
+    links.push(linker.add(messages, position))
+    linker.tie_notices(messages, traced, position)
   }
 
   links

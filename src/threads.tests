@@ -86,81 +86,6 @@ test "a request that was answered stays with its answer" {
   ]) == "- - 1111"
 }
 
-test "an acknowledgment with no links belongs to the request just before it" {
-  expect filed([
-    request(1, "Order 1111"),
-    notice(2, "Thank you"),
-    request(3, "Order 2222"),
-    notice(4, "Thank you"),
-    request(5, "Re: Thank you", parent: 2),
-  ]) == "1111 1111 2222 2222 1111"
-}
-
-test "so does one with other notices before it, but not with an answer" {
-  (between, expected) = each(
-    (notice(2, "Ticket received"), "1111 1111 1111 1111"),
-    (notice(2, "Order 2222 is on its way"), "1111 2222 1111 1111"),
-    (answer(2, "Sorry", parent: 1), "1111 1111 - -"),
-  )
-
-  expect filed([
-    request(1, "Order 1111"),
-    between,
-    notice(3, "Ticket assigned"),
-    request(4, "Re: Ticket assigned", parent: 3),
-  ]) == expected
-}
-
-test "one that repeats an earlier subject joins the latest thread that the customer began with it" {
-  second = request(2, "Help", body: "order 2222")
-  before: List<Message> = [
-    request(1, "Help", body: "order 1111"),
-    second,
-    request(3, "Re: Help", parent: 1),
-    request(4, "Order 3333"),
-    answer(5, "Sorry", parent: 1),
-    request(6, "Order 3333"),
-  ]
-
-  expect filed(before + [notice(7, "Re: Help")]).ends_with("3333 2222")
-  expect filed(before + [notice(7, "Re: Sorry")]).ends_with("3333 3333")
-  expect filed([request(1, "", body: "order 1111"), second, notice(3, "")]) == "1111 2222 2222"
-  expect filed([dismissed(request(1, "Praise")), second, notice(3, "Re: Praise")]) == "- 2222 -"
-}
-
-test "the customer began a thread whose first notice is dated earlier, unless they replied to it" {
-  (subject, expected) = each(("Cold", "1111"), ("Re: Cold", "2222"))
-  expect filed([
-    notice(1, "Re: Cold"),
-    request(2, subject, body: "order 1111"),
-    request(3, "Order 2222"),
-    notice(4, "Re: Cold"),
-  ]) == "1111 1111 2222 {expected}"
-}
-
-test "a reply to a thank-you, or an acknowledgment just after it, is in its thread" {
-  expect filed([
-    request(1, "Order 1111"),
-    answer(2, "Sorry", parent: 1),
-    request(3, "Order 2222"),
-    Message { ..request(4, "Re: Sorry", parent: 2), kind: :thanks(samples.mona) },
-    each(
-      notice(5, "Ticket updated"),
-      answer(5, "Welcome", parent: 4),
-      request(5, "And", parent: 4),
-    ),
-  ]) == "1111 1111 2222 1111 1111"
-}
-
-test "an acknowledgment that seems to come first doesn't tie its request to an older order" {
-  expect filed([
-    request(1, "Order 1111"),
-    notice(2, "Thank you", parent: 1),
-    notice(3, "Thank you", parent: 4),
-    request(4, "Cold", body: "order 2222"),
-  ]) == "1111 1111 2222 2222"
-}
-
 test "an answer in a follow-up's own second comes first, whichever was exported first" {
   (reply, follow_up) =
     (answer(2, "Sorry"), Message { ..request(2, "Order 1111", parent: 1), id: none })
@@ -183,11 +108,4 @@ test "an answer that isn't mail draws no mail with a blank subject into its thre
     request(3, ""),
     Message.unmailed_answer(samples.mona, request: 0, at: 2),
   ]) == "1111 - 1111"
-}
-
-test "a long chain of notices holds together, though each is dated before the one it replies to" {
-  size = 20_000
-  notices = List.filled_by(size, i => notice(i, "Updated", parent: i + 1))
-  rest = [request(size, "Order 1111"), request(size + 1, "Hello?", parent: 0)]
-  expect filed(notices + rest).ends_with("1111 1111")
 }

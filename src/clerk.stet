@@ -1,9 +1,10 @@
 // Files each of one customer's messages under an order, and moves it if later mail shows another.
 import ./kinds { Kind }
+import ./links { Link, agree, fits_request, follow }
 import ./messages { Message }
 import ./origins
 import ./schedule { Instant }
-import ./threads { Link, Order }
+import ./threads { Order }
 
 part clerk_rules, proofs/clerk
 
@@ -209,7 +210,7 @@ fn Clerk.add(edit self, messages: [Message], link: Link) {
   proved require @is_ready_for(messages, link.position)
   claim @is_sound(messages) and @now == messages[link.position].at
   claim every other: Link {
-    if (old self).agrees_with(other) and threads.agree(link, other) { @agrees_with(other) }
+    if (old self).agrees_with(other) and agree(link, other) { @agrees_with(other) }
   }
 
   claim every position: Size {
@@ -299,7 +300,7 @@ pub fn file(messages: [Message], positions: [Size]) -> Map<Size, Filed> {
     (messages[position].at, turn(messages[position].kind), traced.get(position)?.depth else 0)
   })
 
-  links = threads.follow(messages, in_turn, traced)
+  links = follow(messages, in_turn, traced)
   var clerk = Clerk {
     now: proof_only(if links.is_empty() { 0 } else { messages[links[0].position].at }),
   }
@@ -325,7 +326,7 @@ pub fn file(messages: [Message], positions: [Size]) -> Map<Size, Filed> {
   prove every position, filed in clerk.filed {
     clerk.link_at(position) == filed.link
       and position < messages.size
-      and threads.fits_request(filed.link.order, messages[position], filed.link)
+      and fits_request(filed.link.order, messages[position], filed.link)
   }
 
   clerk.filed

@@ -44,7 +44,7 @@ pub spec fn keeps_orders_apart(all: Map<Size, Filed>, messages: [Message]) -> Bo
     position < messages.size
       and filed.link.position == position
       and filed.link.has_true_orders(messages)
-      and threads.fits_request(filed.thread.order, messages[position], filed.link)
+      and fits_request(filed.thread.order, messages[position], filed.link)
       and (filed.link.order is none
         or (filed.link.order == filed.thread.order and filed.since == messages[position].at))
   }

@@ -1,9 +1,9 @@
 // Every wait in a mailbox, with its length in open minutes.
 import ./conversations { Conversation, are_as_filed, asked, times_where, was_answered }
 import ./filings { Filing, Key }
+import ./links { fits_request }
 import ./messages { Message }
 import ./schedule { Instant, Schedule }
-import ./threads { fits_request }
 import ./timetable { Timetable, adds_up, open_seconds }
 import ./waits { Times, Wait }
 

@@ -1,6 +1,7 @@
 // Tells a helpdesk's ticket numbers from orders, in one customer's threads. In Arabic both are a
 // "طلب", so the wording can't tell them apart, but where a number first appears can.
 import ./messages { Message }
+import ./threads { Incoming, Order }
 
 // Each entry is a thread and a number.
 pub type Tickets {
@@ -37,16 +38,18 @@ pub fn Tickets.orders_in_subject(self, message: Message, replied_in: Size?) -> L
 }
 
 // Once a person has named a number in a thread, no notice can make it a ticket number there.
-pub fn Tickets.note_mail(edit self, message: Message, subject_orders: [Text], thread: Size) {
+pub fn Tickets.note_mail(edit self, incoming: Incoming, thread: Size) {
   claim identical(@from_notices, old @from_notices) and @from_people.has_all(old @from_people)
-  claim message.kind is :notice(_) or every number: Text {
-    if subject_orders.has(number) or message.body_orders.has(number) {
+  claim incoming.message.kind is :notice(_) or every number: Text {
+    if incoming.subject_orders.has(number) or incoming.message.body_orders.has(number) {
       @from_people.has((thread, number))
     }
   }
 
-  if message.kind is :notice(_) { return }
-  for number in subject_orders + message.body_orders { @from_people.add((thread, number)) }
+  if incoming.message.kind is :notice(_) { return }
+  for number in incoming.subject_orders + incoming.message.body_orders {
+    @from_people.add((thread, number))
+  }
 }
 
 fn acknowledges(notice: Message, mail: Message) -> Bool {
@@ -60,7 +63,7 @@ pub fn Tickets.note_notice(
   notice: Message,
   origin: Message,
   thread: Size,
-  order: Text?,
+  order: Order,
 ) {
   claim identical(@from_people, old @from_people)
   claim every ticket in @from_notices {

@@ -1,5 +1,5 @@
 // What `follow` keeps true of ticket numbers from one message to the next.
-part of threads
+part of links
 
 // Whatever a customer's mail names is known to its thread, unless it's a ticket number already.
 spec fn Linker.knows(self, message: Message, thread: Size, messages: [Message]) -> Bool {

@@ -79,8 +79,9 @@ fn check_askings(askings: [Asking], ranks: [u8]) {
     .sorted_by(i => (mails[i].at, ranks.get(i % (ranks.size + 1)) else 0))
     .map(i => mails[i])
   found = ledger.entries(exported, cairo(), 20_000).sorted_by(entry => entry.wait.since)
-  expect found.map(each => "{each.key.order else "-"} {each.wait.since} {each.wait.follow_ups}")
-    == stories.map((order, story) => "{order} {story.first.at} {story.follow_ups}")
+  expect found.map(
+    each => "{each.key.matter.order else "-"} {each.wait.since} {each.wait.follow_ups}"
+  ) == stories.map((order, story) => "{order} {story.first.at} {story.follow_ups}")
 }
 
 test "each order has one wait, whichever acknowledgments the customer replies to" (

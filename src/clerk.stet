@@ -1,4 +1,16 @@
 // Files each of one customer's messages under an order, and moves it if later mail shows another.
+//
+// Each order has a *tray*, which holds the mail that has come for it since its last answer. Mail
+// with no order has a tray too. An answer empties each tray that it counts for. What's still in a
+// tray moves with its thread if that thread gets an order, and what has been answered never moves.
+//
+// A thread's order is either named in its own mail, which is certain, or is a *guess*: a fresh
+// request is taken to chase the customer's only running wait, and the two then share whichever
+// number they have. A guess gives way if the thread names an order later.
+//
+// A guess can put a wait in a tray whose last answer came after that wait began. The answer wasn't
+// to that wait, so the order starts a new *round*, in which its older answers end nothing. Mail is
+// therefore filed under a *matter*, which is an order and one of its rounds.
 import ./kinds { Kind }
 import ./links { Link, agree, fits_request, follow }
 import ./messages { Message }
@@ -8,14 +20,12 @@ import ./threads { Order }
 
 part clerk_rules, proofs/clerk
 
-// An order starts a new round when a guess puts a wait under it that's older than its last answer.
-// That answer wasn't to this wait, and ends nothing in the new round.
-pub data Matter { order: Order, round: Size }
+pub data Matter { order: Order, round: Size = 0 }
 
-// A reply counts for its own thread, and for every order that it names.
+// A reply counts for its thread's matter, and for that of every order that it names.
 pub data Filed {
-  thread: Matter,
-  named: List<Matter>,
+  matter: Matter,
+  named_matters: List<Matter>,
   link: ProofOnly<Link>,
   since: ProofOnly<Instant>,  // when it came under its thread's order
 }
@@ -37,7 +47,7 @@ data Tray {
 type Clerk {
   filed: Map<Size, Filed> = Map(),  // by the message's position
   orders: Map<Size, Text> = Map(),  // by thread
-  named: Set<Size> = Set(),         // the threads whose order isn't a guess
+  certain: Set<Size> = Set(),       // the threads whose order isn't a guess
   trays: Map<Order, Tray> = Map(),
 
   // The threads of each running wait's requests. Any but the first may have moved away since.
@@ -69,8 +79,8 @@ fn Clerk.refile(edit self, positions: [Size], order: Order) {
     invariant @is_refiled(old self, positions[..i], matter)
 
     edit filed = @filed.get(position) else panic("pending mail is filed")
-    filed.since = proof_only(if filed.thread.order == order { filed.since } else { @now })
-    filed.thread = matter
+    filed.since = proof_only(if filed.matter.order == order { filed.since } else { @now })
+    filed.matter = matter
   }
 }
 
@@ -108,7 +118,7 @@ fn Clerk.forget_moved_threads(edit self, from: Order) {
 
 // What has been answered stays where its answer is.
 fn Clerk.move(edit self, messages: [Message], thread: Size, order: Text) {
-  proved require @is_sound(messages) and not @named.has(thread)
+  proved require @is_sound(messages) and not @certain.has(thread)
   claim @is_sound(messages) and @keeps(old self) and @orders.get(thread) == order
   claim @has_rounds_of(old self)
 
@@ -145,7 +155,7 @@ fn Clerk.has_request_before_answer(self, messages: [Message], thread: Size, orde
 
 // Moves the threads of one wait, which no earlier answer about that order may then cut in two.
 fn Clerk.move_by_guess(edit self, messages: [Message], moving: [Size], order: Text) {
-  proved require @is_sound(messages) and every thread in moving { not @named.has(thread) }
+  proved require @is_sound(messages) and every thread in moving { not @certain.has(thread) }
   claim @is_sound(messages) and @keeps(old self)
   claim @has_rounds_of(old self) == not (old self).would_cut(messages, moving, order)
 
@@ -165,14 +175,14 @@ fn Clerk.move_by_guess(edit self, messages: [Message], moving: [Size], order: Te
 // do that request's chases, or the clock would start again. A chase gives its number to a wait that
 // has none, but leaves a numbered wait where it is.
 fn Clerk.name(edit self, messages: [Message], thread: Size, order: Text) {
-  proved require @is_sound(messages) and not @named.has(thread)
+  proved require @is_sound(messages) and not @certain.has(thread)
   claim @is_sound(messages) and @keeps(old self) and @orders.get(thread) == order
   claim @has_rounds_of(old self)
     or (Clerk.move_by_guess called and (old self).is_in_a_chase(thread))
 
   first = if @orders.has(thread) { thread } else { @pending(thread).chased else thread }
   together = [first] + @pending(first).chases
-  moving = together.filter(each => not @named.has(each))
+  moving = together.filter(each => not @certain.has(each))
   proof same_mail_is_sound(old self, self, messages)
   prove @has_rounds_of(old self)
   prove together.size == 1 or (old self).is_in_a_chase(thread)
@@ -225,9 +235,9 @@ fn Clerk.add(edit self, messages: [Message], link: Link) {
 
   @now = proof_only(messages[link.position].at)
   prove @is_sound(messages)
-  if link.order is some(order) and not @named.has(link.thread) {
+  if link.order is some(order) and not @certain.has(link.thread) {
     @name(messages, link.thread, order)
-    @named.add(link.thread)
+    @certain.add(link.thread)
     prove @is_sound(messages)
   }
 
@@ -241,14 +251,14 @@ fn Clerk.add(edit self, messages: [Message], link: Link) {
 // Files a message under its thread's order. An answer empties each tray that it counts for.
 fn Clerk.put(edit self, messages: [Message], link: Link) {
   proved require @is_tidy() and not @filed.has(link.position)
-  proved require link.order is none or (@named.has(link.thread) and @agrees_with(link))
+  proved require link.order is none or (@certain.has(link.thread) and @agrees_with(link))
   claim @is_tidy() and has_put(old self, self, messages, link)
 
   message = messages[link.position]
-  thread = @matter(@orders.get(link.thread))
-  named = (link.subject_orders + message.body_orders).map(order => @matter(order))
+  own = @matter(@orders.get(link.thread))
+  named_matters = (link.subject_orders + message.body_orders).map(order => @matter(order))
   if message.kind is :answer(_) {
-    matters = [thread] + named
+    matters = [own] + named_matters
     for i, matter in matters {
       invariant @is_tidy()
       invariant every order: Order {
@@ -270,10 +280,10 @@ fn Clerk.put(edit self, messages: [Message], link: Link) {
   }
 
   if message.kind is :request(_) {
-    @running.get_or_insert(thread.order, Deque()).push_back(link.thread)
+    @running.get_or_insert(own.order, Deque()).push_back(link.thread)
   }
 
-  @filed[link.position] = Filed { thread, named, link: proof_only(link), since: @now }
+  @filed[link.position] = Filed { matter: own, named_matters, link: proof_only(link), since: @now }
 }
 
 // An answer can't be to a request of its own second, but an acknowledgment can.

@@ -8,7 +8,7 @@ data Row { since: Instant, order: Order, follow_ups: Int = 0, answered_at: Insta
 fn rows(messages: [Message]) -> List<Row> {
   found = ledger.entries(messages, cairo(), 100).map(entry => Row {
     since: entry.wait.since,
-    order: entry.key.order,
+    order: entry.key.matter.order,
     follow_ups: entry.wait.follow_ups,
     answered_at: entry.wait.answered_at,
   })
@@ -248,7 +248,7 @@ fn check_each_step(steps: [Step]) {
     })
 
     filed = file(messages, List.filled_by(messages.size, i => Size(i)))
-    order = (filed.get(position) else panic("every message is filed")).thread.order
+    order = (filed.get(position) else panic("every message is filed")).matter.order
     after = rows(messages)
     match act {
       :asks_afresh => {
@@ -263,7 +263,7 @@ fn check_each_step(steps: [Step]) {
 
     // Mail in a thread goes where that thread's request is waiting.
     if not messages[thread.latest..now].any(message => message.kind is :answer(_)) {
-      expect filed.get(Size(thread.latest))?.thread == filed.get(position)?.thread
+      expect filed.get(Size(thread.latest))?.matter == filed.get(position)?.matter
     }
 
     if act is :asks_afresh | :replies {
@@ -274,7 +274,7 @@ fn check_each_step(steps: [Step]) {
     // No guess outranks the customer's own number, so two orders are never merged.
     for each_thread in written {
       if each_thread.number is not none {
-        expect filed.get(Size(each_thread.latest))?.thread.order == each_thread.number
+        expect filed.get(Size(each_thread.latest))?.matter.order == each_thread.number
       } else if each_thread.is_chase {
         expect after.all(wait => wait.since != each_thread.first)
       }

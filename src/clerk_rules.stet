@@ -10,15 +10,15 @@ pub spec fn is_answer(messages: [Message], position: Size) -> Bool {
 }
 
 pub spec fn Filed.counts_for(self, matter: Matter) -> Bool {
-  @thread == matter or @named.has(matter)
+  @matter == matter or @named_matters.has(matter)
 }
 
 // A reply is meant for the requests of its thread, and for those that were already under its
 // thread's order or one that it names.
 pub spec fn Filed.is_meant_for(self, request: Filed, reply: Message) -> Bool {
-  order = request.thread.order
+  order = request.matter.order
   @link.thread == request.link.thread
-    or (request.since < reply.at and (@thread.order == order or @link.names_order(reply, order)))
+    or (request.since < reply.at and (@matter.order == order or @link.names_order(reply, order)))
 }
 
 // An answer that counts for the matter came after `asked`, and no later than `latest`.
@@ -44,9 +44,9 @@ pub spec fn keeps_orders_apart(all: Map<Size, Filed>, messages: [Message]) -> Bo
     position < messages.size
       and filed.link.position == position
       and filed.link.has_true_orders(messages)
-      and fits_request(filed.thread.order, messages[position], filed.link)
+      and fits_request(filed.matter.order, messages[position], filed.link)
       and (filed.link.order is none
-        or (filed.link.order == filed.thread.order and filed.since == messages[position].at))
+        or (filed.link.order == filed.matter.order and filed.since == messages[position].at))
   }
 }
 
@@ -57,9 +57,9 @@ pub spec fn takes_rounds_in_turn(all: Map<Size, Filed>, messages: [Message]) -> 
     every q, second in all {
       if is_request(messages, p)
           and is_request(messages, q)
-          and first.thread.order == second.thread.order
-          and first.thread.round < second.thread.round {
-        is_answered(all, messages, first.thread, messages[p].at, second.since)
+          and first.matter.order == second.matter.order
+          and first.matter.round < second.matter.round {
+        is_answered(all, messages, first.matter, messages[p].at, second.since)
       }
     }
   }
@@ -73,8 +73,8 @@ pub spec fn keeps_threads_together(all: Map<Size, Filed>, messages: [Message]) -
           and is_request(messages, q)
           and first.link.thread == second.link.thread
           and messages[p].at <= messages[q].at {
-        first.thread == second.thread
-          or is_answered(all, messages, first.thread, messages[p].at, messages[q].at)
+        first.matter == second.matter
+          or is_answered(all, messages, first.matter, messages[p].at, messages[q].at)
       }
     }
   }
@@ -88,7 +88,7 @@ pub spec fn keeps_requests_answered(all: Map<Size, Filed>, messages: [Message]) 
           and is_answer(messages, q)
           and messages[p].at < messages[q].at
           and answer.is_meant_for(request, messages[q]) {
-        is_answered(all, messages, request.thread, messages[p].at, messages[q].at)
+        is_answered(all, messages, request.matter, messages[p].at, messages[q].at)
       }
     }
   }
@@ -105,7 +105,7 @@ pub spec fn links_unmailed_answers(all: Map<Size, Filed>, messages: [Message]) -
 
 pub spec fn has_only_named_orders(all: Map<Size, Filed>, messages: [Message]) -> Bool {
   every position, filed in all {
-    every matter in filed.named {
+    every matter in filed.named_matters {
       position < messages.size and filed.link.names_order(messages[position], matter.order)
     }
   }

@@ -86,8 +86,7 @@ fn add(edit groups: Map<Key, Conversation>, messages: [Message], filing: Filing,
   message = messages[position]
   match message.kind {
     :request(customer) => {
-      matter = filing.get(customer, position).thread
-      key = Key { customer, order: matter.order, round: matter.round }
+      key = Key { customer, matter: filing.get(customer, position).matter }
       edit conversation = groups.get_or_insert(key, Conversation {})
       conversation.times.requests.push(message.at)
       _ = conversation.subjects.get_or_insert(message.at, message.subject)

@@ -1,8 +1,9 @@
+import ./clerk { Matter }
 import ./samples { ali, answer, mona, notice, request }
 import ./threads { Order }
 
 fn times(messages: [Message], customer: Text, order: Order) -> Times? {
-  group(messages, Filing.new(messages)).get(Key { customer, order })?.times
+  group(messages, Filing.new(messages)).get(Key { customer, matter: Matter { order } })?.times
 }
 
 test "two customers who write about one order each need their own answer" {

@@ -17,7 +17,7 @@ pub fn Corrected.mails(self) -> [Message] { @messages[..@mail_count] }
 // An applied row has this correction, and names the mail at this position.
 spec fn is_applied(correction: Correction, position: Int, rows: [Row], settled: [Result]) -> Bool {
   any i, row in rows {
-    row.correction == correction and settled.get(i) is some(:applied(named)) and named == position
+    row.correction == correction and settled.get(i) is some(:applied(mail)) and mail == position
   }
 }
 

@@ -1,15 +1,12 @@
 // Where every message is filed, for each of its customers.
 import ./clerk { Filed, Matter }
 import ./messages { Message }
-import ./threads { Order }
 
-// clerk.Matter says when an order has more than one round.
-pub data Key { customer: Text, order: Order, round: Size = 0 }
+// Two customers who write about one order have a matter each.
+pub data Key { customer: Text, matter: Matter }
 
 // Where each message is filed, for each customer, by the message's position.
 pub type Filing { filed: Map<Text, Map<Size, Filed>> }
-
-pub spec fn Key.matter(self) -> Matter { Matter { order: @order, round: @round } }
 
 pub spec fn Filing.place(self, customer: Text, position: Int) -> Filed? {
   try (try @filed.get(customer)).get(try Size.of(position))
@@ -32,7 +29,7 @@ pub spec fn Filing.has_request(self, messages: [Message], key: Key, position: In
   0 <= position < messages.size
     and messages[position].kind == :request(key.customer)
     and @place(key.customer, position) is some(filed)
-    and filed.thread == key.matter()
+    and filed.matter == key.matter
 }
 
 pub spec fn Filing.has_answer(self, messages: [Message], key: Key, position: Int) -> Bool {
@@ -50,7 +47,7 @@ pub spec fn Filing.has_notice(self, messages: [Message], key: Key, position: Int
 }
 
 pub spec fn Filing.counts_for(self, key: Key, position: Int) -> Bool {
-  @place(key.customer, position) is some(filed) and filed.counts_for(key.matter())
+  @place(key.customer, position) is some(filed) and filed.counts_for(key.matter)
 }
 
 spec fn are_theirs(positions: [Size], customer: Text, messages: [Message], count: Int) -> Bool {
@@ -167,14 +164,14 @@ pub fn Filing.replied_to(self, customers: [Text], position: Size) -> Set<Key> {
 
     filed = @get(customer, position)
     spec others = keys
-    matters = [filed.thread] + filed.named
+    matters = [filed.matter] + filed.named_matters
     for j, matter in matters {
       invariant every key: Key {
         keys.has(key)
-          == (others.has(key) or (key.customer == customer and matters[..j].has(key.matter())))
+          == (others.has(key) or (key.customer == customer and matters[..j].has(key.matter)))
       }
 
-      keys.add(Key { customer, order: matter.order, round: matter.round })
+      keys.add(Key { customer, matter })
     }
   }
 

@@ -69,8 +69,8 @@ spec fn Entry.ends_before_later_rounds(self, messages: [Message], filing: Filing
   every position, request in messages {
     if request.kind is :request(_)
         and filing.place(@key.customer, position) is some(place)
-        and place.thread.order == @key.order
-        and place.thread.round > @key.round {
+        and place.matter.order == @key.matter.order
+        and place.matter.round > @key.matter.round {
       @wait.has_ended_by(if place.link.order is none { place.since } else { request.at })
     }
   }
@@ -238,8 +238,8 @@ pub fn entries(messages: [Message], hours: Schedule, as_of: Instant) -> List<Ent
           and filed.place(entry.key.customer, position) is some(place) {
         place.link.position == position
           and place.link.has_true_orders(messages)
-          and fits_request(entry.key.order, message, place.link)
-          and (place.link.order is none or place.link.order == entry.key.order)
+          and fits_request(entry.key.matter.order, message, place.link)
+          and (place.link.order is none or place.link.order == entry.key.matter.order)
       }
     }
   }
@@ -255,7 +255,7 @@ pub fn entries(messages: [Message], hours: Schedule, as_of: Instant) -> List<Ent
       not (entry.is_owed()
         and other.is_owed()
         and entry.key.customer == other.key.customer
-        and entry.key.order == other.key.order)
+        and entry.key.matter.order == other.key.matter.order)
     }
   }
 

@@ -1,3 +1,4 @@
+import ./clerk { Matter }
 import ./samples { ali, answer, at, cairo, hour, mona, notice, request }
 
 test "a wait runs from the first request to the human answer, in open hours" {
@@ -47,7 +48,7 @@ test "matches stopwatches that only run in open hours" (steps: List<Step>) {
 
     customer = if step.is_mona { mona } else { ali }
     order = if step.is_first_order { "1111" } else { "2222" }
-    key = Key { customer, order }
+    key = Key { customer, matter: Matter { order } }
     reply = answer(monday + now * hour, "Order {order}", to: customer)
     messages.push(match step.act {
       :asks => request(monday + now * hour, "Order {order}", from: customer)
@@ -63,11 +64,16 @@ test "matches stopwatches that only run in open hours" (steps: List<Step>) {
   }
 
   for key, minutes in running {
-    expected.push((key.customer, key.order else "", minutes, true))
+    expected.push((key.customer, key.matter.order else "", minutes, true))
   }
 
   found = entries(messages, cairo(), monday + now * hour).map(entry => {
-    (copy entry.key.customer, copy (entry.key.order else ""), Int(entry.minutes), entry.is_owed())
+    (
+      copy entry.key.customer,
+      copy (entry.key.matter.order else ""),
+      Int(entry.minutes),
+      entry.is_owed(),
+    )
   })
 
   expect found.sorted() == expected.sorted()

@@ -126,7 +126,7 @@ fn longest_first(entries: [Entry]) -> List<Entry> {
   entries.sorted_by(entry => (-entry.minutes, entry.wait.since))
 }
 
-fn order_cell(entry: Entry) -> Text { entry.key.order else "-" }
+fn order_cell(entry: Entry) -> Text { entry.key.matter.order else "-" }
 
 pub fn longest_waits(entries: [Entry], hours: Schedule) -> Text {
   if entries.is_empty() { return "Longest waits: none\n" }
@@ -145,7 +145,7 @@ fn owed_row(entry: Entry, hours: Schedule) -> List<Text> {
   claim result.size == 6
     and result[0] == duration(entry.minutes)
     and result[2] == "{entry.wait.follow_ups}"
-  claim result[3] == (entry.key.order else "-") and result[4] == entry.key.customer
+  claim result[3] == (entry.key.matter.order else "-") and result[4] == entry.key.customer
 
   [
     duration(entry.minutes),

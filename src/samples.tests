@@ -100,7 +100,7 @@ pub fn filed(messages: [Message]) -> Text {
   orders = clerk.file(messages, List.filled_by(messages.size, i => Size(i)))
   orders.entry_list()
     .sorted_by(each => each.key)
-    .map(each => each.value.thread.order else "-")
+    .map(each => each.value.matter.order else "-")
     .join(" ")
 }
 

@@ -17,37 +17,37 @@ spec fn Clerk.is_tidy(self) -> Bool {
         @orders.get(thread) == order
           and @filed.get(position) is some(filed)
           and filed.link.thread == thread
-          and filed.thread == @matter(order)
+          and filed.matter == @matter(order)
       }
     }
   })
-    and (every thread in @named { @orders.has(thread) })
+    and (every thread in @certain { @orders.has(thread) })
     and every _, filed in @filed {
       if filed.link.order is some(order) {
-        @named.has(filed.link.thread)
+        @certain.has(filed.link.thread)
           and @orders.get(filed.link.thread) == order
-          and filed.thread.order == order
+          and filed.matter.order == order
       }
     }
 }
 
 spec fn Clerk.agrees_with(self, link: Link) -> Bool {
-  link.order is none or not @named.has(link.thread) or @orders.get(link.thread) == link.order
+  link.order is none or not @certain.has(link.thread) or @orders.get(link.thread) == link.order
 }
 
 // What moving mail leaves alone.
 spec fn Clerk.keeps(self, was: Clerk) -> Bool {
-  identical(@named, was.named)
+  identical(@certain, was.certain)
     and @now == was.now
-    and (every thread in @named { @orders.get(thread) == was.orders.get(thread) })
+    and (every thread in @certain { @orders.get(thread) == was.orders.get(thread) })
     and every position: Size { @link_at(position) == was.link_at(position) }
 }
 
 spec fn Filed.moved_to(self, matter: Matter, now: Instant) -> Filed {
   Filed {
     ..self,
-    thread: matter,
-    since: proof_only(if @thread.order == matter.order { @since } else { now }),
+    matter: matter,
+    since: proof_only(if @matter.order == matter.order { @since } else { now }),
   }
 }
 
@@ -72,7 +72,7 @@ spec fn Clerk.positions_of(self, thread: Size) -> [Size] {
 // A thread's pending mail has gone to another order, where that order's answer may settle some.
 spec fn has_moved(was: Clerk, now: Clerk, messages: [Message], moved: Size, to: Text) -> Bool {
   now.is_refiled(was, was.positions_of(moved), was.matter(to))
-    and identical(now.named, was.named)
+    and identical(now.certain, was.certain)
     and (every thread: Size {
       now.orders.get(thread) == if thread == moved { some(to) } else { was.orders.get(thread) }
     })
@@ -97,7 +97,7 @@ spec fn has_moved(was: Clerk, now: Clerk, messages: [Message], moved: Size, to: 
 }
 
 proof fn moving_is_tidy(was: Clerk, now: Clerk, messages: [Message], moved: Size, to: Text) {
-  require was.is_tidy(), not was.named.has(moved), has_moved(was, now, messages, moved, to)
+  require was.is_tidy(), not was.certain.has(moved), has_moved(was, now, messages, moved, to)
   claim now.is_tidy()
 
   prove every order, tray in now.trays {
@@ -108,7 +108,7 @@ proof fn moving_is_tidy(was: Clerk, now: Clerk, messages: [Message], moved: Size
 }
 
 spec fn Clerk.is_pending(self, position: Size) -> Bool {
-  @filed.get(position) is some(filed) and @holds(filed.thread.order, filed.link.thread, position)
+  @filed.get(position) is some(filed) and @holds(filed.matter.order, filed.link.thread, position)
 }
 
 // The request had been answered by that time, and will never move again.
@@ -116,7 +116,7 @@ spec fn Clerk.is_settled(self, messages: [Message], position: Size, latest: Inst
   position < messages.size
     and not @is_pending(position)
     and @filed.get(position) is some(filed)
-    and is_answered(@filed, messages, filed.thread, messages[position].at, latest)
+    and is_answered(@filed, messages, filed.matter, messages[position].at, latest)
 }
 
 // Nothing is from the future, and a tray's last answer really came.
@@ -139,10 +139,10 @@ spec fn Clerk.loses_no_request(self, messages: [Message]) -> Bool {
   every position, filed in @filed {
     if position < messages.size and messages[position].kind is :request(_) {
       (@is_pending(position) or @is_settled(messages, position, @now))
-        and filed.thread.round <= @matter(filed.thread.order).round
+        and filed.matter.round <= @matter(filed.matter.order).round
         and @is_pending(position)
-          == (filed.thread == @matter(filed.thread.order)
-            and not @is_answered_after(messages[position], filed.thread.order))
+          == (filed.matter == @matter(filed.matter.order)
+            and not @is_answered_after(messages[position], filed.matter.order))
     }
   }
 }
@@ -153,8 +153,8 @@ spec fn Clerk.has_rounds_in_turn(self, messages: [Message]) -> Bool {
     every q, second in @filed {
       if is_request(messages, p)
           and is_request(messages, q)
-          and first.thread.order == second.thread.order
-          and first.thread.round < second.thread.round {
+          and first.matter.order == second.matter.order
+          and first.matter.round < second.matter.round {
         @is_settled(messages, p, second.since)
       }
     }
@@ -169,7 +169,7 @@ spec fn Clerk.has_threads_together(self, messages: [Message]) -> Bool {
           and first.link.thread == second.link.thread
           and messages[p].at <= messages[q].at {
         @is_settled(messages, p, messages[q].at)
-          or (first.thread == second.thread and @is_pending(p) == @is_pending(q))
+          or (first.matter == second.matter and @is_pending(p) == @is_pending(q))
       }
     }
   }
@@ -215,7 +215,9 @@ spec fn stay_settled(was: Clerk, now: Clerk, messages: [Message]) -> Bool {
 }
 
 proof fn moving_is_timely(was: Clerk, now: Clerk, messages: [Message], moved: Size, to: Text) {
-  require was.is_sound(messages), not was.named.has(moved), has_moved(was, now, messages, moved, to)
+  require was.is_sound(messages),
+    not was.certain.has(moved),
+    has_moved(was, now, messages, moved, to)
   require now.now == was.now, was.orders.get(moved) != to
   claim now.is_timely(messages)
 
@@ -246,8 +248,8 @@ spec fn has_new_round(was: Clerk, now: Clerk, of: Order) -> Bool {
     and every position: Size {
       if was.filed.get(position) is some(filed)
           and was.is_pending(position)
-          and filed.thread.order == of {
-        now.filed.get(position) == Filed { ..filed, thread: now.matter(of) }
+          and filed.matter.order == of {
+        now.filed.get(position) == Filed { ..filed, matter: now.matter(of) }
       } else {
         now.filed.get(position) == was.filed.get(position)
       }
@@ -273,7 +275,7 @@ spec fn has_put(was: Clerk, now: Clerk, messages: [Message], link: Link) -> Bool
   now.now == was.now
     and filed.link == link
     and filed.since == was.now
-    and filed.thread == was.matter(was.orders.get(link.thread))
+    and filed.matter == was.matter(was.orders.get(link.thread))
     and (every position: Size {
       position == link.position or now.filed.get(position) == was.filed.get(position)
     })
@@ -286,15 +288,15 @@ spec fn has_put(was: Clerk, now: Clerk, messages: [Message], link: Link) -> Bool
             was.answered_at(order)
           }
     })
-    and (every matter in filed.named { link.names_order(message, matter.order) })
+    and (every matter in filed.named_matters { link.names_order(message, matter.order) })
     and (every order: Order {
-      if link.names_order(message, order) { filed.named.has(was.matter(order)) }
+      if link.names_order(message, order) { filed.named_matters.has(was.matter(order)) }
     })
     and now.is_pending(link.position) == (message.kind is not :answer(_))
     and every position, other in was.filed {
       now.is_pending(position)
         == (was.is_pending(position)
-          and not (message.kind is :answer(_) and filed.counts_for(other.thread)))
+          and not (message.kind is :answer(_) and filed.counts_for(other.matter)))
     }
 }
 

@@ -9,7 +9,7 @@ import ./wording { OrderStyle }
 type Pattern = Text where is_pattern(it), "must be an address, or a domain that begins with @"
 type Staff = List<Pattern> where not it.is_empty(), "must list the desk's addresses"
 type Phrase = Text where not wording.fold(it).is_empty(), "can't be blank"
-type ThanksPhrase = Text where not thanks.fold(it).is_empty(), "can't be blank"
+type ThanksPhrase = Text where not thanks.fold_every_alef(it).is_empty(), "can't be blank"
 type DigitCount = Int where it >= 1
 type OffsetText = Text where parse_offset(it) is not none, "must be an offset such as +02:00"
 type ShiftText = Text where parse_shift(it) is not none, "must be two times, such as 09:00-17:00"
@@ -179,6 +179,6 @@ pub fn parse(source: [u8]) -> Desk {
     policy,
     orders: OrderStyle { words, min_digits: file.order_min_digits },
     instant_seconds: file.instant_seconds,
-    thanks_phrases: file.thanks_phrases.map(phrase => thanks.fold(phrase)),
+    thanks_phrases: file.thanks_phrases.map(phrase => thanks.fold_every_alef(phrase)),
   }
 }

@@ -102,7 +102,10 @@ fn lowered(addresses: [Text]) -> List<Text> {
 
 fn is_bare_thanks(mail: Mail, desk: Desk) -> Bool {
   not mail.has_attachment
-    and thanks.is_only_thanks(thanks.own_words(mail.body, desk.policy.staff), desk.thanks_phrases)
+    and thanks.is_only_thanks(
+      thanks.without_sure_quotations(mail.body, desk.policy.staff),
+      desk.thanks_phrases,
+    )
 }
 
 pub fn read(mail: Mail, desk: Desk) -> Reading {
@@ -111,7 +114,7 @@ pub fn read(mail: Mail, desk: Desk) -> Reading {
 
   subject_line = mail.header("subject") else ""
   subject = Subject.read(subject_line)
-  own_words = wording.own_words(mail.body)
+  own_words = wording.without_likely_quotations(mail.body)
   kind = desk.policy.kind_of(Envelope {
     from,
     reply_to: lowered(mail.reply_to),

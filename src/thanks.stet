@@ -4,8 +4,8 @@ import unicode
 import ./kinds { Addresses }
 import ./wording
 
-// Like wording.fold, with one more form of alef.
-pub fn fold(text: Str) -> Text { wording.fold(text).replace("ٱ", "ا") }
+// Like wording.fold, but it also folds "ٱ", which that leaves alone.
+pub fn fold_every_alef(text: Str) -> Text { wording.fold(text).replace("ٱ", "ا") }
 
 // The first and last code point of each range.
 const emoji_ranges: List<Int> = unicode.property_ranges("Emoji") else panic("that's a property")
@@ -126,7 +126,7 @@ fn without_attribution(lines: [Text]) -> [Text] {
 
 // All that follows is taken for a quotation, so a line that a customer might write won't do, such
 // as "Sent: the wrong drink" or a signature's "From: mona@…".
-fn starts_earlier_message(line: Str, staff: Addresses) -> Bool {
+fn surely_starts_quotation(line: Str, staff: Addresses) -> Bool {
   if line.starts_with("--") {
     return line.trim_chars(ascii_set("- ")) is "original message" | "forwarded message"
   }
@@ -137,12 +137,13 @@ fn starts_earlier_message(line: Str, staff: Addresses) -> Bool {
 }
 
 // Returns what a customer wrote, folded, without the quoted mail or the lines that their mail
-// program added. It's stricter than wording.own_words about what's quoted.
-pub fn own_words(body: Str, staff: Addresses) -> Text {
+// program added. When in doubt it keeps the text, since a complaint that's dropped would leave
+// bare thanks. wording.without_likely_quotations errs the other way.
+pub fn without_sure_quotations(body: Str, staff: Addresses) -> Text {
   var lines = List<Text>(), since_quotation = List<Text>()
   for raw in body.lines() {
-    line = fold(raw)
-    is_rest_quoted = starts_earlier_message(line, staff)
+    line = fold_every_alef(raw)
+    is_rest_quoted = surely_starts_quotation(line, staff)
 
     // An mbox puts ">" before any line that begins "From ".
     if is_rest_quoted or (line.starts_with(">") and not raw.starts_with(">From ")) {

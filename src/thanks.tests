@@ -12,10 +12,10 @@ const usual: List<Text> = [
 ]
 
 fn says_thanks(words: Str, phrases: [Text] = usual) -> Bool {
-  is_only_thanks(fold(words), phrases.map(phrase => fold(phrase)))
+  is_only_thanks(fold_every_alef(words), phrases.map(phrase => fold_every_alef(phrase)))
 }
 
-expect fold("شُكْرًا ٱلإ\u{654}أ THANKS") == "شكرا الاا thanks"
+expect fold_every_alef("شُكْرًا ٱلإ\u{654}أ THANKS") == "شكرا الاا thanks"
 
 test "a phrase may be an emoji, but an emoji alone is no thanks" {
   expect not says_thanks(each("", "...", "👍"))
@@ -86,7 +86,7 @@ test "any mix of phrases and decorations is thanks, and nothing is once more is 
 }
 
 fn read(lines: [Text]) -> Text {
-  own_words(lines.join("\n"), Addresses { patterns: ["@desk.example"] })
+  without_sure_quotations(lines.join("\n"), Addresses { patterns: ["@desk.example"] })
 }
 
 // What mail programs add to a reply.
@@ -145,13 +145,13 @@ test "all that the customer wrote is kept, wherever it is, and nothing that thei
   for written in ["Thanks"] + lookalikes {
     lines =
       picked(additions, above) + [written] + picked(additions, below) + picked(endings, [ending])
-    expect read(lines) == fold(written)
+    expect read(lines) == fold_every_alef(written)
   }
 }
 
 test "\"On … wrote:\" is the customer's own unless it's just before a quotation" {
   body = each("On Monday you wrote:", "On Monday you wrote:\nRefunded.")
-  expect read([body]) == fold(body)
+  expect read([body]) == fold_every_alef(body)
   expect read(["On Monday", "", "you wrote:", "> Refunded."]) == "on monday you wrote:"
   expect read(["On Monday I wrote:", "On Monday Omar wrote:", "> a", "> b"]) == "on monday i wrote:"
 }
@@ -159,7 +159,7 @@ test "\"On … wrote:\" is the customer's own unless it's just before a quotatio
 test "words that are typed between \"On … wrote:\" and its quotation aren't its second line" {
   (attribution, written) =
     each(("On 5 Jan, Omar wrote:", "No refund. You wrote:"), ("في 5 يناير كتب عمر:", "ده محصلش:"))
-  expect read([attribution, written, "> Refunded."]).ends_with(fold(written))
+  expect read([attribution, written, "> Refunded."]).ends_with(fold_every_alef(written))
 }
 
 test "any body can be read" (body: Text) { _ = says_thanks(read([body])) }

@@ -78,19 +78,21 @@ pub fn without_tags(topic: Str) -> Str {
 }
 
 // Tests a folded line for the start of an earlier message that's included without ">" marks.
-fn starts_earlier_message(line: Str) -> Bool {
+fn likely_starts_quotation(line: Str) -> Bool {
   (line.starts_with("--") and ["original message", "forwarded message"].any(w => line.contains(w)))
     or ((line.starts_with("from:") or line.starts_with("من:")) and line.contains("@"))
     or line.starts_with("sent:")
     or line.starts_with("تاريخ الارسال:")
 }
 
-// Returns what the sender wrote, folded, without the mail that they quoted.
-pub fn own_words(body: Str) -> Text {
+// Returns what the sender wrote, folded, without anything that looks like quoted mail. When in
+// doubt it drops the text, since a quoted stock phrase or order number would be taken for the
+// sender's. thanks.without_sure_quotations errs the other way.
+pub fn without_likely_quotations(body: Str) -> Text {
   var lines = List<Text>()
   for raw in body.lines() {
     line = fold(raw)
-    if starts_earlier_message(line) { break }
+    if likely_starts_quotation(line) { break }
     if not line.is_empty() and not line.starts_with(">") { lines.push(line) }
   }
 

@@ -13,11 +13,13 @@ test "a subject's prefixes are taken off, and the outermost is kept" {
 }
 
 test "quoted mail isn't the sender's own words" {
-  expect own_words("Any\r\nnews?\r\n\r\n> We got it\r\nThanks") == "any news? thanks"
-  expect own_words("Sorry\n-----Original Message-----\nWe got it") == "sorry"
-  expect own_words("Sorry\nFrom: Mona <mona@mail.example>\nWe got it") == "sorry"
-  expect own_words("Sorry\nFrom: Mona\nSent: Monday\nWe got it") == "sorry from: mona"
-  expect own_words("From: Zamalek\nOrder 1234") == "from: zamalek order 1234"
+  expect without_likely_quotations("Any\r\nnews?\r\n\r\n> We got it\r\nThanks")
+    == "any news? thanks"
+  expect without_likely_quotations("Sorry\n-----Original Message-----\nWe got it") == "sorry"
+  expect without_likely_quotations("Sorry\nFrom: Mona <mona@mail.example>\nWe got it") == "sorry"
+  expect without_likely_quotations("Sorry\nFrom: Mona\nSent: Monday\nWe got it")
+    == "sorry from: mona"
+  expect without_likely_quotations("From: Zamalek\nOrder 1234") == "from: zamalek order 1234"
 }
 
 fn orders(text: Str) -> List<Text> {
@@ -92,5 +94,5 @@ test "any other number can be an order's, however much it looks like a mobile's"
 test "any text can be read" (text: Text) {
   expect fold(fold(text)) == fold(text)
   _ = Subject.read(text)
-  _ = orders(own_words(text))
+  _ = orders(without_likely_quotations(text))
 }

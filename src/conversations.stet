@@ -91,38 +91,24 @@ fn add(edit groups: Map<Key, Conversation>, messages: [Message], filing: Filing,
       conversation.times.requests.push(message.at)
       _ = conversation.subjects.get_or_insert(message.at, message.subject)
     }
-    :answer(customers) => {
+    :answer(customers) | :notice(customers) => {
+      is_answer = message.kind is :answer(_)
       keys = filing.replied_to(customers, position)
       for key in keys {
         invariant every each: Key {
+          is_done = keys.has(each) and not _rest.has(each)
           gains(
             times_of(old groups, each),
             times_of(groups, each),
             message.at,
             request: false,
-            answer: keys.has(each) and not _rest.has(each),
-            notice: false,
+            answer: is_done and is_answer,
+            notice: is_done and not is_answer,
           )
         }
 
-        groups.get_or_insert(key, Conversation {}).times.answers.push(message.at)
-      }
-    }
-    :notice(customers) => {
-      keys = filing.replied_to(customers, position)
-      for key in keys {
-        invariant every each: Key {
-          gains(
-            times_of(old groups, each),
-            times_of(groups, each),
-            message.at,
-            request: false,
-            answer: false,
-            notice: keys.has(each) and not _rest.has(each),
-          )
-        }
-
-        groups.get_or_insert(key, Conversation {}).times.notices.push(message.at)
+        edit times = groups.get_or_insert(key, Conversation {}).times
+        if is_answer { times.answers.push(message.at) } else { times.notices.push(message.at) }
       }
     }
     :forward | :thanks(_) | :dismissed(_) => {}

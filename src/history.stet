@@ -61,6 +61,24 @@ pub fn in_order(take messages: List<Message>) -> List<Message> {
   kept
 }
 
+// The ids of all the messages that count.
+data Counted { ids: Set<Text> }
+
+fn Counted.of(messages: [Message]) -> Counted {
+  claim result.has_ids_of(messages)
+
+  Counted { ids: Set.of(messages.filter_map(message => message.id)) }
+}
+
+spec fn Counted.has_ids_of(self, messages: [Message]) -> Bool {
+  every id: Text { @ids.has(id) == messages.any(message => message.id == id) }
+}
+
+// A helpdesk may reply to its own ticket id, which no mail has, so such ids are passed over.
+fn Counted.nearest_parent(self, reply: Message) -> read Text? {
+  reply.parents.first_where(id => @ids.has(id))
+}
+
 data Request { at: Instant, id: Text? }
 
 // A reply to some other message may have crossed the request by chance. Two servers' clocks differ,
@@ -137,16 +155,14 @@ pub fn unmask_instant_replies(edit messages: [Message], seconds: Size) {
   claim is_oldest_first(messages)
 
   requests = requests_by_customer(messages)
-  counted = Set.of(messages.filter_map(message => message.id))
+  counted = Counted.of(messages)
   for i, edit message in messages {
     invariant every j, was in old messages {
       messages[j] == if j < i { unmasked(was, old messages, seconds) } else { was }
     }
 
     :answer(customers) = message.kind else continue
-
-    // A helpdesk may reply to its own ticket id, which no mail has.
-    parent = message.parents.first_where(id => counted.has(id))
+    parent = counted.nearest_parent(message)
     prove parent == message.parents.first_where(id => (old messages).any(each => each.id == id))
     if customers.any(
       to => requests.get(to) is some(theirs) and is_instant(message.at, parent, theirs, seconds)
@@ -235,23 +251,20 @@ fn index_of(messages: [Message], ids: Set<Text>) -> Index {
 
 // What bare thanks may be replying to.
 data Parents {
-  wanted: Set<Text>,   // the ids in its headers
-  counted: Set<Text>,  // the ids of all the messages
-  index: Index,        // of the wanted ones
+  counted: Counted,
+  wanted: Set<Text>,  // the ids in its headers
+  index: Index,       // of the wanted ones
 }
 
 fn Parents.kind_of(self, reply: Message, messages: [Message]) -> Kind {
   proved require is_index_of(@index, messages, @wanted, messages.size, [])
-  proved require every id: Text {
-    @counted.has(id) == messages.any(message => message.id == id)
-  }
-
+  proved require @counted.has_ids_of(messages)
   proved require not reply.is_bare_thanks or every id in reply.parents { @wanted.has(id) }
   claim is_marked(Message { ..reply, kind: result }, reply, messages)
 
   :request(customer) = reply.kind else return reply.kind
   if not reply.is_bare_thanks { return reply.kind }
-  parent = reply.parents.first_where(id => @counted.has(id)) else return reply.kind
+  parent = @counted.nearest_parent(reply) else return reply.kind
   theirs = @index.get((parent, customer)) else return reply.kind
 
   // A reused id means the last mail that had it by then. But an answer's clock may be fast.
@@ -267,8 +280,7 @@ pub fn mark_thank_yous(edit messages: [Message]) {
   claim has_thank_yous_marked(messages, old messages)
 
   wanted = Set.of(messages.flat_map(each => if each.is_bare_thanks { each.parents } else { [] }))
-  counted = Set.of(messages.filter_map(message => message.id))
-  parents = Parents { index: index_of(messages, wanted), wanted, counted }
+  parents = Parents { index: index_of(messages, wanted), wanted, counted: Counted.of(messages) }
   kinds = messages.map(message => parents.kind_of(message, messages))
 
   // Each kind is right before any is stored. Without this step, the proof takes a long search.

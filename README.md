@@ -212,7 +212,7 @@ These hold for any messages, once they've been read, classified and put in threa
 - The answered and unanswered waits in "Wait for a human answer", and those counted as left out, add up to all the waits.
 - Whatever the day, "Unanswered" and "Still owed an answer" are of all the waits. No other figure in the averages has an earlier wait in it, and "Longest waits" is given none to choose from.
 
-**The report** (src/figures.stet, src/report.stet and src/intake.stet)
+**The report** (src/figures.stet, src/findings.stet and src/report.stet)
 - Each row of averages gives the median, average and longest of the waits that ended, beside the number that ended and the number that didn't. Earlier waits are only in that last number.
 - "Still owed an answer" has one row for each unanswered wait and no other, with its customer, order, length and follow-ups.
 - Every printed report has both of those tables, made from all the waits but those that `--since` leaves out.

@@ -8,6 +8,7 @@ import time
 import ./desk
 import ./exports { Exports }
 import ./intake { Cutoff, Intake }
+import ./report { Report }
 import ./schedule { Instant, Schedule }
 import ./sheet { Row }
 
@@ -60,13 +61,13 @@ fn read_corrections(file: cli.File, hours: Schedule) -> List<Row> {
 // Returns 1 if some mail couldn't be counted, or a correction is at fault.
 fn run(options: Options) -> u8 {
   claim if succeeds {
-    any Intake.report(_, _, _, _) returned made {
+    any Report.of(_, _, _, _) returned made {
       any io.write_stdout(written) returned _ { written == made.sections.join("\n").bytes }
     }
   }
 
   // The report gets the rows of the file of corrections, whenever there is one.
-  claim before Intake.report(_, given, _, _) {
+  claim before Report.of(_, given, _, _) {
     if options.corrections is none {
       given is none
     } else {
@@ -74,7 +75,7 @@ fn run(options: Options) -> u8 {
     }
   }
 
-  claim before Intake.report(_, _, _, since) { since == options.since }
+  claim before Report.of(_, _, _, since) { since == options.since }
 
   source = io.read(options.desk.path()) catch e { fail Failure { message: "{e}" } }
   settings = desk.parse(source) catch e { fail Failure { message: "{options.desk}: {e}" } }
@@ -87,7 +88,7 @@ fn run(options: Options) -> u8 {
   var mails = Intake.new(settings, cutoff)
   for file in options.exports { read_export(file, edit mails) }
 
-  report = mails.report(rows, options.messages, options.since)
+  report = Report.of(mails, rows, options.messages, options.since)
   io.write_stdout(report.text()) catch e {
     fail Failure { message: "the report is incomplete: {e}" }
   }

@@ -1,9 +1,11 @@
-// Writes the sections of the report. Text from mail only goes in tables, which make it safe to
+// Writes the report, a section at a time. Text from mail only goes in tables, which make it safe to
 // print.
 import time
 import unicode
 import zone
 import ./figures { Figures }
+import ./findings { Findings }
+import ./intake { Intake, Uncounted }
 import ./ledger { Entry }
 import ./messages { Message }
 import ./periods { Period }
@@ -14,13 +16,130 @@ import ./sheet { Row }
 const longest_shown = 5
 const customers_shown = 2
 
+pub data Report {
+  sections: List<Text>,
+  has_faults: Bool,  // mail that couldn't be counted, or a correction that's at fault
+}
+
+pub fn Report.text(self) -> Text { @sections.join("\n") }
+
+// `rows` is none if there's no file of corrections.
+pub fn Report.of(
+  intake: Intake,
+  rows: List<Row>? = none,
+  lists_messages: Bool = false,
+  since: time.Date? = none,
+) -> Report {
+  claim before Findings.of(mail, _, first_day) { identical(mail, intake) and first_day == since }
+
+  // The averages never appear without those still owed, and both get all the ledger's waits.
+  claim any Findings.of(_, applied, _) returned found {
+    applied == (rows else [])
+      and (any averages(summed, _) returned text {
+        summed == found.period and result.sections.has(text)
+      })
+      and any still_owed(listed, _) returned text {
+        listed == found.entries and result.sections.has(text)
+      }
+  }
+
+  // The earlier waits that were answered are counted, and no earlier wait is among the longest.
+  claim any Findings.of(_, applied, _) returned found {
+    applied == (rows else [])
+      and (any counts(_, _, left_out) returned _ {
+        left_out == found.period.earlier.count(entry => entry.wait.answered_at is not none)
+      })
+      and any longest_waits(listed, _) returned text {
+        listed == found.period.waits and result.sections.has(text)
+      }
+  }
+
+  // No correction is hidden: every row is listed, and the figures with no rows are beside the rest.
+  claim if rows is some(all) {
+    any Findings.of(_, applied, _) returned found {
+      any Findings.of(_, no_rows, _) returned plain {
+        applied == all
+          and no_rows.is_empty()
+          and (any averages(summed, beside) returned text {
+            summed == found.period and beside == plain.period and result.sections.has(text)
+          })
+      }
+    }
+  }
+
+  claim if rows is some(all) {
+    any Findings.of(_, applied, _) returned found {
+      applied == all and any correction_list(listed, settled) returned text {
+        listed == all and settled == found.corrected.results and result.sections.has(text)
+      }
+    }
+  }
+
+  uncorrected: Period? = if rows is none { none } else { Findings.of(intake, [], since).period }
+  Findings { as_of, corrected, entries, period } = Findings.of(intake, rows else [], since)
+  hours = intake.desk.hours
+  var sections: List<Text> = [
+    title(since, as_of, hours) + counts(intake, corrected.mails(), period.left_out()),
+    averages(period, uncorrected),
+    longest_waits(period.waits, hours),
+    still_owed(entries, hours),
+  ]
+
+  if rows is some(listed) { sections.push(correction_list(listed, corrected.results)) }
+
+  if not intake.uncounted.is_empty() { sections.push(uncounted_list(intake.uncounted)) }
+  if lists_messages { sections.push(message_list(corrected.mails(), hours)) }
+  has_faults = not intake.uncounted.is_empty() or corrected.results.any(each => each.is_fault())
+  Report { sections, has_faults }
+}
+
 fn local_time(hours: Schedule, at: Instant, pattern: Str = "%a %Y-%m-%d %H:%M") -> Text {
   zone.Offset { seconds: hours.offset_at(at), name: "" }.format(pattern, Moment.from_seconds(at))
 }
 
-pub fn title(since: time.Date?, as_of: Instant, hours: Schedule) -> Text {
+fn title(since: time.Date?, as_of: Instant, hours: Schedule) -> Text {
   start = since.map(day => " since {zone.format("%a", day.start_of_day())} {day}") else ""
   "Waits in open hours{start}, as of {local_time(hours, as_of, "%a %Y-%m-%d %H:%M %z")}\n"
+}
+
+data Count { size: Int, text: Text }
+
+fn Count.new(size: Int, singular: Str, plural: Str) -> Count {
+  Count { size, text: size.with_noun(singular, plural) }
+}
+
+fn without_zeros(all: [Count]) -> List<Count> { all.filter(count => count.size > 0) }
+
+fn count_line(verb: Str, all: [Count]) -> Text {
+  if all.is_empty() { "" } else { "{verb} {all.map(count => count.text).join(", ")}.\n" }
+}
+
+// `kept` is the mail without its copies.
+fn counts(intake: Intake, kept: [Message], earlier_waits: Size) -> Text {
+  usual: List<Count> = [
+    Count(kept.count(each => each.kind is :request(_)), "request", "requests"),
+    Count(kept.count(each => each.kind is :answer(_)), "human answer", "human answers"),
+    Count(kept.count(each => each.kind is :notice(_)), "automatic notice", "automatic notices"),
+    Count(kept.count(each => each.kind is :forward), "internal forward", "internal forwards"),
+  ]
+
+  rare = without_zeros([
+    Count(kept.count(each => each.kind is :thanks(_)), "thank-you", "thank-yous"),
+    Count(
+      kept.count(each => each.kind is :dismissed(_)),
+      "dismissed request",
+      "dismissed requests",
+    ),
+  ])
+
+  left_out = without_zeros([
+    Count(intake.messages.size - kept.size, "duplicate", "duplicates"),
+    Count(intake.drafts, "draft", "drafts"),
+    Count(intake.later, "later message", "later messages"),
+    Count(earlier_waits, "earlier wait", "earlier waits"),
+  ])
+
+  count_line("Read", usual + rare) + count_line("Left out", left_out)
 }
 
 // There are no days, since an open day isn't 24 hours.
@@ -82,7 +201,7 @@ pub proof fn no_wait_is_hidden(since: time.Date?, entries: [Entry], hours: Sched
   claim shown.unanswered == entries.count(entry => entry.wait.answered_at is none)
 }
 
-pub fn averages(period: Period, uncorrected: Period? = none) -> Text {
+fn averages(period: Period, uncorrected: Period? = none) -> Text {
   spec entries = period.waits + period.earlier
   spec to_any_reply = period.waits.map(entry => entry.minutes_to_any_reply)
   spec earlier = period.earlier.map(entry => entry.minutes_to_any_reply)
@@ -128,7 +247,7 @@ fn longest_first(entries: [Entry]) -> List<Entry> {
 
 fn order_cell(entry: Entry) -> Text { entry.key.matter.order else "-" }
 
-pub fn longest_waits(entries: [Entry], hours: Schedule) -> Text {
+fn longest_waits(entries: [Entry], hours: Schedule) -> Text {
   if entries.is_empty() { return "Longest waits: none\n" }
   var rows: List<List<Text>> = [["Waited", "Asked", "Answered", "Order", "Customer"]]
   for entry in longest_first(entries).first_items(longest_shown) {
@@ -157,7 +276,7 @@ fn owed_row(entry: Entry, hours: Schedule) -> List<Text> {
   ]
 }
 
-pub fn still_owed(entries: [Entry], hours: Schedule) -> Text {
+fn still_owed(entries: [Entry], hours: Schedule) -> Text {
   spec listed = longest_first(entries.filter(entry => entry.wait.answered_at is none))
 
   // Each wait that has no answer gets one row, and no other wait does.
@@ -194,7 +313,7 @@ fn correction_row(row: Row, outcome: Result) -> List<Text> {
   [copy result_cell(outcome)] + row.cells
 }
 
-pub fn correction_list(rows: [Row], settled: [Result]) -> Text {
+fn correction_list(rows: [Row], settled: [Result]) -> Text {
   require settled.size == rows.size
   claim if rows.is_empty() {
     result == "Corrections: none\n"
@@ -215,6 +334,15 @@ pub fn correction_list(rows: [Row], settled: [Result]) -> Text {
   "Corrections: {applied} of {rows.size} applied\n" + unicode.format_table(lines, [])
 }
 
+fn uncounted_list(uncounted: [Uncounted]) -> Text {
+  var rows: List<List<Text>> = [["Where", "Why", "From", "Subject"]]
+  for mail in uncounted {
+    rows.push([mail.place, mail.reason, mail.from, mail.subject])
+  }
+
+  "Couldn't be counted, so check by hand: {uncounted.size}\n" + unicode.format_table(rows, [])
+}
+
 // Every row is padded to the widest cell, so a mail to hundreds of customers can't list them all.
 fn customers_cell(customers: [Text]) -> Text {
   shown = customers.first_items(customers_shown).join(", ")
@@ -223,7 +351,7 @@ fn customers_cell(customers: [Text]) -> Text {
 }
 
 // Shows what each message was taken for, so that a lead can spot a notice that passes as human.
-pub fn message_list(messages: [Message], hours: Schedule) -> Text {
+fn message_list(messages: [Message], hours: Schedule) -> Text {
   var rows: List<List<Text>> = [["Time", "Kind", "From", "Customer", "Subject"]]
   for message in messages {
     (kind, whose): (Text, Text) = match message.kind {

@@ -4,6 +4,7 @@ import time
 import ../desk
 import ../exports { Header, Mail }
 import ../intake { Cutoff, Intake }
+import ../report { Report }
 import ../samples { at, monday }
 import ../sheet
 
@@ -74,7 +75,7 @@ pub fn report_of(
 
   rows = fixes.map(text => sheet.parse(text, settings.hours))
   first_day = since.map(day => time.Date.parse(day) else panic("that's a date"))
-  report = intake.report(rows, lists_messages, first_day)
+  report = Report.of(intake, rows, lists_messages, first_day)
   expect report.has_faults == has_faults
   report.text()
 }

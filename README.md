@@ -191,7 +191,7 @@ These hold for any messages, once they've been read, classified and put in threa
 - A request becomes a thank-you only if it was found to be bare thanks, and replies to a human answer to that customer under the same subject. It always does then, unless the answer's id was reused. Without corrections, nothing else about any message changes.
 - Bare thanks must say nothing more. One step of that is proved: the phrase matcher accepts only thanks phrases, spaces, punctuation and emoji (`is_made_of` in src/thanks.stet). Finding the customer's own words, telling punctuation and emoji from the rest, and acting on the matcher's answer are only tested.
 
-**Corrections** (src/results.stet and src/corrections.stet), once their file has been read
+**Corrections** (src/results.stet, src/corrections.stet and src/findings.stet), once their file has been read
 - Each row gets the first result that fits, by a rule that doesn't depend on the order of the rows.
 - A request is dismissed, or an answer made automatic, exactly when an applied row says so of that very mail. The only other request that's left out of the waits is a thank-you.
 - Each applied `answered` row adds an answer to its request's customer at its time, and no other row adds any.

@@ -1,5 +1,5 @@
-// Applies a lead's corrections to the mail.
-import ./history
+// Applies a lead's corrections to the mail, in two passes: the rows that name answers, and then the
+// rows that name requests. findings.stet marks the thank-yous between the two.
 import ./kinds { Kind }
 import ./messages { Message }
 import ./results { Result }
@@ -15,7 +15,12 @@ pub data Corrected {
 pub fn Corrected.mails(self) -> [Message] { @messages[..@mail_count] }
 
 // An applied row has this correction, and names the mail at this position.
-spec fn is_applied(correction: Correction, position: Int, rows: [Row], settled: [Result]) -> Bool {
+pub spec fn is_applied(
+  correction: Correction,
+  position: Int,
+  rows: [Row],
+  settled: [Result],
+) -> Bool {
   any i, row in rows {
     row.correction == correction and settled.get(i) is some(:applied(mail)) and mail == position
   }
@@ -118,46 +123,67 @@ fn unmailed_answers(mails: [Message], rows: [Row], settled: [Result]) -> List<Me
   answers
 }
 
-// The mail has its instant replies unmasked. Its thank-yous are marked here, since that has to
-// come between the rows that name answers and those that name requests.
-pub fn apply(rows: [Row], take mails: List<Message>, hours: Schedule, as_of: Instant) -> Corrected {
-  // The automatic rows are settled and applied first, then thank-yous are marked, and then come the
-  // other rows.
-  claim result.results.size == rows.size
-    and result.mail_count == (old mails).size <= result.messages.size
-  claim any reclassify(noticed, _, _, _) returned _ {
-    any unmailed_answers(marked, _, _) returned added {
-      is_reclassified(noticed, old mails, :automatic, rows, result.results)
-        and history.has_thank_yous_marked(marked, noticed)
-        and is_reclassified(result.mails(), marked, :dismissed, rows, result.results)
-        and are_answers_of(added, marked, rows, result.results)
-        and result.messages[result.mail_count..] == added
-        and every i, row in rows {
-          seen = if row.correction is :automatic { old mails } else { marked }
-          result.results[i].is_true(row, rows, seen, hours, as_of)
-        }
+// Each `automatic` row has its true result, and just the applied ones have changed the mail.
+pub spec fn has_answers_corrected(
+  now: [Message],
+  was: [Message],
+  rows: [Row],
+  settled: [Result],
+  hours: Schedule,
+  as_of: Instant,
+) -> Bool {
+  settled.size == rows.size
+    and is_reclassified(now, was, :automatic, rows, settled)
+    and every i, row in rows {
+      row.correction is not :automatic or settled[i].is_true(row, rows, was, hours, as_of)
     }
-  }
+}
 
-  // Unless it's bare thanks, a request only leaves the waits if an applied row dismisses it.
-  claim every position, was in old mails {
-    if was.kind is :request(customer) {
-      now = result.messages[position]
-      if is_applied(:dismissed, position, rows, result.results) {
-        now.kind == :dismissed(customer)
-      } else {
-        now == was or (was.is_bare_thanks and now.kind == :thanks(customer))
-      }
+// Each other row has its true result, and just the applied ones have dismissed a request or added
+// an answer.
+pub spec fn Corrected.has_requests_corrected(
+  self,
+  was: [Message],
+  rows: [Row],
+  hours: Schedule,
+  as_of: Instant,
+) -> Bool {
+  @results.size == rows.size
+    and @mail_count == was.size <= @messages.size
+    and is_reclassified(@mails(), was, :dismissed, rows, @results)
+    and are_answers_of(@messages[@mail_count..], was, rows, @results)
+    and every i, row in rows {
+      row.correction is :automatic or @results[i].is_true(row, rows, was, hours, as_of)
     }
+}
+
+// Applies the `automatic` rows. Returns a result for every row, but only theirs are final.
+pub fn apply_to_answers(
+  rows: [Row],
+  edit mails: [Message],
+  hours: Schedule,
+  as_of: Instant,
+) -> List<Result> {
+  claim has_answers_corrected(mails, old mails, rows, result, hours, as_of)
+
+  settled = results.settle(rows, mails, hours, as_of)
+  reclassify(edit mails, :automatic, rows, settled)
+  settled
+}
+
+// Applies the `answered` and `dismissed` rows. `first` is what apply_to_answers returned.
+pub fn apply_to_requests(
+  rows: [Row],
+  first: [Result],
+  take mails: List<Message>,
+  hours: Schedule,
+  as_of: Instant,
+) -> Corrected {
+  proved require first.size == rows.size
+  claim result.has_requests_corrected(old mails, rows, hours, as_of)
+  claim every i, row in rows {
+    row.correction is not :automatic or result.results[i] == first[i]
   }
-
-  claim if rows.is_empty() { history.has_thank_yous_marked(result.messages, old mails) }
-
-  first = results.settle(rows, mails, hours, as_of)
-  reclassify(edit mails, :automatic, rows, first)
-  spec with_notices = mails
-  history.mark_thank_yous(edit mails)
-  spec with_thank_yous = mails
 
   second = results.settle(rows, mails, hours, as_of)
   answers = unmailed_answers(mails, rows, second)
@@ -169,9 +195,8 @@ pub fn apply(rows: [Row], take mails: List<Message>, hours: Schedule, as_of: Ins
     second[i]
   })
 
-  prove is_reclassified(with_notices, old mails, :automatic, rows, settled)
-  prove is_reclassified(mails, with_thank_yous, :dismissed, rows, settled)
-  prove are_answers_of(answers, with_thank_yous, rows, settled)
+  prove is_reclassified(mails, old mails, :dismissed, rows, settled)
+  prove are_answers_of(answers, old mails, rows, settled)
 
   mail_count = mails.size
   mails.append(answers)

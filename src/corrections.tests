@@ -1,8 +1,11 @@
+import ./findings { Findings }
+import ./intake { Intake }
 import ./ledger
-import ./samples { ali, answer, cairo, mona, monday, notice, request, row }
+import ./samples { ali, answer, cairo, mona, monday, notice, request, row, sample_desk }
 
 fn at_five(rows: [Row], mails: [Message]) -> Corrected {
-  apply(rows, mails, cairo(), monday("17:00"))
+  intake = Intake { desk: sample_desk(), cutoff: :chosen(monday("17:00")), messages: mails }
+  Findings.of(intake, rows, since: none).corrected
 }
 
 test "an automatic row is for all of a mail's customers, and makes their thanks requests" {

@@ -86,9 +86,15 @@ pub fn Report.of(
   ]
 
   if rows is some(listed) { sections.push(correction_list(listed, corrected.results)) }
-
+  spec so_far = sections
   if not intake.uncounted.is_empty() { sections.push(uncounted_list(intake.uncounted)) }
   if lists_messages { sections.push(message_list(corrected.mails(), hours)) }
+
+  // Without this step, the proof that each section is kept takes a long search.
+  prove sections.has(so_far[1])
+    and sections.has(so_far[2])
+    and sections.has(so_far[3])
+    and (rows is none or sections.has(so_far[4]))
   has_faults = not intake.uncounted.is_empty() or corrected.results.any(each => each.is_fault())
   Report { sections, has_faults }
 }

@@ -1,0 +1,155 @@
+"""Finds each mail in an export, with Python's mailbox module, and leaves it as bytes."""
+import codecs
+import collections
+import io
+import itertools
+import mailbox
+import os
+import re
+import stat
+
+from mail_decoding import decode
+from stet import Unreadable
+
+MARK = codecs.BOM_UTF8
+WIDE_MARKS = (codecs.BOM_UTF16_LE, codecs.BOM_UTF16_BE)
+PADDING = "\ufeff \t\r\n"  # What may stand before an mbox's first mail
+
+# A note or a mail's body may have "From " after padding too. So there, that line only starts a mail
+# if it has a time, or a header comes next. Stopping at the next mark keeps the search linear.
+SURE_START = rb"From (?=(?:(?!%s).)*?(?:\d:\d\d:\d\d|\n[\w-]+:))" % MARK
+
+# A mail's bytes, its place in the export, such as "inbox.mbox, message 12", and whether the disk
+# marks it as a draft.
+Found = collections.namedtuple("Found", "data place is_marked_draft")
+
+
+def holds_drafts(box_path):
+    """Goes by the last word of the mailbox's name, as in ".INBOX.Drafts" or "Drafts.mbox"."""
+    for path in [os.path.abspath(box_path), os.path.realpath(box_path)]:
+        name = os.path.basename(path).lower().removesuffix(".mbox")
+        name = re.sub("[\u0640\u064b-\u065f\u0670]", "", name)  # Stretching and vowel marks
+        if re.split(r"[\W_]", name)[-1] in {"drafts", "المسودات"}:
+            return True
+    return False
+
+
+def flagged_drafts(folder, box):
+    """Returns their keys. Where a file's name can't have a colon, another mark stands in."""
+    names = os.listdir(os.path.join(folder, "cur"))
+    return {name.split(box.colon)[0] for name in names if re.search(r"[:;!]2,[A-Z]*D", name)}
+
+
+def raise_error(error):
+    raise error
+
+
+def walk_once(top):
+    """Follows links, and visits a folder just once, however many of them lead to it."""
+    seen = set()
+    for folder, inside, files in os.walk(top, onerror=raise_error, followlinks=True):
+        real = os.path.realpath(folder)
+        if real in seen:
+            inside.clear()
+            continue
+        seen.add(real)
+        inside.sort()
+        yield folder, inside, sorted(files)
+
+
+def maildir_messages(folder):
+    box = mailbox.Maildir(folder, create=False)
+    box.colon = ":2,"  # Otherwise, names that only differ after a colon are taken for one mail's.
+    is_drafts, flagged = holds_drafts(folder), flagged_drafts(folder, box)
+    for key in sorted(box.keys()):
+        with box.get_file(key) as file:
+            yield Found(file.read(), key, is_drafts or key in flagged)
+
+
+def is_eml(path):
+    return path.lower().endswith(".eml")
+
+
+def is_mbox(path):
+    with open(path, "rb") as file:
+        start = file.read(5)
+        if start in [b"From ", b""]:
+            return True
+
+        file.seek(0)
+        text = io.TextIOWrapper(file, "utf-16" if start[:2] in WIDE_MARKS else "utf-8", "replace")
+        blocks = (block.lstrip(PADDING) for block in iter(lambda: text.read(4096), ""))
+        opening = next(filter(None, blocks), "") + text.read(4096)
+        return re.match(SURE_START, opening.encode()) is not None
+
+
+def folder_messages(top):
+    """Yields the mail of each Maildir in the folder, and of any mbox and .eml files beside them."""
+
+    def below(folder, name):
+        return decode(os.fsencode(os.path.relpath(os.path.join(folder, name), top)))
+
+    maildir_parts = set()
+    for folder, inside, files in walk_once(top):
+        if "cur" in inside or "new" in inside:
+            maildir_parts.update(os.path.join(folder, part) for part in ["cur", "new", "tmp"])
+            for found in maildir_messages(folder):
+                yield found._replace(place=below(folder, found.place))
+        if folder in maildir_parts:
+            continue
+        for name in files:
+            path = os.path.join(folder, name)
+            # A link that leads nowhere may be a missing folder, so stat is left to fail.
+            if stat.S_ISREG(os.stat(path).st_mode) and (is_eml(path) or is_mbox(path)):
+                file_place = below(folder, name)
+                for found in file_messages(path):
+                    yield found._replace(place=f"{file_place}, {found.place}")
+
+    if not maildir_parts:
+        raise Unreadable("this folder holds no Maildir")
+
+
+def split_mails(data):
+    """Splits at each line that starts a mail, and drops the marks that joining exports left."""
+    pieces = re.split(rb"(?m)(?:^From |%s%s).*\n?" % (MARK, SURE_START), data)
+    return [re.sub(rb"(?m)^(?:%s)+" % MARK, b"", piece) for piece in pieces]
+
+
+def mbox_mails(path):
+    """The mailbox module misses a "From " after a mark, and skips all before the first it sees."""
+    with open(path, "rb") as file:
+        skipped = b"".join(itertools.takewhile(lambda line: not line.startswith(b"From "), file))
+    if skipped[:2] in WIDE_MARKS:
+        skipped = skipped.decode("utf-16", "replace").encode()
+    yield from split_mails(skipped.lstrip(PADDING.encode()))[1:]
+
+    box = mailbox.mbox(path, create=False)
+    try:
+        for key in box.iterkeys():
+            data = box.get_bytes(key)
+            yield from split_mails(data) if MARK in data else [data]
+    finally:
+        box.close()
+
+
+def mbox_messages(path):
+    # The mailbox module would take any other file for an empty mbox.
+    if not is_mbox(path):
+        raise Unreadable("this isn't an mbox file, an .eml file or a Maildir")
+
+    # Apple Mail exports a mailbox as NAME.mbox/mbox.
+    is_drafts = holds_drafts(os.path.dirname(path) if os.path.basename(path) == "mbox" else path)
+    for number, data in enumerate(mbox_mails(path), 1):
+        yield Found(data, f"message {number}", is_drafts)
+
+
+def file_messages(path):
+    if is_eml(path):
+        with open(path, "rb") as file:
+            data = file.read().removeprefix(MARK)
+        return [Found(data, "message 1", holds_drafts(os.path.dirname(path)))]
+    return mbox_messages(path)
+
+
+def export_messages(export):
+    return folder_messages(export) if os.path.isdir(export) else file_messages(export)

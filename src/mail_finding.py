@@ -1,23 +1,14 @@
 """Finds each mail in an export, with Python's mailbox module, and leaves it as bytes."""
 import codecs
 import collections
-import io
-import itertools
 import mailbox
 import os
 import re
 import stat
 
 from mail_decoding import decode
+from mbox_files import is_mbox, mails_in
 from stet import Unreadable
-
-MARK = codecs.BOM_UTF8
-WIDE_MARKS = (codecs.BOM_UTF16_LE, codecs.BOM_UTF16_BE)
-PADDING = "\ufeff \t\r\n"  # What may stand before an mbox's first mail
-
-# A note or a mail's body may have "From " after padding too. So there, that line only starts a mail
-# if it has a time, or a header comes next. Stopping at the next mark keeps the search linear.
-SURE_START = rb"From (?=(?:(?!%s).)*?(?:\d:\d\d:\d\d|\n[\w-]+:))" % MARK
 
 # A mail's bytes, its place in the export, such as "inbox.mbox, message 12", and whether the disk
 # marks it as a draft.
@@ -70,19 +61,6 @@ def is_eml(path):
     return path.lower().endswith(".eml")
 
 
-def is_mbox(path):
-    with open(path, "rb") as file:
-        start = file.read(5)
-        if start in [b"From ", b""]:
-            return True
-
-        file.seek(0)
-        text = io.TextIOWrapper(file, "utf-16" if start[:2] in WIDE_MARKS else "utf-8", "replace")
-        blocks = (block.lstrip(PADDING) for block in iter(lambda: text.read(4096), ""))
-        opening = next(filter(None, blocks), "") + text.read(4096)
-        return re.match(SURE_START, opening.encode()) is not None
-
-
 def folder_messages(top):
     """Yields the mail of each Maildir in the folder, and of any mbox and .eml files beside them."""
 
@@ -109,44 +87,20 @@ def folder_messages(top):
         raise Unreadable("this folder holds no Maildir")
 
 
-def split_mails(data):
-    """Splits at each line that starts a mail, and drops the marks that joining exports left."""
-    pieces = re.split(rb"(?m)(?:^From |%s%s).*\n?" % (MARK, SURE_START), data)
-    return [re.sub(rb"(?m)^(?:%s)+" % MARK, b"", piece) for piece in pieces]
-
-
-def mbox_mails(path):
-    """The mailbox module misses a "From " after a mark, and skips all before the first it sees."""
-    with open(path, "rb") as file:
-        skipped = b"".join(itertools.takewhile(lambda line: not line.startswith(b"From "), file))
-    if skipped[:2] in WIDE_MARKS:
-        skipped = skipped.decode("utf-16", "replace").encode()
-    yield from split_mails(skipped.lstrip(PADDING.encode()))[1:]
-
-    box = mailbox.mbox(path, create=False)
-    try:
-        for key in box.iterkeys():
-            data = box.get_bytes(key)
-            yield from split_mails(data) if MARK in data else [data]
-    finally:
-        box.close()
-
-
 def mbox_messages(path):
-    # The mailbox module would take any other file for an empty mbox.
     if not is_mbox(path):
         raise Unreadable("this isn't an mbox file, an .eml file or a Maildir")
 
     # Apple Mail exports a mailbox as NAME.mbox/mbox.
     is_drafts = holds_drafts(os.path.dirname(path) if os.path.basename(path) == "mbox" else path)
-    for number, data in enumerate(mbox_mails(path), 1):
+    for number, data in enumerate(mails_in(path), 1):
         yield Found(data, f"message {number}", is_drafts)
 
 
 def file_messages(path):
     if is_eml(path):
         with open(path, "rb") as file:
-            data = file.read().removeprefix(MARK)
+            data = file.read().removeprefix(codecs.BOM_UTF8)
         return [Found(data, "message 1", holds_drafts(os.path.dirname(path)))]
     return mbox_messages(path)
 

@@ -1,5 +1,5 @@
 // Reads exported mail with Python's mailbox and email modules. exports.py answers the port. It only
-// decodes, and leaves every judgment about a message to Stet.
+// finds and decodes the mail, and leaves every judgment about a message to Stet.
 import glue
 import grants
 
@@ -16,9 +16,11 @@ pub data Mail {
   to: List<Text> = [],
   cc: List<Text> = [],
 
-  body: Text = "",                // as plain text, with no attachments
-  has_attachment: Bool = false,   // or a picture
-  is_marked_draft: Bool = false,  // by the mailbox's own name or flags
+  body: Text = "",               // as plain text, with no attachments
+  has_attachment: Bool = false,  // or a picture
+
+  mailbox_names: List<Text> = [],  // its mailbox's, and if that's a link, its target's too
+  has_draft_flag: Bool = false,    // the "D" in a Maildir's file name
 }
 
 pub data Unreadable { reason: Text }

@@ -1,4 +1,5 @@
 // These tests run the real Python.
+import ./drafts
 
 fn read(export: grants.Readable) -> List<Mail> {
   var mails = List<Mail>()
@@ -49,7 +50,7 @@ test "a message that defeats the parser still has its place" {
 test "a Maildir is read with its folders" {
   mails = read(grants.readable("testdata/exports/maildir"))
   expect mails.map(mail => mail.place) == ["1", "2", ".Drafts/4", ".Drafts/6", ".Sent/3", ".Sent/5"]
-  expect mails.map(mail => mail.is_marked_draft) == [false, false, true, true, false, false]
+  expect mails.map(mail => drafts.is_draft(mail)) == [false, false, true, true, false, false]
 }
 
 test "an .eml file is one message, an empty file is none, and any other file is refused" {

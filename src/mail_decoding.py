@@ -8,6 +8,9 @@ from html.parser import HTMLParser
 
 from stet import Header, Mail
 
+ENCODED_WORD = r"=\?[!->@-~]+\?[BbQq]\?[ ->@-~]*\?="
+ENCODED_RUN = re.compile(rf"{ENCODED_WORD}(?: ?{ENCODED_WORD})*")
+
 
 def decode(data, charset=None):
     """Mail often misstates its charset. Text that isn't mostly UTF-8 is taken for Arabic Windows."""
@@ -41,8 +44,7 @@ def decode_words(value):
             return match[0]
         return "".join(decode(data, charset) for data, charset in parts)
 
-    word = r"=\?[!->@-~]+\?[BbQq]\?[ ->@-~]*\?="
-    return re.sub(rf"{word}(?: ?{word})*", decode_run, value)
+    return ENCODED_RUN.sub(decode_run, value)
 
 
 class PlainText(HTMLParser):
@@ -169,5 +171,6 @@ def parse(found):
         cc=addresses("cc"),
         body=body_of(message),
         has_attachment=has_attachment(message),
-        is_marked_draft=found.is_marked_draft,
+        mailbox_names=found.mailbox_names,
+        has_draft_flag=found.has_draft_flag,
     )

@@ -10,19 +10,14 @@ from mail_decoding import decode
 from mbox_files import is_mbox, mails_in
 from stet import Unreadable
 
-# A mail's bytes, its place in the export, such as "inbox.mbox, message 12", and whether the disk
-# marks it as a draft.
-Found = collections.namedtuple("Found", "data place is_marked_draft")
+# `data` is a mail's bytes. The other fields go into its Mail, and exports.stet describes them.
+Found = collections.namedtuple("Found", "data place mailbox_names has_draft_flag", defaults=[False])
 
 
-def holds_drafts(box_path):
-    """Goes by the last word of the mailbox's name, as in ".INBOX.Drafts" or "Drafts.mbox"."""
-    for path in [os.path.abspath(box_path), os.path.realpath(box_path)]:
-        name = os.path.basename(path).lower().removesuffix(".mbox")
-        name = re.sub("[\u0640\u064b-\u065f\u0670]", "", name)  # Stretching and vowel marks
-        if re.split(r"[\W_]", name)[-1] in {"drafts", "المسودات"}:
-            return True
-    return False
+def names_of(box_path):
+    paths = [os.path.abspath(box_path), os.path.realpath(box_path)]
+    names = dict.fromkeys(map(os.path.basename, paths))
+    return [name.encode(errors="replace").decode() for name in names]  # Stet only takes UTF-8.
 
 
 def flagged_drafts(folder, box):
@@ -51,10 +46,10 @@ def walk_once(top):
 def maildir_messages(folder):
     box = mailbox.Maildir(folder, create=False)
     box.colon = ":2,"  # Otherwise, names that only differ after a colon are taken for one mail's.
-    is_drafts, flagged = holds_drafts(folder), flagged_drafts(folder, box)
+    names, flagged = names_of(folder), flagged_drafts(folder, box)
     for key in sorted(box.keys()):
         with box.get_file(key) as file:
-            yield Found(file.read(), key, is_drafts or key in flagged)
+            yield Found(file.read(), key, names, has_draft_flag=key in flagged)
 
 
 def is_eml(path):
@@ -92,16 +87,16 @@ def mbox_messages(path):
         raise Unreadable("this isn't an mbox file, an .eml file or a Maildir")
 
     # Apple Mail exports a mailbox as NAME.mbox/mbox.
-    is_drafts = holds_drafts(os.path.dirname(path) if os.path.basename(path) == "mbox" else path)
+    names = names_of(os.path.dirname(path) if os.path.basename(path) == "mbox" else path)
     for number, data in enumerate(mails_in(path), 1):
-        yield Found(data, f"message {number}", is_drafts)
+        yield Found(data, f"message {number}", names)
 
 
 def file_messages(path):
     if is_eml(path):
         with open(path, "rb") as file:
             data = file.read().removeprefix(codecs.BOM_UTF8)
-        return [Found(data, "message 1", holds_drafts(os.path.dirname(path)))]
+        return [Found(data, "message 1", names_of(os.path.dirname(path)))]
     return mbox_messages(path)
 
 

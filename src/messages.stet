@@ -1,6 +1,7 @@
 // Keeps just what the ledger needs of each mail, so that bodies don't pile up in memory.
 import zone
 import ./desk { Desk }
+import ./drafts
 import ./exports { Mail }
 import ./kinds { Envelope, Kind }
 import ./schedule { Instant }
@@ -58,16 +59,6 @@ pub table Flaw | message: Str {
 
 pub type Reading = message(Message) | draft | unreadable(Flaw)
 
-fn is_draft(mail: Mail) -> Bool {
-  labels = mail.header("x-gmail-labels") else ""
-  mail.is_marked_draft
-    or labels.split(',')
-      .any(label => label.trim() is "Draft" | "Drafts" or wording.fold(label) == "المسودات")
-    or (mail.header("x-status") else "").has('T')
-    or mail.header("x-mozilla-draft-info") is not none
-    or mail.header("x-unsent") == "1"
-}
-
 fn parse_time(text: Str) -> Instant? {
   schedule.instant(try (try zone.parse_email_date(text)).moment())
 }
@@ -110,7 +101,7 @@ fn is_bare_thanks(mail: Mail, desk: Desk) -> Bool {
 
 pub fn read(mail: Mail, desk: Desk) -> Reading {
   from = (mail.from.first() else return :unreadable(:no_sender)).lower_ascii()
-  if not desk.policy.is_customer(from) and is_draft(mail) { return :draft }
+  if not desk.policy.is_customer(from) and drafts.is_draft(mail) { return :draft }
 
   subject_line = mail.header("subject") else ""
   subject = Subject.read(subject_line)

@@ -1,7 +1,17 @@
 // Reads what a subject or a body says, in English or Arabic.
 import unicode
 
-fn is_vowel_mark(c: Char) -> Bool { c is '\u{64b}'..='\u{65f}' | '\u{670}' }
+// A vowel mark or stretching, neither of which changes an Arabic word.
+fn is_ornament(c: Char) -> Bool { c is '\u{64b}'..='\u{65f}' | '\u{670}' | 'ـ' }
+
+pub fn without_ornaments(text: Str) -> Text {
+  var plain = ""
+  for c in text.chars {
+    if not is_ornament(c) { plain.push_char(c) }
+  }
+
+  plain
+}
 
 // Text in lower case, with single spaces, Western digits, plain alefs, "ي" for "ى" and "ه" for "ة",
 // and with no vowel marks, stretching or invisible marks. Any word that's looked for in such text
@@ -21,7 +31,7 @@ pub fn fold(text: Str) -> Text {
       folded.add("ي")
     } else if c == 'ة' {
       folded.add("ه")
-    } else if not (is_vowel_mark(c) or c == 'ـ' or unicode.is_default_ignorable(c)) {
+    } else if not (is_ornament(c) or unicode.is_default_ignorable(c)) {
       folded.push_char(unicode.lower_char(c))
     }
   }

@@ -1,10 +1,14 @@
 # waitledger
 
-Works out from a support mailbox how long customers really waited: until a human answered them, and counting only the desk's open hours.
+waitledger tells a support lead how long customers really waited for an answer. A helpdesk that acknowledges every mail at once seems to answer in seconds. This command reads the desk's exported mail, and measures each wait until a person answered, counting only the hours when the desk was open. It also lists everyone who is still owed an answer.
 
-Build it with `stet build`, which needs Python 3.11 or later. Keep tmp/main.foreign beside the program. Then:
+## Running it
+You need Stet, and Python 3.11 or later. From the top of the project, build the program and run it on the demo's mail:
 
+    stet build
     tmp/main --desk demo/desk.json demo/inbox.mbox demo/sent.mbox
+
+It prints this report:
 
 ```
 Waits in open hours, as of Sun 2026-02-22 21:35 +0200
@@ -26,36 +30,50 @@ Still owed an answer: 1
 11h 35m  Sat 2026-02-21 14:00           1  48502  salma@mail.example  Charged twice
 ```
 
-Name any number of mbox files, .eml files and Maildirs, and include the sent mail. An mbox may begin with blank lines or a byte-order mark, and so may each of several exports that were joined. "Typical" is the median. The averages cover the answered waits, and the unanswered are counted beside them.
+The first row has the real waits, and the second shows how they would look if automatic notices passed for answers. Here a typical customer waited 1h 45m for a person, though a notice came within a minute. "Typical" is the median. The averages cover the waits that were answered, and the unanswered ones are counted beside them.
 
+To run it on your own mail:
+1. Export the desk's mail, both received and sent, as mbox files, .eml files or Maildirs.
+2. Copy [demo/desk.json](demo/desk.json), and put in your [addresses, opening hours and clock offsets](#the-desk-file).
+3. Run the same command with your desk file and your exports.
+4. Run it once with `--messages`, which lists what each message was taken for. If an acknowledgment passed for a person's answer, add its wording to the desk file.
+
+## What's proved
+The program first reads each mail, decides what kind it is, and finds its thread and its order. That goes by [rules of thumb](#rules-of-thumb-and-their-limits), and is mostly just tested. A mail that's misread or put in the wrong thread can still end the wrong wait, or restart the clock. From there on, these things are proved for any mail, in every run that finishes:
+
+- **Only a person's answer ends a wait.** It has to be from staff, be addressed to that customer, and not have been found to be automatic or too quick, or else be given by an applied correction. No wait runs on past a later answer in its thread, or one about the order that it was already under.
+- **A follow-up never restarts the clock,** if it's in the thread of a request that's waiting. A customer is never owed two answers about one order.
+- **Nobody goes missing.** Of the mail that was read, only later copies are dropped. Every request is part of exactly one wait, unless an applied correction dismisses it or it's a thank-you. A request only becomes a thank-you if it was found to be bare thanks for a person's answer.
+- **Waits about two orders are never merged.** A request, even a dismissed one, is filed under an order in its subject, if it has any there. A number there is only passed over in a reply, and only if some notice added it as a ticket number. A second order in the same mail, or in a reply's body, gets no wait of its own.
+- **Only open hours count.** A wait's length is exactly the time in it when the desk was open, rounded down to minutes. It's never longer if notices count.
+- **The figures are those of the waits.** Each row gives the median, average and longest of the waits that ended, beside the number that didn't. Every report lists each wait that's still owed, with its customer, order, length and follow-ups.
+- **`--since` changes no wait, and hides nobody who is owed.** Every wait is either in the figures or counted as left out.
+- **No correction is hidden.** Each row gets the first result that fits, and is listed with it, beside the figures with no corrections. Each applied row does what it says to the mail that it names, and no other row does anything.
+
+The exact terms are the `claim` lines in src/, chiefly those of `entries` in ledger.stet, `Findings.of` in findings.stet and `Report.of` in report.stet.
+
+## What's only tested
+- Finding and reading the mail, the options, the desk file and the corrections file are only tested. So are matching addresses, choosing the time of each mail and of the report, and which mail `--as-of` leaves out.
+- So are the rules of thumb: recognizing automatic mail, drafts, replies, attachments, tags and order numbers, folding Arabic spelling, finding a mail's thread, tying an acknowledgment to its request, and taking a fresh mail for a chase. Which order a thread is filed under while it has named none is only tested, and so is which wait an answer in it ends.
+- Recognizing bare thanks is only tested, apart from one step: the matcher is proved to accept nothing but thanks phrases and what it takes for punctuation or emoji.
+- It's only tested that every ticket number is found, that it came from an earlier notice in the same thread, and that the thread hadn't named it.
+- It's only tested that the order of the corrections changes nothing in a whole run, and that a dismissed request with no new order affects threads as a thank-you does.
+- Choosing a day's shifts from the week, the seasons and the holidays is only tested.
+- The proofs stop at the cells of the averages, of those still owed and of the corrections. The rest of the report is only tested: its layout and wording, its first lines, the longest waits, the times and subjects that it shows, and its other lists.
+- The exit codes are only tested, and so is that a run never stops on an internal error.
+
+# Reference
+
+## The command line
+Name any number of mbox files, .eml files and Maildirs. An mbox may begin with blank lines or a byte-order mark, and so may each of several exports that were joined.
+
+- `--desk FILE` names [the desk file](#the-desk-file), and is required.
 - `--since 2026-02-19` [starts the report at that day](#starting-at-a-chosen-day).
 - `--as-of 2026-02-19T11:00:00+02:00` reports as of that time. The default is the time of the last message.
-- `--messages` also lists what each message was taken for. Use it to spot an acknowledgment that passes as human, and add its wording to the desk file.
+- `--messages` also lists what each message was taken for.
 - `--corrections FILE` applies a lead's [corrections](#corrections), such as answers that were given by phone.
 
-It exits with 1 if some mail couldn't be counted or a correction is at fault, which the report then lists, and with 2 if an option or a file is wrong.
-
-## Starting at a chosen day
-Good months can hide a bad one. `--since` makes [the report](demo/since.txt) about the waits that began on a day or later:
-
-    tmp/main --desk demo/desk.json --since 2026-02-19 demo/inbox.mbox demo/sent.mbox
-
-```
-Waits in open hours since Thu 2026-02-19, as of Sun 2026-02-22 21:35 +0200
-Read 6 requests, 3 human answers, 4 automatic notices, 2 internal forwards.
-Left out 1 earlier wait.
-
-                              Typical  Average  Longest  Answered  Unanswered
-Wait for a human answer        1h 05m   1h 05m   1h 45m         2           1
-If automatic notices counted       0m       0m       1m         3           0
-…
-```
-
-A wait is earlier if it began on an earlier date by the desk's clock, whenever it was answered or chased. So 00:30 belongs to its own date, even in a shift that started the evening before. Earlier waits are left out of every row of the averages, and of "Longest waits". With corrections, "Left out …" counts the corrected waits.
-
-**Nobody who is owed an answer is left out.** An earlier wait that's still running is counted under "Unanswered" and listed in "Still owed an answer", just as it is without the option, and isn't counted as left out. It weighs on no typical, average or longest wait.
-
-"Read …", `--messages`, the list of corrections, the mail that couldn't be counted and the exit code are still of all the mail. The day has to be a real date, written that way, and may be after the report's time.
+It exits with 1 if some mail couldn't be counted or a correction is at fault, which the report then lists, and with 2 if an option or a file is wrong. If you move the program, keep the folder tmp/main.foreign beside it.
 
 ## The desk file
 [demo/desk.json](demo/desk.json) is one to copy. Only `staff`, `offset` and `hours` are required.
@@ -73,6 +91,28 @@ A wait is earlier if it began on an earlier date by the desk's clock, whenever i
 | `hours` | The shifts of each day, `sat` to `fri`. A day that's left out is closed, and `21:00-02:00` runs past midnight. |
 | `seasons` | Dates with hours of their own, such as Ramadan. They can't overlap. |
 | `closed_days` | Holidays, on which no shift starts. |
+
+## Starting at a chosen day
+Good months can hide a bad one. `--since` makes [the report](demo/since.txt) about the waits that began on a day or later:
+
+    tmp/main --desk demo/desk.json --since 2026-02-19 demo/inbox.mbox demo/sent.mbox
+
+```
+Waits in open hours since Thu 2026-02-19, as of Sun 2026-02-22 21:35 +0200
+Read 6 requests, 3 human answers, 4 automatic notices, 2 internal forwards.
+Left out 1 earlier wait.
+
+                              Typical  Average  Longest  Answered  Unanswered
+Wait for a human answer        1h 05m   1h 05m   1h 45m         2           1
+If automatic notices counted       0m       0m       1m         3           0
+…
+```
+
+A wait is earlier if the desk's clock showed an earlier date as it began, whenever it was answered or chased. So 00:30 belongs to its own date, even in a shift that started the evening before. Earlier waits are left out of every row of the averages, and of "Longest waits". With corrections, "Left out …" counts the corrected waits.
+
+**Nobody who is owed an answer is left out.** An earlier wait that's still running is counted under "Unanswered" and listed in "Still owed an answer", just as it is without the option, and isn't counted as left out. It weighs on no typical, average or longest wait.
+
+"Read …", `--messages`, the list of corrections, the mail that couldn't be counted and the exit code are still of all the mail. The day has to be a real date, written that way, and may be after the report's time.
 
 ## Corrections
 The mailbox can't show that a request was settled by phone, or needed no answer. Such a request stays owed, and the customer's next order can inherit its start. To correct that, keep a sheet like [demo/corrections.csv](demo/corrections.csv), and save it as UTF-8 CSV:
@@ -101,7 +141,7 @@ applied  ali@mail.example      2026-02-21 10:15  automatic                     T
 applied  youssef@mail.example  2026-02-22 21:10  dismissed                     Our own test
 ```
 
-Times are on the desk's clock, and may have seconds. A row names one counted mail, by its customer (case is ignored) and the minute or second that `--messages` shows. Every row needs a note.
+Times are on the desk's clock, and are written as `--messages` writes them, with or without the seconds. A row names one counted mail, by its customer (case is ignored) and the minute or second that `--messages` shows. Every row needs a note.
 
 | Correction | It takes | What it does |
 |-|-|-|
@@ -143,7 +183,7 @@ The usual phrases are "thanks", "thank you", "thanks a lot", "thank you very muc
 - A bare thanks for "We're looking into it" leaves nobody owed, since that answer ended the wait.
 - Words that look just like a quotation aren't seen. That's so of any that a customer types below an "Original Message" with no ">" marks, or of "On Monday it was cold, and you wrote:" just above a quotation.
 
-**A quick reply.** One that comes within `instant_seconds` of a request or a thank-you is automatic if it replies to that mail or to nothing. Ids that belong to no counted message, such as a helpdesk's ticket id, are passed over, and it replies to the nearest that's left.
+**A quick reply.** One that comes within `instant_seconds` of a request or a thank-you is automatic if it replies to that mail or to nothing. Since clocks differ, it may be dated that much before the mail too. Ids that belong to no counted message, such as a helpdesk's ticket id, are passed over, and it replies to the nearest that's left.
 - A quick reply to some other counted message stays human, even if a machine sent it, since a person's answer may cross a request by chance. So an unmarked acknowledgment of a follow-up ends the wait, if it replies to the thread's first mail.
 
 **An acknowledgment with no links.** A notice that has no links and names no order joins the request before it, even with other notices between them. But if it lacks that request's subject, and repeats one with which the customer began another thread, it joins the latest such thread.
@@ -181,53 +221,21 @@ The number ends at its first mark, so "Order 2026-0111" is order 2026.
 
 [NOTES.md](NOTES.md) has the other rules for classifying and grouping messages.
 
-## What's proved
-These hold for any messages, once they've been read, classified and put in threads. Those steps are [mostly just tested](#whats-only-tested), and a mail that's misread or put in the wrong thread can still end the wrong wait, or restart the clock. The proofs are about runs that finish: that a run never stops on an internal error is only tested.
-
-**Which mail counts** (src/kinds.stet and src/history.stet)
-- A mail is classified as a human answer only if it's from staff, wasn't found to be automatic, and has the customer in To.
-- Putting mail in order drops only later copies of a message that's kept.
-- Exactly the quick replies described above become notices. Since clocks differ, that includes one that's dated up to `instant_seconds` before the customer's mail.
-- A request becomes a thank-you only if it was found to be bare thanks, and replies to a human answer to that customer under the same subject. It always does then, unless the answer's id was reused. Without corrections, nothing else about any message changes.
-- Bare thanks must say nothing more. One step of that is proved: the phrase matcher accepts only thanks phrases, spaces, punctuation and emoji (`is_made_of` in src/thanks.stet). Finding the customer's own words, telling punctuation and emoji from the rest, and acting on the matcher's answer are only tested.
-
-**Corrections** (src/results.stet, src/corrections.stet and src/findings.stet), once their file has been read
-- Each row gets the first result that fits, by a rule that doesn't depend on the order of the rows.
-- A request is dismissed, or an answer made automatic, exactly when an applied row says so of that very mail. The only other request that's left out of the waits is a thank-you.
-- Each applied `answered` row adds an answer to its request's customer at its time, and no other row adds any.
-- A dismissed request with orders in its subject, apart from ticket numbers, is in a thread that has itself named one of them, and is filed under that order.
-
-**The waits** (`entries` in src/ledger.stet, and src/clerk.stet)
-- A wait starts with a customer's request, and only a human answer to that customer ends it. Only requests are part of it, so a thank-you or a dismissed request never starts, joins or ends one.
-- A wait never runs on past an answer to one of its requests. That means a human answer that's dated after the request, and is in its thread, is about the order that it was already under, or is given to it by an applied row.
-- Every request is part of exactly one wait, and a wait's follow-ups are all its requests but the first.
-- A follow-up in the thread of a waiting request joins that wait, so it never restarts the clock.
-- A customer's waits for one order never overlap, and at most one of them is still owed. One overlap is allowed: a wait that began with no number can take that order's, through a chase, after the other wait has ended.
-- Waits about two orders are never merged. A request stays under the number that its thread had named by then. One with numbers in its subject is under one of those, and otherwise one that replies to nothing is under a number in its body, if it has any. That doesn't cover a second order in the same mail, or in a reply's body, which gets no wait of its own.
-- A number in a subject is only passed over as a ticket's in a reply, and only if some notice had it in its subject, in reply to a customer's mail that didn't name it. The other lines here mean a subject's numbers without those. Telling a reply from a fresh mail, that the notice was an earlier one in the same thread, that the thread hadn't named the number, and that every ticket number is found are only tested.
-- A wait's length is exactly the seconds in it when the desk was open, rounded down to minutes. If notices counted, it would end at the first notice or answer that's grouped with it, and never be longer.
-
-**Starting at a day** (src/periods.stet, and `no_wait_is_hidden` in src/report.stet)
-- `--since` changes no wait, and a wait is earlier exactly if the desk's clock showed an earlier date as it began.
-- The answered and unanswered waits in "Wait for a human answer", and those counted as left out, add up to all the waits.
-- Whatever the day, "Unanswered" and "Still owed an answer" are of all the waits. No other figure in the averages has an earlier wait in it, and "Longest waits" is given none to choose from.
-
-**The report** (src/figures.stet, src/findings.stet and src/report.stet)
-- Each row of averages gives the median, average and longest of the waits that ended, beside the number that ended and the number that didn't. Earlier waits are only in that last number.
-- "Still owed an answer" has one row for each unanswered wait and no other, with its customer, order, length and follow-ups.
-- Every printed report has both of those tables, made from all the waits but those that `--since` leaves out.
-- With corrections, it lists every row in the file's order, with its result and cells, and "Before corrections" is of the waits with no row applied.
-
-These proofs stop at a table's cells. Lining them up, the columns' headings, and writing a length as "1h 45m" or a result as "too early" are only tested.
-
-## What's only tested
-- Finding and reading mail in Python, reading the options, the desk file and the corrections file, matching addresses, choosing the time of each mail and of the report, and which mail `--as-of` leaves out.
-- Recognizing automatic mail, drafts, bare thanks, attachments, a subject's tags, and order and mobile numbers, folding Arabic spelling, finding a message's thread and the number that a thread names, tying an acknowledgment to its request, and taking a fresh mail for a chase. These go by rules of thumb, which real mail can defeat.
-- Which order a thread is filed under while it has named none, and so which wait an answer in that thread ends.
-- That the order of the corrections changes nothing else in a whole run, that a dismissed request with no new order in its subject affects threads just as a thank-you does, and the exit codes.
-- Choosing a day's shifts from the week, the seasons and the holidays.
-- The rest of the report: its first lines (which count the thank-yous and dismissed requests, and show the day and the number of earlier waits), the longest waits, the times and subjects that it shows, and the lists of messages and of mail that couldn't be counted.
+## Tests and speed
+The tests of a module are beside it, and src/reports/ has the tests of whole reports, by subject. `stet test --scripts` runs them all, along with the scripts in test/, and `stet prove` checks the proofs.
 
 test/large.py compares the report on a year of mail, at each of two desks, with a separate minute-by-minute model. That mail has fresh chases, late numbers, mobile numbers, thank-yous, unmarked acknowledgments, ticket numbers, late notices, Egyptian spelling, copies and drafts, and a third year has many corrections. slow/large.sh runs it on nearly seven times as much mail. test/hostile.py checks that megabytes of broken HTML, and other mail that's made to stall a run, are read in time. test/layouts.py tries drafts, joined exports and random trees of folders, and test/formats.py tries many ways to write the same words, thanks and addresses.
 
 Measured by hand, 490,000 messages in 335 MB take 40 to 75 seconds, depending on the machine, and 600 MB. On one core of a slower machine, 374,000 took 103 seconds and 445 MB. With 106,000 corrections, a run on 464,000 messages took 60 seconds in place of 53, and 70 MB more.
+
+## Finding your way in the code
+Mail goes through these steps, all in src/. main.stet reads the options and starts them.
+
+| Step | Where it is |
+|-|-|
+| Find and decode the mail, in Python | exports.stet, mail_finding.py, mbox_files.py and mail_decoding.py |
+| Classify each mail by itself, and collect it | intake.stet and messages.stet, with kinds.stet, drafts.stet, wording.stet and thanks.stet |
+| Drop copies, spot quick replies and thank-yous, and apply corrections | findings.stet, which runs history.stet and corrections.stet, and then the ledger |
+| Put each customer's mail in threads, and file it by order | links.stet, and then clerk.stet |
+| Find the waits, and measure them | ledger.stet, with waits.stet and timetable.stet |
+| Write the report | report.stet |

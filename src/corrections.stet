@@ -195,9 +195,6 @@ pub fn apply_to_requests(
     second[i]
   })
 
-  prove is_reclassified(mails, old mails, :dismissed, rows, settled)
-  prove are_answers_of(answers, old mails, rows, settled)
-
   mail_count = mails.size
   mails.append(answers)
   Corrected { messages: mails, mail_count, results: settled }

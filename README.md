@@ -43,10 +43,10 @@ The program first reads each mail, decides what kind it is, and finds its thread
 
 - **Only a person's answer ends a wait.** It has to be from staff, be addressed to that customer, and not have been found to be automatic or too quick, or else be given by an applied correction. No wait runs on past a later answer in its thread, or one about the order that it was already under.
 - **A follow-up never restarts the clock,** if it's in the thread of a request that's waiting. A customer is never owed two answers about one order.
-- **Nobody goes missing.** Of the mail that was read, only later copies are dropped. Every request is part of exactly one wait, unless an applied correction dismisses it or it's a thank-you. A request only becomes a thank-you if it was found to be bare thanks for a person's answer.
+- **Nobody goes missing.** Putting the mail in order drops only later copies of a message. Every request is part of exactly one wait, unless an applied correction dismisses it or it's a thank-you. A request only becomes a thank-you if it was found to be bare thanks for a person's answer.
 - **Waits about two orders are never merged.** A request, even a dismissed one, is filed under an order in its subject, if it has any there. A number there is only passed over in a reply, and only if some notice added it as a ticket number. A second order in the same mail, or in a reply's body, gets no wait of its own.
 - **Only open hours count.** A wait's length is exactly the time in it when the desk was open, rounded down to minutes. It's never longer if notices count.
-- **The figures are those of the waits.** Each row gives the median, average and longest of the waits that ended, beside the number that didn't. Every report lists each wait that's still owed, with its customer, order, length and follow-ups.
+- **The figures are those of the waits.** Each row gives the median, average and longest of the waits that ended, less any that `--since` leaves out, beside the number that didn't. Every report lists each wait that's still owed, with its customer, order, length and follow-ups.
 - **`--since` changes no wait, and hides nobody who is owed.** Every wait is either in the figures or counted as left out.
 - **No correction is hidden.** Each row gets the first result that fits, and is listed with it, beside the figures with no corrections. Each applied row does what it says to the mail that it names, and no other row does anything.
 
